@@ -37,6 +37,48 @@ pub table Config.kind(self) -> Kind {
 
 pub fn Config.is_protected(self) -> Bool { self is :disk(disk) and disk.protected }
 
+// What a property needs of the resource that it refers to.
+pub type Need = id_of(Kind) | address
+
+pub data Link { target: Text, need: Need }
+
+pub fn Config.links(self) -> List<Link> {
+  match self {
+    :network(_) => []
+    :disk(disk) => [network_link(disk.network)]
+    :machine(machine) => [network_link(machine.network)]
+      + links_to(machine.disks, :id_of(:disk))
+      + links_to(machine.peers, :address)
+    :load_balancer(balancer) =>
+      [network_link(balancer.network)] + links_to(balancer.backends, :address)
+  }
+}
+
+fn network_link(target: Str) -> Link { Link { target, need: :id_of(:network) } }
+
+fn links_to(targets: Set<Text>, need: Need) -> List<Link> {
+  targets.keys().map(target => Link { target, need })
+}
+
+// Returns a copy in which each link's target is replaced by what `lookup` gives for it.
+pub fn Config.relinked(self, lookup: fn(Link) -> Text) -> Config {
+  match self {
+    :network(_) => self
+    :disk(disk) => :disk(Disk { ..disk, network: lookup(network_link(disk.network)) })
+    :machine(machine) => :machine(Machine {
+      ..machine,
+      network: lookup(network_link(machine.network)),
+      disks: Set.of(links_to(machine.disks, :id_of(:disk)).map(lookup)),
+      peers: Set.of(links_to(machine.peers, :address).map(lookup)),
+    })
+    :load_balancer(balancer) => :load_balancer(LoadBalancer {
+      ..balancer,
+      network: lookup(network_link(balancer.network)),
+      backends: Set.of(links_to(balancer.backends, :address).map(lookup)),
+    })
+  }
+}
+
 type Value = text(Text) | number(Int) | flag(Bool) | set(Set<Text>)
 
 // How a property may change once its resource exists.

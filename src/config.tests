@@ -47,3 +47,9 @@ test "a network's mtu changes in place, and its range doesn't" {
     Difference { property: "mtu", from: "1500", to: "9000", forces_replacement: false },
   ]
 }
+
+test "relinking reaches every link, and nothing else" (config: Config) {
+  marked = config.relinked(link => "+{link.target}")
+  expect marked.links() == config.links().map(link => Link { ..link, target: "+{link.target}" })
+  expect marked.relinked(link => link.target[1..]) == config
+}
