@@ -1,0 +1,66 @@
+// What exists at the provider at one moment, in every stack and outside them.
+import json { Json }
+import ./config { Config, Filled, Link }
+
+pub data Resource is Json { id: Filled, address: Filled, stack: Text?, name: Text, config: Config }
+
+pub fn Resource.is_in(self, stack: Str) -> Bool { @stack is some(own) and own == stack }
+
+pub fn Resource.label(self) -> Text { "{@config.kind().name} {@name} ({@id})" }
+
+// A handle is an id or an address. `resources` has the oldest first.
+pub type Inventory { pub readonly resources: List<Resource>, positions: Map<Text, Size> }
+
+pub data RepeatedHandle { handle: Text }
+
+// A handle that two resources share would leave it unclear which of them is in use.
+pub fn Inventory.new(take resources: List<Resource>) -> Inventory {
+  var positions = Map<Text, Size>()
+  for at, resource in resources {
+    for handle in [resource.id, resource.address] {
+      if positions.has(handle) { fail RepeatedHandle { handle } }
+      positions[handle] = at
+    }
+  }
+
+  Inventory { resources, positions }
+}
+
+// For each resource, the positions of those that refer to it. A link may lead nowhere, if someone
+// deleted its target by hand.
+pub fn Inventory.referrers(self) -> List<List<Size>> {
+  var found = List.filled(@resources.size, List<Size>())
+  for at, resource in @resources {
+    for link in resource.config.links() {
+      if @positions.get(link.target) is some(target) { found[target].push(at) }
+    }
+  }
+
+  found
+}
+
+// The positions of a stack's resources under each name. There are several while a replacement is
+// under way.
+pub fn Inventory.by_name(self, stack: Str) -> Map<Text, List<Size>> {
+  var found = Map<Text, List<Size>>()
+  for at, resource in @resources {
+    if resource.is_in(stack) { found.get_or_insert(resource.name, []).push(at) }
+  }
+
+  found
+}
+
+// Turns the names in a declared config into ids and addresses. A name that isn't in `known` is of a
+// resource that's still to be created, and gets a placeholder, which differs from what any existing
+// resource refers to.
+pub fn resolve(declared: Config, known: Map<Text, Resource>) -> Config {
+  declared.relinked(link => handle_for(link, known) else "(new {link.target})")
+}
+
+fn handle_for(link: Link, known: Map<Text, Resource>) -> Text? {
+  target = try known.get(link.target)
+  match link.need {
+    :id_of(_) => target.id
+    :address => target.address
+  }
+}

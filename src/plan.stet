@@ -1,0 +1,142 @@
+// Compares a stack with the provider's inventory, and works out the steps from one to the other.
+//
+// Replacing isn't a step of its own. A declared resource takes over an existing one that can be
+// altered to fit, or else is created, and whatever nothing took over is deleted. So a run that was
+// cut short, with both the old and the new resource in place, needs no special case.
+import graph
+import ./config { Config, Difference }
+import ./inventory { Inventory, Resource, resolve }
+import ./stack { Stack }
+
+// Each `declared` config refers to other resources by name.
+pub type Action =
+  | keep(Resource)
+  | create(declared: Config)
+  | update(Resource, declared: Config)
+  | delete(Resource)
+
+pub data Step {
+  name: Text,
+  action: Action,
+  // What an update alters, or why the resource that a create replaces doesn't fit.
+  differences: List<Difference> = [],
+  // The positions of the steps that have to succeed first, which all come earlier in the plan.
+  after: List<Size> = [],
+}
+
+pub type Plan { pub readonly steps: List<Step> }
+
+pub type Refusal =
+  | protected(disk: Resource, why_replaced: List<Difference>)
+  | used_outside(Resource, user: Resource)
+  | cycle(List<Resource>)
+
+pub fn make(stack: Stack, inventory: Inventory) -> Plan {
+  var steps = declared_steps(stack, inventory)
+  steps.append(deletions(stack, inventory, steps))
+  Plan { steps }
+}
+
+// One step for each declared resource. A replacement spreads here: a resource that's to be created
+// isn't in `kept`, so every property that refers to it differs from what exists.
+fn declared_steps(stack: Stack, inventory: Inventory) -> List<Step> {
+  existing = inventory.by_name(stack.name)
+  var steps = List<Step>(), positions = Map<Text, Size>(), kept = Map<Text, Resource>()
+  for name, declared in stack.resources {
+    wanted = resolve(declared, kept)
+    candidates = (existing.get(name) else []).map(at => inventory.resources[at])
+    var step = Step { name, action: :create(declared) }
+    if best_fit(candidates, wanted) is some(resource) {
+      step.differences = resource.config.differences(wanted)
+      step.action = if step.differences.is_empty() {
+        :keep(resource)
+      } else {
+        :update(resource, declared)
+      }
+
+      kept[name] = resource
+    } else if candidates.first() is some(replaced) {
+      step.differences = replaced.config.differences(wanted)
+    }
+
+    // Waiting even for a resource that's kept means that all that a link leads to is as declared by
+    // the time it's made. So runs that stop halfway can't add up to a cycle, which couldn't be
+    // deleted.
+    step.after = declared.links().map(link => positions[link.target])
+    positions[name] = steps.size
+    steps.push(step)
+  }
+
+  steps
+}
+
+// Of those that fit, a protected one is best, and then the oldest, which is likeliest to hold data.
+fn best_fit(candidates: [Resource], wanted: Config) -> Resource? {
+  claim (result is none) == not candidates.any(each => each.config.can_become(wanted))
+  claim if result is some(chosen) { chosen.config.can_become(wanted) }
+
+  fitting = candidates.filter(each => each.config.can_become(wanted))
+  fitting.first_where(each => each.config.is_protected()) else fitting.first()
+}
+
+// The steps that delete what `earlier` leaves over. Each waits for its replacement, and for every
+// resource that refers to it to be updated or deleted.
+fn deletions(stack: Stack, inventory: Inventory, earlier: [Step]) -> List<Step> {
+  var step_by_name = Map<Text, Size>(), step_by_id = Map<Text, Size>()
+  for at, step in earlier {
+    step_by_name[step.name] = at
+    if step.action is :keep(resource) | :update(resource, _) { step_by_id[resource.id] = at }
+  }
+
+  referrers = inventory.referrers()
+  var leftovers = List<Int>()
+  for at, resource in inventory.resources {
+    if resource.is_in(stack.name) and not step_by_id.has(resource.id) { leftovers.push(at) }
+  }
+
+  var steps = List<Step>()
+  for at in referrers_first(leftovers, referrers, inventory) {
+    resource = inventory.resources[at]
+    var after = List<Size>()
+    if step_by_name.get(resource.name) is some(replacement) { after.push(replacement) }
+    if is_protected(resource, stack) {
+      fail Refusal.protected(
+        resource,
+        after.flat_map(replacement => earlier[replacement].differences),
+      )
+    }
+
+    for referrer in referrers[at] {
+      user = inventory.resources[referrer]
+      if not user.is_in(stack.name) { fail Refusal.used_outside(resource, user) }
+      after.push(step_by_id[user.id])
+    }
+
+    step_by_id[resource.id] = earlier.size + steps.size
+    steps.push(Step { name: resource.name, action: :delete(resource), after })
+  }
+
+  steps
+}
+
+// The provider's mark counts, so that a disk stays protected when it's dropped from the file. The
+// file's counts too, so that protection holds from the moment it's written.
+fn is_protected(resource: Resource, stack: Stack) -> Bool {
+  is_declared_so = stack.resources.get(resource.name) is some(declared) and declared.is_protected()
+  resource.config.is_protected() or (resource.config is :disk(_) and is_declared_so)
+}
+
+fn referrers_first(leftovers: [Int], referrers: [List<Size>], inventory: Inventory) -> List<Int> {
+  is_leftover = Set.of(leftovers)
+  var edges = List<(Int, Int)>()
+  for at in leftovers {
+    for referrer in referrers[at] {
+      if is_leftover.has(referrer) { edges.push((at, referrer)) }
+    }
+  }
+
+  match graph.dependency_order(leftovers, edges) {
+    :sorted(order) => order
+    :cycle(cycle) => fail Refusal.cycle(cycle.map(at => inventory.resources[at]))
+  }
+}

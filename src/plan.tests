@@ -1,0 +1,114 @@
+import ./inventory { RepeatedHandle }
+import ./samples { built, data_disk, db, front, lan, protect, shop, stack_file, web }
+import ./stack as stacks
+
+fn plan_for(file: Str, existing: [Resource]) -> Plan {
+  make(stacks.parse(file), Inventory(existing))
+}
+
+fn Step.summary(self) -> Text {
+  match @action {
+    :keep(resource) => "keep {resource.id}"
+    :create(_) => "create {@name}"
+    :update(resource, _) => "update {resource.id}"
+    :delete(resource) => "delete {resource.id}"
+  }
+}
+
+fn changes(file: Str, existing: [Resource] = built(shop())) -> Text {
+  steps = plan_for(file, existing).steps.filter(step => step.action is not :keep(_))
+  steps.map(step => step.summary()).join(", ")
+}
+
+test "a new stack is created, and one that matches is left alone" {
+  expect changes(shop(), []) == "create lan, create data, create db, create web, create front"
+  expect changes(shop()) == ""
+}
+
+test "a change in place doesn't spread" {
+  expect changes(shop().replace("large", "huge").replace("100", "200"))
+    == "update data-1, update db-1"
+}
+
+test "a replacement spreads through fixed properties, and stops at one that can change" {
+  expect changes(shop().replace("100", "50")) == "create data, update db-1, delete data-1"
+  expect changes(shop().replace("pg16", "pg17"))
+    == "create db, create web, update front-1, delete web-1, delete db-1"
+  expect plan_for(shop().replace("/16", "/20"), built(shop())).steps
+      .count(step => step.action is :delete(_))
+    == 5
+}
+
+test "a deletion waits for its replacement, and for those that refer to it" {
+  steps = plan_for(shop().replace("pg16", "pg17"), built(shop())).steps
+  expect steps[5].after.map(at => steps[at].summary()) == ["create web", "update front-1"]
+  expect steps[6].after.map(at => steps[at].summary()) == ["create db", "delete web-1"]
+}
+
+test "a replacement that was cut short goes on, or is undone if the file goes back" {
+  smaller = shop().replace("100", "50")
+  var second = built(smaller)[1]
+  second.id = "data-2"
+  second.address = "data-2.example"
+  existing = built(shop()) + [second]
+  expect changes(smaller, existing) == "update db-1, delete data-1"
+  expect changes(shop(), existing) == "delete data-2"
+}
+
+test "a resource that was deleted by hand is created again" {
+  expect changes(shop(), built(shop()).filter(each => each.name != "web"))
+    == "create web, update front-1"
+}
+
+test "a protected disk can't be replaced or dropped, whichever side has the mark" {
+  (file, existing) = each(
+    (protect(shop()).replace("100", "50"), protect(shop())),
+    (protect(shop()).replace("/16", "/20"), protect(shop())),
+    (protect(shop()).replace("100", "50"), shop()),
+    (shop().replace("100", "50"), protect(shop())),
+    (protect(shop()).replace(`"data"`, `"renamed"`), protect(shop())),
+    (stack_file([]), protect(shop())),
+  )
+  expect changes(file, built(existing)) fails :protected(Resource { id: "data-1", .. }, _)
+}
+
+test "a protected disk can grow, lose its mark and move to a new machine" {
+  existing = built(protect(shop()))
+  expect changes(protect(shop()).replace("100", "200"), existing) == "update data-1"
+  expect changes(shop(), existing) == "update data-1"
+  expect changes(protect(shop()).replace("pg16", "pg17"), existing).starts_with("create db")
+}
+
+test "of two copies of a disk, the protected one is kept" {
+  file = stack_file([lan, data_disk])
+  second = Resource { ..built(protect(file))[1], id: "data-2", address: "data-2.example" }
+  expect changes(protect(file), built(file) + [second]) fails :protected(
+    Resource { id: "data-1", .. },
+    _,
+  )
+  expect changes(file, built(file) + [second]) == "update data-2, delete data-1"
+}
+
+test "another stack's resources are left alone, and so is what they refer to" {
+  others = built(shop(), 2).map(each => Resource { ..each, stack: "blog" })
+  expect changes(shop(), others + built(shop())) == ""
+
+  var existing = built(shop())
+  existing[4].stack = none
+  expect changes(stack_file([lan, data_disk, db, web]), existing) == ""
+  expect changes(stack_file([lan, data_disk, db]), existing) fails :used_outside(
+    Resource { id: "web-1", .. },
+    Resource { id: "front-1", .. },
+  )
+}
+
+test "a cycle that was made by hand can be undone, but not deleted" {
+  existing = built(stack_file([lan, web.replace("db", "front"), front]))
+  expect changes(stack_file([lan]), existing) fails :cycle(_)
+  expect changes(stack_file([lan, front.replace(`"web"`, "")]), existing)
+    == "update front-1, delete web-1"
+}
+
+test "an inventory that lists a resource twice is refused" {
+  expect changes(shop(), built(shop()) + built(shop())) fails RepeatedHandle { handle: "lan-1" }
+}

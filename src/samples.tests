@@ -1,0 +1,38 @@
+// A small stack that many tests start from, and the same stack as it exists at a provider.
+import json
+import ./config { Config }
+import ./inventory { Resource }
+
+pub const lan = `"lan":{"kind":"network","cidr":"10.0.0.0/16"}`
+pub const data_disk = `"data":{"kind":"disk","network":"lan","size_gb":100}`
+
+pub const db =
+  `"db":{"kind":"machine","network":"lan","image":"pg16","size":"large","disks":["data"]}`
+
+pub const web =
+  `"web":{"kind":"machine","network":"lan","image":"v1","size":"small","peers":["db"]}`
+
+pub const front = `"front":{"kind":"load_balancer","network":"lan","port":443,"backends":["web"]}`
+
+pub fn stack_file(entries: [Str]) -> Text {
+  `{"stack":"shop","resources":{` + entries.join(",") + "}}"
+}
+
+pub fn shop() -> Text { stack_file([lan, data_disk, db, web, front]) }
+
+pub fn protect(file: Str) -> Text { file.replace(`"size_gb"`, `"protected":true,"size_gb"`) }
+
+// What a file's resources would be once built, with ids such as "lan-1" and addresses such as
+// "lan-1.example".
+pub fn built(file: Str, generation: Int = 1) -> List<Resource> {
+  declared = json.parse(file).at("resources").decode<Map<Text, Config>>()
+  declared.map((name, config) => Resource {
+    id: "{name}-{generation}",
+    address: "{name}-{generation}.example",
+    stack: "shop",
+    name,
+    config: config.relinked(link => {
+      "{link.target}-{generation}{if link.need is :address { ".example" } else { "" }}"
+    }),
+  })
+}
