@@ -1,0 +1,65 @@
+// The text that the user reads.
+import printf
+import ./config { Difference }
+import ./plan { Plan, Refusal, Step }
+
+pub fn of_plan(plan: Plan) -> Text {
+  var lines = List<Text>(), created = 0, updated = 0, replaced = 0, deleted = 0
+  for step in plan.steps {
+    match step.action {
+      :keep(_) => continue
+      :create(declared) if step.differences.is_empty() => {
+        created += 1
+        lines.push("+ create {declared.kind().name} {step.name}")
+        for setting in declared.settings() { lines.push("    {setting}") }
+      }
+      :create(declared) => {
+        replaced += 1
+        lines.push("* replace {declared.kind().name} {step.name}")
+      }
+      :update(resource, _) => {
+        updated += 1
+        lines.push("~ update {resource.label()}")
+      }
+      :delete(resource) => {
+        deleted += 1
+        lines.push("- delete {resource.label()}")
+      }
+    }
+
+    for difference in step.differences {
+      note = if difference.forces_replacement { "  [forces replacement]" } else { "" }
+      lines.push("    {of_difference(difference)}{note}")
+    }
+  }
+
+  if lines.is_empty() { return "No changes.\n" }
+
+  // The old half of a replacement has a line of its own, but isn't counted twice.
+  lines.push(
+    "Plan: {created} to create, {updated} to update, {replaced} to replace, {deleted - replaced} to delete."
+  )
+  printable(lines)
+}
+
+fn of_difference(difference: Difference) -> Text {
+  "{difference.property}: {difference.from} -> {difference.to}"
+}
+
+pub fn of_refusal(refusal: Refusal) -> Text {
+  match refusal {
+    :protected(disk, differences) => {
+      causes = differences.filter(each => each.forces_replacement).map(of_difference)
+      fate = if causes.is_empty() { "deleted" } else { "replaced ({causes.join("; ")})" }
+      "{disk.label()} is protected, and would be {fate}"
+    }
+    :used_outside(resource, user) =>
+      "{resource.label()} would be deleted, but {user.label()} refers to it from outside the stack"
+    :cycle(resources) => "these would be deleted, but refer to each other: {resources.map(each => each.label()).join(", ")}"
+  }
+}
+
+// The provider's text can't add a line or steer the terminal.
+fn printable(lines: [Text]) -> Text {
+  lines.map(line => "{printf.replace_control_chars(line)}\n").join("")
+}
