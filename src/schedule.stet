@@ -1,0 +1,56 @@
+// Decides which of a plan's steps may start, as others finish.
+import ./plan { Step }
+
+pub type Status = waiting | running | succeeded | failed
+
+pub type Schedule { pub readonly steps: List<Step>, pub readonly statuses: List<Status> }
+  claim @statuses.size == @steps.size
+  // No step gets under way before all that it depends on has succeeded.
+  claim every at in 0..@steps.size {
+    @statuses[at] is :waiting or is_unblocked(@steps[at], @statuses)
+  }
+
+fn is_unblocked(step: Step, statuses: [Status]) -> Bool {
+  claim result == every at in step.after { at < statuses.size and statuses[at] is :succeeded }
+
+  step.after.all(at => statuses.get(at) == :succeeded)
+}
+
+pub fn Schedule.new(take steps: List<Step>) -> Schedule {
+  statuses = List.filled(steps.size, Status.waiting)
+  Schedule { steps, statuses }
+}
+
+// Marks every step that can start as running, and returns their positions. A step that only keeps a
+// resource succeeds at once, and since steps wait only for earlier ones, one pass finds them all.
+pub fn Schedule.start_ready(edit self) -> List<Size> {
+  var started = List<Size>()
+  for at in 0..@steps.size {
+    if @statuses[at] is not :waiting or not is_unblocked(@steps[at], @statuses) { continue }
+    if @steps[at].action is :keep(_) {
+      @statuses[at] = :succeeded
+    } else {
+      @statuses[at] = :running
+      started.push(at)
+    }
+  }
+
+  started
+}
+
+// What depends on a failed step goes on waiting, and so never starts.
+pub fn Schedule.finish(edit self, at: Size, has_succeeded: Bool) {
+  require at < @statuses.size and @statuses[at] is :running
+
+  @statuses[at] = if has_succeeded { :succeeded } else { :failed }
+}
+
+// How many changes have this status.
+pub fn Schedule.count(self, status: Status) -> Int {
+  var total = 0
+  for at, step in @steps {
+    if @statuses[at] == status and step.action is not :keep(_) { total += 1 }
+  }
+
+  total
+}
