@@ -12,3 +12,20 @@ Every call goes to `PROVIDER_URL` with `Authorization: Bearer PROVIDER_TOKEN`, a
 - The provider generates `id` and `address`. They never change, and no two resources share one.
 - `stack` and `name` are only labels, and needn't be unique. A resource that was made some other way has no `stack`.
 - `config` is as in a stack file, except that `network` and `disks` hold ids, and `peers` and `backends` hold addresses.
+
+## Operations
+`PUT /operations/ID` starts one, under an id that the caller makes up. If the provider already has that id, it starts nothing and answers as before. The body is one of these:
+
+    {"action": "create", "stack": "shop", "name": "data", "config": {…}}
+    {"action": "update", "stack": "shop", "name": "data", "resource": "disk-2", "config": {…}}
+    {"action": "delete", "stack": "shop", "name": "data", "resource": "disk-2"}
+
+A 2xx says that the operation has started. A 4xx, with `{"error": "why"}`, says that it hasn't. A request that gets any other answer, or none, starts it within 60 seconds or never.
+
+`GET /operations?stack=shop` lists those of a stack that are running, as `{"operations": [{"id": "…", "name": "data"}]}`.
+
+`GET /operations/ID` gives one of these, or 404. An operation that fails changes nothing.
+
+    {"status": "running"}
+    {"status": "succeeded", "resource": {…}}    (only a create needs the resource)
+    {"status": "failed", "error": "why"}

@@ -1,9 +1,21 @@
-// A provider as PROVIDER.md describes it.
+// A provider as PROVIDER.md describes it, which does whatever it's asked and fails the test if that
+// does harm. Its checks use none of the program's rules.
 import json
 import server/scenarios { FakeResponse, PeerRequest, Peers }
+import ./config { Config }
 import ./inventory { Resource }
+import ./provider { Operation, Reason, Request, Running, Success }
 
-pub shared type FakeCloud { pub resources: List<Resource> = [] }
+pub data Job { request: Request, name: Text, started: Moment, state: Operation = :running }
+
+pub shared type FakeCloud {
+  pub resources: List<Resource> = [],
+  pub jobs: Map<Text, Job> = Map(),
+  // Operations on these names are rejected, or start and then fail.
+  pub rejected: Set<Text> = Set(),
+  pub failing: Set<Text> = Set(),
+  pub made: Int = 0,
+}
 
 pub FakeCloud is Peers {
   fn respond(edit self, request: PeerRequest) -> FakeResponse {
@@ -11,9 +23,131 @@ pub FakeCloud is Peers {
       return FakeResponse { status: 401 }
     }
 
+    @finish_jobs(request.at)
     match request.route {
       ["GET", "resources"] => FakeResponse { body: `{"resources":` + json.encode(@resources) + "}" }
+      ["GET", "operations"] => {
+        expect request.query.get("stack") == "shop"
+        running = @running().map((id, job) => Running { id, name: job.name })
+        FakeResponse { body: `{"operations":` + json.encode(running) + "}" }
+      }
+      ["GET", "operations", id] if @jobs.get(id) is some(job) => FakeResponse {
+        body: json.encode(job.state),
+      }
+      ["PUT", "operations", id] => @start(id, request)
       else => FakeResponse { status: 404 }
     }
+  }
+}
+
+fn FakeCloud.running(self) -> Map<Text, Job> { @jobs.filter((_, job) => job.state is :running) }
+
+fn FakeCloud.start(edit self, id: Str, call: PeerRequest) -> FakeResponse {
+  name = call.text_at("name")
+  if @rejected.has(name) {
+    return FakeResponse { status: 422, body: `{"error":"over quota"}` }
+  }
+
+  if not @jobs.has(id) {
+    request = json.try_decode<Request>(call.body) else panic("a malformed request")
+    expect call.text_at("stack") == "shop"
+    expect not @running().any((_, job) => job.name == name and job.request == request)
+    @check(request)
+    @jobs[id] = Job { request, name, started: call.at }
+  }
+
+  FakeResponse { status: 202 }
+}
+
+// Some names take longer than others, so that operations don't finish in the order they started.
+fn FakeCloud.finish_jobs(edit self, now: Moment) {
+  for id, job in @running() {
+    if now < job.started + 1s * job.name.size { continue }
+    state: Operation = if @failing.has(job.name) {
+      :failed(Reason { error: "out of capacity" })
+    } else {
+      @check(job.request)
+      :succeeded(Success { resource: @perform(job.request) })
+    }
+
+    @jobs[id] = Job { ..job, state }
+  }
+}
+
+fn FakeCloud.perform(edit self, request: Request) -> Resource? {
+  match request {
+    :create(create) => {
+      @made += 1
+      id = "r{@made}"
+      resource = Resource {
+        id,
+        address: "10.0.0.{@made}",
+        stack: create.stack,
+        name: create.name,
+        config: create.config,
+      }
+
+      @resources.push(resource)
+      return resource
+    }
+    :update(update) => @resources[@position(update.resource)].config = update.config
+    :delete(delete) => @resources.retain(each => each.id != delete.resource)
+  }
+
+  none
+}
+
+// This is called when an operation starts, and again when it takes effect.
+fn FakeCloud.check(self, request: Request) {
+  match request {
+    :create(create) => {
+      @check_targets(create.config)
+      expect not @resources.any(
+        each => each.stack == create.stack
+          and each.name == create.name
+          and each.config == create.config
+      )
+    }
+    :update(update) => {
+      @check_targets(update.config)
+      resource = @resources[@position(update.resource)]
+      expect resource.stack == "shop" and is_alterable(resource.config, update.config)
+    }
+    :delete(delete) => {
+      resource = @resources[@position(delete.resource)]
+      expect resource.stack == "shop"
+        and resource.config is not :disk(config.Disk { protected: true, .. })
+      expect not @resources.any(each => {
+        targets(each.config).any(target => target == resource.id or target == resource.address)
+      })
+    }
+  }
+}
+
+fn FakeCloud.check_targets(self, config: Config) {
+  expect targets(config)
+    .all(target => @resources.any(each => each.id == target or each.address == target))
+}
+
+fn FakeCloud.position(self, id: Str) -> Size {
+  @resources.find_where(each => each.id == id) else panic("an operation on a missing resource")
+}
+
+fn targets(config: Config) -> List<Text> {
+  match config {
+    :network(_) => []
+    :disk(disk) => [disk.network]
+    :machine(machine) => machine.disks.keys() + machine.peers.keys() + [machine.network]
+    :load_balancer(balancer) => balancer.backends.keys() + [balancer.network]
+  }
+}
+
+fn is_alterable(from: Config, to: Config) -> Bool {
+  match (from, to) {
+    (:network(a), :network(b)) => a.cidr == b.cidr
+    (:disk(a), :disk(b)) => a.network == b.network and a.size_gb <= b.size_gb
+    (:machine(a), :machine(b)) => (a.network, a.image, a.peers) == (b.network, b.image, b.peers)
+    (:load_balancer(a), :load_balancer(b)) => (a.network, a.port) == (b.network, b.port)
+    else => false
   }
 }

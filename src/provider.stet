@@ -3,6 +3,7 @@ import error
 import json { Json }
 import system
 import web
+import ./config { Config }
 import ./inventory { Inventory, RepeatedHandle, Resource }
 
 pub type Provider { api: web.Client }
@@ -10,15 +11,15 @@ pub type Provider { api: web.Client }
 // A call failed, even after retries, or its answer made no sense.
 pub data CallFailed { reason: Text }
 
+const retry = web.Retry {
+  max_attempts: 6,
+  statuses: [429, 500, 502, 503, 504],
+  first_delay: 250ms,
+  max_delay: 4s,
+}
+
 pub fn from_env() -> Provider {
   api = web.from_env(url: "PROVIDER_URL", bearer: "PROVIDER_TOKEN")
-  retry = web.Retry {
-    max_attempts: 6,
-    statuses: [429, 500, 502, 503, 504],
-    first_delay: 250ms,
-    max_delay: 4s,
-  }
-
   Provider { api: web.Client { ..api, retry } }
 }
 
@@ -38,4 +39,54 @@ fn Provider.get<T: Json + Owned>(self, path: Url) -> T {
 
 fn failed(task: Str, cause: error.Error) -> CallFailed {
   CallFailed { reason: "can't {task}: {cause.operator_message()}" }
+}
+
+pub type Request = create(Create) | update(Update) | delete(Delete)
+
+pub Request is Json { tag = :member("action") }
+
+pub data Create { stack: Text, name: Text, config: Config }
+pub data Update { stack: Text, name: Text, resource: Text, config: Config }
+pub data Delete { stack: Text, name: Text, resource: Text }
+
+pub data Reason is Json { error: Text }
+
+// Starts an operation. Returns the reason if the provider rejects it, and fails if it's unknown
+// whether it has started. The id makes the client's retries harmless.
+pub fn Provider.start(self, id: Str, request: Request) -> Text? {
+  body = json.encode(request)
+  result = @api.send("/operations/{id}", web.Request { method: "PUT", body: :json(body) })
+  if result is :response(response) {
+    if response.ok() { return none }
+    if 400 <= response.status < 500 and response.shows_not_done() {
+      return json.try_decode<Reason>(response.lossy_text())?.error else "status {response.status}"
+    }
+  }
+
+  fail CallFailed { reason: "can't tell whether operation {id} has started: {result.describe()}" }
+}
+
+pub data Running is Json { id: Text, name: Text }
+data RunningList is Json { operations: List<Running> }
+
+pub fn Provider.running(self, stack: Str) -> List<Running> {
+  list = @get<RunningList>("/operations?stack={stack}") catch e {
+    fail failed("list the operations", e)
+  }
+
+  list.operations
+}
+
+pub type Operation = running | succeeded(Success) | failed(Reason)
+
+pub Operation is Json { tag = :member("status") }
+
+pub data Success { resource: Resource? }
+
+// Returns none if the provider doesn't have this id.
+pub fn Provider.operation(self, id: Str) -> Operation? {
+  @get<Operation>("/operations/{id}") catch e {
+    if e.cause is not :missing { fail failed("poll operation {id}", e) }
+    none
+  }
 }
