@@ -1,12 +1,15 @@
 // applier plan FILE
+// applier apply FILE
 //
 // PROVIDER_URL says where the provider is, and PROVIDER_TOKEN is the token for it.
 import cli
 import io
 import system
+import ./outcome
 import ./plan
 import ./provider
 import ./report
+import ./runner
 import ./stack { Stack }
 
 // Builds the cloud resources that a file declares, at the provider that PROVIDER_URL and
@@ -14,7 +17,8 @@ import ./stack { Stack }
 data Options { command: Command }
 
 type Command =
-  | plan(file: cli.File)  // print what would change
+  | plan(file: cli.File)   // print what would change
+  | apply(file: cli.File)  // print the plan, carry it out and print the addresses
 
 Options is cli.Cli { command as "COMMAND" }
 
@@ -26,10 +30,19 @@ fn read_stack(file: cli.File) -> Stack {
 }
 
 fn run(command: Command) {
-  :plan(file) = command
+  file = match command {
+    :plan(file) | :apply(file) => file
+  }
+
   declared = read_stack(file)
   cloud = provider.from_env() catch e { fail BadInput { reason: "{e}" } }
-  io.write_stdout(report.of_plan(plan.make(declared, cloud.inventory())))
+
+  changes = plan.make(declared, cloud.inventory())
+  io.write_stdout(report.of_plan(changes))
+  if command is :plan(_) { return }
+
+  runner.carry_out(cloud, declared.name, changes)
+  io.write_stdout(report.of_addresses(outcome.confirm(declared, cloud.inventory())))
 }
 
 const refused: u8 = 1
@@ -47,6 +60,14 @@ fn main() -> u8 {
       plan.Refusal(refusal) => stop(refused, "plan refused: {report.of_refusal(refusal)}")
       BadInput(e) => stop(bad_input, e.reason)
       provider.CallFailed(e) => stop(unfinished, e.reason)
+      runner.StepsFailed(e) => stop(
+        unfinished,
+        "{e.failed.with_noun("step", "steps")} failed, and {e.skipped} had to be skipped",
+      )
+      outcome.Mismatch(e) => stop(
+        unfinished,
+        "{e.name} isn't as declared, so something else may have changed it meanwhile",
+      )
       io.Error(e) => stop(unfinished, "{e}")
     }
   }

@@ -1,6 +1,6 @@
 // These tests run the real main against a fake provider, on a simulated network, disk and clock.
 import server/scenarios {
-  Behavior, CommandResult, Peers, peer_address, run_command, set_peer, set_peer_behavior,
+  Behavior, CommandResult, Peers, peer_address, run_command, set_peer_behavior, start_command,
   write_file,
 }
 import ./fake_cloud { FakeCloud }
@@ -19,6 +19,8 @@ fn run_on(command: Str, file: Str) -> CommandResult {
   write_file("shop.json", file)
   run_command("{command} shop.json")
 }
+
+// ## Planning
 
 test "a plan shows what would be created" {
   with_cloud(() => {
@@ -95,5 +97,88 @@ test "a list that can't be had isn't taken for an empty one" {
     )
     result = run_on("plan", shop())
     expect result.exit_code == 3 and result.stdout == "" and result.stderr.contains("can't list")
+  })
+}
+
+// ## Applying
+
+fn names() -> List<Text> { Peers.resources.map(each => each.name).sorted() }
+
+const shop_names: List<Text> = ["data", "db", "front", "lan", "web"]
+
+test "apply prints the plan and then the addresses, and a second one changes nothing" {
+  with_cloud(() => {
+    planned = run_on("plan", shop()).stdout
+    expect Peers.jobs.is_empty()
+
+    addresses = """
+      Addresses:
+        data = 10.0.0.2
+        db = 10.0.0.3
+        front = 10.0.0.5
+        lan = 10.0.0.1
+        web = 10.0.0.4
+
+      """
+    result = run_on("apply", shop())
+    expect result.exit_code == 0 and result.stdout == planned + addresses
+    expect result.stderr.starts_with("create network lan: started\ncreate network lan: done\n")
+    expect Peers.resources[3].config is :machine(machine) and machine.peers.keys() == ["10.0.0.3"]
+
+    expect run_on("apply", shop()) == CommandResult { stdout: "No changes.\n{addresses}" }
+    expect Peers.jobs.size == 5
+  })
+}
+
+test "a whole stack can be replaced, and then deleted" {
+  Peers.resources = built(shop())
+  with_cloud(() => {
+    expect run_on("apply", shop().replace("/16", "/20")).exit_code == 0
+    expect names() == shop_names and Peers.resources.all(each => each.id.starts_with("r"))
+    expect run_on("apply", stack_file([])).exit_code == 0 and names() == []
+  })
+}
+
+test "independent operations all run at once" {
+  Peers.resources = built(stack_file([lan]))
+  with_cloud(() => {
+    disks = List.filled_by(40, i => data_disk.replace("data", "data{i}"))
+    expect run_on("apply", stack_file([lan] + disks.map(disk => disk[..]))).exit_code == 0
+    starts = Peers.jobs.map((_, job) => job.started)
+    expect starts.size == 40 and starts[39] - starts[0] < 1s
+  })
+}
+
+test "a refused plan changes nothing, not even what it safely could" {
+  Peers.resources = built(protect(shop()))
+  with_cloud(() => {
+    result = run_on("apply", protect(shop()).replace("100", "50").replace("small", "tiny"))
+    expect result.exit_code == 1 and Peers.jobs.is_empty()
+  })
+}
+
+test "nothing changes if the plan can't be printed" {
+  with_cloud(() => {
+    write_file("shop.json", shop())
+    process = start_command("apply shop.json")
+    process.close_output()
+    expect process.wait_for_exit(1m) == 3 and Peers.jobs.is_empty()
+  })
+}
+
+test "a step that fails leaves the old resources working, and the next run finishes" {
+  Peers.resources = built(shop())
+  if each(true, false) { Peers.rejected.add("web") } else { Peers.failing.add("web") }
+  with_cloud(() => {
+    file = shop().replace("pg16", "pg17").replace("100", "200")
+    result = run_on("apply", file)
+    expect result.exit_code == 3 and not result.stdout.contains("Addresses")
+    expect result.stderr.contains("create machine web: failed: o")
+    expect result.stderr.ends_with("applier: 1 step failed, and 3 had to be skipped\n")
+    expect names() == ["data", "db", "db", "front", "lan", "web"]
+
+    Peers.rejected.clear()
+    Peers.failing.clear()
+    expect run_on("apply", file).exit_code == 0 and names() == shop_names
   })
 }

@@ -1,6 +1,7 @@
 // The text that the user reads.
 import printf
 import ./config { Difference }
+import ./inventory { Resource }
 import ./plan { Plan, Refusal, Step }
 
 pub fn of_plan(plan: Plan) -> Text {
@@ -10,20 +11,20 @@ pub fn of_plan(plan: Plan) -> Text {
       :keep(_) => continue
       :create(declared) if step.differences.is_empty() => {
         created += 1
-        lines.push("+ create {declared.kind().name} {step.name}")
+        lines.push("+ {of_step(step)}")
         for setting in declared.settings() { lines.push("    {setting}") }
       }
       :create(declared) => {
         replaced += 1
         lines.push("* replace {declared.kind().name} {step.name}")
       }
-      :update(resource, _) => {
+      :update(_, _) => {
         updated += 1
-        lines.push("~ update {resource.label()}")
+        lines.push("~ {of_step(step)}")
       }
-      :delete(resource) => {
+      :delete(_) => {
         deleted += 1
-        lines.push("- delete {resource.label()}")
+        lines.push("- {of_step(step)}")
       }
     }
 
@@ -42,6 +43,15 @@ pub fn of_plan(plan: Plan) -> Text {
   printable(lines)
 }
 
+pub fn of_step(step: Step) -> Text {
+  match step.action {
+    :keep(resource) => "keep {resource.label()}"
+    :create(declared) => "create {declared.kind().name} {step.name}"
+    :update(resource, _) => "update {resource.label()}"
+    :delete(resource) => "delete {resource.label()}"
+  }
+}
+
 fn of_difference(difference: Difference) -> Text {
   "{difference.property}: {difference.from} -> {difference.to}"
 }
@@ -57,6 +67,11 @@ pub fn of_refusal(refusal: Refusal) -> Text {
       "{resource.label()} would be deleted, but {user.label()} refers to it from outside the stack"
     :cycle(resources) => "these would be deleted, but refer to each other: {resources.map(each => each.label()).join(", ")}"
   }
+}
+
+pub fn of_addresses(built: Map<Text, Resource>) -> Text {
+  lines = built.keys().sorted().map(name => "  {name} = {built[name].address}")
+  printable(["Addresses:"] + lines)
 }
 
 // The provider's text can't add a line or steer the terminal.

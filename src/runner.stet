@@ -1,0 +1,130 @@
+// Carries out a plan: starts every step that's ready, polls, and starts those that this frees.
+import system
+import tasks
+import uuid
+import ./inventory { Resource, resolve }
+import ./plan { Plan }
+import ./provider { CallFailed, Create, Delete, Provider, Request, Update }
+import ./report
+import ./schedule { Schedule }
+
+// This limits HTTP calls. Any number of operations may be running.
+const max_calls = 16
+
+// Polls start out quick, and slow down while nothing finishes.
+const first_delay = 100ms
+const max_delay = 2s
+
+pub data StepsFailed { failed: Int, skipped: Int }
+
+type Runner {
+  cloud: read Provider,
+  stack: Str,
+  schedule: Schedule,
+  // The resource that stands for each name so far.
+  known: Map<Text, Resource>,
+  // The step that each running operation belongs to, by the operation's id.
+  running: Map<Text, Size> = Map(),
+}
+
+// A failed step stops only the steps that depend on it. A call that fails stops the whole run.
+pub fn carry_out(cloud: Provider, stack: Str, plan: Plan) {
+  var known = Map<Text, Resource>()
+  for step in plan.steps {
+    if step.action is :keep(resource) | :update(resource, _) { known[step.name] = resource }
+  }
+
+  var runner = Runner { cloud, stack, schedule: Schedule(plan.steps), known }, delay = first_delay
+  runner.start_ready()
+  while not runner.running.is_empty() {
+    _ = tasks.sleep(delay)
+    if runner.poll() {
+      runner.start_ready()
+      delay = first_delay
+    } else {
+      delay = min(delay * 2, max_delay)
+    }
+  }
+
+  failed = runner.schedule.count(:failed)
+  if failed > 0 {
+    fail StepsFailed { failed, skipped: runner.schedule.count(:waiting) }
+  }
+}
+
+data Launch { id: Text, step: Size, request: Request }
+
+fn Runner.start_ready(edit self) {
+  launches = @schedule.start_ready().map(step => {
+    Launch { id: "{uuid.v4(Random.bytes(16))}", step, request: @request_for(step) }
+  })
+
+  for batch in launches.chunks(max_calls) { @launch(batch) }
+}
+
+fn Runner.request_for(self, at: Size) -> Request {
+  step = @schedule.steps[at]
+  match step.action {
+    :keep(_) => panic("a kept resource needs no operation")
+    :create(declared) =>
+      :create(Create { stack: @stack, name: step.name, config: resolve(declared, @known) })
+    :update(resource, declared) => :update(Update {
+      stack: @stack,
+      name: step.name,
+      resource: resource.id,
+      config: resolve(declared, @known),
+    })
+    :delete(resource) => :delete(Delete { stack: @stack, name: step.name, resource: resource.id })
+  }
+}
+
+fn Runner.launch(edit self, batch: [Launch]) {
+  rejections = tasks.map(batch, launch => @cloud.start(launch.id, launch.request))
+  for at, launch in batch {
+    if rejections[at] is some(reason) {
+      @fail_step(launch.step, reason)
+    } else {
+      @running[launch.id] = launch.step
+      progress("{report.of_step(@schedule.steps[launch.step])}: started")
+    }
+  }
+}
+
+// Returns whether any operation has ended. One call covers all that are still running.
+fn Runner.poll(edit self) -> Bool {
+  listed = Set.of(@cloud.running(@stack).map(operation => operation.id))
+  ids = @running.keys().filter(id => not listed.has(id))
+  operations = tasks.map(ids, max_tasks: max_calls, id => @cloud.operation(id))
+
+  running_before = @running.size
+  for at, id in ids {
+    step = @running[id]
+    match operations[at] else fail CallFailed { reason: "the provider has lost operation {id}" } {
+      :running => continue
+      :failed(reason) => @fail_step(step, reason.error)
+      :succeeded(success) => @complete_step(step, success.resource)
+    }
+
+    @running.swap_remove(id)
+  }
+
+  @running.size < running_before
+}
+
+fn Runner.complete_step(edit self, at: Size, created: Resource?) {
+  step = @schedule.steps[at]
+  if step.action is :create(_) {
+    @known[step.name] = created
+      else fail CallFailed { reason: "the provider didn't say what it created for {step.name}" }
+  }
+
+  progress("{report.of_step(step)}: done")
+  @schedule.finish(at, true)
+}
+
+fn Runner.fail_step(edit self, at: Size, reason: Str) {
+  progress("{report.of_step(@schedule.steps[at])}: failed: {reason}")
+  @schedule.finish(at, false)
+}
+
+fn progress(line: Str) { Log.line("{system.unquoted_line(line)}") }
