@@ -4,3 +4,4 @@ stet 55 sha384:26ddffcae810c9e652173bd82c143449b901fbec22662ef3d37be99e9c436ea6b
 limits src/main.stet
   may read args
   may connect to $PROVIDER_URL with PROVIDER_TOKEN
+  may edit $HOME/.local/state/applier, $XDG_STATE_HOME/applier

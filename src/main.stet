@@ -5,9 +5,11 @@
 import cli
 import io
 import system
+import ./journal
 import ./outcome
 import ./plan
 import ./provider
+import ./recovery
 import ./report
 import ./runner
 import ./stack { Stack }
@@ -36,12 +38,16 @@ fn run(command: Command) {
 
   declared = read_stack(file)
   cloud = provider.from_env() catch e { fail BadInput { reason: "{e}" } }
+  folder = journal.folder() catch e { fail BadInput { reason: "{e}" } }
+
+  requests = journal.open(folder, declared.name)
+  recovery.settle(cloud, declared.name, requests)
 
   changes = plan.make(declared, cloud.inventory())
   io.write_stdout(report.of_plan(changes))
   if command is :plan(_) { return }
 
-  runner.carry_out(cloud, declared.name, changes)
+  runner.carry_out(cloud, requests, declared.name, changes)
   io.write_stdout(report.of_addresses(outcome.confirm(declared, cloud.inventory())))
 }
 
@@ -59,6 +65,7 @@ fn main() -> u8 {
     return match failure {
       plan.Refusal(refusal) => stop(refused, "plan refused: {report.of_refusal(refusal)}")
       BadInput(e) => stop(bad_input, e.reason)
+      journal.InUse(e) => stop(unfinished, "another run is working on {e.stack}")
       provider.CallFailed(e) => stop(unfinished, e.reason)
       runner.StepsFailed(e) => stop(
         unfinished,

@@ -1,7 +1,8 @@
 // These tests run the real main against a fake provider, on a simulated network, disk and clock.
+import tasks
 import server/scenarios {
-  Behavior, CommandResult, Peers, peer_address, run_command, set_peer_behavior, start_command,
-  write_file,
+  Behavior, CommandResult, Peers, checkpoint, peer_address, run_command, set_peer_behavior,
+  set_peer, set_peer_deadline, start_command, wait, wait_for, write_file,
 }
 import ./fake_cloud { FakeCloud }
 import ./samples { built, data_disk, lan, protect, shop, stack_file }
@@ -11,7 +12,12 @@ with scenarios
 with Peers = FakeCloud {}
 
 fn with_cloud(story: fn()) {
-  settings: [Str] = ["PROVIDER_URL={peer_address("cloud")}", "PROVIDER_TOKEN=placeholder-token"]
+  settings: [Str] = [
+    "PROVIDER_URL={peer_address("cloud")}",
+    "PROVIDER_TOKEN=placeholder-token",
+    "XDG_STATE_HOME=state",
+  ]
+  set_peer_deadline("cloud", 60s)
   scenarios.run(main, autostart: false, settings: settings, story)
 }
 
@@ -180,5 +186,114 @@ test "a step that fails leaves the old resources working, and the next run finis
     Peers.rejected.clear()
     Peers.failing.clear()
     expect run_on("apply", file).exit_code == 0 and names() == shop_names
+  })
+}
+
+// ## Crashes and other runs
+
+// Starts an apply, and kills it as soon as `has_come` is true.
+fn kill_apply(file: Str, has_come: fn() -> Bool) {
+  write_file("shop.json", file)
+  process = start_command("apply shop.json")
+  wait_for(1m, has_come)
+  process.signal(:kill)
+  expect process.wait_for_exit(1s) == 137
+}
+
+test "an operation that's running is picked up, even from another machine" {
+  with_cloud(() => {
+    kill_apply(shop(), () => Peers.jobs.size == 2)
+    result = run_on(each("apply", "XDG_STATE_HOME=elsewhere apply"), shop())
+    expect result.exit_code == 0 and result.stderr.starts_with("picking up the operation on data\n")
+    expect result.stdout.contains("Plan: 3 to create") and Peers.jobs.size == 5
+  })
+}
+
+// The request is held up for almost as long as the provider allows.
+fn kill_with_request_on_its_way(file: Str) {
+  set_peer_behavior("cloud", Behavior { path: "/operations/", response: :slow(59s) })
+  since = checkpoint()
+  kill_apply(file, () => not since.outgoing_calls("PUT").is_empty())
+  set_peer_behavior("cloud", Behavior { path: "/operations/" })
+  expect Peers.jobs.is_empty()
+}
+
+test "a create that arrives after the crash isn't repeated" {
+  with_cloud(() => {
+    kill_with_request_on_its_way(shop())
+    if each(false, true) { write_file("state/applier/shop.json", "damaged") }
+    result = run_on("apply", shop())
+    expect result.exit_code == 0 and result.stderr.starts_with("waiting ")
+    wait(2m)
+    expect run_on("plan", shop()) == CommandResult { stdout: "No changes.\n" }
+    expect Peers.jobs.size == 5
+  })
+}
+
+test "a request that never arrived isn't sent again ahead of a refusal" {
+  Peers.resources = built(shop())
+  with_cloud(() => {
+    smaller = shop().replace("100", "50")
+    set_peer_behavior("cloud", Behavior { path: "/operations/", response: :drop })
+    result = run_on("apply", smaller)
+    expect result.exit_code == 3 and result.stderr.contains("can't tell whether")
+
+    set_peer_behavior("cloud", Behavior { path: "/operations/" })
+    expect run_on("apply", protect(smaller)).exit_code == 1 and Peers.jobs.is_empty()
+  })
+}
+
+test "whatever fails while a stack is built, each resource is created once" {
+  set_time_limit(120s)
+  with_cloud(() => {
+    write_file("shop.json", shop())
+    _ = simulate(() => run_command("apply shop.json"))
+    expect run_on("apply", shop()).exit_code == 0
+    expect names() == shop_names and Peers.made == 5
+  })
+}
+
+test "whatever fails during a replacement, the next run finishes it or takes it back" {
+  set_time_limit(120s)
+  Peers.resources = built(protect(shop()))
+  with_cloud(() => {
+    changed = protect(shop()).replace("pg16", "pg17").replace("100", "200")
+    write_file("shop.json", changed)
+    _ = simulate(() => run_command("apply shop.json"))
+    expect run_on("apply", each(changed, changed.replace("pg17", "pg16"))).exit_code == 0
+    expect names() == shop_names and Peers.resources.any(each => each.id == "data-1")
+  })
+}
+
+// `simulate` lets late requests arrive before it returns. Here the next run starts at once.
+test "runs that follow each other against a flaky provider build the stack once" (
+  lifetimes: [u8; 4],
+) {
+  set_time_limit(120s)
+  with_cloud(() => {
+    write_file("shop.json", shop())
+    set_peer("cloud", :flaky(40))
+    for lifetime in lifetimes {
+      process = start_command("apply shop.json")
+      if process.wait_for_exit(300ms * Int(lifetime)) is none {
+        process.signal(:kill)
+        _ = process.wait_for_exit(1s)
+      }
+    }
+
+    set_peer("cloud", :ok)
+    expect run_command("apply shop.json").exit_code == 0
+    wait(2m)
+    expect run_command("plan shop.json").stdout == "No changes.\n" and Peers.made == 5
+  })
+}
+
+test "of two runs at once, one builds the stack and the other is turned away" {
+  with_cloud(() => {
+    write_file("shop.json", shop())
+    results = simulate(only: [], () => tasks.map_index(2, _ => run_command("apply shop.json")))
+    expect results.map(result => result.exit_code).sorted() == [0, 3]
+    expect results.any(result => result.stderr == "applier: another run is working on shop\n")
+    expect names() == shop_names
   })
 }

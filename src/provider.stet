@@ -11,6 +11,9 @@ pub type Provider { api: web.Client }
 // A call failed, even after retries, or its answer made no sense.
 pub data CallFailed { reason: Text }
 
+// A request takes effect within this time of being sent, or never.
+pub const arrival_limit = 60s
+
 const retry = web.Retry {
   max_attempts: 6,
   statuses: [429, 500, 502, 503, 504],

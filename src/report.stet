@@ -1,8 +1,12 @@
 // The text that the user reads.
 import printf
+import system
 import ./config { Difference }
 import ./inventory { Resource }
 import ./plan { Plan, Refusal, Step }
+
+// Progress goes to standard error, which leaves standard output for the plan and the addresses.
+pub fn progress(line: Str) { Log.line("{system.unquoted_line(line)}") }
 
 pub fn of_plan(plan: Plan) -> Text {
   var lines = List<Text>(), created = 0, updated = 0, replaced = 0, deleted = 0

@@ -1,24 +1,22 @@
 // Carries out a plan: starts every step that's ready, polls, and starts those that this frees.
-import system
 import tasks
 import uuid
 import ./inventory { Resource, resolve }
+import ./journal { Journal }
 import ./plan { Plan }
+import ./polling { Pace }
 import ./provider { CallFailed, Create, Delete, Provider, Request, Update }
-import ./report
+import ./report { progress }
 import ./schedule { Schedule }
 
 // This limits HTTP calls. Any number of operations may be running.
 const max_calls = 16
 
-// Polls start out quick, and slow down while nothing finishes.
-const first_delay = 100ms
-const max_delay = 2s
-
 pub data StepsFailed { failed: Int, skipped: Int }
 
 type Runner {
   cloud: read Provider,
+  journal: read Journal,
   stack: Str,
   schedule: Schedule,
   // The resource that stands for each name so far.
@@ -28,21 +26,20 @@ type Runner {
 }
 
 // A failed step stops only the steps that depend on it. A call that fails stops the whole run.
-pub fn carry_out(cloud: Provider, stack: Str, plan: Plan) {
+pub fn carry_out(cloud: Provider, journal: Journal, stack: Str, plan: Plan) {
   var known = Map<Text, Resource>()
   for step in plan.steps {
     if step.action is :keep(resource) | :update(resource, _) { known[step.name] = resource }
   }
 
-  var runner = Runner { cloud, stack, schedule: Schedule(plan.steps), known }, delay = first_delay
+  var runner = Runner { cloud, journal, stack, schedule: Schedule(plan.steps), known }
+  var pace = Pace()
   runner.start_ready()
   while not runner.running.is_empty() {
-    _ = tasks.sleep(delay)
+    pace.wait()
     if runner.poll() {
       runner.start_ready()
-      delay = first_delay
-    } else {
-      delay = min(delay * 2, max_delay)
+      pace = Pace()
     }
   }
 
@@ -79,7 +76,10 @@ fn Runner.request_for(self, at: Size) -> Request {
 }
 
 fn Runner.launch(edit self, batch: [Launch]) {
+  @journal.record(batch.map(launch => launch.id))
   rejections = tasks.map(batch, launch => @cloud.start(launch.id, launch.request))
+  @journal.clear()
+
   for at, launch in batch {
     if rejections[at] is some(reason) {
       @fail_step(launch.step, reason)
@@ -126,5 +126,3 @@ fn Runner.fail_step(edit self, at: Size, reason: Str) {
   progress("{report.of_step(@schedule.steps[at])}: failed: {reason}")
   @schedule.finish(at, false)
 }
-
-fn progress(line: Str) { Log.line("{system.unquoted_line(line)}") }
