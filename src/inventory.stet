@@ -9,7 +9,11 @@ pub fn Resource.is_in(self, stack: Str) -> Bool { @stack is some(own) and own ==
 pub fn Resource.label(self) -> Text { "{@config.kind().name} {@name} ({@id})" }
 
 // A handle is an id or an address. `resources` has the oldest first.
-pub type Inventory { pub readonly resources: List<Resource>, positions: Map<Text, Size> }
+pub type Inventory {
+  pub readonly resources: List<Resource>,
+  positions: Map<Text, Size>,
+  referenced: Set<Text>,
+}
 
 pub data RepeatedHandle { handle: Text }
 
@@ -23,7 +27,26 @@ pub fn Inventory.new(take resources: List<Resource>) -> Inventory {
     }
   }
 
-  Inventory { resources, positions }
+  referenced = referenced_by(resources)
+  Inventory { resources, positions, referenced }
+}
+
+fn referenced_by(resources: [Resource]) -> Set<Text> {
+  var handles = Set<Text>()
+  for resource in resources {
+    for link in resource.config.links() { handles.add(link.target) }
+  }
+
+  handles
+}
+
+pub type Clearance = clear | gone | protected | in_use
+
+// Whether the resource with this id may be deleted now.
+pub fn Inventory.clearance(self, id: Str) -> Clearance {
+  resource = @resources[@positions.get(id) else return :gone]
+  if resource.config.is_protected() { return :protected }
+  if @referenced.has(resource.id) or @referenced.has(resource.address) { :in_use } else { :clear }
 }
 
 // For each resource, the positions of those that refer to it. A link may lead nowhere, if someone

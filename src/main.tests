@@ -5,6 +5,7 @@ import server/scenarios {
   set_peer, set_peer_deadline, start_command, wait, wait_for, write_file,
 }
 import ./fake_cloud { FakeCloud }
+import ./inventory { Resource }
 import ./samples { built, data_disk, lan, protect, shop, stack_file }
 
 with scenarios
@@ -295,5 +296,56 @@ test "of two runs at once, one builds the stack and the other is turned away" {
     expect results.map(result => result.exit_code).sorted() == [0, 3]
     expect results.any(result => result.stderr == "applier: another run is working on shop\n")
     expect names() == shop_names
+  })
+}
+
+// Changes the provider's resources while an apply is on its first operation.
+fn apply_with_meddling(file: Str, meddle: fn()) -> Text {
+  write_file("shop.json", file)
+  process = start_command("apply shop.json")
+  wait_for(1m, () => not Peers.jobs.is_empty())
+  meddle()
+  expect process.wait_for_exit(5m) == 3
+  process.stderr()
+}
+
+test "a resource that an outsider starts to use during the run isn't deleted" {
+  Peers.resources = built(shop())
+  with_cloud(() => {
+    outsider = Resource { ..Peers.resources[4], id: "x", address: "x.example", stack: none }
+    log = apply_with_meddling(shop().replace("v1", "v2"), () => Peers.resources.push(outsider))
+    expect log.contains("delete machine web (web-1): failed: another resource refers to it")
+  })
+}
+
+test "a disk that's protected during the run isn't deleted" {
+  Peers.resources = built(shop())
+  with_cloud(() => {
+    log = apply_with_meddling(shop().replace("100", "50"), () => {
+      Peers.resources[1] = built(protect(shop()))[1]
+    })
+
+    expect log.contains("delete disk data (data-1): failed: it has been protected")
+  })
+}
+
+test "a resource that's deleted during the run is reported, and the next run finishes" {
+  Peers.resources = built(shop())
+  with_cloud(() => {
+    file = shop().replace("443", "80")
+    log = apply_with_meddling(file, () => Peers.resources.retain(each => each.id != "front-1"))
+    expect log.contains("(front-1): failed: something else has deleted it")
+    expect run_on("apply", file).exit_code == 0 and names() == shop_names
+  })
+}
+
+test "a copy that another machine makes during the run is reported, and the next run removes it" {
+  Peers.resources = built(shop())
+  with_cloud(() => {
+    file = shop().replace("small", "tiny")
+    twin = Resource { ..Peers.resources[4], id: "x", address: "x.example" }
+    expect apply_with_meddling(file, () => Peers.resources.push(twin))
+      .contains("front isn't as declared")
+    expect run_on("apply", file).exit_code == 0 and names() == shop_names
   })
 }

@@ -1,7 +1,7 @@
 // Carries out a plan: starts every step that's ready, polls, and starts those that this frees.
 import tasks
 import uuid
-import ./inventory { Resource, resolve }
+import ./inventory { Clearance, Resource, resolve }
 import ./journal { Journal }
 import ./plan { Plan }
 import ./polling { Pace }
@@ -52,11 +52,37 @@ pub fn carry_out(cloud: Provider, journal: Journal, stack: Str, plan: Plan) {
 data Launch { id: Text, step: Size, request: Request }
 
 fn Runner.start_ready(edit self) {
-  launches = @schedule.start_ready().map(step => {
+  ready = @schedule.start_ready()
+  has_deletion = ready.any(step => @schedule.steps[step].action is :delete(_))
+  cleared = if has_deletion { @recheck_deletions(ready) } else { ready }
+  launches = cleared.map(step => {
     Launch { id: "{uuid.v4(Random.bytes(16))}", step, request: @request_for(step) }
   })
 
   for batch in launches.chunks(max_calls) { @launch(batch) }
+}
+
+// A deletion may come long after the plan was made, and meanwhile someone may have begun to use the
+// resource, or protected it. Returns the steps that can go ahead, and fails the others.
+fn Runner.recheck_deletions(edit self, steps: [Size]) -> List<Size> {
+  inventory = @cloud.inventory()
+  var cleared = List<Size>()
+  for step in steps {
+    clearance: Clearance = if @schedule.steps[step].action is :delete(resource) {
+      inventory.clearance(resource.id)
+    } else {
+      :clear
+    }
+
+    match clearance {
+      :clear => cleared.push(step)
+      :gone => @fail_step(step, "something else has deleted it")
+      :protected => @fail_step(step, "it has been protected since the plan was made")
+      :in_use => @fail_step(step, "another resource refers to it")
+    }
+  }
+
+  cleared
 }
 
 fn Runner.request_for(self, at: Size) -> Request {
