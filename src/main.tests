@@ -6,6 +6,7 @@ import server/scenarios {
 }
 import ./fake_cloud { FakeCloud }
 import ./inventory { Resource }
+import ./model { Design, Edit, Slot }
 import ./samples { built, data_disk, lan, protect, shop, stack_file }
 
 with scenarios
@@ -347,5 +348,52 @@ test "a copy that another machine makes during the run is reported, and the next
     expect apply_with_meddling(file, () => Peers.resources.push(twin))
       .contains("front isn't as declared")
     expect run_on("apply", file).exit_code == 0 and names() == shop_names
+  })
+}
+
+// ## Generated stacks
+
+test "a change replaces just what the model says" (first: Design, edits: [Edit; 3]) {
+  with_cloud(() => {
+    var design = first
+    expect run_on("apply", design.file()).exit_code == 0
+    for change in edits {
+      var next = design
+      next.change(change)
+      (before, operations) = (copy Peers.resources, Peers.jobs.size)
+      exit_code = run_on("apply", next.file()).exit_code
+      if model.survivors(design, next) is some(expected) {
+        kept = Peers.resources.filter(each => before.any(earlier => earlier.id == each.id))
+        expect exit_code == 0 and names() == next.names()
+        expect kept.map(each => each.name).sorted() == expected
+        design = next
+      } else {
+        expect exit_code == 1 and Peers.jobs.size == operations
+      }
+    }
+  })
+}
+
+// The fake checks every operation on the way for harm.
+test "after any half-finished changes, a stack can still be built or deleted" (
+  first: Design,
+  attempts: [([Edit; 2], Slot); 3],
+  is_deleted: Bool,
+) {
+  with_cloud(() => {
+    var design = first
+    for (edits, failing) in attempts {
+      for change in edits { design.change(change) }
+      for edit draft in design.drafts {
+        if draft.sort is :disk { draft.free = false }  // A refusal would leave nothing to finish.
+      }
+
+      expect run_on("apply", design.file()).exit_code is 0 | 3
+      Peers.failing = Set.of(["s{failing}"])
+    }
+
+    Peers.failing.clear()
+    expect run_on("apply", if is_deleted { stack_file([]) } else { design.file() }).exit_code == 0
+    expect names() == if is_deleted { [] } else { design.names() }
   })
 }
