@@ -42,7 +42,23 @@ pub type Need = id_of(Kind) | address
 
 pub data Link { target: Text, need: Need }
 
+pub spec fn Config.refers_to(self, handle: Text) -> Bool {
+  match self {
+    :network(_) => false
+    :disk(disk) => disk.network == handle
+    :machine(machine) =>
+      machine.network == handle or machine.disks.has(handle) or machine.peers.has(handle)
+    :load_balancer(balancer) => balancer.network == handle or balancer.backends.has(handle)
+  }
+}
+
 pub fn Config.links(self) -> List<Link> {
+  claim every handle: Text {
+    if @refers_to(handle) {
+      any link in result { link.target == handle }
+    }
+  }
+
   match self {
     :network(_) => []
     :disk(disk) => [network_link(disk.network)]

@@ -14,6 +14,16 @@ pub type Inventory {
   positions: Map<Text, Size>,
   referenced: Set<Text>,
 }
+  claim covers(@referenced, @resources)
+  claim every at, resource in @resources { @positions.get(resource.id) == at }
+
+spec fn covers(handles: Set<Text>, resources: [Resource]) -> Bool {
+  every resource in resources {
+    every handle: Text {
+      if resource.config.refers_to(handle) { handles.has(handle) }
+    }
+  }
+}
 
 pub data RepeatedHandle { handle: Text }
 
@@ -32,6 +42,8 @@ pub fn Inventory.new(take resources: List<Resource>) -> Inventory {
 }
 
 fn referenced_by(resources: [Resource]) -> Set<Text> {
+  claim covers(result, resources)
+
   var handles = Set<Text>()
   for resource in resources {
     for link in resource.config.links() { handles.add(link.target) }
@@ -42,8 +54,20 @@ fn referenced_by(resources: [Resource]) -> Set<Text> {
 
 pub type Clearance = clear | gone | protected | in_use
 
+pub spec fn Inventory.is_safe_to_delete(self, id: Str) -> Bool {
+  every resource in @resources {
+    if resource.id == id {
+      not (resource.config is :disk(disk) and disk.protected) and every other in @resources {
+        not other.config.refers_to(resource.id) and not other.config.refers_to(resource.address)
+      }
+    }
+  }
+}
+
 // Whether the resource with this id may be deleted now.
 pub fn Inventory.clearance(self, id: Str) -> Clearance {
+  claim if result is :clear { @is_safe_to_delete(id) }
+
   resource = @resources[@positions.get(id) else return :gone]
   if resource.config.is_protected() { return :protected }
   if @referenced.has(resource.id) or @referenced.has(resource.address) { :in_use } else { :clear }
@@ -62,12 +86,15 @@ pub fn Inventory.referrers(self) -> List<List<Size>> {
   found
 }
 
-// The positions of a stack's resources under each name. There are several while a replacement is
-// under way.
-pub fn Inventory.by_name(self, stack: Str) -> Map<Text, List<Size>> {
-  var found = Map<Text, List<Size>>()
-  for at, resource in @resources {
-    if resource.is_in(stack) { found.get_or_insert(resource.name, []).push(at) }
+// A stack's resources under each name. There are several while a replacement is under way.
+pub fn Inventory.by_name(self, stack: Str) -> Map<Text, List<Resource>> {
+  claim every _, named in result {
+    every resource in named { resource.is_in(stack) }
+  }
+
+  var found = Map<Text, List<Resource>>()
+  for resource in @resources {
+    if resource.is_in(stack) { found.get_or_insert(resource.name, []).push(resource) }
   }
 
   found

@@ -32,6 +32,15 @@ fn read_stack(file: cli.File) -> Stack {
 }
 
 fn run(command: Command) {
+  // Nothing is changed unless there's a plan that wasn't refused, and it has been printed.
+  claim before provider.Provider.start(_, _, _) {
+    plan.make returned _
+      and any report.of_plan(_) returned text { io.write_stdout(text) returned _ }
+  }
+
+  claim if command is :plan(_) { provider.Provider.start never called }
+  claim if succeeds and command is :apply(_) { outcome.confirm returned _ }
+
   file = match command {
     :plan(file) | :apply(file) => file
   }

@@ -8,8 +8,19 @@ pub data Mismatch { name: Text }
 // Returns the resource for each declared name. Fails unless each exists exactly once, as it's
 // declared, and the stack has nothing else.
 pub fn confirm(stack: Stack, inventory: Inventory) -> Map<Text, Resource> {
+  claim if succeeds {
+    every name, _ in stack.resources {
+      inventory.resources.count(each => each.stack == stack.name and each.name == name) == 1
+    }
+  }
+
   var found = Map<Text, Resource>()
-  for resource in inventory.resources {
+  for at, resource in inventory.resources {
+    invariant every name: Text {
+      inventory.resources[..at].count(each => each.stack == stack.name and each.name == name)
+        == if found.has(name) { 1 } else { 0 }
+    }
+
     if not resource.is_in(stack.name) { continue }
     if found.has(resource.name) or not stack.resources.has(resource.name) {
       fail Mismatch { name: resource.name }

@@ -31,7 +31,23 @@ pub type Refusal =
   | used_outside(Resource, user: Resource)
   | cycle(List<Resource>)
 
+// What a step may do to an existing resource, in the words of the rules.
+spec fn is_allowed(action: Action, stack: Stack) -> Bool {
+  match action {
+    :keep(_) | :create(_) => true
+    :update(resource, _) => resource.stack == stack.name
+    :delete(resource) => resource.stack == stack.name
+      and not (resource.config is :disk(disk)
+        and (disk.protected
+          or (stack.resources.get(resource.name) is some(:disk(declared)) and declared.protected)))
+  }
+}
+
 pub fn make(stack: Stack, inventory: Inventory) -> Plan {
+  claim if succeeds {
+    every step in result.steps { is_allowed(step.action, stack) }
+  }
+
   var steps = declared_steps(stack, inventory)
   steps.append(deletions(stack, inventory, steps))
   Plan { steps }
@@ -40,11 +56,15 @@ pub fn make(stack: Stack, inventory: Inventory) -> Plan {
 // One step for each declared resource. A replacement spreads here: a resource that's to be created
 // isn't in `kept`, so every property that refers to it differs from what exists.
 fn declared_steps(stack: Stack, inventory: Inventory) -> List<Step> {
+  claim every step in result { is_allowed(step.action, stack) }
+
   existing = inventory.by_name(stack.name)
   var steps = List<Step>(), positions = Map<Text, Size>(), kept = Map<Text, Resource>()
   for name, declared in stack.resources {
+    invariant every done in steps { is_allowed(done.action, stack) }
+
     wanted = resolve(declared, kept)
-    candidates = (existing.get(name) else []).map(at => inventory.resources[at])
+    candidates = existing.get(name) else []
     var step = Step { name, action: :create(declared) }
     if best_fit(candidates, wanted) is some(resource) {
       step.differences = resource.config.differences(wanted)
@@ -73,7 +93,7 @@ fn declared_steps(stack: Stack, inventory: Inventory) -> List<Step> {
 // Of those that fit, a protected one is best, and then the oldest, which is likeliest to hold data.
 fn best_fit(candidates: [Resource], wanted: Config) -> Resource? {
   claim (result is none) == not candidates.any(each => each.config.can_become(wanted))
-  claim if result is some(chosen) { chosen.config.can_become(wanted) }
+  claim if result is some(chosen) { candidates.has(chosen) and chosen.config.can_become(wanted) }
 
   fitting = candidates.filter(each => each.config.can_become(wanted))
   fitting.first_where(each => each.config.is_protected()) else fitting.first()
@@ -82,6 +102,10 @@ fn best_fit(candidates: [Resource], wanted: Config) -> Resource? {
 // The steps that delete what `earlier` leaves over. Each waits for its replacement, and for every
 // resource that refers to it to be updated or deleted.
 fn deletions(stack: Stack, inventory: Inventory, earlier: [Step]) -> List<Step> {
+  claim if succeeds {
+    every step in result { is_allowed(step.action, stack) }
+  }
+
   var step_by_name = Map<Text, Size>(), step_by_id = Map<Text, Size>()
   for at, step in earlier {
     step_by_name[step.name] = at
@@ -91,12 +115,19 @@ fn deletions(stack: Stack, inventory: Inventory, earlier: [Step]) -> List<Step> 
   referrers = inventory.referrers()
   var leftovers = List<Int>()
   for at, resource in inventory.resources {
+    invariant every found in leftovers {
+      0 <= found < at and inventory.resources[found].is_in(stack.name)
+    }
+
     if resource.is_in(stack.name) and not step_by_id.has(resource.id) { leftovers.push(at) }
   }
 
   var steps = List<Step>()
   for at in referrers_first(leftovers, referrers, inventory) {
+    invariant every done in steps { is_allowed(done.action, stack) }
+
     resource = inventory.resources[at]
+    prove resource.is_in(stack.name)
     var after = List<Size>()
     if step_by_name.get(resource.name) is some(replacement) { after.push(replacement) }
     if is_protected(resource, stack) {
@@ -112,6 +143,7 @@ fn deletions(stack: Stack, inventory: Inventory, earlier: [Step]) -> List<Step> 
       after.push(step_by_id[user.id])
     }
 
+    prove is_allowed(:delete(resource), stack)
     step_by_id[resource.id] = earlier.size + steps.size
     steps.push(Step { name: resource.name, action: :delete(resource), after })
   }
@@ -126,17 +158,22 @@ fn is_protected(resource: Resource, stack: Stack) -> Bool {
   resource.config.is_protected() or (resource.config is :disk(_) and is_declared_so)
 }
 
+// Orders `leftovers`, which are positions in the inventory, so that each comes after its referrers.
 fn referrers_first(leftovers: [Int], referrers: [List<Size>], inventory: Inventory) -> List<Int> {
-  is_leftover = Set.of(leftovers)
-  var edges = List<(Int, Int)>()
-  for at in leftovers {
+  claim if succeeds {
+    every at in result { leftovers.has(at) }
+  }
+
+  var nodes = Map<Int, Int>(), edges = List<(Int, Int)>()
+  for node, at in leftovers { nodes[at] = node }
+  for node, at in leftovers {
     for referrer in referrers[at] {
-      if is_leftover.has(referrer) { edges.push((at, referrer)) }
+      if nodes.get(referrer) is some(other) { edges.push((node, other)) }
     }
   }
 
-  match graph.dependency_order(leftovers, edges) {
-    :sorted(order) => order
-    :cycle(cycle) => fail Refusal.cycle(cycle.map(at => inventory.resources[at]))
+  match graph.dependency_order(nodes.values(), edges) {
+    :sorted(order) => order.map(node => leftovers[node])
+    :cycle(cycle) => fail Refusal.cycle(cycle.map(node => inventory.resources[leftovers[node]]))
   }
 }
