@@ -38,6 +38,8 @@ fn run(command: Command) {
       and any report.of_plan(_) returned text { io.write_stdout(text) returned _ }
   }
 
+  claim never uses network except [provider.Provider.start, provider.Provider.get]
+  claim never uses provider.Provider.start except [runner.Runner.start_ready]
   claim if command is :plan(_) { provider.Provider.start never called }
   claim if succeeds and command is :apply(_) { outcome.confirm returned _ }
 

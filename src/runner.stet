@@ -1,7 +1,7 @@
 // Carries out a plan: starts every step that's ready, polls, and starts those that this frees.
 import tasks
 import uuid
-import ./inventory { Clearance, Resource, resolve }
+import ./inventory { Inventory, Resource, resolve }
 import ./journal { Journal }
 import ./plan { Plan }
 import ./polling { Pace }
@@ -52,37 +52,42 @@ pub fn carry_out(cloud: Provider, journal: Journal, stack: Str, plan: Plan) {
 data Launch { id: Text, step: Size, request: Request }
 
 fn Runner.start_ready(edit self) {
-  ready = @schedule.start_ready()
-  has_deletion = ready.any(step => @schedule.steps[step].action is :delete(_))
-  cleared = if has_deletion { @recheck_deletions(ready) } else { ready }
-  launches = cleared.map(step => {
-    Launch { id: "{uuid.v4(Random.bytes(16))}", step, request: @request_for(step) }
-  })
-
-  for batch in launches.chunks(max_calls) { @launch(batch) }
-}
-
-// A deletion may come long after the plan was made, and meanwhile someone may have begun to use the
-// resource, or protected it. Returns the steps that can go ahead, and fails the others.
-fn Runner.recheck_deletions(edit self, steps: [Size]) -> List<Size> {
-  inventory = @cloud.inventory()
-  var cleared = List<Size>()
-  for step in steps {
-    clearance: Clearance = if @schedule.steps[step].action is :delete(resource) {
-      inventory.clearance(resource.id)
-    } else {
-      :clear
-    }
-
-    match clearance {
-      :clear => cleared.push(step)
-      :gone => @fail_step(step, "something else has deleted it")
-      :protected => @fail_step(step, "it has been protected since the plan was made")
-      :in_use => @fail_step(step, "another resource refers to it")
+  claim before Provider.start(_, _, request) {
+    if request is :delete(_) {
+      last Provider.inventory returned latest and is_safe(request, latest)
     }
   }
 
-  cleared
+  launches = @schedule.start_ready().map(step => {
+    Launch { id: "{uuid.v4(Random.bytes(16))}", step, request: @request_for(step) }
+  })
+
+  if not launches.any(launch => launch.request is :delete(_)) { return @launch_all(launches) }
+
+  // A deletion may come long after the plan was made, and meanwhile someone may have begun to use
+  // the resource, or protected it.
+  inventory = @cloud.inventory()
+  for launch in launches {
+    if obstacle(launch.request, inventory) is some(reason) { @fail_step(launch.step, reason) }
+  }
+
+  @launch_all(launches.filter(launch => obstacle(launch.request, inventory) is none))
+}
+
+spec fn is_safe(request: Request, inventory: Inventory) -> Bool {
+  if request is :delete(delete) { inventory.is_safe_to_delete(delete.resource) } else { true }
+}
+
+fn obstacle(request: Request, inventory: Inventory) -> Text? {
+  claim if result is none { is_safe(request, inventory) }
+
+  :delete(delete) = request else return none
+  match inventory.clearance(delete.resource) {
+    :clear => none
+    :gone => "something else has deleted it"
+    :protected => "it has been protected since the plan was made"
+    :in_use => "another resource refers to it"
+  }
 }
 
 fn Runner.request_for(self, at: Size) -> Request {
@@ -101,7 +106,20 @@ fn Runner.request_for(self, at: Size) -> Request {
   }
 }
 
+fn Runner.launch_all(edit self, launches: [Launch]) {
+  claim before Provider.start(_, _, request) {
+    any launch in launches { identical(launch.request, request) }
+  }
+
+  for batch in launches.chunks(max_calls) { @launch(batch) }
+}
+
 fn Runner.launch(edit self, batch: [Launch]) {
+  // A request is sent only while its id is in the journal.
+  claim before Provider.start(_, id, _) {
+    any Journal.record(_, ids) returned _ { ids.has(id) } and Journal.clear never called
+  }
+
   @journal.record(batch.map(launch => launch.id))
   rejections = tasks.map(batch, launch => @cloud.start(launch.id, launch.request))
   @journal.clear()
