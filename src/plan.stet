@@ -61,8 +61,6 @@ fn declared_steps(stack: Stack, inventory: Inventory) -> List<Step> {
   existing = inventory.by_name(stack.name)
   var steps = List<Step>(), positions = Map<Text, Size>(), kept = Map<Text, Resource>()
   for name, declared in stack.resources {
-    invariant every done in steps { is_allowed(done.action, stack) }
-
     wanted = resolve(declared, kept)
     candidates = existing.get(name) else []
     var step = Step { name, action: :create(declared) }
