@@ -12,3 +12,15 @@
 4. A resource is replaced only if it can't be altered in place, and a replacement spreads no further than it has to.
 5. Nothing is changed that wasn't in the plan printed beforehand, and nothing outside my stack is changed at all.
 6. An operation starts only after those that it depends on have succeeded, and independent ones run together.
+
+## Other rules
+- A plan is also refused if it would delete something that's used from outside the stack, or resources that were made to refer to each other by hand.
+- A disk is protected if either the file or the provider says so.
+- If a name has several resources that fit, a protected one is kept, or else the oldest, and the rest are deleted. If one of the rest is protected, the plan is refused until someone removes that copy or its protection.
+- A failed operation isn't tried again in the same run. What depends on it is skipped, and the rest goes on. Nothing is rolled back.
+- If the provider still doesn't answer after the retries, the run stops at once, and leaves its operations for the next.
+- An operation is polled for as long as it takes, at least every 2 seconds. There's no limit on how many run at once, but at most 16 calls are open.
+- Both commands first wait for the stack's running operations. If a request of an earlier run is unaccounted for, they wait 60 seconds before that.
+- The journal and a lock for each stack name are in `$XDG_STATE_HOME/applier`, or else `~/.local/state/applier`. A second run on the same stack exits with 3.
+- Runs from different machines or users don't lock each other out, and may make a second copy of a resource. A run that sees one at its end exits with 3, and the next removes it.
+- The order of `disks`, `peers` and `backends` makes no difference.
