@@ -38,8 +38,11 @@ fn run(command: Command) {
       and any report.of_plan(_) returned text { io.write_stdout(text) returned _ }
   }
 
-  claim never uses network except [provider.Provider.start, provider.Provider.get]
+  // Every request passes through these two, whose own claims say when it may be sent.
+  claim never uses provider.Provider.start except [runner.Runner.launch]
   claim never uses provider.Provider.start except [runner.Runner.start_ready]
+  claim never uses network except [provider.Provider.start, provider.Provider.get]
+
   claim if command is :plan(_) { provider.Provider.start never called }
   claim if succeeds and command is :apply(_) { outcome.confirm returned _ }
 

@@ -191,6 +191,21 @@ test "a step that fails leaves the old resources working, and the next run finis
   })
 }
 
+test "an operation that the provider forgets stops the run" {
+  with_cloud(() => {
+    log = apply_with_meddling(shop(), () => Peers.jobs.clear())
+    expect log.contains("the provider has lost operation")
+    expect run_on("apply", shop()).exit_code == 0 and names() == shop_names
+  })
+}
+
+test "a name from the provider can't add a line to the plan" {
+  Peers.resources = [Resource { ..built(shop())[0], name: "a\nNo changes." }]
+  with_cloud(() => {
+    expect run_on("plan", stack_file([])).stdout.lines().size == 2
+  })
+}
+
 // ## Crashes and other runs
 
 // Starts an apply, and kills it as soon as `has_come` is true.

@@ -24,6 +24,10 @@ pub fn Schedule.new(take steps: List<Step>) -> Schedule {
 // Marks every step that can start as running, and returns their positions. A step that only keeps a
 // resource succeeds at once, and since steps wait only for earlier ones, one pass finds them all.
 pub fn Schedule.start_ready(edit self) -> List<Size> {
+  claim every at in result {
+    at < @steps.size and @statuses[at] is :running and (old @statuses)[at] is :waiting
+  }
+
   var started = List<Size>()
   for at in 0..@steps.size {
     if @statuses[at] is not :waiting or not is_unblocked(@steps[at], @statuses) { continue }
