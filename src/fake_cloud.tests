@@ -14,6 +14,9 @@ pub shared type FakeCloud {
   // Operations on these names are rejected, or start and then fail.
   pub rejected: Set<Text> = Set(),
   pub failing: Set<Text> = Set(),
+  // The next request for each of these names takes almost as long to arrive as PROVIDER.md allows.
+  pub delayed: Set<Text> = Set(),
+  pub on_their_way: Map<Text, PeerRequest> = Map(),
   pub made: Int = 0,
 }
 
@@ -23,6 +26,7 @@ pub FakeCloud is Peers {
       return FakeResponse { status: 401 }
     }
 
+    @deliver_delayed(request.at)
     @finish_jobs(request.at)
     match request.route {
       ["GET", "resources"] => FakeResponse { body: `{"resources":` + json.encode(@resources) + "}" }
@@ -34,6 +38,7 @@ pub FakeCloud is Peers {
       ["GET", "operations", id] if @jobs.get(id) is some(job) => FakeResponse {
         body: json.encode(job.state),
       }
+      ["PUT", "operations", id] if @delayed.has(request.text_at("name")) => @delay(id, request)
       ["PUT", "operations", id] => @start(id, request)
       else => FakeResponse { status: 404 }
     }
@@ -41,6 +46,19 @@ pub FakeCloud is Peers {
 }
 
 fn FakeCloud.running(self) -> Map<Text, Job> { @jobs.filter((_, job) => job.state is :running) }
+
+fn FakeCloud.delay(edit self, id: Str, call: PeerRequest) -> FakeResponse {
+  @delayed.swap_remove(call.text_at("name"))
+  @on_their_way[id] = PeerRequest { ..call, at: call.at + 59s }
+  FakeResponse { status: 202, delay_ms: 59_000 }
+}
+
+fn FakeCloud.deliver_delayed(edit self, now: Moment) {
+  for id, call in @on_their_way.filter((_, call) => call.at <= now) {
+    @on_their_way.swap_remove(id)
+    _ = @start(id, call)
+  }
+}
 
 fn FakeCloud.start(edit self, id: Str, call: PeerRequest) -> FakeResponse {
   name = call.text_at("name")

@@ -1,8 +1,8 @@
 // These tests run the real main against a fake provider, on a simulated network, disk and clock.
 import tasks
 import server/scenarios {
-  Behavior, CommandResult, Peers, checkpoint, peer_address, run_command, set_peer_behavior,
-  set_peer, set_peer_deadline, start_command, wait, wait_for, write_file,
+  Behavior, CommandResult, Peers, checkpoint, peer_address, read_file, run_command,
+  set_peer_behavior, set_peer, set_peer_deadline, start_command, wait, wait_for, write_file,
 }
 import ./fake_cloud { FakeCloud }
 import ./inventory { Resource }
@@ -114,6 +114,12 @@ fn names() -> List<Text> { Peers.resources.map(each => each.name).sorted() }
 
 const shop_names: List<Text> = ["data", "db", "front", "lan", "web"]
 
+// A network with disks that are named data0, data1 and so on.
+fn disks_file(count: Size) -> Text {
+  disks = List.filled_by(count, i => data_disk.replace("data", "data{i}"))
+  stack_file([lan] + disks.map(disk => disk[..]))
+}
+
 test "apply prints the plan and then the addresses, and a second one changes nothing" {
   with_cloud(() => {
     planned = run_on("plan", shop()).stdout
@@ -150,8 +156,7 @@ test "a whole stack can be replaced, and then deleted" {
 test "independent operations all run at once" {
   Peers.resources = built(stack_file([lan]))
   with_cloud(() => {
-    disks = List.filled_by(40, i => data_disk.replace("data", "data{i}"))
-    expect run_on("apply", stack_file([lan] + disks.map(disk => disk[..]))).exit_code == 0
+    expect run_on("apply", disks_file(40)).exit_code == 0
     starts = Peers.jobs.map((_, job) => job.started)
     expect starts.size == 40 and starts[39] - starts[0] < 1s
   })
@@ -244,6 +249,44 @@ test "a create that arrives after the crash isn't repeated" {
     wait(2m)
     expect run_on("plan", shop()) == CommandResult { stdout: "No changes.\n" }
     expect Peers.jobs.size == 5
+  })
+}
+
+// The late one is the first, a middle or the last of those sent together, or in a later batch.
+test "of several creates on their way at a crash, one that arrives late isn't repeated" {
+  Peers.resources = built(stack_file([lan]))
+  Peers.delayed.add(each("data0", "data7", "data15", "data18"))
+  with_cloud(() => {
+    kill_apply(disks_file(20), () => Peers.jobs.size >= 15 and Peers.on_their_way.size == 1)
+    result = run_on("apply", disks_file(20))
+    expect result.exit_code == 0 and result.stderr.starts_with("waiting ")
+    wait(2m)
+    expect run_on("plan", disks_file(20)) == CommandResult { stdout: "No changes.\n" }
+    expect Peers.jobs.size == 20 and Peers.on_their_way.is_empty()
+  })
+}
+
+test "a crash during the wait for a late request doesn't cut that wait short" {
+  with_cloud(() => {
+    kill_with_request_on_its_way(shop())
+    started = Clock.now()
+    kill_apply(shop(), () => Clock.now() > started + 10s)
+    expect run_on("apply", shop()).exit_code == 0
+    wait(2m)
+    expect run_on("plan", shop()).stdout == "No changes.\n" and Peers.jobs.size == 5
+  })
+}
+
+test "requests that have all arrived aren't waited for" {
+  Peers.resources = built(stack_file([lan]))
+  with_cloud(() => {
+    set_peer_behavior("cloud", Behavior { path: "/operations/", send_duration: 5s })
+    kill_apply(disks_file(3), () => Peers.jobs.size == 3)
+    expect read_file("state/applier/shop.json") is not none
+
+    set_peer_behavior("cloud", Behavior { path: "/operations/" })
+    result = run_on("apply", disks_file(3))
+    expect result.exit_code == 0 and result.stderr.starts_with("picking up ")
   })
 }
 

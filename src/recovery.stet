@@ -8,6 +8,13 @@ import ./report { progress }
 // be made from what exists. It only reads from the provider. Sending an old request again would be
 // quicker, but the file may have changed since, and the new plan may be one to refuse.
 pub fn settle(cloud: Provider, stack: Str, journal: Journal) {
+  // Until a late request is ruled out, the journal is kept and the running list isn't believed.
+  claim before Journal.clear(_) { is_nothing_on_its_way() }
+  claim before Provider.running(_, _) { is_nothing_on_its_way() }
+  claim if succeeds {
+    last Provider.running(_, asked) returned running and asked == stack and running.is_empty()
+  }
+
   if not has_all_arrived(cloud, journal) {
     progress(
       "waiting {provider.arrival_limit}, in case a request from an earlier run still arrives"
@@ -29,7 +36,29 @@ pub fn settle(cloud: Provider, stack: Str, journal: Journal) {
   }
 }
 
+// The 60 seconds come from PROVIDER.md.
+spec fn is_nothing_on_its_way() -> Bool {
+  has_all_arrived returned true or any pause(time) returned _ { time >= 60s }
+}
+
+spec fn has_arrived(id: Str) -> Bool {
+  any Provider.operation(_, asked) returned some(_) { asked == id }
+}
+
 fn has_all_arrived(cloud: Provider, journal: Journal) -> Bool {
+  // The journal could be read, and the provider knows every id in it.
+  claim if succeeds and result {
+    any Journal.unconfirmed(_) returned some(saved) {
+      every id in saved { has_arrived(id) }
+    }
+  }
+
   ids = journal.unconfirmed() else return false
-  ids.all(id => cloud.operation(id) is not none)
+  for at, id in ids {
+    invariant every earlier in ids[..at] { has_arrived(earlier) }
+
+    if cloud.operation(id) is none { return false }
+  }
+
+  true
 }
