@@ -4,6 +4,7 @@
 - **Which provider?** SPEC.md names none, so PROVIDER.md defines a small API. It has the usual awkward parts: names aren't unique, ids and addresses are generated, and a request that got no answer may still take effect. The command assumes that this happens within 60 seconds or never.
 - **May the old and the new resource overlap?** A replacement creates the new one, moves its users over, and only then deletes the old one. So for a while two machines can have the same disk, and two networks the same range. A provider that forbids this would reject the create, and the old resource would stay.
 - **Does protection also stop a plain deletion?** SPEC.md only speaks of replacing. It does here, since renaming a disk or dropping it from the file loses the same data.
+- **Should polling go on beside other calls?** Polls and other calls take turns. So although the command never pauses long enough to break the 2-second rule below, a poll is late if the calls before it take longer than that, as with a retry or thousands of operations to start. Nothing is lost, but an operation's end is noticed later.
 
 ## Rules that must always hold
 1. A resource is never deleted while another still refers to it, even one outside my stack.

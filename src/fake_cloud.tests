@@ -17,6 +17,9 @@ pub shared type FakeCloud {
   // The next request for each of these names takes almost as long to arrive as PROVIDER.md allows.
   pub delayed: Set<Text> = Set(),
   pub on_their_way: Map<Text, PeerRequest> = Map(),
+  // How much longer than usual each operation takes, and how long it takes to list them.
+  pub extra_time: Duration = 0s,
+  pub listing_ms: Int = 0,
   pub made: Int = 0,
 }
 
@@ -33,7 +36,7 @@ pub FakeCloud is Peers {
       ["GET", "operations"] => {
         expect request.query.get("stack") == "shop"
         running = @running().map((id, job) => Running { id, name: job.name })
-        FakeResponse { body: `{"operations":` + json.encode(running) + "}" }
+        FakeResponse { body: `{"operations":` + json.encode(running) + "}", delay_ms: @listing_ms }
       }
       ["GET", "operations", id] if @jobs.get(id) is some(job) => FakeResponse {
         body: json.encode(job.state),
@@ -80,7 +83,7 @@ fn FakeCloud.start(edit self, id: Str, call: PeerRequest) -> FakeResponse {
 // Some names take longer than others, so that operations don't finish in the order they started.
 fn FakeCloud.finish_jobs(edit self, now: Moment) {
   for id, job in @running() {
-    if now < job.started + 1s * job.name.size { continue }
+    if now < job.started + 1s * job.name.size + @extra_time { continue }
     state: Operation = if @failing.has(job.name) {
       :failed(Reason { error: "out of capacity" })
     } else {

@@ -162,6 +162,34 @@ test "independent operations all run at once" {
   })
 }
 
+// Each of these calls stays open for a second, so those that start within one are open together.
+test "at most 16 calls are open, to start operations and to fetch their results" {
+  Peers.resources = built(stack_file([lan]))
+  Peers.listing_ms = 8000  // Many operations then end between two polls.
+  with_cloud(() => {
+    set_peer_behavior("cloud", Behavior { path: "/operations/", response: :slow(1s) })
+    since = checkpoint()
+    expect run_on("apply", disks_file(70)).exit_code == 0
+    starts = since.outgoing_calls("").filter(call => call.contains(" /operations/"))
+    open = starts.map(call => starts.count(other => call.at - 1000 < other.at <= call.at))
+    expect starts.size == 140 and open.max() == 16
+  })
+}
+
+test "a long operation is polled to its end, at least every 2 seconds" {
+  Peers.extra_time = 3m
+  Peers.listing_ms = each(0, 1500)
+  with_cloud(() => {
+    if each(false, true) { kill_apply(stack_file([lan]), () => Peers.jobs.size == 1) }
+    since = checkpoint()
+    expect run_on("apply", stack_file([lan])).exit_code == 0
+    polls =
+      since.outgoing_calls("GET").filter(call => call.contains("?stack=")).map(call => call.at)
+    expect polls[polls.size - 1] - polls[0] >= 180_000
+    for at in 1..polls.size { expect polls[at] - polls[at - 1] <= 2000 }
+  })
+}
+
 test "a refused plan changes nothing, not even what it safely could" {
   Peers.resources = built(protect(shop()))
   with_cloud(() => {

@@ -115,6 +115,9 @@ fn Runner.launch_all(edit self, launches: [Launch]) {
 }
 
 fn Runner.launch(edit self, batch: [Launch]) {
+  // A batch's calls are open together.
+  proved require batch.size <= 16
+
   // A request is sent only while its id is in the journal.
   claim before Provider.start(_, id, _) {
     any Journal.record(_, ids) returned _ { ids.has(id) } and Journal.clear never called
