@@ -5,9 +5,10 @@
 import cli
 import io
 import system
+import ./inventory { Inventory }
 import ./journal
 import ./outcome
-import ./plan
+import ./plan { Plan }
 import ./provider
 import ./recovery
 import ./report
@@ -31,11 +32,50 @@ fn read_stack(file: cli.File) -> Stack {
   stack.parse(source) catch e { fail BadInput { reason: "invalid stack file: {e.reason}" } }
 }
 
+spec fn is_from_file(declared: Stack) -> Bool {
+  last read_stack returned parsed and identical(parsed, declared)
+}
+
+spec fn is_printed(changes: Plan) -> Bool {
+  any report.of_plan(shown) returned text {
+    identical(shown, changes) and io.write_stdout(text) returned _
+  }
+}
+
+spec fn is_latest(listed: Inventory) -> Bool {
+  last provider.Provider.inventory returned latest and identical(latest, listed)
+}
+
 fn run(command: Command) {
   // Nothing is changed unless there's a plan that wasn't refused, and it has been printed.
   claim before provider.Provider.start(_, _, _) {
     plan.make returned _
       and any report.of_plan(_) returned text { io.write_stdout(text) returned _ }
+  }
+
+  // That's the plan which is carried out, once, and nothing else sends a request.
+  claim before runner.carry_out(_, _, name, carried_out) {
+    last plan.make(planned, _) returned made
+      and name == planned.name
+      and identical(made, carried_out)
+      and is_printed(carried_out)
+  }
+
+  claim runner.carry_out.calls.size <= 1
+  claim never uses provider.Provider.start except [runner.carry_out]
+
+  // The plan is for the file's stack, from a list that was read after earlier runs had settled.
+  claim before plan.make(planned, listed) {
+    is_from_file(planned)
+      and recovery.settle(stack: planned.name) returned _
+      and after recovery.settle returned _ { is_latest(listed) }
+  }
+
+  // The outcome is judged on a list that was read after the whole plan had been carried out.
+  claim before outcome.confirm(judged, listed) {
+    is_from_file(judged)
+      and runner.carry_out returned _
+      and after runner.carry_out returned _ { is_latest(listed) }
   }
 
   // Every request passes through these two, whose own claims say when it may be sent.

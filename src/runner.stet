@@ -27,6 +27,11 @@ type Runner {
 
 // A failed step stops only the steps that depend on it. A call that fails stops the whole run.
 pub fn carry_out(cloud: Provider, journal: Journal, stack: Str, plan: Plan) {
+  // It only succeeds once every operation that it started has been seen to end.
+  claim if succeeds {
+    every id: Text { not has_started(id) or has_ended(id) }
+  }
+
   var known = Map<Text, Resource>()
   for step in plan.steps {
     if step.action is :keep(resource) | :update(resource, _) { known[step.name] = resource }
@@ -36,6 +41,10 @@ pub fn carry_out(cloud: Provider, journal: Journal, stack: Str, plan: Plan) {
   var pace = Pace()
   runner.start_ready()
   while not runner.running.is_empty() {
+    invariant every id: Text {
+      not has_started(id) or runner.running.has(id) or has_ended(id)
+    }
+
     pace.wait()
     if runner.poll() {
       runner.start_ready()
@@ -49,9 +58,23 @@ pub fn carry_out(cloud: Provider, journal: Journal, stack: Str, plan: Plan) {
   }
 }
 
+spec fn has_started(id: Str) -> Bool {
+  any Provider.start(_, sent, _) returned none { sent == id }
+}
+
+// The operations that were running, and those that have just started, are still being watched.
+spec fn watches_all(now: Map<Text, Size>, earlier: Map<Text, Size>) -> Bool {
+  every id: Text { now.has(id) or not (earlier.has(id) or has_started(id)) }
+}
+
+spec fn has_ended(id: Str) -> Bool {
+  any Provider.operation(_, asked) returned some(:succeeded(_) | :failed(_)) { asked == id }
+}
+
 data Launch { id: Text, step: Size, request: Request }
 
 fn Runner.start_ready(edit self) {
+  claim if succeeds { watches_all(@running, old @running) }
   claim before Provider.start(_, _, request) {
     if request is :delete(_) {
       last Provider.inventory returned latest and is_safe(request, latest)
@@ -107,6 +130,7 @@ fn Runner.request_for(self, at: Size) -> Request {
 }
 
 fn Runner.launch_all(edit self, launches: [Launch]) {
+  claim if succeeds { watches_all(@running, old @running) }
   claim before Provider.start(_, _, request) {
     any launch in launches { identical(launch.request, request) }
   }
@@ -117,6 +141,7 @@ fn Runner.launch_all(edit self, launches: [Launch]) {
 fn Runner.launch(edit self, batch: [Launch]) {
   // A batch's calls are open together.
   proved require batch.size <= 16
+  claim if succeeds { watches_all(@running, old @running) }
 
   // A request is sent only while its id is in the journal.
   claim before Provider.start(_, id, _) {
@@ -127,7 +152,14 @@ fn Runner.launch(edit self, batch: [Launch]) {
   rejections = tasks.map(batch, launch => @cloud.start(launch.id, launch.request))
   @journal.clear()
 
+  prove every id: Text {
+    not has_started(id) or any at in 0..batch.size { batch[at].id == id and rejections[at] is none }
+  }
+
   for at, launch in batch {
+    invariant every id: Text { not (old @running).has(id) or @running.has(id) }
+    invariant every i in 0..at { rejections[i] is not none or @running.has(batch[i].id) }
+
     if rejections[at] is some(reason) {
       @fail_step(launch.step, reason)
     } else {
@@ -139,9 +171,19 @@ fn Runner.launch(edit self, batch: [Launch]) {
 
 // Returns whether any operation has ended. One call covers all that are still running.
 fn Runner.poll(edit self) -> Bool {
+  claim if succeeds {
+    every id: Text {
+      not (old @running).has(id) or @running.has(id) or has_ended(id)
+    }
+  }
+
   listed = Set.of(@cloud.running(@stack).map(operation => operation.id))
   ids = @running.keys().filter(id => not listed.has(id))
   operations = tasks.map(ids, max_tasks: max_calls, id => @cloud.operation(id))
+
+  prove every at, id in ids {
+    not (operations[at] is some(:succeeded(_) | :failed(_))) or has_ended(id)
+  }
 
   running_before = @running.size
   for at, id in ids {
