@@ -59,6 +59,8 @@ pub fn Config.links(self) -> List<Link> {
     }
   }
 
+  claim every link in result { @refers_to(link.target) }
+
   match self {
     :network(_) => []
     :disk(disk) => [network_link(disk.network)]
@@ -74,6 +76,17 @@ fn network_link(target: Str) -> Link { Link { target, need: :id_of(:network) } }
 
 fn links_to(targets: Set<Text>, need: Need) -> List<Link> {
   targets.keys().map(target => Link { target, need })
+}
+
+// Whether the two are the same, apart from what they refer to.
+pub spec fn Config.has_settings_of(self, other: Config) -> Bool {
+  match (self, other) {
+    (:network(a), :network(b)) => a.cidr == b.cidr and a.mtu == b.mtu
+    (:disk(a), :disk(b)) => a.size_gb == b.size_gb and a.protected == b.protected
+    (:machine(a), :machine(b)) => a.image == b.image and a.size == b.size
+    (:load_balancer(a), :load_balancer(b)) => a.port == b.port
+    else => false
+  }
 }
 
 // Returns a copy in which each link's target is replaced by what `lookup` gives for it.

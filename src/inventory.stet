@@ -25,6 +25,10 @@ spec fn covers(handles: Set<Text>, resources: [Resource]) -> Bool {
   }
 }
 
+pub spec fn Inventory.lists(self, resource: Resource) -> Bool {
+  any each in @resources { identical(each, resource) }
+}
+
 pub data RepeatedHandle { handle: Text }
 
 // A handle that two resources share would leave it unclear which of them is in use.
@@ -88,8 +92,16 @@ pub fn Inventory.referrers(self) -> List<List<Size>> {
 
 // A stack's resources under each name. There are several while a replacement is under way.
 pub fn Inventory.by_name(self, stack: Str) -> Map<Text, List<Resource>> {
-  claim every _, named in result {
-    every resource in named { resource.is_in(stack) }
+  claim every name, named in result {
+    every resource in named {
+      resource.is_in(stack) and resource.name == name and @lists(resource)
+    }
+  }
+
+  claim every resource in @resources {
+    if resource.is_in(stack) {
+      result.get(resource.name) is some(named) and any each in named { identical(each, resource) }
+    }
   }
 
   var found = Map<Text, List<Resource>>()
@@ -104,7 +116,39 @@ pub fn Inventory.by_name(self, stack: Str) -> Map<Text, List<Resource>> {
 // resource that's still to be created, and gets a placeholder, which differs from what any existing
 // resource refers to.
 pub fn resolve(declared: Config, known: Map<Text, Resource>) -> Config {
+  claim result.has_settings_of(declared)
+  claim match (result, declared) {
+    (:disk(a), :disk(b)) => is_id_for(a.network, b.network, known)
+    (:machine(a), :machine(b)) =>
+      is_id_for(a.network, b.network, known) and are_addresses_for(a.peers, b.peers, known)
+    (:load_balancer(a), :load_balancer(b)) => is_id_for(a.network, b.network, known)
+    else => true
+  }
+
   declared.relinked(link => handle_for(link, known) else "(new {link.target})")
+}
+
+pub spec fn is_placeholder(handle: Str) -> Bool { handle.starts_with("(new ") }
+
+spec fn is_id_for(handle: Str, name: Str, known: Map<Text, Resource>) -> Bool {
+  if known.get(name) is some(target) { handle == target.id } else { is_placeholder(handle) }
+}
+
+spec fn is_address_for(handle: Str, name: Str, known: Map<Text, Resource>) -> Bool {
+  if known.get(name) is some(target) { handle == target.address } else { is_placeholder(handle) }
+}
+
+spec fn are_addresses_for(
+  handles: Set<Text>,
+  names: Set<Text>,
+  known: Map<Text, Resource>,
+) -> Bool {
+  every name in names {
+    any handle in handles { is_address_for(handle, name, known) }
+  }
+    and every handle in handles {
+      any name in names { is_address_for(handle, name, known) }
+    }
 }
 
 fn handle_for(link: Link, known: Map<Text, Resource>) -> Text? {

@@ -5,7 +5,7 @@
 import cli
 import io
 import system
-import ./inventory { Inventory }
+import ./inventory { Inventory, Resource }
 import ./journal
 import ./outcome
 import ./plan { Plan }
@@ -72,11 +72,8 @@ fn run(command: Command) {
   }
 
   // The outcome is judged on a list that was read after the whole plan had been carried out.
-  claim before outcome.confirm(judged, listed) {
-    is_from_file(judged)
-      and runner.carry_out returned _
-      and after runner.carry_out returned _ { is_latest(listed) }
-  }
+  claim before read_outcome(_, judged) { is_from_file(judged) and runner.carry_out returned _ }
+  claim never uses outcome.confirm except [read_outcome]
 
   // Every request passes through these two, whose own claims say when it may be sent.
   claim never uses provider.Provider.start except [runner.Runner.launch]
@@ -102,7 +99,13 @@ fn run(command: Command) {
   if command is :plan(_) { return }
 
   runner.carry_out(cloud, requests, declared.name, changes)
-  io.write_stdout(report.of_addresses(outcome.confirm(declared, cloud.inventory())))
+  io.write_stdout(report.of_addresses(read_outcome(cloud, declared)))
+}
+
+fn read_outcome(cloud: provider.Provider, declared: Stack) -> Map<Text, Resource> {
+  claim before outcome.confirm(judged, listed) { identical(judged, declared) and is_latest(listed) }
+
+  outcome.confirm(declared, cloud.inventory())
 }
 
 const refused: u8 = 1

@@ -6,6 +6,7 @@
 import graph
 import ./config { Config, Difference }
 import ./inventory { Inventory, Resource, resolve }
+import ./spread
 import ./stack { Stack }
 
 // Each `declared` config refers to other resources by name.
@@ -48,32 +49,30 @@ pub fn make(stack: Stack, inventory: Inventory) -> Plan {
     every step in result.steps { is_allowed(step.action, stack) }
   }
 
-  var steps = declared_steps(stack, inventory)
+  kept = spread.survivors(stack, inventory)
+  var steps = declared_steps(stack, inventory, kept)
   steps.append(deletions(stack, inventory, steps))
   Plan { steps }
 }
 
-// One step for each declared resource. A replacement spreads here: a resource that's to be created
-// isn't in `kept`, so every property that refers to it differs from what exists.
-fn declared_steps(stack: Stack, inventory: Inventory) -> List<Step> {
+// One step for each declared resource.
+fn declared_steps(stack: Stack, inventory: Inventory, kept: Map<Text, Resource>) -> List<Step> {
+  proved require spread.are_from(kept, stack, inventory)
   claim every step in result { is_allowed(step.action, stack) }
 
   existing = inventory.by_name(stack.name)
-  var steps = List<Step>(), positions = Map<Text, Size>(), kept = Map<Text, Resource>()
+  var steps = List<Step>(), positions = Map<Text, Size>()
   for name, declared in stack.resources {
     wanted = resolve(declared, kept)
-    candidates = existing.get(name) else []
     var step = Step { name, action: :create(declared) }
-    if best_fit(candidates, wanted) is some(resource) {
+    if kept.get(name) is some(resource) {
       step.differences = resource.config.differences(wanted)
       step.action = if step.differences.is_empty() {
         :keep(resource)
       } else {
         :update(resource, declared)
       }
-
-      kept[name] = resource
-    } else if candidates.first() is some(replaced) {
+    } else if existing.get(name) is some(candidates) and candidates.first() is some(replaced) {
       step.differences = replaced.config.differences(wanted)
     }
 
@@ -86,15 +85,6 @@ fn declared_steps(stack: Stack, inventory: Inventory) -> List<Step> {
   }
 
   steps
-}
-
-// Of those that fit, a protected one is best, and then the oldest, which is likeliest to hold data.
-fn best_fit(candidates: [Resource], wanted: Config) -> Resource? {
-  claim (result is none) == not candidates.any(each => each.config.can_become(wanted))
-  claim if result is some(chosen) { candidates.has(chosen) and chosen.config.can_become(wanted) }
-
-  fitting = candidates.filter(each => each.config.can_become(wanted))
-  fitting.first_where(each => each.config.is_protected()) else fitting.first()
 }
 
 // The steps that delete what `earlier` leaves over. Each waits for its replacement, and for every

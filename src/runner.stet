@@ -3,7 +3,7 @@ import tasks
 import uuid
 import ./inventory { Inventory, Resource, resolve }
 import ./journal { Journal }
-import ./plan { Plan }
+import ./plan { Plan, Step }
 import ./polling { Pace }
 import ./provider { CallFailed, Create, Delete, Provider, Request, Update }
 import ./report { progress }
@@ -27,6 +27,9 @@ type Runner {
 
 // A failed step stops only the steps that depend on it. A call that fails stops the whole run.
 pub fn carry_out(cloud: Provider, journal: Journal, stack: Str, plan: Plan) {
+  // Each request is for a step of the plan, and all that this step waits for is done.
+  claim before Provider.start(_, _, request) { may_be_sent(request, plan.steps, stack) }
+
   // It only succeeds once every operation that it started has been seen to end.
   claim if succeeds {
     every id: Text { not has_started(id) or has_ended(id) }
@@ -45,8 +48,26 @@ pub fn carry_out(cloud: Provider, journal: Journal, stack: Str, plan: Plan) {
       not has_started(id) or runner.running.has(id) or has_ended(id)
     }
 
+    invariant identical(runner.schedule.steps, plan.steps) and runner.stack == stack
+    invariant every at, step in plan.steps {
+      runner.schedule.statuses[at] is not :succeeded or is_done(step, stack)
+    }
+
+    invariant every id, at in runner.running {
+      at < plan.steps.size and has_started_for(id, plan.steps[at], stack)
+    }
+
     pace.wait()
     if runner.poll() {
+      prove every at, step in plan.steps {
+        runner.schedule.statuses[at] is not :succeeded or is_done(step, stack)
+      }
+
+      prove every request: Request {
+        not is_due(request, runner.schedule, runner.stack)
+          or may_be_sent(request, plan.steps, stack)
+      }
+
       runner.start_ready()
       pace = Pace()
     }
@@ -58,43 +79,47 @@ pub fn carry_out(cloud: Provider, journal: Journal, stack: Str, plan: Plan) {
   }
 }
 
-spec fn has_started(id: Str) -> Bool {
-  any Provider.start(_, sent, _) returned none { sent == id }
-}
-
-// The operations that were running, and those that have just started, are still being watched.
-spec fn watches_all(now: Map<Text, Size>, earlier: Map<Text, Size>) -> Bool {
-  every id: Text { now.has(id) or not (earlier.has(id) or has_started(id)) }
-}
-
-spec fn has_ended(id: Str) -> Bool {
-  any Provider.operation(_, asked) returned some(:succeeded(_) | :failed(_)) { asked == id }
-}
-
 data Launch { id: Text, step: Size, request: Request }
 
 fn Runner.start_ready(edit self) {
   claim if succeeds { watches_all(@running, old @running) }
+  claim if succeeds { @has_only_started(old self) }
+  claim before Provider.start(_, _, request) { is_due(request, old @schedule, old @stack) }
   claim before Provider.start(_, _, request) {
     if request is :delete(_) {
       last Provider.inventory returned latest and is_safe(request, latest)
     }
   }
 
-  launches = @schedule.start_ready().map(step => {
-    Launch { id: "{uuid.v4(Random.bytes(16))}", step, request: @request_for(step) }
-  })
-
+  launches = @take_ready()
   if not launches.any(launch => launch.request is :delete(_)) { return @launch_all(launches) }
 
   // A deletion may come long after the plan was made, and meanwhile someone may have begun to use
   // the resource, or protected it.
   inventory = @cloud.inventory()
-  for launch in launches {
-    if obstacle(launch.request, inventory) is some(reason) { @fail_step(launch.step, reason) }
+  @fail_obstructed(launches, inventory)
+  @launch_all(launches.filter(launch => obstacle(launch.request, inventory) is none))
+}
+
+fn Runner.take_ready(edit self) -> List<Launch> {
+  claim @has_only_started(old self) and identical(@running, old @running)
+  claim every launch in result {
+    launch.is_from(@schedule.steps, @stack) and is_due(launch.request, old @schedule, @stack)
   }
 
-  @launch_all(launches.filter(launch => obstacle(launch.request, inventory) is none))
+  @schedule.start_ready().map(step => {
+    Launch { id: "{uuid.v4(Random.bytes(16))}", step, request: @request_for(step) }
+  })
+}
+
+fn Runner.fail_obstructed(edit self, launches: [Launch], inventory: Inventory) {
+  claim @has_only_started(old self) and identical(@running, old @running)
+
+  for launch in launches {
+    invariant @has_only_started(old self)
+
+    if obstacle(launch.request, inventory) is some(reason) { @fail_step(launch.step, reason) }
+  }
 }
 
 spec fn is_safe(request: Request, inventory: Inventory) -> Bool {
@@ -114,6 +139,8 @@ fn obstacle(request: Request, inventory: Inventory) -> Text? {
 }
 
 fn Runner.request_for(self, at: Size) -> Request {
+  claim at < @schedule.steps.size and is_request_for(result, @schedule.steps[at], @stack)
+
   step = @schedule.steps[at]
   match step.action {
     :keep(_) => panic("a kept resource needs no operation")
@@ -130,18 +157,26 @@ fn Runner.request_for(self, at: Size) -> Request {
 }
 
 fn Runner.launch_all(edit self, launches: [Launch]) {
+  proved require every launch in launches { launch.is_from(@schedule.steps, @stack) }
   claim if succeeds { watches_all(@running, old @running) }
+  claim if succeeds { @has_only_started(old self) }
   claim before Provider.start(_, _, request) {
     any launch in launches { identical(launch.request, request) }
   }
 
-  for batch in launches.chunks(max_calls) { @launch(batch) }
+  for batch in launches.chunks(max_calls) {
+    invariant @has_only_started(old self) and watches_all(@running, old @running)
+
+    @launch(batch)
+  }
 }
 
 fn Runner.launch(edit self, batch: [Launch]) {
   // A batch's calls are open together.
   proved require batch.size <= 16
+  proved require every launch in batch { launch.is_from(@schedule.steps, @stack) }
   claim if succeeds { watches_all(@running, old @running) }
+  claim if succeeds { @has_only_started(old self) }
 
   // A request is sent only while its id is in the journal.
   claim before Provider.start(_, id, _) {
@@ -156,7 +191,12 @@ fn Runner.launch(edit self, batch: [Launch]) {
     not has_started(id) or any at in 0..batch.size { batch[at].id == id and rejections[at] is none }
   }
 
+  prove every at, launch in batch {
+    rejections[at] is not none or has_started_for(launch.id, @schedule.steps[launch.step], @stack)
+  }
+
   for at, launch in batch {
+    invariant @has_only_started(old self)
     invariant every id: Text { not (old @running).has(id) or @running.has(id) }
     invariant every i in 0..at { rejections[i] is not none or @running.has(batch[i].id) }
 
@@ -171,6 +211,7 @@ fn Runner.launch(edit self, batch: [Launch]) {
 
 // Returns whether any operation has ended. One call covers all that are still running.
 fn Runner.poll(edit self) -> Bool {
+  claim if succeeds { @has_only_finished(old self) }
   claim if succeeds {
     every id: Text {
       not (old @running).has(id) or @running.has(id) or has_ended(id)
@@ -185,8 +226,14 @@ fn Runner.poll(edit self) -> Bool {
     not (operations[at] is some(:succeeded(_) | :failed(_))) or has_ended(id)
   }
 
+  prove every at, id in ids {
+    operations[at] is not some(:succeeded(_)) or has_succeeded(id)
+  }
+
   running_before = @running.size
   for at, id in ids {
+    invariant @has_only_finished(old self)
+
     step = @running[id]
     match operations[at] else fail CallFailed { reason: "the provider has lost operation {id}" } {
       :running => continue
@@ -214,4 +261,93 @@ fn Runner.complete_step(edit self, at: Size, created: Resource?) {
 fn Runner.fail_step(edit self, at: Size, reason: Str) {
   progress("{report.of_step(@schedule.steps[at])}: failed: {reason}")
   @schedule.finish(at, false)
+}
+
+// ## Terms for the claims
+
+spec fn has_started(id: Str) -> Bool {
+  any Provider.start(_, sent, _) returned none { sent == id }
+}
+
+// The operations that were running, and those that have just started, are still being watched.
+spec fn watches_all(now: Map<Text, Size>, earlier: Map<Text, Size>) -> Bool {
+  every id: Text { now.has(id) or not (earlier.has(id) or has_started(id)) }
+}
+
+spec fn has_ended(id: Str) -> Bool {
+  any Provider.operation(_, asked) returned some(:succeeded(_) | :failed(_)) { asked == id }
+}
+
+spec fn has_succeeded(id: Str) -> Bool {
+  any Provider.operation(_, asked) returned some(:succeeded(_)) { asked == id }
+}
+
+spec fn is_request_for(request: Request, step: Step, stack: Str) -> Bool {
+  match (request, step.action) {
+    (:create(create), :create(declared)) =>
+      create.stack == stack and create.name == step.name and create.config.has_settings_of(declared)
+    (:update(update), :update(resource, declared)) => update.stack == stack
+      and update.resource == resource.id
+      and update.config.has_settings_of(declared)
+    (:delete(delete), :delete(resource)) => delete.stack == stack and delete.resource == resource.id
+    else => false
+  }
+}
+
+spec fn has_started_for(id: Str, step: Step, stack: Str) -> Bool {
+  any Provider.start(_, sent, request) returned none {
+    sent == id and is_request_for(request, step, stack)
+  }
+}
+
+// The step needs no operation, or the provider has said that its operation succeeded.
+spec fn is_done(step: Step, stack: Str) -> Bool {
+  step.action is :keep(_) or any id: Text { has_started_for(id, step, stack) and has_succeeded(id) }
+}
+
+spec fn may_be_sent(request: Request, steps: [Step], stack: Str) -> Bool {
+  any step in steps {
+    is_request_for(request, step, stack)
+      and every at in step.after { steps.get(at) is some(needed) and is_done(needed, stack) }
+  }
+}
+
+// The request is for a step whose turn has come.
+spec fn is_due(request: Request, schedule: Schedule, stack: Str) -> Bool {
+  any step in schedule.steps {
+    is_request_for(request, step, stack) and schedule.has_finished_all(step.after)
+  }
+}
+
+spec fn Launch.is_from(self, steps: [Step], stack: Str) -> Bool {
+  @step < steps.size and is_request_for(@request, steps[@step], stack)
+}
+
+// Starting steps makes none succeed that needs an operation, and each new id is under its own step.
+spec fn Runner.has_only_started(self, earlier: Runner) -> Bool {
+  @has_plan_of(earlier)
+    and every at, step in @schedule.steps {
+      if @schedule.statuses[at] is :succeeded {
+        step.action is :keep(_) or earlier.schedule.statuses[at] is :succeeded
+      }
+    }
+    and every id, at in @running {
+      earlier.running.get(id) == at
+        or (at < @schedule.steps.size and has_started_for(id, @schedule.steps[at], @stack))
+    }
+}
+
+// A step only succeeds when its own operation does.
+spec fn Runner.has_only_finished(self, earlier: Runner) -> Bool {
+  @has_plan_of(earlier)
+    and every at, status in @schedule.statuses {
+      status is not :succeeded
+        or earlier.schedule.statuses[at] is :succeeded
+        or any id, step in earlier.running { step == at and has_succeeded(id) }
+    }
+    and every id, at in @running { earlier.running.get(id) == at }
+}
+
+spec fn Runner.has_plan_of(self, earlier: Runner) -> Bool {
+  identical(@schedule.steps, earlier.schedule.steps) and @stack == earlier.stack
 }

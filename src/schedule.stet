@@ -21,12 +21,40 @@ pub fn Schedule.new(take steps: List<Step>) -> Schedule {
   Schedule { steps, statuses }
 }
 
+// Each of these steps has succeeded, or needs no operation.
+pub spec fn Schedule.has_finished_all(self, positions: [Size]) -> Bool {
+  every at in positions {
+    at < @steps.size and (@steps[at].action is :keep(_) or @statuses[at] is :succeeded)
+  }
+}
+
 // Marks every step that can start as running, and returns their positions. A step that only keeps a
 // resource succeeds at once, and since steps wait only for earlier ones, one pass finds them all.
 pub fn Schedule.start_ready(edit self) -> List<Size> {
   claim every at in result {
     at < @steps.size and @statuses[at] is :running and (old @statuses)[at] is :waiting
   }
+
+  claim every at in result {
+    at < @steps.size and (old self).has_finished_all(@steps[at].after)
+  }
+
+  // Nothing else changes, except that a step which needs no operation succeeds.
+  claim identical(@steps, old @steps)
+  claim every at, was in old @statuses {
+    @statuses[at] == was
+      or result.has(at)
+      or (was is :waiting and @steps[at].action is :keep(_) and @statuses[at] is :succeeded)
+  }
+
+  // Every step that can start does so, and only once.
+  claim every at, step in @steps {
+    if @statuses[at] is :waiting {
+      any needed in step.after { needed >= at or @statuses[needed] is not :succeeded }
+    }
+  }
+
+  claim every i in 1..result.size { result[i - 1] < result[i] }
 
   var started = List<Size>()
   for at in 0..@steps.size {
@@ -45,6 +73,9 @@ pub fn Schedule.start_ready(edit self) -> List<Size> {
 // What depends on a failed step goes on waiting, and so never starts.
 pub fn Schedule.finish(edit self, at: Size, has_succeeded: Bool) {
   require at < @statuses.size and @statuses[at] is :running
+  claim identical(@steps, old @steps)
+  claim @statuses
+    == (old @statuses).with_item_at(at, if has_succeeded { :succeeded } else { :failed })
 
   @statuses[at] = if has_succeeded { :succeeded } else { :failed }
 }

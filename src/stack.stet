@@ -11,8 +11,20 @@ fn is_name(text: Str) -> Bool {
     and text.bytes.all(byte => byte.is_letter() or byte.is_digit() or byte is '-' | '_')
 }
 
-// Every link names a declared resource, which comes earlier in `resources`.
 pub type Stack { pub readonly name: Name, pub readonly resources: Map<Text, Config> }
+  claim is_in_order(@resources)
+
+// Every link names a declared resource, which comes earlier.
+pub spec fn is_in_order(resources: Map<Text, Config>) -> Bool {
+  entries = resources.entry_list()
+  every at, entry in entries {
+    every name: Text {
+      if entry.value.refers_to(name) {
+        any earlier in 0..at { entries[earlier].key == name }
+      }
+    }
+  }
+}
 
 pub data Invalid { reason: Text }
 
@@ -43,12 +55,29 @@ pub fn parse(source: [u8]) -> Stack {
   }
 
   match graph.dependency_order(names, edges) {
-    :sorted(order) => Stack {
-      name: file.stack,
-      resources: Map.of(order, name => (name, file.resources[name])),
-    }
+    :sorted(order) => Stack { name: file.stack, resources: arranged(file.resources, order) }
     :cycle(cycle) => fail Invalid {
       reason: "the references form a cycle: {cycle.join(" -> ")} -> {cycle[0]}",
     }
   }
+}
+
+// Nothing is proved of the order that the library finds, so it's checked here.
+fn arranged(resources: Map<Name, Config>, order: [Text]) -> Map<Text, Config> {
+  claim is_in_order(result)
+
+  var done = Map<Text, Config>()
+  for name in order {
+    invariant is_in_order(done)
+
+    config = resources[name]
+    if done.has(name) or config.links().any(link => not done.has(link.target)) {
+      panic("the resources aren't in dependency order")
+    }
+
+    done[name] = config
+  }
+
+  if done.size != resources.size { panic("the dependency order leaves out a resource") }
+  done
 }
