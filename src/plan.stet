@@ -3,6 +3,8 @@
 // Replacing isn't a step of its own. A declared resource takes over an existing one that can be
 // altered to fit, or else is created, and whatever nothing took over is deleted. So a run that was
 // cut short, with both the old and the new resource in place, needs no special case.
+part plan_rules
+
 import graph
 import ./config { Config, Difference }
 import ./inventory { Inventory, Resource, resolve }
@@ -32,21 +34,14 @@ pub type Refusal =
   | used_outside(Resource, user: Resource)
   | cycle(List<Resource>)
 
-// What a step may do to an existing resource, in the words of the rules.
-spec fn is_allowed(action: Action, stack: Stack) -> Bool {
-  match action {
-    :keep(_) | :create(_) => true
-    :update(resource, _) => resource.stack == stack.name
-    :delete(resource) => resource.stack == stack.name
-      and not (resource.config is :disk(disk)
-        and (disk.protected
-          or (stack.resources.get(resource.name) is some(:disk(declared)) and declared.protected)))
-  }
-}
-
 pub fn make(stack: Stack, inventory: Inventory) -> Plan {
   claim if succeeds {
     every step in result.steps { is_allowed(step.action, stack) }
+  }
+
+  // Each declared name has one step, which keeps its survivor or else creates it.
+  claim if succeeds {
+    builds_all(result.steps, stack, spread.survivors(stack, inventory))
   }
 
   kept = spread.survivors(stack, inventory)
@@ -59,10 +54,20 @@ pub fn make(stack: Stack, inventory: Inventory) -> Plan {
 fn declared_steps(stack: Stack, inventory: Inventory, kept: Map<Text, Resource>) -> List<Step> {
   proved require spread.are_from(kept, stack, inventory)
   claim every step in result { is_allowed(step.action, stack) }
+  claim result.size == stack.resources.size and builds_all(result, stack, kept)
 
   existing = inventory.by_name(stack.name)
   var steps = List<Step>(), positions = Map<Text, Size>()
   for name, declared in stack.resources {
+    invariant steps.size + _rest.size() == stack.resources.size
+    invariant every known, at in positions { at < steps.size and steps[at].name == known }
+    invariant every at, step in steps {
+      entry = stack.resources.entry_list()[at]
+      step.name == entry.key
+        and builds(step, entry.value, kept)
+        and waits_for_targets(steps, at, entry.value)
+    }
+
     wanted = resolve(declared, kept)
     var step = Step { name, action: :create(declared) }
     if kept.get(name) is some(resource) {
