@@ -6,6 +6,10 @@ pub data Resource is Json { id: Filled, address: Filled, stack: Text?, name: Tex
 
 pub fn Resource.is_in(self, stack: Str) -> Bool { @stack is some(own) and own == stack }
 
+pub spec fn Resource.uses(self, other: Resource) -> Bool {
+  @config.refers_to(other.id) or @config.refers_to(other.address)
+}
+
 pub fn Resource.label(self) -> Text { "{@config.kind().name} {@name} ({@id})" }
 
 // A handle is an id or an address. `resources` has the oldest first.
@@ -16,6 +20,10 @@ pub type Inventory {
 }
   claim covers(@referenced, @resources)
   claim every at, resource in @resources { @positions.get(resource.id) == at }
+  claim every at, resource in @resources { @positions.get(resource.address) == at }
+  claim every handle, at in @positions {
+    at < @resources.size and (@resources[at].id == handle or @resources[at].address == handle)
+  }
 
 spec fn covers(handles: Set<Text>, resources: [Resource]) -> Bool {
   every resource in resources {
@@ -80,9 +88,33 @@ pub fn Inventory.clearance(self, id: Str) -> Clearance {
 // For each resource, the positions of those that refer to it. A link may lead nowhere, if someone
 // deleted its target by hand.
 pub fn Inventory.referrers(self) -> List<List<Size>> {
+  claim result.size == @resources.size
+  claim every at, resource in @resources {
+    every user in result[at] { user < @resources.size and @resources[user].uses(resource) }
+  }
+
+  claim every at, resource in @resources {
+    every user in 0..@resources.size {
+      if @resources[user].uses(resource) { result[at].has(user) }
+    }
+  }
+
   var found = List.filled(@resources.size, List<Size>())
   for at, resource in @resources {
-    for link in resource.config.links() {
+    invariant found.size == @resources.size and every target, used in @resources {
+      every user in 0..at { not @resources[user].uses(used) or found[target].has(user) }
+    }
+
+    links = resource.config.links()
+    for done, link in links {
+      invariant found.size == @resources.size and every target, used in @resources {
+        every user in 0..at { not @resources[user].uses(used) or found[target].has(user) }
+      }
+
+      invariant every earlier in links[..done] {
+        if @positions.get(earlier.target) is some(target) { found[target].has(at) }
+      }
+
       if @positions.get(link.target) is some(target) { found[target].push(at) }
     }
   }

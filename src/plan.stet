@@ -44,9 +44,30 @@ pub fn make(stack: Stack, inventory: Inventory) -> Plan {
     builds_all(result.steps, stack, spread.survivors(stack, inventory))
   }
 
+  // All else in the stack is deleted, after its replacement and the steps of what refers to it.
+  claim if succeeds {
+    deletes_the_rest(result.steps, stack, inventory, spread.survivors(stack, inventory))
+  }
+
+  // It's only refused for one of the three reasons.
+  claim if fails refusal {
+    is_justified(refusal, stack, inventory, spread.survivors(stack, inventory))
+  }
+
+  // Unless it's refused, every protected disk stays, and none gets a new disk in its place.
+  claim if succeeds {
+    every disk in inventory.resources {
+      if disk.stack == stack.name and has_protection(disk, stack) {
+        every step in result.steps {
+          not deletes(step, disk.id) and not (step.name == disk.name and step.action is :create(_))
+        }
+      }
+    }
+  }
+
   kept = spread.survivors(stack, inventory)
   var steps = declared_steps(stack, inventory, kept)
-  steps.append(deletions(stack, inventory, steps))
+  add_deletions(edit steps, stack, inventory, kept)
   Plan { steps }
 }
 
@@ -92,56 +113,145 @@ fn declared_steps(stack: Stack, inventory: Inventory, kept: Map<Text, Resource>)
   steps
 }
 
-// The steps that delete what `earlier` leaves over. Each waits for its replacement, and for every
+// Adds the steps that delete what's left over. Each waits for its replacement, and for every
 // resource that refers to it to be updated or deleted.
-fn deletions(stack: Stack, inventory: Inventory, earlier: [Step]) -> List<Step> {
+fn add_deletions(
+  edit steps: List<Step>,
+  stack: Stack,
+  inventory: Inventory,
+  kept: Map<Text, Resource>,
+) {
+  proved require steps.size == stack.resources.size and builds_all(steps, stack, kept)
   claim if succeeds {
-    every step in result { is_allowed(step.action, stack) }
+    (old steps).size <= steps.size and identical(steps[..(old steps).size], (old steps)[..])
   }
 
-  var step_by_name = Map<Text, Size>(), step_by_id = Map<Text, Size>()
-  for at, step in earlier {
-    step_by_name[step.name] = at
-    if step.action is :keep(resource) | :update(resource, _) { step_by_id[resource.id] = at }
+  claim if succeeds {
+    every step in steps[(old steps).size..] { is_allowed(step.action, stack) }
   }
 
+  claim if succeeds { deletes_the_rest(steps, stack, inventory, kept) }
+  claim if fails refusal { is_justified(refusal, stack, inventory, kept) }
+
+  var index = StepIndex.of(steps)
   referrers = inventory.referrers()
-  var leftovers = List<Int>()
-  for at, resource in inventory.resources {
-    invariant every found in leftovers {
-      0 <= found < at and inventory.resources[found].is_in(stack.name)
+  order = referrers_first(leftovers(stack, inventory, kept), referrers, inventory)
+  for done, at in order {
+    invariant steps.size == (old steps).size + done
+      and identical(steps[..(old steps).size], (old steps)[..])
+    invariant index.is_of(steps) and every name, _ in stack.resources { index.by_name.has(name) }
+    invariant every step in steps[(old steps).size..] { is_allowed(step.action, stack) }
+    invariant every i in stack.resources.size..steps.size {
+      is_fair_deletion(steps, i, stack, inventory, kept)
     }
 
-    if resource.is_in(stack.name) and not step_by_id.has(resource.id) { leftovers.push(at) }
-  }
-
-  var steps = List<Step>()
-  for at in referrers_first(leftovers, referrers, inventory) {
-    invariant every done in steps { is_allowed(done.action, stack) }
+    invariant every i in 0..done {
+      deletes(steps[(old steps).size + i], inventory.resources[order[i]].id)
+    }
 
     resource = inventory.resources[at]
-    prove resource.is_in(stack.name)
-    var after = List<Size>()
-    if step_by_name.get(resource.name) is some(replacement) { after.push(replacement) }
-    if is_protected(resource, stack) {
-      fail Refusal.protected(
-        resource,
-        after.flat_map(replacement => earlier[replacement].differences),
-      )
-    }
+    step = deletion(resource, referrers[at], steps, index, stack, inventory)
+    index.by_id[resource.id] = steps.size
+    steps.push(step)
+  }
+}
 
-    for referrer in referrers[at] {
-      user = inventory.resources[referrer]
-      if not user.is_in(stack.name) { fail Refusal.used_outside(resource, user) }
-      after.push(step_by_id[user.id])
-    }
+// Where the step for each declared name is, and the step for each existing resource.
+data StepIndex { by_name: Map<Text, Size>, by_id: Map<Text, Size> }
 
-    prove is_allowed(:delete(resource), stack)
-    step_by_id[resource.id] = earlier.size + steps.size
-    steps.push(Step { name: resource.name, action: :delete(resource), after })
+spec fn StepIndex.is_of(self, steps: [Step]) -> Bool {
+  every name, at in @by_name { at < steps.size and declares(steps[at], name) }
+    and every id, at in @by_id { at < steps.size and acts_on(steps[at], id) }
+}
+
+fn StepIndex.of(steps: [Step]) -> StepIndex {
+  proved require every step in steps { step.action is not :delete(_) }
+  claim result.is_of(steps) and every step in steps { result.by_name.has(step.name) }
+
+  var index = StepIndex { by_name: Map(), by_id: Map() }
+  for at, step in steps {
+    invariant index.is_of(steps)
+      and every earlier in steps[..at] { index.by_name.has(earlier.name) }
+
+    index.by_name[step.name] = at
+    if step.action is :keep(resource) | :update(resource, _) { index.by_id[resource.id] = at }
   }
 
-  steps
+  index
+}
+
+// `referrers` has the positions in the inventory of all that refer to the resource.
+fn deletion(
+  resource: Resource,
+  referrers: [Size],
+  earlier: [Step],
+  index: StepIndex,
+  stack: Stack,
+  inventory: Inventory,
+) -> Step {
+  proved require index.is_of(earlier)
+    and every name, _ in stack.resources { index.by_name.has(name) }
+  proved require every at in referrers {
+    at < inventory.resources.size and inventory.resources[at].uses(resource)
+  }
+
+  proved require every at, user in inventory.resources {
+    if user.uses(resource) { referrers.has(at) }
+  }
+
+  claim if succeeds {
+    result.action is :delete(deleted)
+      and identical(deleted, resource)
+      and not has_protection(resource, stack)
+      and waits_for_users(result.after, earlier, resource, stack, inventory)
+  }
+
+  claim if fails refusal {
+    match refusal {
+      :protected(disk, _) => identical(disk, resource) and has_protection(disk, stack)
+      :used_outside(used, user) => identical(used, resource)
+        and inventory.lists(user)
+        and user.stack != stack.name
+        and user.uses(used)
+      :cycle(_) => false
+    }
+  }
+
+  var after = List<Size>()
+  if index.by_name.get(resource.name) is some(replacement) { after.push(replacement) }
+  if is_protected(resource, stack) {
+    fail Refusal.protected(
+      resource,
+      after.flat_map(replacement => earlier[replacement].differences),
+    )
+  }
+
+  for referrer in referrers {
+    user = inventory.resources[referrer]
+    if not user.is_in(stack.name) { fail Refusal.used_outside(resource, user) }
+    after.push(index.by_id[user.id])
+  }
+
+  Step { name: resource.name, action: :delete(resource), after }
+}
+
+// The positions in the inventory of the stack's resources that aren't kept.
+fn leftovers(stack: Stack, inventory: Inventory, kept: Map<Text, Resource>) -> List<Size> {
+  claim every at in result {
+    at < inventory.resources.size and is_left_over(inventory.resources[at], stack, kept)
+  }
+
+  claim every at, resource in inventory.resources {
+    if is_left_over(resource, stack, kept) { result.has(at) }
+  }
+
+  var found = List<Size>()
+  for at, resource in inventory.resources {
+    is_kept = kept.get(resource.name) is some(survivor) and survivor.id == resource.id
+    if resource.is_in(stack.name) and not is_kept { found.push(at) }
+  }
+
+  found
 }
 
 // The provider's mark counts, so that a disk stays protected when it's dropped from the file. The
@@ -151,22 +261,59 @@ fn is_protected(resource: Resource, stack: Stack) -> Bool {
   resource.config.is_protected() or (resource.config is :disk(_) and is_declared_so)
 }
 
-// Orders `leftovers`, which are positions in the inventory, so that each comes after its referrers.
-fn referrers_first(leftovers: [Int], referrers: [List<Size>], inventory: Inventory) -> List<Int> {
+// Orders `positions`, which are in the inventory, so that each comes after its referrers.
+fn referrers_first(positions: [Size], referrers: [List<Size>], inventory: Inventory) -> List<Size> {
+  proved require referrers.size == inventory.resources.size
+    and every at, resource in inventory.resources {
+      every user in referrers[at] {
+        user < inventory.resources.size and inventory.resources[user].uses(resource)
+      }
+    }
+
   claim if succeeds {
-    every at in result { leftovers.has(at) }
+    result.size == positions.size
+      and every at in result { positions.has(at) }
+      and every at in positions { result.has(at) }
   }
 
-  var nodes = Map<Int, Int>(), edges = List<(Int, Int)>()
-  for node, at in leftovers { nodes[at] = node }
-  for node, at in leftovers {
+  claim if fails refusal {
+    refusal is :cycle(resources) and is_cycle(resources) and every resource in resources {
+      any at in positions {
+        at < inventory.resources.size and identical(inventory.resources[at], resource)
+      }
+    }
+  }
+
+  var nodes = Map<Size, Int>(), edges = List<(Int, Int)>()
+  for node, at in positions { nodes[at] = node }
+  for node, at in positions {
     for referrer in referrers[at] {
       if nodes.get(referrer) is some(other) { edges.push((node, other)) }
     }
   }
 
-  match graph.dependency_order(nodes.values(), edges) {
-    :sorted(order) => order.map(node => leftovers[node])
-    :cycle(cycle) => fail Refusal.cycle(cycle.map(node => inventory.resources[leftovers[node]]))
+  uses = graph.Graph.from_edges(positions.size, edges) else panic("an edge leads out of the graph")
+  order = uses.reverse_toposort() catch cycle {
+    // The library's order is proved, but its cycle isn't.
+    members = cycle.nodes.map(node => positions[node])
+    if not is_ring(members, referrers) { panic("this isn't a cycle") }
+    fail Refusal.cycle(members.map(at => inventory.resources[at]))
   }
+
+  order.map(node => positions[node])
+}
+
+// Whether the next refers to each, and the first to the last.
+fn is_ring(members: [Size], referrers: [List<Size>]) -> Bool {
+  claim if result {
+    members.size > 0 and every at in members {
+      at < referrers.size and any user in members { referrers[at].has(user) }
+    }
+  }
+
+  for i, at in members {
+    if not referrers[at].has(members.get(i + 1) else members[0]) { return false }
+  }
+
+  not members.is_empty()
 }

@@ -48,3 +48,109 @@ spec fn waits_for_targets(steps: [Step], at: Int, declared: Config) -> Bool {
       }
     }
 }
+
+// ## The deletions
+
+// It's in the stack, and no declared name keeps it.
+spec fn is_left_over(resource: Resource, stack: Stack, kept: Map<Text, Resource>) -> Bool {
+  resource.stack == stack.name
+    and not (kept.get(resource.name) is some(survivor) and survivor.id == resource.id)
+}
+
+// The other steps delete all that's left over, and nothing else.
+spec fn deletes_the_rest(
+  steps: [Step],
+  stack: Stack,
+  inventory: Inventory,
+  kept: Map<Text, Resource>,
+) -> Bool {
+  every at in stack.resources.size..steps.size {
+    is_fair_deletion(steps, at, stack, inventory, kept)
+  }
+    and every resource in inventory.resources {
+      if is_left_over(resource, stack, kept) {
+        any step in steps { deletes(step, resource.id) }
+      }
+    }
+}
+
+spec fn is_fair_deletion(
+  steps: [Step],
+  at: Int,
+  stack: Stack,
+  inventory: Inventory,
+  kept: Map<Text, Resource>,
+) -> Bool {
+  0 <= at < steps.size
+    and steps[at].action is :delete(resource)
+    and inventory.lists(resource)
+    and is_left_over(resource, stack, kept)
+    and waits_for_users(steps[at].after, steps[..at], resource, stack, inventory)
+}
+
+// It waits for its replacement, for the step of each resource that refers to it, and for nothing
+// else. Those resources are all in the stack.
+spec fn waits_for_users(
+  after: [Size],
+  earlier: [Step],
+  resource: Resource,
+  stack: Stack,
+  inventory: Inventory,
+) -> Bool {
+  every at in after {
+    at < earlier.size
+      and (declares(earlier[at], resource.name) or any user in inventory.resources {
+        user.uses(resource) and acts_on(earlier[at], user.id)
+      })
+  }
+    and (not stack.resources.has(resource.name)
+      or any at in after { at < earlier.size and declares(earlier[at], resource.name) })
+    and every user in inventory.resources {
+      if user.uses(resource) {
+        user.stack == stack.name
+          and any at in after { at < earlier.size and acts_on(earlier[at], user.id) }
+      }
+    }
+}
+
+spec fn declares(step: Step, name: Str) -> Bool {
+  step.name == name and step.action is not :delete(_)
+}
+
+spec fn deletes(step: Step, id: Str) -> Bool {
+  step.action is :delete(resource) and resource.id == id
+}
+
+spec fn acts_on(step: Step, id: Str) -> Bool {
+  step.action is :keep(resource) | :update(resource, _) | :delete(resource) and resource.id == id
+}
+
+// ## Refusals
+
+// Something that would have to be deleted can't be, for the reason that's given.
+spec fn is_justified(
+  refusal: Refusal,
+  stack: Stack,
+  inventory: Inventory,
+  kept: Map<Text, Resource>,
+) -> Bool {
+  match refusal {
+    :protected(disk, _) =>
+      inventory.lists(disk) and is_left_over(disk, stack, kept) and has_protection(disk, stack)
+    :used_outside(resource, user) => inventory.lists(resource)
+      and is_left_over(resource, stack, kept)
+      and inventory.lists(user)
+      and user.stack != stack.name
+      and user.uses(resource)
+    :cycle(resources) => is_cycle(resources) and every resource in resources {
+      inventory.lists(resource) and is_left_over(resource, stack, kept)
+    }
+  }
+}
+
+// None of these can be deleted first.
+spec fn is_cycle(resources: [Resource]) -> Bool {
+  resources.size > 0 and every resource in resources {
+    any user in resources { user.uses(resource) }
+  }
+}
