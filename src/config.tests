@@ -48,6 +48,20 @@ test "a network's mtu changes in place, and its range doesn't" {
   ]
 }
 
+test "a network's differences agree with the decision too" (bits: [Bool; 2], mtus: [Positive; 2]) {
+  networks = [0, 1].map(at => {
+    parse(
+      `{"kind":"network","mtu":0,"cidr":"10.0.0.0/8"}`
+        .replace(":0", ":{mtus[at]}")
+        .replace("/8", if bits[at] { "/9" } else { "/8" })
+    )
+  })
+
+  differences = networks[0].differences(networks[1])
+  expect differences.is_empty() == (bits[0] == bits[1] and mtus[0] == mtus[1])
+  expect differences.any(each => each.forces_replacement) == (bits[0] != bits[1])
+}
+
 test "relinking reaches every link, and nothing else" (config: Config) {
   marked = config.relinked(link => "+{link.target}")
   expect marked.links() == config.links().map(link => Link { ..link, target: "+{link.target}" })

@@ -439,7 +439,28 @@ test "a copy that another machine makes during the run is reported, and the next
 
 // ## Generated stacks
 
-test "a change replaces just what the model says" (first: Design, edits: [Edit; 3]) {
+// Each change that a printed plan shows, as in "create web" or "delete (r4)".
+fn changes_shown(output: Str) -> List<Text> {
+  output.lines().filter_map(line => match line.words().list() {
+    ["+", "create", _, name] | ["*", "replace", _, name] => "create {name}"
+    ["~", "update", _, _, id] => "update {id}"
+    ["-", "delete", _, _, id] => "delete {id}"
+    else => none
+  })
+}
+
+fn changes_requested() -> List<Text> {
+  Peers.jobs.map((_, job) => match job.request {
+    :create(create) => "create {create.name}"
+    :update(update) => "update ({update.resource})"
+    :delete(delete) => "delete ({delete.resource})"
+  })
+}
+
+test "a change replaces just what the model says, and does just what it prints" (
+  first: Design,
+  edits: [Edit; 3],
+) {
   with_cloud(() => {
     var design = first
     expect run_on("apply", design.file()).exit_code == 0
@@ -447,7 +468,9 @@ test "a change replaces just what the model says" (first: Design, edits: [Edit; 
       var next = design
       next.change(change)
       (before, operations) = (copy Peers.resources, Peers.jobs.size)
-      exit_code = run_on("apply", next.file()).exit_code
+      result = run_on("apply", next.file())
+      exit_code = result.exit_code
+      expect changes_shown(result.stdout).sorted() == changes_requested()[operations..].sorted()
       if model.survivors(design, next) is some(expected) {
         kept = Peers.resources.filter(each => before.any(earlier => earlier.id == each.id))
         expect exit_code == 0 and names() == next.names()
