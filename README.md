@@ -32,13 +32,32 @@ It's JSON, with the stack's name and its resources by name, as in [demo/shop.jso
 A resource that's dropped from the file is deleted, and a replaced disk starts out empty. To replace or delete a protected disk, first apply the file with only `protected` turned off.
 
 ## What's proved
-- A plan never deletes a protected disk, which replacing it would take, and never updates or deletes a resource outside the stack.
-- No change is requested until a plan has been made without refusal and printed, and never by `plan`.
-- A deletion is requested only if the latest list from the provider shows that nothing refers to the resource and that it isn't protected. This is checked before every deletion. It can't see what someone else does after that list was read.
-- `apply` succeeds only if the provider then lists each declared name exactly once. This is checked on every run. That a run gets there is only tested.
+The proofs are about what the command does with the provider's answers. That the provider keeps to PROVIDER.md is assumed.
+
+**The plan**
 - A resource counts as alterable in place exactly when the table above says so.
-- The schedule releases a step only after the steps that it waits for have succeeded. Finding those steps is only tested.
-- A request is sent only after its id has been saved in the journal. What the next run does with it is only tested.
+- A replacement spreads as far as it has to, and no further. A declared name keeps an existing resource exactly when one fits that table, with its `network` and `peers` kept too. This assumes that no id or address begins with `(new `. If a name has several that fit, which one is kept is only tested, and another choice might have spread less.
+- Each declared name has one step, which keeps or updates that resource, or else creates one. The rest of the stack is deleted, and nothing outside it is updated or deleted. Whether a resource that stays needs an update is only tested.
+- A step waits for the steps of what it refers to. A deletion waits for its replacement, and for the step of each resource that refers to it. None waits for anything else.
+- A plan that isn't refused neither deletes a protected disk nor creates anything under its name.
+- A plan is refused only if it would have to delete a protected disk, something that's used from outside the stack, or resources that refer to each other.
+
+**Carrying it out**
+- No change is requested until a plan has been made without refusal and printed, and never by `plan`. That same plan is carried out, once. That the printed text describes it is only tested.
+- Each request is for one of that plan's steps, with its action, its resource and the declared settings. The ids and addresses that it refers to are only tested.
+- A request is sent only after the provider has said that every operation which its step waits for has succeeded.
+- Each time the schedule is asked, it releases every step that can start, and none twice. That it's asked in time, and that those steps then run together, is only tested.
+- At most 16 requests for operations are sent together, and a pause between polls is under 2 seconds. The limit on other calls, and the time from poll to poll, are only tested. NOTES.md says when a poll can be late.
+
+**After a crash**
+- A request is sent only after its id has been saved in the journal.
+- A run keeps the journal until the provider knows every id in it, or 60 seconds have been waited. It then waits until none of the stack's operations is running, and only then reads the list that it plans from. That the journal reads back, and that the lock keeps a second run out, are only tested.
+
+## What's checked at run time
+It's proved that the first two checks are always made. That a run passes them is only tested.
+- A deletion is requested only if the latest list from the provider shows that nothing refers to the resource and that it isn't protected. This can't see what someone else does after that list was read.
+- `apply` succeeds only if the provider lists each declared name exactly once, in a list that was read after every operation that the run started had been seen to end. That the same check compares each resource with the file is only tested.
+- The order of a file's resources, the order of deletions, and a cycle that a plan is refused for come from a library, and are checked on every call. A wrong one would stop the command with a panic, before any change. Nothing proves that planning never panics.
 
 ## What's only tested
-The real `main` runs against a fake provider that fails the test at any harmful call, with kills, power cuts, disk faults, and lost or late requests. That covers picking up after a crash, two runs at once, starting operations together, and that the requests are those of the plan. How far a replacement spreads is compared with a plain model on generated stacks. test/run.py runs the built program over a real socket on 2,000 resources. Nothing has been tried against a real cloud.
+The real `main` runs against a fake provider that fails the test at any harmful call, with kills, power cuts, disk faults, and lost or late requests. That covers each resource being created once however a run was cut short, two runs at once, and the jobs named above. On generated stacks, what survives is compared with a plain model, and the printed lines with the requests. Reading the file and the provider's answers has plain tests. test/run.py runs the built program over a real socket on 2,000 resources. Nothing has been tried against a real cloud.
