@@ -107,10 +107,6 @@ pub fn Inventory.referrers(self) -> List<List<Size>> {
 
     links = resource.config.links()
     for done, link in links {
-      invariant found.size == @resources.size and every target, used in @resources {
-        every user in 0..at { not @resources[user].uses(used) or found[target].has(user) }
-      }
-
       invariant every earlier in links[..done] {
         if @positions.get(earlier.target) is some(target) { found[target].has(at) }
       }

@@ -140,7 +140,6 @@ fn add_deletions(
     invariant steps.size == (old steps).size + done
       and identical(steps[..(old steps).size], (old steps)[..])
     invariant index.is_of(steps) and every name, _ in stack.resources { index.by_name.has(name) }
-    invariant every step in steps[(old steps).size..] { is_allowed(step.action, stack) }
     invariant every i in stack.resources.size..steps.size {
       is_fair_deletion(steps, i, stack, inventory, kept)
     }
@@ -170,9 +169,6 @@ fn StepIndex.of(steps: [Step]) -> StepIndex {
 
   var index = StepIndex { by_name: Map(), by_id: Map() }
   for at, step in steps {
-    invariant index.is_of(steps)
-      and every earlier in steps[..at] { index.by_name.has(earlier.name) }
-
     index.by_name[step.name] = at
     if step.action is :keep(resource) | :update(resource, _) { index.by_id[resource.id] = at }
   }

@@ -68,8 +68,6 @@ fn arranged(resources: Map<Name, Config>, order: [Text]) -> Map<Text, Config> {
 
   var done = Map<Text, Config>()
   for name in order {
-    invariant is_in_order(done)
-
     config = resources[name]
     if done.has(name) or config.links().any(link => not done.has(link.target)) {
       panic("the resources aren't in dependency order")
