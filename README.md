@@ -50,8 +50,8 @@ The proofs are about what the command does with the provider's answers. That the
 - At most 16 requests for operations are sent together, and a pause between polls is under 2 seconds. The limit on other calls, and the time from poll to poll, are only tested. NOTES.md says when a poll can be late.
 
 **After a crash**
-- A request is sent only after its id has been saved in the journal.
-- A run keeps the journal until the provider knows every id in it, or 60 seconds have been waited. It then waits until none of the stack's operations is running, and only then reads the list that it plans from. That the journal reads back, and that the lock keeps a second run out, are only tested.
+- A request is sent only after its id has been saved in the journal, and the run clears that only once the request has been answered.
+- The next run keeps the journal until the provider knows every id in it, or 60 seconds have been waited. It then waits until none of the stack's operations is running, and only then reads the list that it plans from. That the journal reads back, and that the lock keeps a second run out, are only tested.
 
 ## What's checked at run time
 It's proved that the first two checks are always made. That a run passes them is only tested.

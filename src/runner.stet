@@ -183,6 +183,13 @@ fn Runner.launch(edit self, batch: [Launch]) {
     any Journal.record(_, ids) returned _ { ids.has(id) } and Journal.clear never called
   }
 
+  // The ids stay there until the provider has answered every one of those requests.
+  claim before Journal.clear(_) {
+    every launch in batch {
+      any Provider.start(_, sent, _) returned _ { sent == launch.id }
+    }
+  }
+
   @journal.record(batch.map(launch => launch.id))
   rejections = tasks.map(batch, launch => @cloud.start(launch.id, launch.request))
   @journal.clear()
