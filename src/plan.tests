@@ -89,6 +89,17 @@ test "of two copies of a disk, the protected one is kept" {
   expect changes(file, built(file) + [second]) == "update data-2, delete data-1"
 }
 
+test "an older copy that nothing uses doesn't take the place of the one in use" {
+  (file, at) = (each(shop(), protect(shop())), each(0, 2, 3))
+  stray = Resource { ..built(file)[at], id: "stray", address: "stray.example" }
+  expect changes(file, [stray] + built(file)) == "delete stray"
+}
+
+test "of two copies of a disk, the one that's attached is kept" {
+  stray = Resource { ..built(shop())[1], id: "stray", address: "stray.example" }
+  expect changes(shop(), [stray] + built(shop())) == "delete stray"
+}
+
 test "another stack's resources are left alone, and so is what they refer to" {
   others = built(shop(), 2).map(each => Resource { ..each, stack: "blog" })
   expect changes(shop(), others + built(shop())) == ""
