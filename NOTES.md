@@ -17,7 +17,8 @@
 ## Other rules
 - A plan is also refused if it would delete something that's used from outside the stack, or resources that were made to refer to each other by hand.
 - A disk is protected if either the file or the provider says so.
-- If a name has several resources that fit, a protected one is kept, or else the oldest, and the rest are deleted. If one of the rest is protected, the plan is refused until someone removes that copy or its protection.
+- If a name has several resources that fit, one is kept and the rest are deleted. A protected disk comes first, and then a larger one. Other copies are judged along with what's tied to them, and the first of these decides: something there is protected or used from outside the stack, it has more disks, more resources, more that refer to it, or it's older.
+- If a copy that isn't kept is protected, the plan is refused until someone removes that copy, or its protection both at the provider and in the file.
 - A failed operation isn't tried again in the same run. What depends on it is skipped, and the rest goes on. Nothing is rolled back.
 - If the provider still doesn't answer after the retries, the run stops at once, and leaves its operations for the next.
 - An operation is polled for as long as it takes, at least every 2 seconds. There's no limit on how many run at once, but at most 16 calls are open.

@@ -10,6 +10,16 @@ pub spec fn Resource.uses(self, other: Resource) -> Bool {
   @config.refers_to(other.id) or @config.refers_to(other.address)
 }
 
+// Whether it refers to `other` by a property that can't change, and so is replaced along with it.
+pub fn Resource.is_bound_to(self, other: Resource) -> Bool {
+  match @config {
+    :network(_) => false
+    :disk(disk) => disk.network == other.id
+    :machine(machine) => machine.network == other.id or machine.peers.has(other.address)
+    :load_balancer(balancer) => balancer.network == other.id
+  }
+}
+
 pub fn Resource.label(self) -> Text { "{@config.kind().name} {@name} ({@id})" }
 
 // A handle is an id or an address. `resources` has the oldest first.

@@ -100,6 +100,38 @@ test "of two copies of a disk, the one that's attached is kept" {
   expect changes(shop(), [stray] + built(shop())) == "delete stray"
 }
 
+test "a disk's shrinking can be taken back even after its machine has moved to the new one" {
+  var existing = built(shop().replace("100", "50"))
+  existing.insert(0, Resource { ..built(shop())[1], id: "original", address: "original.example" })
+  expect changes(shop(), existing) == "update db-1, delete data-1"
+}
+
+test "a copy that can't be deleted is kept, and then one with a disk on it, whatever rests on others" {
+  bare_web = web.replace(`"db"`, "")
+  file = stack_file([lan, data_disk, bare_web, front])
+  larger = built(stack_file([lan, bare_web, front]))
+  with_disk = built(stack_file([lan, data_disk]), 2)
+  expect changes(file, larger + with_disk)
+    == "create web, create front, delete front-1, delete web-1, delete lan-1"
+
+  outsider = Resource { ..larger[2], id: "x", address: "x.example", stack: none }
+  expect changes(file, with_disk + larger + [outsider])
+    == "create data, delete data-2, delete lan-2"
+
+  protected = built(protect(stack_file([lan, data_disk])), 2)
+  expect changes(protect(shop()), built(shop().replace(`"data"`, `"other"`)) + protected)
+    .ends_with("delete lan-1")
+}
+
+test "copies with the same users are told apart by age, and one that's used beats one that isn't" {
+  file = stack_file([lan, data_disk])
+  expect changes(file, built(file, 2) + built(file)) == "delete data-1, delete lan-1"
+
+  // These are all in one group, since the network has a copy too.
+  strays = [0, 2].map(at => Resource { ..built(shop())[at], id: "x{at}", address: "x{at}.example" })
+  expect changes(shop(), strays + built(shop())) == "delete x0, delete x2"
+}
+
 test "another stack's resources are left alone, and so is what they refer to" {
   others = built(shop(), 2).map(each => Resource { ..each, stack: "blog" })
   expect changes(shop(), others + built(shop())) == ""

@@ -1,5 +1,6 @@
 // Works out how far a replacement spreads: which existing resources can stay.
 import ./config { Config }
+import ./copies { Rank }
 import ./inventory { Inventory, Resource, is_placeholder, resolve }
 import ./stack { Stack }
 
@@ -15,6 +16,7 @@ pub fn survivors(stack: Stack, inventory: Inventory) -> Map<Text, Resource> {
   }
 
   existing = inventory.by_name(stack.name)
+  ranks = copies.ranks(stack.name, inventory)
   var kept = Map<Text, Resource>()
   for name, declared in stack.resources {
     invariant are_from(kept, stack, inventory) and all_fit(kept, stack)
@@ -27,7 +29,7 @@ pub fn survivors(stack: Stack, inventory: Inventory) -> Map<Text, Resource> {
 
     candidates = existing.get(name) else continue
     spec earlier = kept
-    if best_fit(candidates, declared, kept) is some(resource) { kept[name] = resource }
+    if best_fit(candidates, declared, kept, ranks) is some(resource) { kept[name] = resource }
 
     // What was decided before this name doesn't depend on it.
     prove every other, config in stack.resources {
@@ -46,8 +48,13 @@ pub fn survivors(stack: Stack, inventory: Inventory) -> Map<Text, Resource> {
   kept
 }
 
-// Of those that fit, a protected one is best, and then the oldest, which is likeliest to hold data.
-fn best_fit(candidates: [Resource], declared: Config, kept: Map<Text, Resource>) -> Resource? {
+// Of those that fit, the one with the highest rank, or the oldest if several have it.
+fn best_fit(
+  candidates: [Resource],
+  declared: Config,
+  kept: Map<Text, Resource>,
+  ranks: Map<Text, Rank>,
+) -> Resource? {
   claim result is not none or every each in candidates { not fits(each.config, declared, kept) }
   claim if result is some(chosen) {
     any each in candidates { identical(each, chosen) }
@@ -66,7 +73,7 @@ fn best_fit(candidates: [Resource], declared: Config, kept: Map<Text, Resource>)
   }
 
   fitting = candidates.filter(each => each.config.can_become(wanted))
-  fitting.first_where(each => each.config.is_protected()) else fitting.first()
+  fitting.max_by(each => ranks[each.id])
 }
 
 // ## Terms for the claims
