@@ -20,6 +20,9 @@ pub shared type FakeCloud {
   // How much longer than usual each operation takes, and how long it takes to list them.
   pub extra_time: Duration = 0s,
   pub listing_ms: Int = 0,
+  // Each call's first tries get these statuses, where 0 is no answer.
+  pub setbacks: List<Int> = [],
+  pub tries: Map<List<Text>, Int> = Map(),
   pub made: Int = 0,
 }
 
@@ -28,6 +31,8 @@ pub FakeCloud is Peers {
     if request.header("authorization") != "Bearer placeholder-token" {
       return FakeResponse { status: 401 }
     }
+
+    if @setback(request) is some(status) { return FakeResponse { status } }
 
     @deliver_delayed(request.at)
     @finish_jobs(request.at)
@@ -49,6 +54,13 @@ pub FakeCloud is Peers {
 }
 
 fn FakeCloud.running(self) -> Map<Text, Job> { @jobs.filter((_, job) => job.state is :running) }
+
+fn FakeCloud.setback(edit self, request: PeerRequest) -> Int? {
+  edit tries = @tries.get_or_insert(request.route, 0)
+  status = @setbacks.get(tries)
+  tries = if status is none { 0 } else { tries + 1 }
+  status
+}
 
 fn FakeCloud.delay(edit self, id: Str, call: PeerRequest) -> FakeResponse {
   @delayed.swap_remove(call.text_at("name"))

@@ -176,6 +176,14 @@ test "at most 16 calls are open, to start operations and to fetch their results"
   })
 }
 
+test "calls are still tried again when the provider has been busy for a while" {
+  Peers.setbacks = [429, 429, 429, 429]
+  with_cloud(() => {
+    result = run_on("apply", disks_file(70))
+    expect result.exit_code == 0 and Peers.made == 71
+  })
+}
+
 test "a long operation is polled to its end, at least every 2 seconds" {
   Peers.extra_time = 3m
   Peers.listing_ms = each(0, 1500)
