@@ -184,6 +184,27 @@ test "calls are still tried again when the provider has been busy for a while" {
   })
 }
 
+// These are the answers that PROVIDER.md says are tried again.
+table Setback | status: Int {
+  no_answer   | 0
+  too_many    | 429
+  internal    | 500
+  bad_gateway | 502
+  unavailable | 503
+  timed_out   | 504
+}
+
+test "a run finishes, however long it is, if each call is answered by its sixth try" (
+  setbacks: [Setback; 5],
+  skipped: [Bool; 2],
+) {
+  set_time_limit(120s)
+  Peers.setbacks = setbacks[skipped.count(is_skipped => is_skipped)..].map(each => each.status)
+  with_cloud(() => {
+    expect run_on("apply", disks_file(40)).exit_code == 0 and Peers.made == 41
+  })
+}
+
 test "a long operation is polled to its end, at least every 2 seconds" {
   Peers.extra_time = 3m
   Peers.listing_ms = each(0, 1500)
