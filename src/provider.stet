@@ -19,6 +19,7 @@ const retry = web.Retry {
   statuses: [429, 500, 502, 503, 504],
   first_delay: 250ms,
   max_delay: 4s,
+  budget: false,  // A large stack can be held to the provider's rate limit for minutes on end.
 }
 
 pub fn from_env() -> Provider {
