@@ -445,6 +445,18 @@ test "a disk that's protected during the run isn't deleted" {
   })
 }
 
+test "a disk that's protected while many others are being deleted isn't deleted" {
+  Peers.resources = built(disks_file(40))
+  with_cloud(() => {
+    set_peer_behavior("cloud", Behavior { path: "/operations/", response: :slow(5s) })
+    log = apply_with_meddling(stack_file([lan]), () => {
+      Peers.resources[40] = built(protect(disks_file(40)))[40]
+    })
+
+    expect log.contains("(data39-1): failed: it has been protected")
+  })
+}
+
 test "a resource that's deleted during the run is reported, and the next run finishes" {
   Peers.resources = built(shop())
   with_cloud(() => {
