@@ -457,6 +457,40 @@ test "a disk that's protected while many others are being deleted isn't deleted"
   })
 }
 
+type Seconds = Int where 1 <= it <= 9
+
+test "a deletion heeds whatever was done a few seconds before it's requested" (
+  latency: Seconds,
+  is_later: Bool,
+  choice: u8,
+  is_protected: Bool,
+) {
+  set_time_limit(120s)
+  Peers.resources = built(disks_file(100))
+  with_cloud(() => {
+    set_peer_behavior("cloud", Behavior { path: "/operations/", response: :slow(1s * latency) })
+    write_file("shop.json", stack_file([lan]))
+    process = start_command("apply shop.json")
+    sent = if is_later { 32 } else { 16 }
+    wait_for(1m, () => Peers.jobs.size >= sent)
+
+    // Requests go 16 at a time, so it's 3 seconds or more until this disk's.
+    first = sent + 16 * Int(3).ceil_div(latency)
+    name = "data{first + Int(choice) % (100 - first)}"
+    at = Peers.resources.find_where(each => each.name == name) else panic("it's already gone")
+    if is_protected {
+      Peers.resources[at].config = built(protect(shop()))[1].config
+    } else {
+      user = built(shop().replace("data", name))[2]
+      Peers.resources.push(Resource { ..user, stack: none })
+    }
+
+    expect process.wait_for_exit(5m) == 3 and process.stderr().count(": failed: ") == 1
+    expect Peers.resources.filter(each => each.stack == "shop").map(each => each.name)
+      == ["lan", name]
+  })
+}
+
 test "a resource that's deleted during the run is reported, and the next run finishes" {
   Peers.resources = built(shop())
   with_cloud(() => {
