@@ -55,7 +55,7 @@ The proofs are about what the command does with the provider's answers. That the
 
 ## What's checked at run time
 It's proved that the first two checks are always made. That a run passes them is only tested.
-- A deletion is requested only if the latest list from the provider shows that nothing refers to the resource and that it isn't protected. This can't see what someone else does after that list was read.
+- A deletion is requested only if the latest list from the provider shows that nothing refers to the resource and that it isn't protected. That the list is read again once it's 2 seconds old is only tested. It can't show what someone does after that, or what another stack's running operations are about to do.
 - `apply` succeeds only if the provider lists each declared name exactly once, in a list that was read after every operation that the run started had been seen to end. That the same check compares each resource with the file is only tested.
 - The order of a file's resources, the order of deletions, and a cycle that a plan is refused for come from a library, and are checked on every call. A wrong one would stop the command with a panic, before any change. Nothing proves that planning never panics.
 

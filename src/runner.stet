@@ -12,6 +12,9 @@ import ./schedule { Schedule }
 // This limits HTTP calls. Any number of operations may be running.
 const max_calls = 16
 
+// Deletions go by a list for this long. Reading one for every batch would take quadratic time.
+const max_list_age = 2s
+
 pub data StepsFailed { failed: Int, skipped: Int }
 
 type Runner {
@@ -92,13 +95,38 @@ fn Runner.start_ready(edit self) {
   }
 
   launches = @take_ready()
-  if not launches.any(launch => launch.request is :delete(_)) { return @launch_all(launches) }
+  @launch_all(launches.filter(launch => launch.request is not :delete(_)))
+  @launch_deletions(launches.filter(launch => launch.request is :delete(_)))
+}
 
-  // A deletion may come long after the plan was made, and meanwhile someone may have begun to use
-  // the resource, or protected it.
-  inventory = @cloud.inventory()
-  @fail_obstructed(launches, inventory)
-  @launch_all(launches.filter(launch => obstacle(launch.request, inventory) is none))
+// A deletion may come long after the plan was made, or after the first of many was sent.
+// Meanwhile someone may have begun to use the resource, or protected it.
+fn Runner.launch_deletions(edit self, launches: [Launch]) {
+  proved require every launch in launches { launch.is_from(@schedule.steps, @stack) }
+  claim if succeeds { watches_all(@running, old @running) }
+  claim if succeeds { @has_only_started(old self) }
+  claim before Provider.start(_, _, request) {
+    any launch in launches { identical(launch.request, request) }
+  }
+
+  claim before Provider.start(_, _, request) {
+    last Provider.inventory returned latest and is_safe(request, latest)
+  }
+
+  if launches.is_empty() { return }
+  var inventory = @cloud.inventory(), listed = Clock.monotonic()
+  for batch in launches.chunks(max_calls) {
+    invariant @has_only_started(old self) and watches_all(@running, old @running)
+    invariant last Provider.inventory returned latest and identical(latest, inventory)
+
+    if Clock.monotonic() - listed > max_list_age {
+      inventory = @cloud.inventory()
+      listed = Clock.monotonic()
+    }
+
+    @fail_obstructed(batch, inventory)
+    @launch_all(batch.filter(launch => obstacle(launch.request, inventory) is none))
+  }
 }
 
 fn Runner.take_ready(edit self) -> List<Launch> {
