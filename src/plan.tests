@@ -155,3 +155,12 @@ test "a cycle that was made by hand can be undone, but not deleted" {
 test "an inventory that lists a resource twice is refused" {
   expect changes(shop(), built(shop()) + built(shop())) fails RepeatedHandle { handle: "lan-1" }
 }
+
+test "a resource may have its id for an address" {
+  other = Resource { ..built(shop())[0], id: "x.example", address: "x.example", stack: none }
+  expect changes(shop(), [other] + built(shop())) == ""
+
+  var existing = built(stack_file([lan, web.replace(`"db"`, ""), front]))
+  existing[1].id = existing[1].address
+  expect changes(stack_file([lan]), existing) == "delete front-1, delete web-1.example"
+}
