@@ -47,10 +47,20 @@ pub spec fn Inventory.lists(self, resource: Resource) -> Bool {
   any each in @resources { identical(each, resource) }
 }
 
+spec fn Resource.has_handle(self, handle: Str) -> Bool { @id == handle or @address == handle }
+
 pub data RepeatedHandle { handle: Text }
 
 // A handle that two resources share would leave it unclear which of them is in use.
 pub fn Inventory.new(take resources: List<Resource>) -> Inventory {
+  claim if fails RepeatedHandle { handle } {
+    any second in 0..(old resources).size {
+      any first in 0..second {
+        (old resources)[first].has_handle(handle) and (old resources)[second].has_handle(handle)
+      }
+    }
+  }
+
   var positions = Map<Text, Size>()
   for at, resource in resources {
     for handle in [resource.id, resource.address] {
