@@ -64,7 +64,7 @@ pub fn Inventory.new(take resources: List<Resource>) -> Inventory {
   var positions = Map<Text, Size>()
   for at, resource in resources {
     for handle in [resource.id, resource.address] {
-      if positions.has(handle) { fail RepeatedHandle { handle } }
+      if positions.get(handle) is some(owner) and owner != at { fail RepeatedHandle { handle } }
       positions[handle] = at
     }
   }
