@@ -63,10 +63,14 @@ pub fn Inventory.new(take resources: List<Resource>) -> Inventory {
 
   var positions = Map<Text, Size>()
   for at, resource in resources {
-    for handle in [resource.id, resource.address] {
-      if positions.get(handle) is some(owner) and owner != at { fail RepeatedHandle { handle } }
-      positions[handle] = at
+    invariant every handle, owner in positions {
+      owner < at and resources[owner].has_handle(handle)
     }
+
+    if positions.has(resource.id) { fail RepeatedHandle { handle: resource.id } }
+    if positions.has(resource.address) { fail RepeatedHandle { handle: resource.address } }
+    positions[resource.id] = at
+    positions[resource.address] = at
   }
 
   referenced = referenced_by(resources)
