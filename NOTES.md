@@ -1,31 +1,29 @@
 # Notes
 
 ## Open questions
-- **Which provider?** SPEC.md names none, so PROVIDER.md defines a small API. It has the usual awkward parts: names aren't unique, ids and addresses are generated, and a request that got no answer may still take effect. The command assumes that this happens within 60 seconds or never.
-- **May the old and the new resource overlap?** A replacement creates the new one, moves its users over, and only then deletes the old one. So for a while two machines can have the same disk, and two networks the same range. A provider that forbids this would reject the create, and the old resource would stay.
-- **Does protection also stop a plain deletion?** SPEC.md only speaks of replacing. It does here, since renaming a disk or dropping it from the file loses the same data.
-- **Should polling go on beside other calls?** Polls and other calls take turns. So although the command never pauses long enough to break the 2-second rule below, a poll is late if the calls before it take longer than that, as with a retry or thousands of operations to start. Nothing is lost, but an operation's end is noticed later. Requests also go 16 at a time, so one that's slow to be answered holds up independent starts, against rule 6.
-- **Can the provider refuse to delete what's in use or protected?** Only it can keep rule 1 against other people. The command doesn't see what they do between its list and the deletion, nor another stack's operation that's still running. So a disk can be deleted while another stack is creating a machine with it.
-- **What are the provider's limits?** A try gets 10 seconds, so an account that takes longer to list can't be used. Calls aren't paced, so under a tight rate limit one can use up its six tries, and the run has to be repeated. A Retry-After of minutes isn't waited for.
+- **What are the provider's limits?** Under a tight rate limit a call can use up its six tries, and the run has to be repeated. A Retry-After of minutes isn't waited for.
 - **May the account hold other kinds of resource?** PROVIDER.md has only these four. Any other makes the list unreadable, and both commands exit with 3. Skipping it could hide a reference to something that's about to be deleted.
 - **Should a plan be refused when two copies of a disk are both in use?** After two runs have raced, the copy that isn't kept is deleted unless it's protected, and the command can't tell which has data.
 
 ## Rules that must always hold
-1. A resource is never deleted while another still refers to it, even one outside my stack.
+1. A resource is never deleted while the provider's latest list shows that another refers to it, even one outside my stack.
 2. A plan that would replace or delete a protected disk is refused before any call changes anything.
 3. Each resource that I declare ends up existing exactly once, however often a run was cut short.
 4. A resource is replaced only if it can't be altered in place, and a replacement spreads no further than it has to.
 5. Nothing is changed that wasn't in the plan printed beforehand, and nothing outside my stack is changed at all.
-6. An operation starts only after those that it depends on have succeeded, and independent ones run together.
+6. An operation starts only after those that it depends on have succeeded, and independent ones run together, though a slow or waiting call may delay their starts.
 
 ## Other rules
+- PROVIDER.md is the provider's API.
+- A replacement creates the new resource, moves its users over, and only then deletes the old one. So for a while two machines can have the same disk, and two networks the same range.
 - A plan is also refused if it would delete something that's used from outside the stack, or resources that were made to refer to each other by hand.
-- A disk is protected if either the file or the provider says so.
+- A disk is protected if either the file or the provider says so. That also stops a plain deletion, as when it's renamed or dropped from the file.
 - If a name has several resources that fit, one is kept and the rest are deleted. A protected disk comes first, and then a larger one. Other copies are judged along with what's tied to them, and the first of these decides: something there is protected or used from outside the stack, it has more disks, more resources, more that refer to it, or it's older.
 - If a copy that isn't kept is protected, the plan is refused until someone removes that copy, or its protection both at the provider and in the file.
 - A failed operation isn't tried again in the same run. What depends on it is skipped, and the rest goes on. Nothing is rolled back.
+- A try of a call gets 10 seconds, and calls aren't paced.
 - If the provider still doesn't answer after the retries, the run stops at once, and leaves its operations for the next. A 408 or 499 to a request stops it too, since a gateway may send those after passing the request on.
-- An operation is polled for as long as it takes, at least every 2 seconds. There's no limit on how many run at once, but at most 16 calls are open.
+- An operation is polled for as long as it takes, at least every 2 seconds, unless a slow or waiting call delays the poll. There's no limit on how many run at once, but at most 16 calls are open.
 - Both commands first wait for the stack's running operations. If a request of an earlier run is unaccounted for, they wait 60 seconds before that.
 - The journal and a lock for each stack name are in `$XDG_STATE_HOME/applier`, or else `~/.local/state/applier`. A second run on the same stack exits with 3.
 - Runs from different machines or users don't lock each other out, and may make a second copy of a resource. A run that sees one at its end exits with 3, and the next removes it.

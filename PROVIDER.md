@@ -9,7 +9,7 @@ Every call goes to `PROVIDER_URL` with `Authorization: Bearer PROVIDER_TOKEN`, a
        "config": {"kind": "disk", "network": "network-1", "size_gb": 100, "protected": true}}
     ]}
 
-- The provider generates `id` and `address`. They never change, and no two resources share one.
+- The provider generates `id` and `address`. They never change, and no two resources share one. None begins with `(new `.
 - `stack` and `name` are only labels, and needn't be unique. A resource that was made some other way has no `stack`.
 - `config` is as in a stack file, except that `network` and `disks` hold ids, and `peers` and `backends` hold addresses.
 

@@ -36,7 +36,7 @@ The proofs are about what the command does with the provider's answers. That the
 
 **The plan**
 - A resource counts as alterable in place exactly when the table above says so.
-- A replacement spreads as far as it has to, and no further. A declared name keeps an existing resource exactly when one fits that table, with its `network` and `peers` kept too. This assumes that no id or address begins with `(new `. If a name has several that fit, which one is kept is only tested. It replaces nothing after two runs have raced and one has finished, but in other mixtures another choice might have spread less, or avoided a refusal.
+- A replacement spreads as far as it has to, and no further. A declared name keeps an existing resource exactly when one fits that table, with its `network` and `peers` kept too. This relies on PROVIDER.md's word that no id or address begins with `(new `. If a name has several that fit, which one is kept is only tested. It replaces nothing after two runs have raced and one has finished, but in other mixtures another choice might have spread less, or avoided a refusal.
 - Each declared name has one step, which keeps or updates that resource, or else creates one. The rest of the stack is deleted, and nothing outside it is updated or deleted. Whether a resource that stays needs an update is only tested.
 - A step waits for the steps of what it refers to. A deletion waits for its replacement, and for the step of each resource that refers to it. None waits for anything else.
 - A plan that isn't refused neither deletes a protected disk nor creates anything under its name.
