@@ -11,7 +11,7 @@ pub data Job { request: Request, name: Text, started: Moment, state: Operation =
 pub shared type FakeCloud {
   pub resources: List<Resource> = [],
   pub jobs: Map<Text, Job> = Map(),
-  // Operations on these names are rejected, or start and then fail.
+  // Operations on these names are rejected, or start and then fail. `rejected` may also have ids.
   pub rejected: Set<Text> = Set(),
   pub failing: Set<Text> = Set(),
   // The next request for each of these names takes almost as long to arrive as PROVIDER.md allows.
@@ -77,12 +77,12 @@ fn FakeCloud.deliver_delayed(edit self, now: Moment) {
 
 fn FakeCloud.start(edit self, id: Str, call: PeerRequest) -> FakeResponse {
   name = call.text_at("name")
-  if @rejected.has(name) {
+  request = json.try_decode<Request>(call.body) else panic("a malformed request")
+  if @rejected.has(name) or (subject(request) is some(resource) and @rejected.has(resource)) {
     return FakeResponse { status: 422, body: `{"error":"over quota"}` }
   }
 
   if not @jobs.has(id) {
-    request = json.try_decode<Request>(call.body) else panic("a malformed request")
     expect call.text_at("stack") == "shop"
     expect not @running().any((_, job) => job.name == name and job.request == request)
     @check(request)
@@ -164,6 +164,12 @@ fn FakeCloud.check_targets(self, config: Config) {
 
 fn FakeCloud.position(self, id: Str) -> Size {
   @resources.find_where(each => each.id == id) else panic("an operation on a missing resource")
+}
+
+table subject(request: Request) -> Text? {
+  :create(_)      => none
+  :update(update) => update.resource
+  :delete(delete) => delete.resource
 }
 
 fn targets(config: Config) -> List<Text> {

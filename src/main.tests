@@ -7,7 +7,7 @@ import server/scenarios {
 import ./fake_cloud { FakeCloud }
 import ./inventory { Resource }
 import ./model { Design, Edit, Slot }
-import ./samples { built, data_disk, lan, protect, shop, stack_file }
+import ./samples { built, data_disk, db, lan, protect, shop, stack_file }
 
 with scenarios
 
@@ -265,6 +265,70 @@ test "a name from the provider can't add a line to the plan" {
   Peers.resources = [Resource { ..built(shop())[0], name: "a\nNo changes." }]
   with_cloud(() => {
     expect run_on("plan", stack_file([])).stdout.lines().size == 2
+  })
+}
+
+// ## Copies of a disk
+
+fn database(size_gb: Int = 100) -> Text {
+  stack_file([lan, data_disk, db]).replace("100", "{size_gb}")
+}
+
+fn ids() -> List<Text> { Peers.resources.map(each => each.id).sorted() }
+
+// Shrinks data-1 to the new disk r1, but the provider rejects a later request.
+fn shrink_halfway(rejected: Str) {
+  Peers.resources = built(database())
+  Peers.rejected.add(rejected)
+  expect run_on("apply", database(50)).exit_code == 3
+  Peers.rejected.clear()
+  Peers.jobs.clear()
+}
+
+fn expect_refusal(file: Str, exit_code: Int, words: [Str]) {
+  for command in ["plan", "apply"] {
+    result = run_on(command, file)
+    expect result.exit_code == exit_code and result.stdout == "" and Peers.jobs.is_empty()
+    for word in words { expect result.stderr.contains(word) }
+  }
+}
+
+test "the disk that a machine has moved to isn't deleted for a stale, larger one" {
+  with_cloud(() => {
+    shrink_halfway(rejected: "data-1")
+    words: [Str] = ["disk data", "data-1", "r1", "delete the unwanted copy at the provider"]
+    expect_refusal(database(each(200, 100)), 1, words)
+
+    Peers.resources.retain(each => each.id != "data-1")
+    expect run_on("apply", database(200)).exit_code == 0 and ids() == ["db-1", "lan-1", "r1"]
+  })
+}
+
+test "a copy of a disk is deleted if it's too large, or isn't attached" {
+  (rejected, size_gb, expected) = each(
+    ("data-1", 50, "delete (data-1)"),
+    ("data-1", 70, "update (r1), delete (data-1)"),
+    ("db-1", 50, "update (db-1), delete (data-1)"),
+    ("db-1", 100, "delete (r1)"),
+  )
+  with_cloud(() => {
+    shrink_halfway(rejected)
+    expect run_on("apply", database(size_gb)).exit_code == 0
+    expect changes_requested().join(", ") == expected
+  })
+}
+
+test "neither of two attached copies that a race left is deleted while their disk is declared" {
+  Peers.resources = built(database()) + built(database(), 2)
+  with_cloud(() => {
+    expect_refusal(database(), 1, ["disk data", "data-1", "data-2"])
+    if each(true, false) {
+      expect run_on("apply", stack_file([])).exit_code == 0 and ids() == []
+    } else {
+      Peers.resources.retain(each => each.id != "db-2")
+      expect run_on("apply", database()).exit_code == 0
+      expect changes_requested() == ["delete (data-2)", "delete (lan-2)"]
+    }
   })
 }
 
