@@ -65,6 +65,15 @@ pub fn make(stack: Stack, inventory: Inventory) -> Plan {
     }
   }
 
+  // An attached disk is only deleted if the file drops it, or forces its replacement.
+  claim if succeeds {
+    every disk in inventory.resources {
+      if is_attached(disk, inventory) and fits_file(disk, stack, inventory) {
+        every step in result.steps { not deletes(step, disk.id) }
+      }
+    }
+  }
+
   kept = spread.survivors(stack, inventory)
   var steps = declared_steps(stack, inventory, kept)
   add_deletions(edit steps, stack, inventory, kept)

@@ -16,6 +16,27 @@ spec fn has_protection(resource: Resource, stack: Stack) -> Bool {
       or (stack.resources.get(resource.name) is some(:disk(declared)) and declared.protected))
 }
 
+spec fn is_attached(disk: Resource, inventory: Inventory) -> Bool {
+  any user in inventory.resources {
+    user.config is :machine(machine) and machine.disks.has(disk.id)
+  }
+}
+
+// The file declares this disk, and nothing that it says forces a replacement. That doesn't depend
+// on which copy of the disk, or of its network, is kept.
+spec fn fits_file(resource: Resource, stack: Stack, inventory: Inventory) -> Bool {
+  resource.config is :disk(disk)
+    and stack.resources.get(resource.name) is some(:disk(declared))
+    and disk.size_gb <= declared.size_gb
+    and stack.resources.get(declared.network) is some(:network(wanted))
+    and any host in inventory.resources {
+      host.id == disk.network
+        and host.name == declared.network
+        and host.config is :network(network)
+        and network.cidr.text() == wanted.cidr.text()
+    }
+}
+
 // ## The steps for what's declared
 
 // The first steps are one for each declared name, in the stack's order.
