@@ -3,7 +3,6 @@
 ## Open questions
 - **What are the provider's limits?** Under a tight rate limit a call can use up its six tries, and the run has to be repeated. A Retry-After of minutes isn't waited for.
 - **May the account hold other kinds of resource?** PROVIDER.md has only these four. Any other makes the list unreadable, and both commands exit with 3. Skipping it could hide a reference to something that's about to be deleted.
-- **Should a plan be refused when two copies of a disk are both in use?** After two runs have raced, the copy that isn't kept is deleted unless it's protected, and the command can't tell which has data.
 
 ## Rules that must always hold
 1. A resource is never deleted while the provider's latest list shows that another refers to it, even one outside my stack.
@@ -12,6 +11,7 @@
 4. A resource is replaced only if it can't be altered in place, and a replacement spreads no further than it has to.
 5. Nothing is changed that wasn't in the plan printed beforehand, and nothing outside my stack is changed at all.
 6. An operation starts only after those that it depends on have succeeded, and independent ones run together, though a slow or waiting call may delay their starts.
+7. An attached disk is never deleted unless my file drops it, or differs from it in a way that forces a replacement.
 
 ## Other rules
 - PROVIDER.md is the provider's API.
@@ -19,6 +19,7 @@
 - A plan is also refused if it would delete something that's used from outside the stack, or resources that were made to refer to each other by hand.
 - A disk is protected if either the file or the provider says so. That also stops a plain deletion, as when it's renamed or dropped from the file.
 - If a name has several resources that fit, one is kept and the rest are deleted. A protected disk comes first, and then a larger one. Other copies are judged along with what's tied to them, and the first of these decides: something there is protected or used from outside the stack, it has more disks, more resources, more that refer to it, or it's older.
+- The refusal for an attached copy of a disk, which README.md describes, comes before any other, and names one disk at a time. The machine and the network may be outside the stack. It applies to a disk's only copy too, if that's on a copy of its network that isn't kept.
 - If a copy that isn't kept is protected, the plan is refused until someone removes that copy, or its protection both at the provider and in the file.
 - A failed operation isn't tried again in the same run. What depends on it is skipped, and the rest goes on. Nothing is rolled back.
 - A try of a call gets 10 seconds, and calls aren't paced.

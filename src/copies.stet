@@ -8,7 +8,7 @@ import ./inventory { Inventory, Resource }
 // The greater is the better, and the fields are compared in order.
 pub data Rank {
   is_protected: Bool,
-  // When a disk's shrinking is taken back, the larger one has the data, even if it's detached.
+  // When a disk's shrinking is taken back, the larger one is the original.
   size_gb: Int,
   group: Group,
   is_used: Bool,

@@ -88,6 +88,16 @@ fn referenced_by(resources: [Resource]) -> Set<Text> {
   handles
 }
 
+pub fn Inventory.find(self, id: Str) -> read Resource? {
+  claim if result is some(found) { found.id == id and @lists(found) }
+  claim every resource in @resources {
+    if resource.id == id { result is some(found) and identical(found, resource) }
+  }
+
+  resource = @resources[try @positions.get(id)]
+  if resource.id == id { resource } else { none }
+}
+
 pub type Clearance = clear | gone | protected | in_use
 
 pub spec fn Inventory.is_safe_to_delete(self, id: Str) -> Bool {

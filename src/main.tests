@@ -622,6 +622,48 @@ test "a change replaces just what the model says, and does just what it prints" 
   })
 }
 
+// The ids of the disks that fit the file and are attached, though a larger copy fits it too.
+fn disputed_disks(file: Str) -> List<Text> {
+  declared = built(file)
+  fitting = Peers.resources.filter_map(resource => {
+    :disk(disk) = resource.config else return none
+    :disk(wanted) =
+      (try declared.first_where(each => each.name == resource.name)).config else return none
+    host = try Peers.resources.first_where(each => each.id == disk.network)
+    wanted_host = try declared.first_where(each => each.id == wanted.network)
+    is_on_network = host.name == wanted_host.name and host.config == wanted_host.config
+    if is_on_network and disk.size_gb <= wanted.size_gb { (resource, disk.size_gb) } else { none }
+  })
+
+  fitting
+    .filter(((disk, size)) => fitting.any(other => other.0.name == disk.name and other.1 > size))
+    .map(((disk, _)) => disk.id)
+    .filter(id => Peers.resources.any(each => each.config is :machine(user) and user.disks.has(id)))
+}
+
+// If a disk is disputed, the file has to be refused, and its owner deletes that copy by hand.
+fn apply_undisputed(file: Str) -> CommandResult {
+  disputed = disputed_disks(file)
+  if not disputed.is_empty() {
+    expect run_on("apply", file).exit_code == 1
+    Peers.resources.retain(each => not disputed.has(each.id))
+  }
+
+  run_on("apply", file)
+}
+
+test "a shrink that moved one machine but not the other is finished or taken back" {
+  file = stack_file([lan, data_disk, db, db.replace(`"db"`, `"spare"`)])
+  Peers.resources = built(file)
+  Peers.failing.add("spare")
+  with_cloud(() => {
+    expect apply_undisputed(file.replace("100", "50")).exit_code == 3
+    expect disputed_disks(file) == ["r1"]
+    Peers.failing.clear()
+    expect apply_undisputed(each(file, file.replace("100", "50"))).exit_code == 0
+  })
+}
+
 // The fake checks every operation on the way for harm.
 test "after any half-finished changes, a stack can still be built or deleted" (
   first: Design,
@@ -636,12 +678,12 @@ test "after any half-finished changes, a stack can still be built or deleted" (
         if draft.sort is :disk { draft.free = false }  // A refusal would leave nothing to finish.
       }
 
-      expect run_on("apply", design.file()).exit_code is 0 | 3
+      expect apply_undisputed(design.file()).exit_code is 0 | 3
       Peers.failing = Set.of(["s{failing}"])
     }
 
     Peers.failing.clear()
-    expect run_on("apply", if is_deleted { stack_file([]) } else { design.file() }).exit_code == 0
+    expect apply_undisputed(if is_deleted { stack_file([]) } else { design.file() }).exit_code == 0
     expect names() == if is_deleted { [] } else { design.names() }
   })
 }

@@ -30,6 +30,7 @@ pub data Step {
 pub type Plan { pub readonly steps: List<Step> }
 
 pub type Refusal =
+  | attached(disk: Resource, machine: Resource, copies: List<Resource>)
   | protected(disk: Resource, why_replaced: List<Difference>)
   | used_outside(Resource, user: Resource)
   | cycle(List<Resource>)
@@ -49,7 +50,7 @@ pub fn make(stack: Stack, inventory: Inventory) -> Plan {
     deletes_the_rest(result.steps, stack, inventory, spread.survivors(stack, inventory))
   }
 
-  // It's only refused for one of the three reasons.
+  // It's only refused for one of the four reasons.
   claim if fails refusal {
     is_justified(refusal, stack, inventory, spread.survivors(stack, inventory))
   }
@@ -75,9 +76,64 @@ pub fn make(stack: Stack, inventory: Inventory) -> Plan {
   }
 
   kept = spread.survivors(stack, inventory)
+  spare_attached_disks(stack, inventory, kept)
   var steps = declared_steps(stack, inventory, kept)
   add_deletions(edit steps, stack, inventory, kept)
   Plan { steps }
+}
+
+// A copy of a disk that's attached and fits the file may be the one with the data, however it
+// ranks.
+fn spare_attached_disks(stack: Stack, inventory: Inventory, kept: Map<Text, Resource>) {
+  claim if succeeds {
+    every disk in inventory.resources {
+      if is_attached(disk, inventory) and fits_file(disk, stack, inventory) {
+        not is_left_over(disk, stack, kept)
+      }
+    }
+  }
+
+  claim if fails refusal { is_justified(refusal, stack, inventory, kept) }
+
+  holders = disk_holders(inventory.resources)
+  for disk in inventory.resources {
+    holder = holders.get(disk.id) else continue
+    if is_unwanted(disk, stack, kept) and is_fitting_disk(disk, stack, inventory) {
+      copies = inventory.by_name(stack.name)[disk.name].filter(each => each.config is :disk(_))
+      fail Refusal.attached(disk, inventory.resources[holder], copies)
+    }
+  }
+}
+
+// For each attached disk's id, the position of a machine that has it.
+fn disk_holders(resources: [Resource]) -> Map<Text, Size> {
+  claim every id, at in result { at < resources.size and has_disk(resources[at], id) }
+  claim every user in resources {
+    every id: Text {
+      if has_disk(user, id) { result.has(id) }
+    }
+  }
+
+  var holders = Map<Text, Size>()
+  for at, user in resources {
+    :machine(machine) = user.config else continue
+    for id in machine.disks { holders[id] = at }
+  }
+
+  holders
+}
+
+fn is_fitting_disk(resource: Resource, stack: Stack, inventory: Inventory) -> Bool {
+  claim result == fits_file(resource, stack, inventory)
+
+  :disk(disk) = resource.config else return false
+  some(:disk(declared)) = stack.resources.get(resource.name) else return false
+  network = inventory.find(disk.network) else return false
+  disk.size_gb <= declared.size_gb
+    and network.name == declared.network
+    and stack.resources.get(declared.network) is some(wanted)
+    and wanted is :network(_)
+    and network.config.can_become(wanted)
 }
 
 // One step for each declared resource.
@@ -218,7 +274,7 @@ fn deletion(
         and inventory.lists(user)
         and user.stack != stack.name
         and user.uses(used)
-      :cycle(_) => false
+      :attached(_, _, _) | :cycle(_) => false
     }
   }
 
@@ -252,11 +308,15 @@ fn leftovers(stack: Stack, inventory: Inventory, kept: Map<Text, Resource>) -> L
 
   var found = List<Size>()
   for at, resource in inventory.resources {
-    is_kept = kept.get(resource.name) is some(survivor) and survivor.id == resource.id
-    if resource.is_in(stack.name) and not is_kept { found.push(at) }
+    if is_unwanted(resource, stack, kept) { found.push(at) }
   }
 
   found
+}
+
+fn is_unwanted(resource: Resource, stack: Stack, kept: Map<Text, Resource>) -> Bool {
+  is_kept = kept.get(resource.name) is some(survivor) and survivor.id == resource.id
+  resource.is_in(stack.name) and not is_kept
 }
 
 // The provider's mark counts, so that a disk stays protected when it's dropped from the file. The

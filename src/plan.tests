@@ -1,4 +1,5 @@
 import ./inventory { RepeatedHandle }
+import ./report
 import ./samples { built, data_disk, db, front, lan, protect, shop, stack_file, web }
 import ./stack as stacks
 
@@ -100,10 +101,30 @@ test "of two copies of a disk, the one that's attached is kept" {
   expect changes(shop(), [stray] + built(shop())) == "delete stray"
 }
 
-test "a disk's shrinking can be taken back even after its machine has moved to the new one" {
+test "a disk's shrinking can't be taken back once its machine has moved to the new one" {
   var existing = built(shop().replace("100", "50"))
   existing.insert(0, Resource { ..built(shop())[1], id: "original", address: "original.example" })
-  expect changes(shop(), existing) == "update db-1, delete data-1"
+  expect changes(shop(), existing) fails :attached(Resource { id: "data-1", .. }, _, _)
+}
+
+test "an attached copy only has to stay if its network has the declared name and range" {
+  file = stack_file([lan, data_disk, db])
+  stale = each(file.replace("/16", "/20"), file.replace(`"lan"`, `"old"`))
+  expect changes(file, built(file) + built(stale, 2)).starts_with("delete db-2, delete data-2")
+}
+
+test "a disk's only copy stays too, if it's attached on a copy of its network that isn't kept" {
+  file = stack_file([lan, data_disk, db])
+  var other = built(stack_file([lan, front.replace(`"web"`, "")]), 2)
+  other[1].stack = none
+  _ = plan_for(file, built(file) + other) catch Refusal(refusal) {
+    expect report.of_refusal(refusal)
+      == "disk data (data-1) would be deleted, but it fits the file and machine db (db-1) has it "
+        + "attached. Its network is a spare copy, so delete the unwanted copy at the provider"
+    return
+  }
+
+  panic("it wasn't refused")
 }
 
 test "a copy that can't be deleted is kept, and then one with a disk on it, whatever rests on others" {

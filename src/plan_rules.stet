@@ -16,10 +16,12 @@ spec fn has_protection(resource: Resource, stack: Stack) -> Bool {
       or (stack.resources.get(resource.name) is some(:disk(declared)) and declared.protected))
 }
 
+spec fn has_disk(user: Resource, id: Str) -> Bool {
+  user.config is :machine(machine) and machine.disks.has(id)
+}
+
 spec fn is_attached(disk: Resource, inventory: Inventory) -> Bool {
-  any user in inventory.resources {
-    user.config is :machine(machine) and machine.disks.has(disk.id)
-  }
+  any user in inventory.resources { has_disk(user, disk.id) }
 }
 
 // The file declares this disk, and nothing that it says forces a replacement. That doesn't depend
@@ -156,6 +158,10 @@ spec fn is_justified(
   kept: Map<Text, Resource>,
 ) -> Bool {
   match refusal {
+    :attached(disk, _, _) => inventory.lists(disk)
+      and is_left_over(disk, stack, kept)
+      and is_attached(disk, inventory)
+      and fits_file(disk, stack, inventory)
     :protected(disk, _) =>
       inventory.lists(disk) and is_left_over(disk, stack, kept) and has_protection(disk, stack)
     :used_outside(resource, user) => inventory.lists(resource)

@@ -62,6 +62,14 @@ fn of_difference(difference: Difference) -> Text {
 
 pub fn of_refusal(refusal: Refusal) -> Text {
   match refusal {
+    :attached(disk, machine, copies) => {
+      ids = copies.map(each => each.id).join(", ")
+
+      // A disk's only copy can still be on a copy of its network that isn't kept.
+      cause = if copies.size > 1 { "Its copies are {ids}" } else { "Its network is a spare copy" }
+      "{disk.label()} would be deleted, but it fits the file and {machine.label()} has it attached. "
+        + "{cause}, so delete the unwanted copy at the provider"
+    }
     :protected(disk, differences) => {
       causes = differences.filter(each => each.forces_replacement).map(of_difference)
       fate = if causes.is_empty() { "deleted" } else { "replaced ({causes.join("; ")})" }

@@ -53,12 +53,28 @@ fn race(stack: Stack, pasts: [Past]) -> Race {
   Race { resources: aged.sorted_by(each => each.0).map(each => each.1), has_rival_updated }
 }
 
+fn has_attached(user: Resource, disk: Resource) -> Bool {
+  user.config is :machine(machine) and machine.disks.has(disk.id)
+}
+
 test "once one of two racing runs has built the stack, none of it is replaced" (
   design: Design,
   pasts: [Past; 7],
 ) {
   stack = stacks.parse(design.file())
   Race { resources, has_rival_updated } = race(stack, pasts)
+
+  // Every disk here fits the file, so an attached one can't be given up. Unless the two runs left
+  // things mixed, that only gets in the way if the rival has attached its own copy too.
+  kept = survivors(stack, Inventory(resources))
+  attached = resources.filter(disk => resources.any(each => has_attached(each, disk)))
+  if attached.any(disk => kept[disk.name].id != disk.id) {
+    expect has_rival_updated or attached.any(each => each.id.ends_with("-rival"))
+    expect kept.size == stack.resources.size
+    expect plan.make(stack, Inventory(resources)) fails :attached(_, _, _)
+    return
+  }
+
   if resources.any(each => each.id.ends_with("-rival") and each.config.is_protected()) {
     expect plan.make(stack, Inventory(resources)) fails :protected(_, _)
     return
