@@ -2,9 +2,11 @@
 import error
 import json { Json }
 import system
+import tasks
 import web
 import ./config { Config }
 import ./inventory { Inventory, RepeatedHandle, Resource }
+import ./retries { Tries }
 
 pub type Provider { api: web.Client }
 
@@ -14,17 +16,17 @@ pub data CallFailed { reason: Text }
 // A request takes effect within this time of being sent, or never.
 pub const arrival_limit = 60s
 
-const retry = web.Retry {
-  max_attempts: 6,
-  statuses: [429, 500, 502, 503, 504],
-  first_delay: 250ms,
-  max_delay: 4s,
-  budget: false,  // A large stack can be held to the provider's rate limit for minutes on end.
+pub fn from_env() -> Provider {
+  Provider { api: web.from_env(url: "PROVIDER_URL", bearer: "PROVIDER_TOKEN") }
 }
 
-pub fn from_env() -> Provider {
-  api = web.from_env(url: "PROVIDER_URL", bearer: "PROVIDER_TOKEN")
-  Provider { api: web.Client { ..api, retry } }
+// Returns the result of the last try. A wait is canceled if a call beside this one has failed.
+fn Provider.send(self, path: Url, call: web.Request, edit tries: Tries) -> web.SendResult {
+  loop {
+    result = @api.send(path, call)
+    pause = tries.pause_after(result) else return result
+    if tasks.sleep(pause) is not :woke { return :canceled(none) }
+  }
 }
 
 data ResourceList is Json { resources: List<Resource> }
@@ -38,7 +40,9 @@ pub fn Provider.inventory(self) -> Inventory {
 
 // A list is as long as the account is large, so its size isn't limited.
 fn Provider.get<T: Json + Owned>(self, path: Url) -> T {
-  @api.request(path, web.Request { max_body: system.no_limit }).parse_json<T>()
+  call = web.Request { max_body: system.no_limit, truncate_body: true }
+  var tries = Tries()
+  @send(path, call, edit tries).require_success(call).parse_json<T>()
 }
 
 fn failed(task: Str, cause: error.Error) -> CallFailed {
@@ -56,13 +60,15 @@ pub data Delete { stack: Text, name: Text, resource: Text }
 pub data Reason is Json { error: Text }
 
 // Starts an operation. Returns the reason if the provider rejects it, and fails if it's unknown
-// whether it has started. The id makes the client's retries harmless.
+// whether it has started. The id makes it harmless to try again.
 pub fn Provider.start(self, id: Str, request: Request) -> Text? {
   body = json.encode(request)
-  result = @api.send("/operations/{id}", web.Request { method: "PUT", body: :json(body) })
+  call = web.Request { method: "PUT", body: :json(body), truncate_body: true }
+  var tries = Tries()
+  result = @send("/operations/{id}", call, edit tries)
   if result is :response(response) {
     if response.ok() { return none }
-    if 400 <= response.status < 500 and response.shows_not_done() {
+    if not tries.is_in_doubt {
       return json.try_decode<Reason>(response.lossy_text())?.error else "status {response.status}"
     }
   }

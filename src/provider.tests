@@ -1,5 +1,5 @@
 fn cloud() -> Provider {
-  Provider { api: web.Client { site: web.site("https://cloud.example"), retry } }
+  Provider { api: web.Client { site: web.site("https://cloud.example") } }
 }
 
 fn sample() -> Request {
@@ -20,7 +20,9 @@ test "a rejection gives the provider's reason, or else its status" {
 }
 
 test "a rejection says nothing about an earlier try that may still arrive" {
-  with Http = web.FakeHttp { replies: [web.reply(500), web.reply(422)] } {
+  with Http = web.FakeHttp {
+    replies: [each(web.reply(500), told_to_wait(503, "1")), web.reply(422)],
+  } {
     expect cloud().start("op1", sample()) fails CallFailed { .. }
   }
 }
@@ -36,4 +38,48 @@ test "only a 404 means that an operation is unknown" {
     expect cloud().operation("op1") is none
     expect cloud().operation("op1") fails CallFailed { .. }
   }
+}
+
+fn told_to_wait(status: u16, retry_after: Str) -> web.SendResult {
+  web.reply(status, "", [("retry-after", retry_after)])
+}
+
+// Makes a request or a poll, which gets these replies and then a good one. Returns whether it got
+// that far, how many tries it took, and how long.
+fn outcome(replies: List<web.SendResult>) -> (Bool, Int, Duration) {
+  var http = web.FakeHttp { replies: replies + [web.reply(200, `{"status":"running"}`)] }
+  var has_worked = false
+  began = Clock.monotonic()
+  with Http = edit http {
+    has_worked = (if each(true, false) {
+      cloud().start("op1", sample()) is none
+    } else {
+      cloud().operation("op1") is some(:running)
+    }) catch _ {
+      false
+    }
+  }
+
+  (has_worked, http.sent.size, Clock.monotonic() - began)
+}
+
+test "a call that gets no answer or a server's error has six tries, with growing pauses" {
+  setback = each(
+    web.reply(each(500, 502, 503, 504)),
+    :timed_out,
+    :lost(:no_response),
+    :not_sent(:timed_out),
+    :truncated(200, :ended_early),
+  )
+  expect outcome(List.filled(5, setback)) is (true, 6, time) and 3875ms <= time < 8s
+  expect outcome(List.filled(6, setback)) is (false, 6, _)
+}
+
+test "any other failure isn't tried again" {
+  expect outcome([each(web.reply(each(401, 408, 501)), :not_sent(:denied))]) is (false, 1, _)
+}
+
+test "a server's errors may ask for 84 seconds of waiting in all" {
+  expect outcome([told_to_wait(503, "84")]) is (true, 2, time) and 84s <= time < 85s
+  expect outcome([told_to_wait(503, "44"), told_to_wait(500, "41")]) is (false, 2, _)
 }
