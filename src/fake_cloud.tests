@@ -8,6 +8,16 @@ import ./provider { Operation, Reason, Request, Running, Success }
 
 pub data Job { request: Request, name: Text, started: Moment, state: Operation = :running }
 
+// An answer to a request that doesn't say that it has started, though it may have.
+pub data Hiccup {
+  status: Int = 429,
+  retry_after: Int? = none,
+  delay_ms: Int = 0,
+  starts_anyway: Bool = false,
+}
+
+pub data Put { id: Text, name: Text, at: Moment }
+
 pub shared type FakeCloud {
   pub resources: List<Resource> = [],
   pub jobs: Map<Text, Job> = Map(),
@@ -23,6 +33,9 @@ pub shared type FakeCloud {
   // Each call's first tries get these statuses, where 0 is no answer.
   pub setbacks: List<Int> = [],
   pub tries: Map<List<Text>, Int> = Map(),
+  // The next requests for each name get these answers. `puts` has every try of a request.
+  pub hiccups: Map<Text, List<Hiccup>> = Map(),
+  pub puts: List<Put> = [],
   pub made: Int = 0,
 }
 
@@ -30,6 +43,10 @@ pub FakeCloud is Peers {
   fn respond(edit self, request: PeerRequest) -> FakeResponse {
     if request.header("authorization") != "Bearer placeholder-token" {
       return FakeResponse { status: 401 }
+    }
+
+    if request.route is ["PUT", _, id] {
+      @puts.push(Put { id, name: request.text_at("name"), at: request.at })
     }
 
     if @setback(request) is some(status) { return FakeResponse { status } }
@@ -47,7 +64,7 @@ pub FakeCloud is Peers {
         body: json.encode(job.state),
       }
       ["PUT", "operations", id] if @delayed.has(request.text_at("name")) => @delay(id, request)
-      ["PUT", "operations", id] => @start(id, request)
+      ["PUT", "operations", id] => @hiccup(id, request) else @start(id, request)
       else => FakeResponse { status: 404 }
     }
   }
@@ -60,6 +77,19 @@ fn FakeCloud.setback(edit self, request: PeerRequest) -> Int? {
   status = @setbacks.get(tries)
   tries = if status is none { 0 } else { tries + 1 }
   status
+}
+
+fn FakeCloud.hiccup(edit self, id: Str, call: PeerRequest) -> FakeResponse? {
+  edit queued = @hiccups.get(call.text_at("name")) else return none
+  if queued.is_empty() { return none }
+  hiccup = queued.remove(0)
+  if hiccup.starts_anyway { _ = @start(id, call) }
+  FakeResponse { ..refusal(hiccup.status, hiccup.retry_after), delay_ms: hiccup.delay_ms }
+}
+
+fn refusal(status: Int, retry_after: Int?) -> FakeResponse {
+  seconds = retry_after else return FakeResponse { status }
+  FakeResponse { status, headers: [("retry-after", "{seconds}")] }
 }
 
 fn FakeCloud.delay(edit self, id: Str, call: PeerRequest) -> FakeResponse {

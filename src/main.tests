@@ -4,7 +4,7 @@ import server/scenarios {
   Behavior, CommandResult, Peers, checkpoint, peer_address, read_file, run_command,
   set_peer_behavior, set_peer, set_peer_deadline, start_command, wait, wait_for, write_file,
 }
-import ./fake_cloud { FakeCloud }
+import ./fake_cloud { FakeCloud, Hiccup }
 import ./inventory { Resource }
 import ./model { Design, Edit, Slot }
 import ./samples { built, data_disk, db, lan, protect, shop, stack_file }
@@ -573,6 +573,40 @@ test "a copy that another machine makes during the run is reported, and the next
     expect apply_with_meddling(file, () => Peers.resources.push(twin))
       .contains("front isn't as declared")
     expect run_on("apply", file).exit_code == 0 and names() == shop_names
+  })
+}
+
+// ## Deletions that are tried again
+
+// Starts an apply, and waits until this name's request has had that many tries.
+fn apply_until_try(file: Str, name: Str, count: Int = 1) -> scenarios.HostProcess {
+  write_file("shop.json", file)
+  process = start_command("apply shop.json")
+  wait_for(10m, () => Peers.puts.count(put => put.name == name) >= count)
+  process
+}
+
+// Another stack's machine, which has db-1 for a peer.
+fn peer_of_db() -> Resource { Resource { ..built(shop())[3], stack: "blog" } }
+
+test "a deletion that had to wait isn't sent again once something refers to its resource" {
+  Peers.resources = built(database())
+  Peers.hiccups["db"] = [Hiccup { retry_after: 5 }]
+  with_cloud(() => {
+    process = apply_until_try(stack_file([lan, data_disk]), "db")
+    Peers.resources.push(peer_of_db())
+    expect process.wait_for_exit(1m) == 3 and Peers.puts.size == 1 and ids().has("db-1")
+    expect process.stderr().contains("(db-1): failed: another resource refers to it")
+    expect read_file("state/applier/shop.json") is none
+  })
+}
+
+test "a deletion that had to wait is sent again if nothing has changed" {
+  Peers.resources = built(database())
+  Peers.hiccups["db"] = [Hiccup { retry_after: 5 }]
+  with_cloud(() => {
+    expect run_on("apply", stack_file([lan, data_disk])).exit_code == 0
+    expect Peers.puts is [first, second] and first.id == second.id and second.at - first.at >= 5s
   })
 }
 
