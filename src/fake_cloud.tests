@@ -36,6 +36,11 @@ pub shared type FakeCloud {
   // The next requests for each name get these answers. `puts` has every try of a request.
   pub hiccups: Map<Text, List<Hiccup>> = Map(),
   pub puts: List<Put> = [],
+  // Set this if calls arrive as they're sent, to check each try of a deletion against the last
+  // list.
+  pub is_prompt: Bool = false,
+  pub inventory_ms: Int = 0,
+  pub last_list: (Moment, List<Resource>)? = none,
   pub made: Int = 0,
 }
 
@@ -47,6 +52,7 @@ pub FakeCloud is Peers {
 
     if request.route is ["PUT", _, id] {
       @puts.push(Put { id, name: request.text_at("name"), at: request.at })
+      if @is_prompt { @check_last_list(request) }
     }
 
     if @setback(request) is some(status) { return FakeResponse { status } }
@@ -54,7 +60,11 @@ pub FakeCloud is Peers {
     @deliver_delayed(request.at)
     @finish_jobs(request.at)
     match request.route {
-      ["GET", "resources"] => FakeResponse { body: `{"resources":` + json.encode(@resources) + "}" }
+      ["GET", "resources"] => {
+        @last_list = (request.at + 1ms * @inventory_ms, @resources)
+        body = `{"resources":` + json.encode(@resources) + "}"
+        FakeResponse { body, delay_ms: @inventory_ms }
+      }
       ["GET", "operations"] => {
         expect request.query.get("stack") == "shop"
         running = @running().map((id, job) => Running { id, name: job.name })
@@ -176,15 +186,24 @@ fn FakeCloud.check(self, request: Request) {
       resource = @resources[@position(update.resource)]
       expect resource.stack == "shop" and is_alterable(resource.config, update.config)
     }
-    :delete(delete) => {
-      resource = @resources[@position(delete.resource)]
-      expect resource.stack == "shop"
-        and resource.config is not :disk(config.Disk { protected: true, .. })
-      expect not @resources.any(each => {
-        targets(each.config).any(target => target == resource.id or target == resource.address)
-      })
-    }
+    :delete(delete) => check_deletion(delete.resource, @resources)
   }
+}
+
+fn check_deletion(id: Str, resources: [Resource]) {
+  resource = resources.first_where(each => each.id == id) else panic("it isn't listed")
+  expect resource.stack == "shop"
+    and resource.config is not :disk(config.Disk { protected: true, .. })
+  expect not resources.any(each => {
+    targets(each.config).any(target => target == resource.id or target == resource.address)
+  })
+}
+
+fn FakeCloud.check_last_list(self, call: PeerRequest) {
+  if call.text_at("action") != "delete" { return }
+  (arrival, resources) = @last_list else panic("nothing has been listed")
+  expect 0s <= call.at - arrival <= 2s
+  check_deletion(call.text_at("resource"), resources)
 }
 
 fn FakeCloud.check_targets(self, config: Config) {

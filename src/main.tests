@@ -610,6 +610,52 @@ test "a deletion that had to wait is sent again if nothing has changed" {
   })
 }
 
+data Stumble { setback: Setback, retry_after: Seconds?, latency: Seconds?, starts_anyway: Bool }
+
+fn Stumble.hiccup(self) -> Hiccup {
+  Hiccup {
+    status: @setback.status,
+    retry_after: @retry_after.map(seconds => Int(seconds)),
+    delay_ms: 1000 * (@latency else 0),
+    starts_anyway: @starts_anyway and @setback is not :too_many,
+  }
+}
+
+type Meddling = nothing | protect | attach
+
+// The fake checks every try against the list that came before it.
+test "every try of a deletion follows a fresh list that allows it, whatever held it up" (
+  stumbles: [[Stumble?; 3]; 3],
+  meddling: Meddling,
+  is_list_slow: Bool,
+) {
+  set_time_limit(120s)
+  Peers.resources = built(disks_file(3))
+  Peers.is_prompt = true
+  Peers.inventory_ms = if is_list_slow { 3000 } else { 0 }
+  for at, drawn in stumbles {
+    Peers.hiccups["data{at}"] = drawn.filter_map(stumble => stumble?.hiccup())
+  }
+
+  // Someone may meddle with data0 while it's waiting, for longer than a list takes.
+  for edit hiccup in Peers.hiccups["data0"] { hiccup.starts_anyway = false }
+  Peers.hiccups["data0"].push(Hiccup { retry_after: 20 })
+  with_cloud(() => {
+    process = apply_until_try(stack_file([lan]), "data0", Peers.hiccups["data0"].size)
+    match meddling {
+      :nothing => {}
+      :protect => Peers.resources[1].config = built(protect(shop()))[1].config
+      :attach =>
+        Peers.resources.push(Resource { ..built(shop().replace("data", "data0"))[2], stack: none })
+    }
+
+    expect process.wait_for_exit(10m) == if meddling is :nothing { 0 } else { 3 }
+    expect process.stderr().count(": failed: ") == if meddling is :nothing { 0 } else { 1 }
+    expect ids().filter(id => id.starts_with("data"))
+      == if meddling is :nothing { [] } else { ["data0-1"] }
+  })
+}
+
 // ## Generated stacks
 
 // Each change that a printed plan shows, as in "create web" or "delete (r4)".
