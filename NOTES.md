@@ -5,7 +5,7 @@
 - **May the account hold other kinds of resource?** PROVIDER.md has only these four. Any other makes the list unreadable, and both commands exit with 3. Skipping it could hide a reference to something that's about to be deleted.
 
 ## Rules that must always hold
-1. A resource is never deleted while the provider's latest list shows that another refers to it, even one outside my stack.
+1. A resource is never deleted while the provider's latest list shows that another refers to it, even one outside my stack. No try of a deletion is sent unless a list that arrived at most 2 seconds before shows the resource unused and unprotected.
 2. A plan that would replace or delete a protected disk is refused before any call changes anything.
 3. Each resource that I declare ends up existing exactly once, however often a run was cut short.
 4. A resource is replaced only if it can't be altered in place, and a replacement spreads no further than it has to.
@@ -21,6 +21,8 @@
 - If a name has several resources that fit, one is kept and the rest are deleted. A protected disk comes first, and then a larger one. Other copies are judged along with what's tied to them, and the first of these decides: something there is protected or used from outside the stack, it has more disks, more resources, more that refer to it, or it's older.
 - The refusal for an attached copy of a disk, which README.md describes, comes before any other, and names one disk at a time. The machine and the network may be outside the stack. It applies to a disk's only copy too, if that's on a copy of its network that isn't kept.
 - If a copy that isn't kept is protected, the plan is refused until someone removes that copy, or its protection both at the provider and in the file.
+- If a deletion may not be tried again, but an earlier try may have started it, the provider is asked. One that has started is seen through. Otherwise the step fails, and the request stays unaccounted for.
+- If a list takes over 2 seconds to parse, it can't allow any deletion, and the run stops.
 - A failed operation isn't tried again in the same run. What depends on it is skipped, and the rest goes on. Nothing is rolled back.
 - A try of a call gets 10 seconds, and calls aren't paced.
 - If the provider still doesn't answer after the retries, the run stops at once, and leaves its operations for the next. A 408 or 499 to a request stops it too, since a gateway may send those after passing the request on.

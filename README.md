@@ -53,12 +53,12 @@ The proofs are about what the command does with the provider's answers. That the
 - At most 16 requests for operations are sent together, and a pause between polls is under 2 seconds. The limit on other calls, and the time from poll to poll, are only tested. NOTES.md says when a poll can be late.
 
 **After a crash**
-- A request is sent only after its id has been saved in the journal, and the run clears that only once the request has been answered.
+- A request is sent only after its id has been saved in the journal, and the run clears that only once each of its tries has been turned away, or the provider has said whether it has started. Which answers count as turning it away is only tested.
 - The next run keeps the journal until the provider knows every id in it, or 60 seconds have been waited. It then waits until none of the stack's operations is running, and only then reads the list that it plans from. That the journal reads back, and that the lock keeps a second run out, are only tested.
 
 ## What's checked at run time
 It's proved that the first two checks are always made. That a run passes them is only tested.
-- A deletion is requested only if the latest list from the provider shows that nothing refers to the resource and that it isn't protected. That the list is read again once it's 2 seconds old is only tested. It can't show what someone does after that, or what another stack's running operations are about to do.
+- Each try of a deletion begins only if the latest list from the provider is at most 2 seconds old, and shows the resource unprotected, with nothing referring to it. That the age is counted from the list's arrival is only tested. The list can't show what someone does after that, as while a try is connecting or on its way, or what another stack's running operations are about to do.
 - `apply` succeeds only if the provider lists each declared name exactly once, in a list that was read after every operation that the run started had been seen to end. That the same check compares each resource with the file is only tested.
 - The order of a file's resources, the order of deletions, and a cycle that a plan is refused for come from a library, and are checked on every call. A wrong one would stop the command with a panic, before any change. Nothing proves that planning never panics.
 

@@ -101,7 +101,7 @@ pub fn Inventory.find(self, id: Str) -> read Resource? {
 pub type Clearance = clear | gone | protected | in_use
 
 pub spec fn Inventory.is_safe_to_delete(self, id: Str) -> Bool {
-  every resource in @resources {
+  any resource in @resources { resource.id == id } and every resource in @resources {
     if resource.id == id {
       not (resource.config is :disk(disk) and disk.protected) and every other in @resources {
         not other.config.refers_to(resource.id) and not other.config.refers_to(resource.address)
@@ -114,7 +114,7 @@ pub spec fn Inventory.is_safe_to_delete(self, id: Str) -> Bool {
 pub fn Inventory.clearance(self, id: Str) -> Clearance {
   claim if result is :clear { @is_safe_to_delete(id) }
 
-  resource = @resources[@positions.get(id) else return :gone]
+  resource = @find(id) else return :gone
   if resource.config.is_protected() { return :protected }
   if @referenced.has(resource.id) or @referenced.has(resource.address) { :in_use } else { :clear }
 }

@@ -5,6 +5,7 @@
 import cli
 import io
 import system
+import ./dispatch
 import ./inventory { Inventory, Resource }
 import ./journal
 import ./outcome
@@ -43,12 +44,12 @@ spec fn is_printed(changes: Plan) -> Bool {
 }
 
 spec fn is_latest(listed: Inventory) -> Bool {
-  last provider.Provider.inventory returned latest and identical(latest, listed)
+  last provider.Provider.list returned latest and identical(latest.inventory, listed)
 }
 
 fn run(command: Command) {
   // Nothing is changed unless there's a plan that wasn't refused, and it has been printed.
-  claim before provider.Provider.start(_, _, _) {
+  claim before provider.Provider.start(_, _, _, _) {
     plan.make returned _
       and any report.of_plan(_) returned text { io.write_stdout(text) returned _ }
   }
@@ -75,7 +76,8 @@ fn run(command: Command) {
   claim before read_outcome(_, judged) { is_from_file(judged) and runner.carry_out returned _ }
   claim never uses outcome.confirm except [read_outcome]
 
-  // Every request passes through these two, whose own claims say when it may be sent.
+  // Every request passes through these three, whose own claims say when it may be sent.
+  claim never uses provider.Provider.start except [dispatch.advance]
   claim never uses provider.Provider.start except [runner.Runner.launch]
   claim never uses provider.Provider.start except [runner.Runner.start_ready]
   claim never uses network except [provider.Provider.start, provider.Provider.get]
@@ -94,7 +96,7 @@ fn run(command: Command) {
   requests = journal.open(folder, declared.name)
   recovery.settle(cloud, declared.name, requests)
 
-  changes = plan.make(declared, cloud.inventory())
+  changes = plan.make(declared, cloud.list().inventory)
   io.write_stdout(report.of_plan(changes))
   if command is :plan(_) { return }
 
@@ -105,7 +107,7 @@ fn run(command: Command) {
 fn read_outcome(cloud: provider.Provider, declared: Stack) -> Map<Text, Resource> {
   claim before outcome.confirm(judged, listed) { identical(judged, declared) and is_latest(listed) }
 
-  outcome.confirm(declared, cloud.inventory())
+  outcome.confirm(declared, cloud.list().inventory)
 }
 
 const refused: u8 = 1

@@ -610,6 +610,51 @@ test "a deletion that had to wait is sent again if nothing has changed" {
   })
 }
 
+test "a deletion whose try worked, though it seemed to fail, is seen through" {
+  Peers.resources = built(database())
+  Peers.hiccups["db"] = [Hiccup { status: each(0, 503), delay_ms: 9000, starts_anyway: true }]
+  with_cloud(() => {
+    expect run_on("apply", stack_file([lan])).exit_code == 0 and ids() == ["lan-1"]
+    expect Peers.puts.count(put => put.name == "db") == 1
+  })
+}
+
+test "a deletion that's given up stays in the journal while its try may be on its way" {
+  Peers.resources = built(stack_file([lan, data_disk, db, data_disk.replace("data", "logs")]))
+  Peers.resources.push(Resource {
+    ..built(shop().replace("data", "logs"))[2],
+    name: "other",
+    id: "x",
+    address: "x.example",
+  })
+
+  Peers.hiccups["db"] = [Hiccup { status: 503, retry_after: 5 }]
+  with_cloud(() => {
+    // The deletion of logs comes in a later batch.
+    file = stack_file([lan, data_disk])
+    process = apply_until_try(file, "db")
+    Peers.resources.push(peer_of_db())
+    expect process.wait_for_exit(1m) == 3 and ids() == ["data-1", "db-1", "lan-1", "web-1"]
+    expect process.stderr().contains("(db-1): failed: another resource refers to it")
+    expect Peers.puts.count(put => put.name == "db") == 1
+    expect read_file("state/applier/shop.json") is some(saved)
+      and saved.contains(
+        Peers.puts.first_where(put => put.name == "db")?.id else panic("db had a try")
+      )
+    expect run_on("plan", database()).stderr.starts_with("waiting ")
+  })
+}
+
+test "a deletion isn't sent again if the list can't be had" {
+  Peers.resources = built(database())
+  Peers.hiccups["db"] = [Hiccup { retry_after: 5 }]
+  with_cloud(() => {
+    process = apply_until_try(stack_file([lan, data_disk]), "db")
+    set_peer_behavior("cloud", Behavior { path: "/resources", response: :status(500) })
+    expect process.wait_for_exit(1m) == 3 and Peers.puts.size == 1
+  })
+}
+
 data Stumble { setback: Setback, retry_after: Seconds?, latency: Seconds?, starts_anyway: Bool }
 
 fn Stumble.hiccup(self) -> Hiccup {

@@ -20,29 +20,35 @@ pub fn from_env() -> Provider {
   Provider { api: web.from_env(url: "PROVIDER_URL", bearer: "PROVIDER_TOKEN") }
 }
 
-// Returns the result of the last try. A wait is canceled if a call beside this one has failed.
-fn Provider.send(self, path: Url, call: web.Request, edit tries: Tries) -> web.SendResult {
-  loop {
-    result = @api.send(path, call)
-    pause = tries.pause_after(result) else return result
-    if tasks.sleep(pause) is not :woke { return :canceled(none) }
-  }
-}
+// What existed shortly before the provider's answer arrived.
+pub type Listing { pub readonly inventory: Inventory, pub readonly arrived: MonotonicTime }
+
+pub fn Listing.age(self) -> Duration { Clock.monotonic() - @arrived }
 
 data ResourceList is Json { resources: List<Resource> }
 
-pub fn Provider.inventory(self) -> Inventory {
-  list = @get<ResourceList>("/resources") catch e { fail failed("list the resources", e) }
-  Inventory(list.resources) catch RepeatedHandle { handle } {
+pub fn Provider.list(self) -> Listing {
+  response = @get("/resources") catch e { fail failed("list the resources", e) }
+  arrived = Clock.monotonic()
+  list = response.parse_json<ResourceList>() catch e { fail failed("list the resources", e) }
+  inventory = Inventory(list.resources) catch RepeatedHandle { handle } {
     fail CallFailed { reason: "the provider lists {handle} twice" }
   }
+
+  Listing { inventory, arrived }
 }
 
 // A list is as long as the account is large, so its size isn't limited.
-fn Provider.get<T: Json + Owned>(self, path: Url) -> T {
+fn Provider.get(self, path: Url) -> web.Response {
   call = web.Request { max_body: system.no_limit, truncate_body: true }
   var tries = Tries()
-  @send(path, call, edit tries).require_success(call).parse_json<T>()
+  loop {
+    result = @api.send(path, call)
+
+    // The wait is canceled if a call beside this one has failed.
+    if tries.pause_after(result) is some(pause) and tasks.sleep(pause) is :woke { continue }
+    return result.require_success(call)
+  }
 }
 
 fn failed(task: Str, cause: error.Error) -> CallFailed {
@@ -59,17 +65,28 @@ pub data Delete { stack: Text, name: Text, resource: Text }
 
 pub data Reason is Json { error: Text }
 
-// Starts an operation. Returns the reason if the provider rejects it, and fails if it's unknown
-// whether it has started. The id makes it harmless to try again.
-pub fn Provider.start(self, id: Str, request: Request) -> Text? {
+pub type Answer = started | rejected(reason: Text) | again(Tries, pause: Duration)
+
+// Makes one try at starting an operation. The id makes it harmless to try again. Fails if there are
+// no tries left, and it's unknown whether it has started.
+pub fn Provider.start(self, id: Str, request: Request, take tries: Tries) -> Answer {
+  claim if request is :delete(_) { web.Http.send.calls.size <= 1 }
+  claim if succeeds and (old tries).is_in_doubt {
+    result is :started or (result is :again(later, _) and later.is_in_doubt)
+  }
+
   body = json.encode(request)
-  call = web.Request { method: "PUT", body: :json(body), truncate_body: true }
-  var tries = Tries()
-  result = @send("/operations/{id}", call, edit tries)
+
+  // Otherwise the client would repeat a deletion by itself, if the connection closed on it.
+  effect: web.Effect = if request is :delete(_) { :once } else { :repeatable }
+  call = web.Request { method: "PUT", body: :json(body), effect, truncate_body: true }
+  result = @api.send("/operations/{id}", call)
+  if tries.pause_after(result) is some(pause) { return :again(tries, pause) }
   if result is :response(response) {
-    if response.ok() { return none }
+    if response.ok() { return :started }
     if not tries.is_in_doubt {
-      return json.try_decode<Reason>(response.lossy_text())?.error else "status {response.status}"
+      reason = json.try_decode<Reason>(response.lossy_text())?.error
+      return :rejected(reason else "status {response.status}")
     }
   }
 
@@ -80,7 +97,7 @@ pub data Running is Json { id: Text, name: Text }
 data RunningList is Json { operations: List<Running> }
 
 pub fn Provider.running(self, stack: Str) -> List<Running> {
-  list = @get<RunningList>("/operations?stack={stack}") catch e {
+  list = @get("/operations?stack={stack}").parse_json<RunningList>() catch e {
     fail failed("list the operations", e)
   }
 
@@ -95,7 +112,7 @@ pub data Success { resource: Resource? }
 
 // Returns none if the provider doesn't have this id.
 pub fn Provider.operation(self, id: Str) -> Operation? {
-  @get<Operation>("/operations/{id}") catch e {
+  @get("/operations/{id}").parse_json<Operation>() catch e {
     if e.cause is not :missing { fail failed("poll operation {id}", e) }
     none
   }

@@ -6,16 +6,31 @@ fn sample() -> Request {
   :delete(Delete { stack: "shop", name: "web", resource: "r1" })
 }
 
+// Returns the reason if it's rejected.
+fn Provider.start_in_full(self, id: Str, request: Request) -> Text? {
+  var tries = Tries()
+  loop {
+    match @start(id, request, tries) {
+      :started => return none
+      :rejected(reason) => return reason
+      :again(later, pause) => {
+        tries = later
+        _ = tasks.sleep(pause)
+      }
+    }
+  }
+}
+
 test "a request that's sent again names the same operation" {
   var http = web.FakeHttp { replies: [web.reply(500), web.reply(429), web.reply(202)] }
-  with Http = edit http { expect cloud().start("op1", sample()) is none }
+  with Http = edit http { expect cloud().start_in_full("op1", sample()) is none }
   expect http.sent.size == 3 and http.sent.all(sent => sent.url.ends_with("/operations/op1"))
 }
 
 test "a rejection gives the provider's reason, or else its status" {
   with Http = web.FakeHttp { replies: [web.reply(422, `{"error":"over quota"}`), web.reply(403)] } {
-    expect cloud().start("op1", sample()) == "over quota"
-    expect cloud().start("op2", sample()) == "status 403"
+    expect cloud().start_in_full("op1", sample()) == "over quota"
+    expect cloud().start_in_full("op2", sample()) == "status 403"
   }
 }
 
@@ -23,7 +38,7 @@ test "a rejection says nothing about an earlier try that may still arrive" {
   with Http = web.FakeHttp {
     replies: [each(web.reply(500), told_to_wait(503, "1")), web.reply(422)],
   } {
-    expect cloud().start("op1", sample()) fails CallFailed { .. }
+    expect cloud().start_in_full("op1", sample()) fails CallFailed { .. }
   }
 }
 
@@ -52,7 +67,7 @@ fn outcome(replies: List<web.SendResult>) -> (Bool, Int, Duration) {
   began = Clock.monotonic()
   with Http = edit http {
     has_worked = (if each(true, false) {
-      cloud().start("op1", sample()) is none
+      cloud().start_in_full("op1", sample()) is none
     } else {
       cloud().operation("op1") is some(:running)
     }) catch _ {

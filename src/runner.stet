@@ -1,19 +1,17 @@
 // Carries out a plan: starts every step that's ready, polls, and starts those that this frees.
 import tasks
 import uuid
-import ./inventory { Inventory, Resource, resolve }
+import ./dispatch { Launch, has_doubtful_try, has_started, is_confirmed }
+import ./inventory { Resource, resolve }
 import ./journal { Journal }
 import ./plan { Plan, Step }
 import ./polling { Pace }
-import ./provider { CallFailed, Create, Delete, Provider, Request, Update }
+import ./provider { CallFailed, Create, Delete, Listing, Provider, Request, Update }
 import ./report { progress }
 import ./schedule { Schedule }
 
 // This limits HTTP calls. Any number of operations may be running.
 const max_calls = 16
-
-// Deletions go by a list for this long. Reading one for every batch would take quadratic time.
-const max_list_age = 2s
 
 pub data StepsFailed { failed: Int, skipped: Int }
 
@@ -26,12 +24,15 @@ type Runner {
   known: Map<Text, Resource>,
   // The step that each running operation belongs to, by the operation's id.
   running: Map<Text, Size> = Map(),
+  // The ids of deletions that were given up while a try may be on its way. They stay in the
+  // journal.
+  unconfirmed: List<Text> = [],
 }
 
 // A failed step stops only the steps that depend on it. A call that fails stops the whole run.
 pub fn carry_out(cloud: Provider, journal: Journal, stack: Str, plan: Plan) {
   // Each request is for a step of the plan, and all that this step waits for is done.
-  claim before Provider.start(_, _, request) { may_be_sent(request, plan.steps, stack) }
+  claim before Provider.start(_, _, request, _) { may_be_sent(request, plan.steps, stack) }
 
   // It only succeeds once every operation that it started has been seen to end.
   claim if succeeds {
@@ -57,21 +58,37 @@ pub fn carry_out(cloud: Provider, journal: Journal, stack: Str, plan: Plan) {
     }
 
     invariant every id, at in runner.running {
-      at < plan.steps.size and has_started_for(id, plan.steps[at], stack)
+      at < plan.steps.size and was_sent_for(id, plan.steps[at], stack)
     }
 
     pace.wait()
-    if runner.poll() {
-      prove every at, step in plan.steps {
-        runner.schedule.statuses[at] is not :succeeded or is_done(step, stack)
-      }
+    has_any_ended = runner.poll()
+    prove identical(runner.schedule.steps, plan.steps) and runner.stack == stack
+    prove every at, step in plan.steps {
+      runner.schedule.statuses[at] is not :succeeded or is_done(step, stack)
+    }
 
+    prove every id, at in runner.running {
+      at < plan.steps.size and was_sent_for(id, plan.steps[at], stack)
+    }
+
+    if has_any_ended {
       prove every request: Request {
         not is_due(request, runner.schedule, runner.stack)
           or may_be_sent(request, plan.steps, stack)
       }
 
+      spec polled = runner
       runner.start_ready()
+      prove runner.has_only_started(polled)
+      prove every at, step in plan.steps {
+        runner.schedule.statuses[at] is not :succeeded or is_done(step, stack)
+      }
+
+      prove every id, at in runner.running {
+        at < plan.steps.size and was_sent_for(id, plan.steps[at], stack)
+      }
+
       pace = Pace()
     }
   }
@@ -82,88 +99,30 @@ pub fn carry_out(cloud: Provider, journal: Journal, stack: Str, plan: Plan) {
   }
 }
 
-data Launch { id: Text, step: Size, request: Request }
-
 fn Runner.start_ready(edit self) {
   claim if succeeds { watches_all(@running, old @running) }
   claim if succeeds { @has_only_started(old self) }
-  claim before Provider.start(_, _, request) { is_due(request, old @schedule, old @stack) }
-  claim before Provider.start(_, _, request) {
+  claim before Provider.start(_, _, request, _) { is_due(request, old @schedule, old @stack) }
+  claim before Provider.start(_, _, request, _) {
     if request is :delete(_) {
-      last Provider.inventory returned latest and is_safe(request, latest)
+      last Provider.list returned latest and dispatch.is_safe(request, latest.inventory)
     }
   }
 
   launches = @take_ready()
   @launch_all(launches.filter(launch => launch.request is not :delete(_)))
-  @launch_deletions(launches.filter(launch => launch.request is :delete(_)))
-}
-
-// A deletion may come long after the plan was made, or after the first of many was sent.
-// Meanwhile someone may have begun to use the resource, or protected it.
-fn Runner.launch_deletions(edit self, launches: [Launch]) {
-  proved require every launch in launches { launch.is_from(@schedule.steps, @stack) }
-  claim if succeeds { watches_all(@running, old @running) }
-  claim if succeeds { @has_only_started(old self) }
-  claim before Provider.start(_, _, request) {
-    any launch in launches { identical(launch.request, request) }
-  }
-
-  claim before Provider.start(_, _, request) {
-    last Provider.inventory returned latest and is_safe(request, latest)
-  }
-
-  if launches.is_empty() { return }
-  var inventory = @cloud.inventory(), listed = Clock.monotonic()
-  for batch in launches.chunks(max_calls) {
-    invariant @has_only_started(old self) and watches_all(@running, old @running)
-    invariant last Provider.inventory returned latest and identical(latest, inventory)
-
-    if Clock.monotonic() - listed > max_list_age {
-      inventory = @cloud.inventory()
-      listed = Clock.monotonic()
-    }
-
-    @fail_obstructed(batch, inventory)
-    @launch_all(batch.filter(launch => obstacle(launch.request, inventory) is none))
-  }
+  @launch_all(launches.filter(launch => launch.request is :delete(_)))
 }
 
 fn Runner.take_ready(edit self) -> List<Launch> {
   claim @has_only_started(old self) and identical(@running, old @running)
   claim every launch in result {
-    launch.is_from(@schedule.steps, @stack) and is_due(launch.request, old @schedule, @stack)
+    is_from(launch, @schedule.steps, @stack) and is_due(launch.request, old @schedule, @stack)
   }
 
   @schedule.start_ready().map(step => {
     Launch { id: "{uuid.v4(Random.bytes(16))}", step, request: @request_for(step) }
   })
-}
-
-fn Runner.fail_obstructed(edit self, launches: [Launch], inventory: Inventory) {
-  claim @has_only_started(old self) and identical(@running, old @running)
-
-  for launch in launches {
-    invariant @has_only_started(old self)
-
-    if obstacle(launch.request, inventory) is some(reason) { @fail_step(launch.step, reason) }
-  }
-}
-
-spec fn is_safe(request: Request, inventory: Inventory) -> Bool {
-  if request is :delete(delete) { inventory.is_safe_to_delete(delete.resource) } else { true }
-}
-
-fn obstacle(request: Request, inventory: Inventory) -> Text? {
-  claim if result is none { is_safe(request, inventory) }
-
-  :delete(delete) = request else return none
-  match inventory.clearance(delete.resource) {
-    :clear => none
-    :gone => "something else has deleted it"
-    :protected => "it has been protected since the plan was made"
-    :in_use => "another resource refers to it"
-  }
 }
 
 fn Runner.request_for(self, at: Size) -> Request {
@@ -185,63 +144,91 @@ fn Runner.request_for(self, at: Size) -> Request {
 }
 
 fn Runner.launch_all(edit self, launches: [Launch]) {
-  proved require every launch in launches { launch.is_from(@schedule.steps, @stack) }
+  proved require every launch in launches { is_from(launch, @schedule.steps, @stack) }
   claim if succeeds { watches_all(@running, old @running) }
   claim if succeeds { @has_only_started(old self) }
-  claim before Provider.start(_, _, request) {
+  claim before Provider.start(_, _, request, _) {
     any launch in launches { identical(launch.request, request) }
   }
 
+  claim before Provider.start(_, _, request, _) { dispatch.is_allowed_by_latest(request, none) }
+
+  var listing: Listing? = none
   for batch in launches.chunks(max_calls) {
+    invariant dispatch.is_latest(listing, none)
     invariant @has_only_started(old self) and watches_all(@running, old @running)
 
-    @launch(batch)
+    @launch(batch, edit listing)
   }
 }
 
-fn Runner.launch(edit self, batch: [Launch]) {
+fn Runner.launch(edit self, batch: [Launch], edit listing: Listing?) {
   // A batch's calls are open together.
   proved require batch.size <= 16
-  proved require every launch in batch { launch.is_from(@schedule.steps, @stack) }
+  proved require every launch in batch { is_from(launch, @schedule.steps, @stack) }
   claim if succeeds { watches_all(@running, old @running) }
   claim if succeeds { @has_only_started(old self) }
 
+  claim before Provider.start(_, _, request, _) {
+    any launch in batch { identical(launch.request, request) }
+  }
+
+  claim before Provider.start(_, _, request, _) {
+    dispatch.is_allowed_by_latest(request, old listing)
+  }
+
+  claim if succeeds { dispatch.is_latest(listing, old listing) }
+
   // A request is sent only while its id is in the journal.
-  claim before Provider.start(_, id, _) {
+  claim before Provider.start(_, id, _, _) {
     any Journal.record(_, ids) returned _ { ids.has(id) } and Journal.clear never called
   }
 
-  // The ids stay there until the provider has answered every one of those requests.
+  // The ids stay there until all tries have ended, and none may still take effect unnoticed.
   claim before Journal.clear(_) {
-    every launch in batch {
-      any Provider.start(_, sent, _) returned _ { sent == launch.id }
+    dispatch.send returned _
+      and (old @unconfirmed).is_empty()
+      and every id: Text { not has_doubtful_try(id) or is_confirmed(id) }
+  }
+
+  claim before Journal.record(_, ids) {
+    every id in old @unconfirmed { ids.has(id) }
+  }
+
+  claim if succeeds {
+    every id in old @unconfirmed { @unconfirmed.has(id) } and every id: Text {
+      not has_doubtful_try(id) or is_confirmed(id) or @unconfirmed.has(id)
     }
   }
 
-  @journal.record(batch.map(launch => launch.id))
-  rejections = tasks.map(batch, launch => @cloud.start(launch.id, launch.request))
-  @journal.clear()
-
-  prove every id: Text {
-    not has_started(id) or any at in 0..batch.size { batch[at].id == id and rejections[at] is none }
-  }
-
-  prove every at, launch in batch {
-    rejections[at] is not none or has_started_for(launch.id, @schedule.steps[launch.step], @stack)
-  }
+  // If the list can't be had, the next run needn't wait for requests that were never sent.
+  dispatch.refresh(@cloud, batch, edit listing)
+  @journal.record(@unconfirmed + batch.map(launch => launch.id))
+  outcomes = dispatch.send(@cloud, batch, edit listing)
 
   for at, launch in batch {
     invariant @has_only_started(old self)
     invariant every id: Text { not (old @running).has(id) or @running.has(id) }
-    invariant every i in 0..at { rejections[i] is not none or @running.has(batch[i].id) }
+    invariant every i in 0..at { outcomes[i] is not :started or @running.has(batch[i].id) }
+    invariant every id in old @unconfirmed { @unconfirmed.has(id) }
+    invariant every i in 0..at {
+      outcomes[i] is not :unconfirmed(_) or @unconfirmed.has(batch[i].id)
+    }
 
-    if rejections[at] is some(reason) {
-      @fail_step(launch.step, reason)
-    } else {
-      @running[launch.id] = launch.step
-      progress("{report.of_step(@schedule.steps[launch.step])}: started")
+    match outcomes[at] {
+      :started => {
+        @running[launch.id] = launch.step
+        progress("{report.of_step(@schedule.steps[launch.step])}: started")
+      }
+      :failed(reason) => @fail_step(launch.step, reason)
+      :unconfirmed(reason) => {
+        @unconfirmed.push(launch.id)
+        @fail_step(launch.step, reason)
+      }
     }
   }
+
+  if @unconfirmed.is_empty() { @journal.clear() }
 }
 
 // Returns whether any operation has ended. One call covers all that are still running.
@@ -300,10 +287,6 @@ fn Runner.fail_step(edit self, at: Size, reason: Str) {
 
 // ## Terms for the claims
 
-spec fn has_started(id: Str) -> Bool {
-  any Provider.start(_, sent, _) returned none { sent == id }
-}
-
 // The operations that were running, and those that have just started, are still being watched.
 spec fn watches_all(now: Map<Text, Size>, earlier: Map<Text, Size>) -> Bool {
   every id: Text { now.has(id) or not (earlier.has(id) or has_started(id)) }
@@ -318,6 +301,7 @@ spec fn has_succeeded(id: Str) -> Bool {
 }
 
 spec fn is_request_for(request: Request, step: Step, stack: Str) -> Bool {
+  opaque
   match (request, step.action) {
     (:create(create), :create(declared)) =>
       create.stack == stack and create.name == step.name and create.config.has_settings_of(declared)
@@ -329,15 +313,15 @@ spec fn is_request_for(request: Request, step: Step, stack: Str) -> Bool {
   }
 }
 
-spec fn has_started_for(id: Str, step: Step, stack: Str) -> Bool {
-  any Provider.start(_, sent, request) returned none {
+spec fn was_sent_for(id: Str, step: Step, stack: Str) -> Bool {
+  any Provider.start(_, sent, request, _) returned _ {
     sent == id and is_request_for(request, step, stack)
   }
 }
 
 // The step needs no operation, or the provider has said that its operation succeeded.
 spec fn is_done(step: Step, stack: Str) -> Bool {
-  step.action is :keep(_) or any id: Text { has_started_for(id, step, stack) and has_succeeded(id) }
+  step.action is :keep(_) or any id: Text { was_sent_for(id, step, stack) and has_succeeded(id) }
 }
 
 spec fn may_be_sent(request: Request, steps: [Step], stack: Str) -> Bool {
@@ -354,8 +338,8 @@ spec fn is_due(request: Request, schedule: Schedule, stack: Str) -> Bool {
   }
 }
 
-spec fn Launch.is_from(self, steps: [Step], stack: Str) -> Bool {
-  @step < steps.size and is_request_for(@request, steps[@step], stack)
+spec fn is_from(launch: Launch, steps: [Step], stack: Str) -> Bool {
+  launch.step < steps.size and is_request_for(launch.request, steps[launch.step], stack)
 }
 
 // Starting steps makes none succeed that needs an operation, and each new id is under its own step.
@@ -368,7 +352,7 @@ spec fn Runner.has_only_started(self, earlier: Runner) -> Bool {
     }
     and every id, at in @running {
       earlier.running.get(id) == at
-        or (at < @schedule.steps.size and has_started_for(id, @schedule.steps[at], @stack))
+        or (at < @schedule.steps.size and was_sent_for(id, @schedule.steps[at], @stack))
     }
 }
 
