@@ -41,6 +41,9 @@ pub shared type FakeCloud {
   pub is_prompt: Bool = false,
   pub inventory_ms: Int = 0,
   pub last_list: (Moment, List<Resource>)? = none,
+  // It answers this many calls in each second, and gives the rest a 429.
+  pub calls_per_second: Int? = none,
+  pub calls_by_second: Map<Int, Int> = Map(),
   pub made: Int = 0,
 }
 
@@ -55,6 +58,7 @@ pub FakeCloud is Peers {
       if @is_prompt { @check_last_list(request) }
     }
 
+    if @is_over_limit(request.at) { return refusal(429, none) }
     if @setback(request) is some(status) { return FakeResponse { status } }
 
     @deliver_delayed(request.at)
@@ -81,6 +85,12 @@ pub FakeCloud is Peers {
 }
 
 fn FakeCloud.running(self) -> Map<Text, Job> { @jobs.filter((_, job) => job.state is :running) }
+
+fn FakeCloud.is_over_limit(edit self, now: Moment) -> Bool {
+  limit = @calls_per_second else return false
+  @calls_by_second.increment(now.seconds())
+  @calls_by_second[now.seconds()] > limit
+}
 
 fn FakeCloud.setback(edit self, request: PeerRequest) -> Int? {
   edit tries = @tries.get_or_insert(request.route, 0)

@@ -701,6 +701,44 @@ test "every try of a deletion follows a fresh list that allows it, whatever held
   })
 }
 
+// ## Rate limits
+
+// A network with machines that are named db0, db1 and so on.
+fn machines_file(count: Size) -> Text {
+  machines = List.filled_by(count, i => db.replace("db", "db{i}").replace(`"data"`, ""))
+  stack_file([lan] + machines.map(machine => machine[..]))
+}
+
+test "a rate limit's long wait is announced and sat out" {
+  Peers.resources = built(database())
+  Peers.hiccups["db"] = [Hiccup { retry_after: 120 }]
+  with_cloud(() => {
+    result = run_on("apply", database().replace("large", "huge"))
+    expect result.exit_code == 0 and result.stderr.starts_with("waiting 120s")
+    expect Peers.puts is [first, second] and first.id == second.id and second.at - first.at >= 120s
+  })
+}
+
+test "a rate limit's wait of over 5 minutes fails the step at once" {
+  Peers.resources = built(database())
+  Peers.hiccups["db"] = [Hiccup { retry_after: 600 }]
+  with_cloud(() => {
+    began = Clock.now()
+    result = run_on("apply", database().replace("large", "huge"))
+    expect result.exit_code == 3 and Peers.puts.size == 1 and Clock.now() - began < 1s
+    expect result.stderr.starts_with("update machine db (db-1): failed: status 429\n")
+  })
+}
+
+test "a rate limit of 10 calls a second only slows a large stack down" {
+  set_time_limit(120s)
+  Peers.calls_per_second = 10
+  with_cloud(() => {
+    expect run_on("apply", machines_file(100)).exit_code == 0
+    expect Peers.jobs.size == 101 and Peers.resources.size == 101
+  })
+}
+
 // ## Generated stacks
 
 // Each change that a printed plan shows, as in "create web" or "delete (r4)".
