@@ -16,6 +16,13 @@ pub data Hiccup {
   starts_anyway: Bool = false,
 }
 
+pub type HoldSeconds = Int where 0 <= it <= 240
+
+// The Retry-After asks for all of the time that's left, or half of it.
+pub type Hint = silent | half | whole
+
+pub data Hold { seconds: HoldSeconds, hint: Hint }
+
 pub data Put { id: Text, name: Text, at: Moment }
 
 pub shared type FakeCloud {
@@ -44,6 +51,10 @@ pub shared type FakeCloud {
   // It answers this many calls in each second, and gives the rest a 429.
   pub calls_per_second: Int? = none,
   pub calls_by_second: Map<Int, Int> = Map(),
+  // After its setbacks, each call gets 429s for the next of these times, which are used in turn.
+  pub holds: List<Hold> = [],
+  pub held: Map<List<Text>, (Moment, Hold)> = Map(),
+  pub held_count: Size = 0,
   pub made: Int = 0,
 }
 
@@ -59,7 +70,11 @@ pub FakeCloud is Peers {
     }
 
     if @is_over_limit(request.at) { return refusal(429, none) }
-    if @setback(request) is some(status) { return FakeResponse { status } }
+    if not @held.has(request.route) and @setback(request) is some(status) {
+      return FakeResponse { status }
+    }
+
+    if @hold_off(request) is some(response) { return response }
 
     @deliver_delayed(request.at)
     @finish_jobs(request.at)
@@ -90,6 +105,27 @@ fn FakeCloud.is_over_limit(edit self, now: Moment) -> Bool {
   limit = @calls_per_second else return false
   @calls_by_second.increment(now.seconds())
   @calls_by_second[now.seconds()] > limit
+}
+
+fn FakeCloud.hold_off(edit self, call: PeerRequest) -> FakeResponse? {
+  if @holds.is_empty() { return none }
+  if not @held.has(call.route) {
+    @held[call.route] = (call.at, @holds[@held_count % @holds.size])
+    @held_count += 1
+  }
+
+  (since, hold) = @held[call.route]
+  left = since + 1s * hold.seconds - call.at
+  if left <= 0s {
+    @held.swap_remove(call.route)
+    return none
+  }
+
+  refusal(429, match hold.hint {
+    :silent => none
+    :half => left.seconds() / 2
+    :whole => left.round_up(1s).seconds()
+  })
 }
 
 fn FakeCloud.setback(edit self, request: PeerRequest) -> Int? {

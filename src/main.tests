@@ -4,7 +4,7 @@ import server/scenarios {
   Behavior, CommandResult, Peers, checkpoint, peer_address, read_file, run_command,
   set_peer_behavior, set_peer, set_peer_deadline, start_command, wait, wait_for, write_file,
 }
-import ./fake_cloud { FakeCloud, Hiccup }
+import ./fake_cloud { FakeCloud, Hiccup, Hold }
 import ./inventory { Resource }
 import ./model { Design, Edit, Slot }
 import ./samples { built, data_disk, db, lan, protect, shop, stack_file }
@@ -736,6 +736,37 @@ test "a rate limit of 10 calls a second only slows a large stack down" {
   with_cloud(() => {
     expect run_on("apply", machines_file(100)).exit_code == 0
     expect Peers.jobs.size == 101 and Peers.resources.size == 101
+  })
+}
+
+test "a provider that holds no call off for over 4 minutes only slows a run down" (
+  holds: [Hold; 5],
+  has_errors_too: Bool,
+) {
+  set_time_limit(120s)
+  Peers.resources = built(database())
+  Peers.is_prompt = true
+  Peers.holds = holds[..]
+  if has_errors_too { Peers.setbacks = [500, 502, 503, 504, 500] }
+  with_cloud(() => {
+    write_file("shop.json", database(50))
+    expect start_command("apply shop.json").wait_for_exit(24h) == 0
+    expect changes_requested() == ["create data", "update (db-1)", "delete (data-1)"]
+    expect names() == ["data", "db", "lan"]
+  })
+}
+
+// Even at one call a second, the list that a deletion needs mustn't keep taking its turn.
+test "a stack is built and deleted under any steady limit on calls" {
+  set_time_limit(120s)
+  Peers.calls_per_second = each(1, 2, 5)
+  Peers.is_prompt = true
+  with_cloud(() => {
+    for (file, count) in [(disks_file(20), 21), (stack_file([]), 0)] {
+      write_file("shop.json", file)
+      expect start_command("apply shop.json").wait_for_exit(1h) == 0
+      expect Peers.resources.size == count and Peers.made == 21
+    }
   })
 }
 
