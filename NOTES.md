@@ -1,7 +1,6 @@
 # Notes
 
 ## Open questions
-- **What are the provider's limits?** Under a tight rate limit a call can use up its six tries, and the run has to be repeated. A Retry-After of minutes isn't waited for.
 - **May the account hold other kinds of resource?** PROVIDER.md has only these four. Any other makes the list unreadable, and both commands exit with 3. Skipping it could hide a reference to something that's about to be deleted.
 
 ## Rules that must always hold
@@ -12,6 +11,7 @@
 5. Nothing is changed that wasn't in the plan printed beforehand, and nothing outside my stack is changed at all.
 6. An operation starts only after those that it depends on have succeeded, and independent ones run together, though a slow or waiting call may delay their starts.
 7. An attached disk is never deleted unless my file drops it, or differs from it in a way that forces a replacement.
+8. A provider that holds no call off for over 4 minutes with 429s only slows my run, and each resource still ends up existing exactly once.
 
 ## Other rules
 - PROVIDER.md is the provider's API.
@@ -25,6 +25,10 @@
 - If a list takes over 2 seconds to parse, it can't allow any deletion, and the run stops.
 - A failed operation isn't tried again in the same run. What depends on it is skipped, and the rest goes on. Nothing is rolled back.
 - A try of a call gets 10 seconds, and calls aren't paced.
+- The pause between tries starts at 250 ms and doubles up to 4 seconds. It's up to half as long again after a 429, and up to half shorter after anything else. A server error's Retry-After is heeded too, up to 84 seconds in all for a call. A wait of over 10 seconds after a 429 is announced on standard error.
+- A request that's given up after nothing but 429s fails its step. Any other call that's given up stops the run.
+- Giving up is decided when a try ends, by the pause that would follow. So a deletion whose list is held off too still gets its next try, even if that's then past the 5 minutes, as rule 8 needs.
+- A deletion that has had two 429s is sent a second after its list, so that they don't compete for the same turn.
 - If the provider still doesn't answer after the retries, the run stops at once, and leaves its operations for the next. A 408 or 499 to a request stops it too, since a gateway may send those after passing the request on.
 - An operation is polled for as long as it takes, at least every 2 seconds, unless a slow or waiting call delays the poll. There's no limit on how many run at once, but at most 16 calls are open.
 - Both commands first wait for the stack's running operations. If a request of an earlier run is unaccounted for, they wait 60 seconds before that.

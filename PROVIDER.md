@@ -1,5 +1,7 @@
 # The provider's API
-Every call goes to `PROVIDER_URL` with `Authorization: Bearer PROVIDER_TOKEN`, and bodies are JSON. A call that gets no answer, a 429, 500, 502, 503 or 504 is tried up to six times.
+Every call goes to `PROVIDER_URL` with `Authorization: Bearer PROVIDER_TOKEN`, and bodies are JSON. A call that gets no answer, a 500, 502, 503 or 504 is tried up to six times.
+
+A 429 doesn't use up a try. The call is tried again after a pause, which is at least its `Retry-After` if that's in whole seconds. It's given up once its next try would come over 5 minutes after its first 429.
 
 ## Resources
 `GET /resources` lists all that exist in the account, oldest first, including the effects of every operation that has succeeded.

@@ -51,6 +51,7 @@ The proofs are about what the command does with the provider's answers. That the
 - A request is sent only after the provider has said that every operation which its step waits for has succeeded.
 - Each time the schedule is asked, it releases every step that can start, and none twice. That it's asked in time, and that those steps then run together, is only tested.
 - At most 16 requests for operations are sent together, and a pause between polls is under 2 seconds. The limit on other calls, and the time from poll to poll, are only tested. NOTES.md says when a poll can be late.
+- Counting a 429 uses up none of a call's tries. The pause that it gives is at least what was asked for, and ends within 5 minutes of the call's first 429. It never gives up while the provider asks for no more than 4 minutes from then. Reading the header, waiting, and that a whole run gets through a rate limit are only tested.
 
 **After a crash**
 - A request is sent only after its id has been saved in the journal, and the run clears that only once each of its tries has been turned away, or the provider has said whether it has started. Which answers count as turning it away is only tested.

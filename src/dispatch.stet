@@ -14,6 +14,10 @@ const max_list_age = 2s
 // batch would take quadratic time.
 const list_reuse = 1500ms
 
+// Under a tight rate limit, the list can take the very turn that its deletion needs, time after
+// time. So a deletion that keeps getting 429s leaves this long after the list.
+const list_gap = 1s
+
 pub data Launch { id: Text, step: Size, request: Request }
 
 pub type Outcome =
@@ -139,7 +143,12 @@ fn advance(cloud: Provider, launch: Launch, state: State, listing: Listing?) -> 
   if Clock.monotonic() < due { return state }
   if launch.request is :delete(delete) {
     latest = listing else panic("a deletion has no list")
-    if latest.age() > max_list_age { return state }
+    age = latest.age()
+    if age > max_list_age { return state }
+    if tries.times_limited > 1 and age < list_gap {
+      return :pending(tries, latest.arrived + list_gap)
+    }
+
     if obstacle(delete.resource, latest.inventory) is some(reason) {
       return :settled(withdraw(cloud, launch.id, tries, reason))
     }

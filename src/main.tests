@@ -719,6 +719,31 @@ test "a rate limit's long wait is announced and sat out" {
   })
 }
 
+test "a rate limit's wait is only announced if it's over 10 seconds" {
+  seconds = each(10, 11)
+  Peers.holds = [Hold { seconds, hint: :whole }]
+  with_cloud(() => {
+    result = run_on("plan", shop())
+    expect result.exit_code == 0 and result.stderr.count("waiting ") == 2 * (seconds - 10)
+  })
+}
+
+test "a poll that fails stops the run, even while another is waiting out a rate limit" {
+  Peers.resources = built(stack_file([lan]))
+  with_cloud(() => {
+    process = apply_until_try(disks_file(2), "data1")
+    wait_for(1m, () => Peers.jobs.size == 2)
+    for at, id in Peers.jobs.keys() {
+      set_peer_behavior("cloud", Behavior {
+        path: "/operations/{id}",
+        response: :status([429, 500][at]),
+      })
+    }
+
+    expect process.wait_for_exit(1m) == 3 and process.stderr().contains("responded with 500")
+  })
+}
+
 test "a rate limit's wait of over 5 minutes fails the step at once" {
   Peers.resources = built(database())
   Peers.hiccups["db"] = [Hiccup { retry_after: 600 }]

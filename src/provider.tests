@@ -98,3 +98,31 @@ test "a server's errors may ask for 84 seconds of waiting in all" {
   expect outcome([told_to_wait(503, "84")]) is (true, 2, time) and 84s <= time < 85s
   expect outcome([told_to_wait(503, "44"), told_to_wait(500, "41")]) is (false, 2, _)
 }
+
+test "429s use up none of the six tries, and the pauses are no shorter" {
+  errors = List.filled(each(5, 6), web.reply(500))
+  (has_worked, tries, time) = outcome(errors[..3] + List.filled(20, web.reply(429)) + errors[3..])
+  expect has_worked == (errors.size == 5) and tries == 26 and time >= 2s + 19 * 4s
+}
+
+test "a call is given up once its next try would come over 5 minutes after its first 429" {
+  expect outcome([told_to_wait(429, "300")]) is (true, 2, time) and 300s <= time < 301s
+  expect outcome([told_to_wait(429, each("301", "99999999999999999999"))]) is (false, 1, brief)
+    and brief < 1s
+}
+
+test "the 5 minutes count from the first 429, whatever comes after it" {
+  expect outcome([told_to_wait(429, "250"), told_to_wait(each(429, 503), "51")]) is (false, 2, _)
+  expect outcome(List.filled(100, web.reply(429))) is (false, _, time) and 294s <= time <= 301s
+}
+
+test "a 429's Retry-After only counts if it's in whole seconds" {
+  header = each("Fri, 01 Jan 2100 00:00:00 GMT", "soon", "-5", "900.5", "", "0")
+  expect outcome([told_to_wait(429, header)]) is (true, 2, time) and 250ms <= time < 1s
+}
+
+test "a request that's given up after 429s may still have started, if an earlier try is in doubt" {
+  with Http = web.FakeHttp { replies: [web.reply(500), told_to_wait(429, "600")] } {
+    expect cloud().start_in_full("op1", sample()) fails CallFailed { .. }
+  }
+}
