@@ -27,6 +27,7 @@ pub data Put { id: Text, name: Text, at: Moment }
 
 pub shared type FakeCloud {
   pub resources: List<Resource> = [],
+  pub others: List<Text> = [],  // Resources of other kinds, as JSON. They're listed first.
   pub jobs: Map<Text, Job> = Map(),
   // Operations on these names are rejected, or start and then fail. `rejected` may also have ids.
   pub rejected: Set<Text> = Set(),
@@ -81,7 +82,8 @@ pub FakeCloud is Peers {
     match request.route {
       ["GET", "resources"] => {
         @last_list = (request.at + 1ms * @inventory_ms, @resources)
-        body = `{"resources":` + json.encode(@resources) + "}"
+        listed = @others + @resources.map(each => json.encode(each))
+        body = `{"resources":[` + listed.join(",") + "]}"
         FakeResponse { body, delay_ms: @inventory_ms }
       }
       ["GET", "operations"] => {

@@ -795,6 +795,56 @@ test "a stack is built and deleted under any steady limit on calls" {
   })
 }
 
+// ## Other kinds of resource
+
+fn bucket(sources: Str) -> Text {
+  `{"id":"bucket-4","address":"logs.example","name":"logs","config":{"kind":"bucket","sources":`
+    + sources
+    + "}}"
+}
+
+fn in_stack(resource: Str, stack: Str) -> Text { `{"stack":"` + stack + `",` + resource[1..] }
+
+test "someone else's bucket is left alone, and so is what it refers to" {
+  Peers.resources = built(database())
+  logs = bucket(`[{"from":"data-1"}]`)
+  Peers.others = [each(logs, in_stack(logs, "blog"))]
+  with_cloud(() => {
+    expect run_on("plan", database()) == CommandResult { stdout: "No changes.\n" }
+    expect_refusal(stack_file([]), 1, ["(data-1)", "bucket logs (bucket-4)", "outside the stack"])
+
+    Peers.others = [bucket(`[{"from":"data-11"}]`)]
+    expect run_on("apply", stack_file([])).exit_code == 0
+    expect changes_requested() == ["delete (db-1)", "delete (data-1)", "delete (lan-1)"]
+  })
+}
+
+test "a bucket in my own stack stops both commands" {
+  Peers.resources = built(database())
+  Peers.others = [in_stack(bucket("[]"), "shop")]
+  with_cloud(() => expect_refusal(database(200), 3, ["bucket-4", "bucket logs"]))
+}
+
+test "a malformed resource of a known kind isn't taken for a bucket" {
+  kind = each(`"network"`, `"disk"`, `"machine"`, `"load_balancer"`, `"d\u0069sk"`, "7", "null")
+  Peers.others = [bucket("[]").replace(`"bucket",`, "{kind},")]
+  with_cloud(() => expect_refusal(database(), 3, ["can't list the resources"]))
+}
+
+test "a file can't declare a bucket, or refer to one" {
+  Peers.others = [bucket("[]")]
+  (entry, word) = each(
+    (`"logs":{"kind":"bucket"}`, "kind"),
+    (`"logs":{"kind":"other","network":"lan"}`, "kind"),
+    (`"logs":{"cidr":"10.0.0.0/16"}`, "kind"),
+    (
+      `"db":{"kind":"machine","network":"lan","image":"pg16","size":"large","peers":["logs"]}`,
+      "logs",
+    ),
+  )
+  with_cloud(() => expect_refusal(stack_file([lan, entry]), 2, [word]))
+}
+
 // ## Generated stacks
 
 // Each change that a printed plan shows, as in "create web" or "delete (r4)".
