@@ -1,4 +1,5 @@
 // These tests run the real main against a fake provider, on a simulated network, disk and clock.
+import json
 import tasks
 import server/scenarios {
   Behavior, CommandResult, Peers, checkpoint, peer_address, read_file, run_command,
@@ -843,6 +844,60 @@ test "a file can't declare a bucket, or refer to one" {
     ),
   )
   with_cloud(() => expect_refusal(stack_file([lan, entry]), 2, [word]))
+}
+
+// A place in a config where a string can be, with decoys and awkward text beside it.
+type Nest = item | member | deep
+
+table Spelling | text: Str                  | is_reference: Bool {
+  id           | `"db-1"`                   | true
+  address      | `"db-1.example"`           | true
+  escaped      | `"\u0064b-1"`              | true
+  repeated_key | `{"a":"db-1","a":1}`       | true
+  key          | `{"db-1" : "db-1.exampl"}` | false
+  longer       | `"db-11"`                  | false
+  quoted       | `"x\"db-1\""`              | false
+  half_a_pair  | `"\ud800"`                 | false
+}
+
+fn nested(value: Str, nest: Nest, noise: Str) -> Text {
+  quoted = json.quote("{noise}\\")
+  match nest {
+    :item => "[{quoted}, 1e999, null, {value} ]"
+    :member => "\{{quoted}:{quoted},\"network\":{value}\}"
+    :deep => "[".repeat(11_000) + value + "]".repeat(11_000)
+  }
+}
+
+test "a resource of any other kind holds back just what a string value in its config names" (
+  kind: Text,
+  spelling: Spelling,
+  nests: [Nest?; 3],
+  noise: Text,
+  comes_late: Bool,
+) {
+  set_time_limit(120s)
+  var sources: Text = spelling.text
+  for nest in nests {
+    if nest is some(around) { sources = nested(sources, around, noise) }
+  }
+
+  other = bucket(sources).replace(`"bucket",`, "{json.quote("x{kind}")},")
+  Peers.resources = built(database())
+  Peers.hiccups["db"] = [Hiccup { retry_after: 5 }]
+  with_cloud(() => {
+    file = stack_file([lan, data_disk])
+    if comes_late {
+      process = apply_until_try(file, "db")
+      Peers.others = [other]
+      expect process.wait_for_exit(1m) == if spelling.is_reference { 3 } else { 0 }
+    } else {
+      Peers.others = [other]
+      expect run_on("apply", file).exit_code == if spelling.is_reference { 1 } else { 0 }
+    }
+
+    expect ids().has("db-1") == spelling.is_reference
+  })
 }
 
 // ## Generated stacks
