@@ -1,10 +1,10 @@
 # Notes
 
 ## Open questions
-- **May the account hold other kinds of resource?** PROVIDER.md has only these four. Any other makes the list unreadable, and both commands exit with 3. Skipping it could hide a reference to something that's about to be deleted.
+None.
 
 ## Rules that must always hold
-1. A resource is never deleted while the provider's latest list shows that another refers to it, even one outside my stack. No try of a deletion is sent unless a list that arrived at most 2 seconds before shows the resource unused and unprotected.
+1. A resource is never deleted while the provider's latest list shows that another refers to it, even one outside my stack. No try of a deletion is sent unless a list that arrived at most 2 seconds before shows the resource unprotected, with nothing of any kind referring to it.
 2. A plan that would replace or delete a protected disk is refused before any call changes anything.
 3. Each resource that I declare ends up existing exactly once, however often a run was cut short.
 4. A resource is replaced only if it can't be altered in place, and a replacement spreads no further than it has to.
@@ -17,6 +17,7 @@
 - PROVIDER.md is the provider's API.
 - A replacement creates the new resource, moves its users over, and only then deletes the old one. So for a while two machines can have the same disk, and two networks the same range.
 - A plan is also refused if it would delete something that's used from outside the stack, or resources that were made to refer to each other by hand.
+- A resource of another kind inside the stack makes both commands exit with 3, with its id and kind, and stops a run that it turns up in. So does a malformed resource of the four kinds, anywhere in the account. A file can't declare other kinds.
 - A disk is protected if either the file or the provider says so. That also stops a plain deletion, as when it's renamed or dropped from the file.
 - If a name has several resources that fit, one is kept and the rest are deleted. A protected disk comes first, and then a larger one. Other copies are judged along with what's tied to them, and the first of these decides: something there is protected or used from outside the stack, it has more disks, more resources, more that refer to it, or it's older.
 - The refusal for an attached copy of a disk, which README.md describes, comes before any other, and names one disk at a time. The machine and the network may be outside the stack. It applies to a disk's only copy too, if that's on a copy of its network that isn't kept.

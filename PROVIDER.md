@@ -14,6 +14,7 @@ A 429 doesn't use up a try. The call is tried again after a pause, which is at l
 - The provider generates `id` and `address`. They never change, and no two resources share one. None begins with `(new `.
 - `stack` and `name` are only labels, and needn't be unique. A resource that was made some other way has no `stack`.
 - `config` is as in a stack file, except that `network` and `disks` hold ids, and `peers` and `backends` hold addresses.
+- The list may have resources of other kinds, with the same fields. Their `config` has a `kind` and anything else. One refers to another resource if any string value in its `config`, at any depth, equals that one's id or address.
 
 ## Operations
 `PUT /operations/ID` starts one, under an id that the caller makes up. If the provider already has that id, it starts nothing and answers as before. The body is one of these:

@@ -29,6 +29,8 @@ It's JSON, with the stack's name and its resources by name, as in [demo/shop.jso
 
 `network` and `disks` name other resources. So do `peers` and `backends`, which stand for those resources' generated addresses. The three lists are optional.
 
+Resources of other kinds, such as someone else's bucket, are never changed. What they refer to counts as used from outside the stack, and isn't deleted.
+
 A resource that's dropped from the file is deleted, and a replaced disk starts out empty. To replace or delete a protected disk, first apply the file with only `protected` turned off.
 
 A half-finished replacement or a race can leave several copies of a disk, and the command can't know which has your data. So it refuses a plan that would delete a copy which a machine has attached and which fits the file: it's no larger than declared, and its network has the declared name and `cidr`. Delete the unwanted copy at the provider, and run it again. A copy that no machine has attached isn't spared, so check the plan's deletions if you've detached one by hand.
@@ -42,7 +44,7 @@ The proofs are about what the command does with the provider's answers. That the
 - Each declared name has one step, which keeps or updates that resource, or else creates one. The rest of the stack is deleted, and nothing outside it is updated or deleted. Whether a resource that stays needs an update is only tested.
 - A step waits for the steps of what it refers to. A deletion waits for its replacement, and for the step of each resource that refers to it. None waits for anything else.
 - A plan that isn't refused neither deletes a protected disk nor creates anything under its name.
-- Nor does it delete an attached disk that fits the file.
+- Nor does it delete an attached disk that fits the file, or anything that's referred to from outside the stack. Finding the strings in another kind's `config` is only tested.
 - A plan is refused only if it would have to delete a protected disk, an attached copy that fits the file, something that's used from outside the stack, or resources that refer to each other.
 
 **Carrying it out**

@@ -30,16 +30,18 @@ pub Group is Ordered
 pub fn ranks(stack: Str, inventory: Inventory) -> Map<Text, Rank> {
   resources = inventory.resources
   referrers = inventory.referrers()
+  other_uses = resources.map(resource => inventory.other_users(resource).size)
   group_of = grouped(stack, resources, referrers)
 
   var groups = List.filled(resources.size, Group {})
   for at, resource in resources {
     edit group = groups[group_of[at]]
-    is_used_outside = referrers[at].any(user => not resources[user].is_in(stack))
+    is_used_outside =
+      other_uses[at] > 0 or referrers[at].any(user => not resources[user].is_in(stack))
     if resource.config.is_protected() or is_used_outside { group.must_stay = true }
     if resource.config is :disk(_) { group.disks += 1 }
     group.members += 1
-    group.uses += referrers[at].size
+    group.uses += referrers[at].size + other_uses[at]
     group.age = max(group.age, resources.size - at)
   }
 
@@ -49,7 +51,7 @@ pub fn ranks(stack: Str, inventory: Inventory) -> Map<Text, Rank> {
       is_protected: resource.config.is_protected(),
       size_gb: if resource.config is :disk(disk) { disk.size_gb } else { 0 },
       group: groups[group_of[at]],
-      is_used: not referrers[at].is_empty(),
+      is_used: referrers[at].size + other_uses[at] > 0,
     }
   }
 

@@ -27,7 +27,7 @@ pub type Outcome =
 
 type State = pending(Tries, due: MonotonicTime) | settled(Outcome)
 
-pub fn send(cloud: Provider, batch: [Launch], edit listing: Listing?) -> List<Outcome> {
+pub fn send(cloud: Provider, stack: Str, batch: [Launch], edit listing: Listing?) -> List<Outcome> {
   claim before Provider.start(_, id, request, _) {
     any launch in batch { launch.id == id and identical(launch.request, request) }
   }
@@ -64,7 +64,7 @@ pub fn send(cloud: Provider, batch: [Launch], edit listing: Listing?) -> List<Ou
 
     wait = due - Clock.monotonic()
     if wait > 0s { pause(wait) }
-    refresh(cloud, batch, edit listing)
+    refresh(cloud, stack, batch, edit listing)
     states = advance_all(cloud, batch, states, listing)
   }
 
@@ -79,11 +79,11 @@ fn next_due(states: [State]) -> MonotonicTime? {
 }
 
 // Reads the list if the batch needs one, and there's none that's recent.
-pub fn refresh(cloud: Provider, batch: [Launch], edit listing: Listing?) {
+pub fn refresh(cloud: Provider, stack: Str, batch: [Launch], edit listing: Listing?) {
   if batch.all(launch => launch.request is not :delete(_)) { return }
   if listing is some(latest) and latest.age() <= list_reuse { return }
 
-  latest = cloud.list()
+  latest = cloud.list(stack)
   if latest.age() > max_list_age {
     fail CallFailed { reason: "the list of resources was out of date by the time it was read" }
   }

@@ -1,6 +1,7 @@
 // What exists at the provider at one moment, in every stack and outside them.
 import json { Json }
 import ./config { Config, Filled, Link }
+import ./others { Other }
 
 pub data Resource is Json { id: Filled, address: Filled, stack: Text?, name: Text, config: Config }
 
@@ -27,7 +28,11 @@ pub type Inventory {
   pub readonly resources: List<Resource>,
   positions: Map<Text, Size>,
   referenced: Set<Text>,
+  pub readonly others: List<Other>,
+  // For each string in those, the positions of the ones that have it.
+  mentions: Map<Text, List<Size>>,
 }
+  claim is_index_of(@mentions, @others)
   claim covers(@referenced, @resources)
   claim every at, resource in @resources { @positions.get(resource.id) == at }
   claim every at, resource in @resources { @positions.get(resource.address) == at }
@@ -43,6 +48,19 @@ spec fn covers(handles: Set<Text>, resources: [Resource]) -> Bool {
   }
 }
 
+spec fn is_index_of(mentions: Map<Text, List<Size>>, others: [Other]) -> Bool {
+  every string, users in mentions {
+    users.size > 0 and every at in users { at < others.size and others[at].strings.has(string) }
+  }
+    and every other in others {
+      every string in other.strings { mentions.has(string) }
+    }
+}
+
+pub spec fn Resource.is_used_by(self, other: Other) -> Bool {
+  other.strings.has(@id) or other.strings.has(@address)
+}
+
 pub spec fn Inventory.lists(self, resource: Resource) -> Bool {
   any each in @resources { identical(each, resource) }
 }
@@ -52,7 +70,7 @@ spec fn Resource.has_handle(self, handle: Str) -> Bool { @id == handle or @addre
 pub data RepeatedHandle { handle: Text }
 
 // A handle that two resources share would leave it unclear which of them is in use.
-pub fn Inventory.new(take resources: List<Resource>) -> Inventory {
+pub fn Inventory.new(take resources: List<Resource>, take others: List<Other> = []) -> Inventory {
   claim if fails RepeatedHandle { handle } {
     any second in 0..(old resources).size {
       any first in 0..second {
@@ -74,7 +92,32 @@ pub fn Inventory.new(take resources: List<Resource>) -> Inventory {
   }
 
   referenced = referenced_by(resources)
-  Inventory { resources, positions, referenced }
+  mentions = mentions_in(others)
+  Inventory { resources, positions, referenced, others, mentions }
+}
+
+fn mentions_in(others: [Other]) -> Map<Text, List<Size>> {
+  claim is_index_of(result, others)
+
+  var mentions = Map<Text, List<Size>>()
+  for at, other in others {
+    for string in other.strings { mentions.get_or_insert(string, []).push(at) }
+  }
+
+  mentions
+}
+
+// The positions in `others` of those that refer to the resource.
+pub fn Inventory.other_users(self, resource: Resource) -> List<Size> {
+  claim every at in result { at < @others.size and resource.is_used_by(@others[at]) }
+  claim if result.is_empty() {
+    every other in @others { not resource.is_used_by(other) }
+  }
+
+  var users = List<Size>()
+  if @mentions.get(resource.id) is some(by_id) { users.extend(by_id) }
+  if @mentions.get(resource.address) is some(by_address) { users.extend(by_address) }
+  users
 }
 
 fn referenced_by(resources: [Resource]) -> Set<Text> {
@@ -103,9 +146,9 @@ pub type Clearance = clear | gone | protected | in_use
 pub spec fn Inventory.is_safe_to_delete(self, id: Str) -> Bool {
   any resource in @resources { resource.id == id } and every resource in @resources {
     if resource.id == id {
-      not (resource.config is :disk(disk) and disk.protected) and every other in @resources {
-        not other.config.refers_to(resource.id) and not other.config.refers_to(resource.address)
-      }
+      not (resource.config is :disk(disk) and disk.protected)
+        and every user in @resources { not user.uses(resource) }
+        and every other in @others { not resource.is_used_by(other) }
     }
   }
 }
@@ -116,7 +159,8 @@ pub fn Inventory.clearance(self, id: Str) -> Clearance {
 
   resource = @find(id) else return :gone
   if resource.config.is_protected() { return :protected }
-  if @referenced.has(resource.id) or @referenced.has(resource.address) { :in_use } else { :clear }
+  if @referenced.has(resource.id) or @referenced.has(resource.address) { return :in_use }
+  if @other_users(resource).is_empty() { :clear } else { :in_use }
 }
 
 // For each resource, the positions of those that refer to it. A link may lead nowhere, if someone

@@ -96,7 +96,7 @@ fn run(command: Command) {
   requests = journal.open(folder, declared.name)
   recovery.settle(cloud, declared.name, requests)
 
-  changes = plan.make(declared, cloud.list().inventory)
+  changes = plan.make(declared, cloud.list(declared.name).inventory)
   io.write_stdout(report.of_plan(changes))
   if command is :plan(_) { return }
 
@@ -107,7 +107,7 @@ fn run(command: Command) {
 fn read_outcome(cloud: provider.Provider, declared: Stack) -> Map<Text, Resource> {
   claim before outcome.confirm(judged, listed) { identical(judged, declared) and is_latest(listed) }
 
-  outcome.confirm(declared, cloud.list().inventory)
+  outcome.confirm(declared, cloud.list(declared.name).inventory)
 }
 
 const refused: u8 = 1

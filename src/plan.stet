@@ -8,6 +8,7 @@ part plan_rules
 import graph
 import ./config { Config, Difference }
 import ./inventory { Inventory, Resource, resolve }
+import ./others { Other }
 import ./spread
 import ./stack { Stack }
 
@@ -33,6 +34,7 @@ pub type Refusal =
   | attached(disk: Resource, machine: Resource, copies: List<Resource>)
   | protected(disk: Resource, why_replaced: List<Difference>)
   | used_outside(Resource, user: Resource)
+  | used_by_other(Resource, user: Other)
   | cycle(List<Resource>)
 
 pub fn make(stack: Stack, inventory: Inventory) -> Plan {
@@ -50,7 +52,7 @@ pub fn make(stack: Stack, inventory: Inventory) -> Plan {
     deletes_the_rest(result.steps, stack, inventory, spread.survivors(stack, inventory))
   }
 
-  // It's only refused for one of the four reasons.
+  // It's only refused for one of these reasons.
   claim if fails refusal {
     is_justified(refusal, stack, inventory, spread.survivors(stack, inventory))
   }
@@ -274,6 +276,8 @@ fn deletion(
         and inventory.lists(user)
         and user.stack != stack.name
         and user.uses(used)
+      :used_by_other(used, user) =>
+        identical(used, resource) and is_other_user(user, used, inventory)
       :attached(_, _, _) | :cycle(_) => false
     }
   }
@@ -285,6 +289,10 @@ fn deletion(
       resource,
       after.flat_map(replacement => earlier[replacement].differences),
     )
+  }
+
+  if inventory.other_users(resource).first() is some(at) {
+    fail Refusal.used_by_other(resource, inventory.others[at])
   }
 
   for referrer in referrers {

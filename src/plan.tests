@@ -144,6 +144,14 @@ test "a copy that can't be deleted is kept, and then one with a disk on it, what
     .ends_with("delete lan-1")
 }
 
+test "a copy that a resource of another kind refers to is the one that's kept" {
+  file = stack_file([lan, data_disk])
+  bucket = Other { id: "b", name: "logs", kind: "bucket", strings: Set.of(["data-2.example"]) }
+  steps = make(stacks.parse(file), Inventory(built(file) + built(file, 2), [bucket])).steps
+  expect steps.map(step => step.summary())
+    == ["keep lan-2", "keep data-2", "delete data-1", "delete lan-1"]
+}
+
 test "copies with the same users are told apart by age, and one that's used beats one that isn't" {
   file = stack_file([lan, data_disk])
   expect changes(file, built(file, 2) + built(file)) == "delete data-1, delete lan-1"

@@ -112,7 +112,7 @@ spec fn is_fair_deletion(
 }
 
 // It waits for its replacement, for the step of each resource that refers to it, and for nothing
-// else. Those resources are all in the stack.
+// else. Those resources are all in the stack, so none is of another kind.
 spec fn waits_for_users(
   after: [Size],
   earlier: [Step],
@@ -128,6 +128,7 @@ spec fn waits_for_users(
   }
     and (not stack.resources.has(resource.name)
       or any at in after { at < earlier.size and declares(earlier[at], resource.name) })
+    and every other in inventory.others { not resource.is_used_by(other) }
     and every user in inventory.resources {
       if user.uses(resource) {
         user.stack == stack.name
@@ -169,10 +170,17 @@ spec fn is_justified(
       and inventory.lists(user)
       and user.stack != stack.name
       and user.uses(resource)
+    :used_by_other(resource, user) => inventory.lists(resource)
+      and is_left_over(resource, stack, kept)
+      and is_other_user(user, resource, inventory)
     :cycle(resources) => is_cycle(resources) and every resource in resources {
       inventory.lists(resource) and is_left_over(resource, stack, kept)
     }
   }
+}
+
+spec fn is_other_user(user: Other, resource: Resource, inventory: Inventory) -> Bool {
+  resource.is_used_by(user) and any other in inventory.others { identical(other, user) }
 }
 
 // None of these can be deleted first.

@@ -4,8 +4,9 @@ import json { Json }
 import system
 import tasks
 import web
-import ./config { Config }
+import ./config { Config, Filled, Kind }
 import ./inventory { Inventory, RepeatedHandle, Resource }
+import ./others { Other, strings_in }
 import ./retries { Tries }
 
 pub type Provider { api: web.Client }
@@ -25,17 +26,49 @@ pub type Listing { pub readonly inventory: Inventory, pub readonly arrived: Mono
 
 pub fn Listing.age(self) -> Duration { Clock.monotonic() - @arrived }
 
-data ResourceList is Json { resources: List<Resource> }
+// A resource of any kind, as it's listed.
+data Entry is Json { id: Filled, address: Filled, stack: Text?, name: Text, config: json.RawJson }
+data EntryList is Json { resources: List<Entry> }
+data Tagged is Json { kind: Text }
 
-pub fn Provider.list(self) -> Listing {
+// Fails if `stack` has a resource of a kind that a file can't declare.
+pub fn Provider.list(self, stack: Str) -> Listing {
   response = @get("/resources") catch e { fail failed("list the resources", e) }
   arrived = Clock.monotonic()
-  list = response.parse_json<ResourceList>() catch e { fail failed("list the resources", e) }
-  inventory = Inventory(list.resources) catch RepeatedHandle { handle } {
-    fail CallFailed { reason: "the provider lists {handle} twice" }
+  list = response.parse_json<EntryList>() catch e { fail failed("list the resources", e) }
+  Listing { inventory: inventory_of(list.resources, stack), arrived }
+}
+
+fn inventory_of(entries: [Entry], own_stack: Str) -> Inventory {
+  var resources = List<Resource>(), others = List<Other>()
+  for entry in entries {
+    Entry { id, address, stack, name, .. } = entry
+    config = entry.config.decode<Config>() catch e {
+      kind = other_kind(entry.config) else fail CallFailed {
+        reason: "can't list the resources: the config of {id} is malformed: {e}",
+      }
+
+      other = Other { id, name, kind, strings: strings_in(entry.config) }
+      if stack == own_stack {
+        fail CallFailed { reason: "{other.label()} is in the stack, but its kind isn't supported" }
+      }
+
+      others.push(other)
+      continue
+    }
+
+    resources.push(Resource { id, address, stack, name, config })
   }
 
-  Listing { inventory, arrived }
+  Inventory(resources, others) catch RepeatedHandle { handle } {
+    fail CallFailed { reason: "the provider lists {handle} twice" }
+  }
+}
+
+// The config's kind, if it has one that isn't among the four.
+fn other_kind(config: json.RawJson) -> Text? {
+  kind = (config.decode<Tagged>() catch _ { return none }).kind
+  if Kind.from_name(kind) is none { kind } else { none }
 }
 
 // A list is as long as the account is large, so its size isn't limited.

@@ -75,10 +75,14 @@ pub fn of_refusal(refusal: Refusal) -> Text {
       fate = if causes.is_empty() { "deleted" } else { "replaced ({causes.join("; ")})" }
       "{disk.label()} is protected, and would be {fate}"
     }
-    :used_outside(resource, user) =>
-      "{resource.label()} would be deleted, but {user.label()} refers to it from outside the stack"
+    :used_outside(resource, user) => of_outside_use(resource, user.label())
+    :used_by_other(resource, user) => of_outside_use(resource, user.label())
     :cycle(resources) => "these would be deleted, but refer to each other: {resources.map(each => each.label()).join(", ")}"
   }
+}
+
+fn of_outside_use(resource: Resource, user: Str) -> Text {
+  "{resource.label()} would be deleted, but {user} refers to it from outside the stack"
 }
 
 pub fn of_addresses(built: Map<Text, Resource>) -> Text {

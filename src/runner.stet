@@ -202,9 +202,9 @@ fn Runner.launch(edit self, batch: [Launch], edit listing: Listing?) {
   }
 
   // If the list can't be had, the next run needn't wait for requests that were never sent.
-  dispatch.refresh(@cloud, batch, edit listing)
+  dispatch.refresh(@cloud, @stack, batch, edit listing)
   @journal.record(@unconfirmed + batch.map(launch => launch.id))
-  outcomes = dispatch.send(@cloud, batch, edit listing)
+  outcomes = dispatch.send(@cloud, @stack, batch, edit listing)
 
   for at, launch in batch {
     invariant @has_only_started(old self)
