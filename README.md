@@ -56,7 +56,7 @@ The proofs are about what the command does with the provider's answers. That the
 - Counting a 429 uses up none of a call's tries. The pause that it gives is at least what was asked for, and ends within 5 minutes of the call's first 429. It never gives up while the provider asks for no more than 4 minutes from then. Reading the header, waiting, and that a whole run gets through a rate limit are only tested.
 
 **After a crash**
-- A request is sent only after its id has been saved in the journal, and the run clears that only once each of its tries has been turned away, or the provider has said whether it has started. Which answers count as turning it away is only tested.
+- A request is sent only after its id has been saved in the journal, and the run clears that only once each of its tries has been turned away, or the provider has said whether it has started. Which answers count as turning it away, and that a doubtful id outlasts the polls between batches, are only tested.
 - The next run keeps the journal until the provider knows every id in it, or 60 seconds have been waited. It then waits until none of the stack's operations is running, and only then reads the list that it plans from. That the journal reads back, and that the lock keeps a second run out, are only tested.
 
 ## What's checked at run time
@@ -66,4 +66,4 @@ It's proved that the first two checks are always made. That a run passes them is
 - The order of a file's resources, the order of deletions, and a cycle that a plan is refused for come from a library, and are checked on every call. A wrong one would stop the command with a panic, before any change. Nothing proves that planning never panics.
 
 ## What's only tested
-The real `main` runs against a fake provider that fails the test at any harmful call, with kills, power cuts, disk faults, and lost or late requests. That covers each resource being created once however a run was cut short, two runs at once, and the jobs named above. On generated stacks, what survives is compared with a plain model, and the printed lines with the requests. Generated races check which copies are kept. Reading the file and the provider's answers has plain tests. test/run.py runs the built program over a real socket on 2,000 resources. Nothing has been tried against a real cloud.
+The real `main` runs against a fake provider that fails the test at any harmful call, with kills, power cuts, disk faults, and lost or late requests. That covers each resource being created once however a run was cut short, two runs at once, and the jobs named above. On generated stacks, what survives is compared with a plain model, and the printed lines with the requests. Generated races check which copies are kept. Drawn delays, rate limits and configs of other kinds check each try of a deletion, and that a run gets through. Reading the file and the provider's answers has plain tests. test/run.py runs the built program over a real socket on 2,000 resources, and beside 100,000 buckets. Nothing has been tried against a real cloud.

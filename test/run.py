@@ -77,6 +77,22 @@ assert names("wide") == sorted(resources)
 run("apply", json.dumps({"stack": "wide", "resources": {}}))
 assert names("wide") == [] and len(names("shop")) == 6
 
+# Of many buckets, one comes to name a disk, 300 levels down.
+disk = next(key for key, each in cloud.resources.items() if each["config"]["kind"] == "disk")
+for i in range(100_000):
+    config = {"kind": "bucket", "sources": [{"from": f"{disk}-{i}"}]}
+    cloud.resources[f"b{i}"] = {"id": f"b{i}", "address": f"b{i}.example", "name": "logs", "config": config}
+assert run("plan", shop) == "No changes.\n"
+unprotected = shop.replace("true", "false")
+run("apply", unprotected)
+nothing = json.dumps({"stack": "shop", "resources": {}})
+assert "6 to delete" in run("plan", nothing)
+source = disk
+for _ in range(300):
+    source = [source]
+config["sources"] = source
+run("apply", nothing, exit_code=1)
+
 # Each machine here waits for the next, so a recursive walk would run out of stack.
 chain = {f"m{i}": {**machine, "peers": [f"m{i + 1}"]} for i in range(100_000)}
 chain.update(m100000=machine, lan=resources["lan"])
