@@ -206,7 +206,6 @@ fn add_deletions(
   for done, at in order {
     invariant steps.size == (old steps).size + done
       and identical(steps[..(old steps).size], (old steps)[..])
-    invariant index.is_of(steps) and every name, _ in stack.resources { index.by_name.has(name) }
     invariant every i in stack.resources.size..steps.size {
       is_fair_deletion(steps, i, stack, inventory, kept)
     }

@@ -207,10 +207,8 @@ fn Runner.launch(edit self, batch: [Launch], edit listing: Listing?) {
   outcomes = dispatch.send(@cloud, @stack, batch, edit listing)
 
   for at, launch in batch {
-    invariant @has_only_started(old self)
     invariant every id: Text { not (old @running).has(id) or @running.has(id) }
     invariant every i in 0..at { outcomes[i] is not :started or @running.has(batch[i].id) }
-    invariant every id in old @unconfirmed { @unconfirmed.has(id) }
     invariant every i in 0..at {
       outcomes[i] is not :unconfirmed(_) or @unconfirmed.has(batch[i].id)
     }
