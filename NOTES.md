@@ -27,7 +27,7 @@ None.
 - A failed operation isn't tried again in the same run. What depends on it is skipped, and the rest goes on. Nothing is rolled back.
 - A try of a call gets 10 seconds, and calls aren't paced.
 - The pause between tries starts at 250 ms and doubles up to 4 seconds. It's up to half as long again after a 429, and up to half shorter after anything else. A server error's Retry-After is heeded too, up to 84 seconds in all for a call. A wait of over 10 seconds after a 429 is announced on standard error.
-- A request that's given up after nothing but 429s fails its step. Any other call that's given up stops the run.
+- A request that's given up on a 429 fails its step, unless an earlier try may have started it. Any other call that's given up stops the run.
 - Giving up is decided when a try ends, by the pause that would follow. So a deletion whose list is held off too still gets its next try, even if that's then past the 5 minutes, as rule 8 needs.
 - A deletion that has had two 429s is sent a second after its list, so that they don't compete for the same turn.
 - If the provider still doesn't answer after the retries, the run stops at once, and leaves its operations for the next. A 408 or 499 to a request stops it too, since a gateway may send those after passing the request on.
