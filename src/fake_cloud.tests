@@ -67,6 +67,7 @@ pub FakeCloud is Peers {
 
     if request.route is ["PUT", _, id] {
       @puts.push(Put { id, name: request.text_at("name"), at: request.at })
+      expect not request.body.contains("exclusive")
       if @is_prompt { @check_last_list(request) }
     }
 

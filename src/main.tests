@@ -8,7 +8,7 @@ import server/scenarios {
 import ./fake_cloud { FakeCloud, Hiccup, Hold }
 import ./inventory { Resource }
 import ./model { Design, Edit, Slot }
-import ./samples { built, data_disk, db, lan, protect, shop, stack_file }
+import ./samples { built, data_disk, db, exclusive, lan, protect, shop, stack_file }
 
 with scenarios
 
@@ -897,6 +897,37 @@ test "a resource of any other kind holds back just what a string value in its co
     }
 
     expect ids().has("db-1") == spelling.is_reference
+  })
+}
+
+// ## Exclusive disks
+
+test "an exclusive disk is marked by a Bool on the disk, and only one machine may list it" {
+  pgdata = `"pgdata":{"kind":"disk","network":"lan","size_gb":100,"exclusive":true}`
+  primary = db.replace(`"db"`, `"primary"`).replace("data", "pgdata")
+  standby = primary.replace("primary", "standby")
+  (command, file, words) = each(
+    ("plan", stack_file([lan, pgdata, primary, standby]), "pgdata primary standby"),
+    ("apply", stack_file([lan, pgdata.replace("true", `"yes"`), primary]), "exclusive"),
+    (
+      "plan",
+      stack_file([lan, pgdata, primary.replace("}", `,"exclusive":true}`)]),
+      "primary.exclusive",
+    ),
+    ("plan", stack_file([lan, pgdata.replace("true", "false"), primary, standby]), "PROVIDER_URL"),
+  )
+  with_cloud(() => {
+    result = run_on("PROVIDER_URL= {command}", file)
+    expect result.exit_code == 2 and result.stdout == ""
+    for word in words.words() { expect result.stderr.contains(word) }
+  })
+}
+
+test "marking a disk as exclusive isn't shown or sent, and changes nothing" {
+  with_cloud(() => {
+    expect run_on("plan", exclusive(shop())) == run_on("plan", shop())
+    expect run_on("apply", exclusive(shop())).exit_code == 0
+    expect run_on("plan", each(shop(), exclusive(shop()))).stdout == "No changes.\n"
   })
 }
 

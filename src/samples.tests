@@ -22,6 +22,8 @@ pub fn shop() -> Text { stack_file([lan, data_disk, db, web, front]) }
 
 pub fn protect(file: Str) -> Text { file.replace(`"size_gb"`, `"protected":true,"size_gb"`) }
 
+pub fn exclusive(file: Str) -> Text { file.replace(`"size_gb"`, `"exclusive":true,"size_gb"`) }
+
 // What a file's resources would be once built, with ids such as "lan-1" and addresses such as
 // "lan-1.example".
 pub fn built(file: Str, generation: Int = 1) -> List<Resource> {

@@ -1,7 +1,7 @@
 // Reads the file in which a developer declares a stack.
 import graph
 import json { Json }
-import ./config { Config }
+import ./config { Config, Disk, LoadBalancer, Machine, Network, Positive }
 
 // A stack's name is also used for a file and in a URL.
 pub type Name = Text where is_name(it), "must be made of letters, digits, - and _"
@@ -11,7 +11,12 @@ fn is_name(text: Str) -> Bool {
     and text.bytes.all(byte => byte.is_letter() or byte.is_digit() or byte is '-' | '_')
 }
 
-pub type Stack { pub readonly name: Name, pub readonly resources: Map<Text, Config> }
+pub type Stack {
+  pub readonly name: Name,
+  pub readonly resources: Map<Text, Config>,
+  // The names of the disks that two machines may never have at once.
+  pub readonly exclusive: Set<Text>,
+}
   claim is_in_order(@resources)
 
 // Every link names a declared resource, which comes earlier.
@@ -28,7 +33,30 @@ pub spec fn is_in_order(resources: Map<Text, Config>) -> Bool {
 
 pub data Invalid { reason: Text }
 
-data StackFile is Json { stack: Name, resources: Map<Name, Config> }
+data StackFile is Json { stack: Name, resources: Map<Name, Entry> }
+
+// Only the file says that a disk is exclusive. A Config has no place for it, so it can't be sent to
+// the provider or compared with what's there.
+type Entry = network(Network) | disk(DiskEntry) | machine(Machine) | load_balancer(LoadBalancer)
+
+Entry is Json { tag = :member("kind") }
+
+data DiskEntry {
+  network: Text,
+  size_gb: Positive,
+  protected: Bool = false,
+  exclusive: Bool = false,
+}
+
+fn Entry.into_config(take self) -> Config {
+  match take self {
+    :network(network) => :network(network)
+    :disk(disk) =>
+      :disk(Disk { network: disk.network, size_gb: disk.size_gb, protected: disk.protected })
+    :machine(machine) => :machine(machine)
+    :load_balancer(balancer) => :load_balancer(balancer)
+  }
+}
 
 pub fn parse(source: [u8]) -> Stack {
   file = json.decode_strict<StackFile>(source) catch e {
@@ -36,11 +64,17 @@ pub fn parse(source: [u8]) -> Stack {
     fail Invalid { reason: if e.path.is_empty() { "{e.reason}" } else { "{e.path}: {e.reason}" } }
   }
 
+  var resources = Map<Name, Config>(), exclusive = Set<Text>()
+  for name, entry in take file.resources {
+    if entry is :disk(disk) and disk.exclusive { exclusive.add(name) }
+    resources[name] = entry.into_config()
+  }
+
   var names = List<Text>(), edges = List<(Text, Text)>()
-  for name, config in file.resources {
+  for name, config in resources {
     names.push(name)
     for link in config.links() {
-      target = file.resources.get(link.target) else fail Invalid {
+      target = resources.get(link.target) else fail Invalid {
         reason: "{name} refers to {json.quote(link.target)}, which isn't declared",
       }
 
@@ -54,10 +88,26 @@ pub fn parse(source: [u8]) -> Stack {
     }
   }
 
+  check_unshared(resources, exclusive)
   match graph.dependency_order(names, edges) {
-    :sorted(order) => Stack { name: file.stack, resources: arranged(file.resources, order) }
+    :sorted(order) => Stack { name: file.stack, resources: arranged(resources, order), exclusive }
     :cycle(cycle) => fail Invalid {
       reason: "the references form a cycle: {cycle.join(" -> ")} -> {cycle[0]}",
+    }
+  }
+}
+
+fn check_unshared(resources: Map<Name, Config>, exclusive: Set<Text>) {
+  var users = Map<Text, Text>()
+  for name, config in resources {
+    :machine(machine) = config else continue
+    for disk in machine.disks {
+      if not exclusive.has(disk) { continue }
+      if users.get(disk) is some(other) {
+        fail Invalid { reason: "{disk} is exclusive, but both {other} and {name} list it" }
+      }
+
+      users[disk] = name
     }
   }
 }
