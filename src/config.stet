@@ -37,6 +37,14 @@ pub table Config.kind(self) -> Kind {
 
 pub fn Config.is_protected(self) -> Bool { self is :disk(disk) and disk.protected }
 
+pub fn Config.has_disk(self, disk: Str) -> Bool {
+  self is :machine(machine) and machine.disks.has(disk)
+}
+
+pub fn Config.disks(self) -> List<Text> {
+  if self is :machine(machine) { machine.disks.keys() } else { [] }
+}
+
 // What a property needs of the resource that it refers to.
 pub type Need = id_of(Kind) | address
 

@@ -1,7 +1,8 @@
 // Sends a batch of requests, and tries each again until it's known what became of it.
 //
-// Someone may begin to use a resource, or protect it, at any time before its deletion. So each try
-// of one needs a fresh list. The tries go in rounds, which lets them share it.
+// Someone may begin to use a resource, or protect it, at any time before its deletion, and may take
+// an exclusive disk at any time before it's attached. So each try of such a request needs a fresh
+// list. The tries go in rounds, which lets them share it.
 import tasks
 import ./inventory { Inventory }
 import ./polling { pause }
@@ -14,8 +15,8 @@ const max_list_age = 2s
 // batch would take quadratic time.
 const list_reuse = 1500ms
 
-// Under a tight rate limit, the list can take the very turn that its deletion needs, time after
-// time. So a deletion that keeps getting 429s leaves this long after the list.
+// Under a tight rate limit, the list can take the very turn that its request needs, time after
+// time. So a request that keeps getting 429s leaves this long after the list.
 const list_gap = 1s
 
 pub data Launch { id: Text, step: Size, request: Request }
@@ -80,7 +81,7 @@ fn next_due(states: [State]) -> MonotonicTime? {
 
 // Reads the list if the batch needs one, and there's none that's recent.
 pub fn refresh(cloud: Provider, stack: Str, batch: [Launch], edit listing: Listing?) {
-  if batch.all(launch => launch.request is not :delete(_)) { return }
+  if batch.all(launch => not launch.request.needs_list()) { return }
   if listing is some(latest) and latest.age() <= list_reuse { return }
 
   latest = cloud.list(stack)
@@ -115,9 +116,10 @@ fn advance(cloud: Provider, launch: Launch, state: State, listing: Listing?) -> 
     id == launch.id and identical(request, launch.request)
   }
 
-  // A try of a deletion begins within 2 seconds of the arrival of a list that allows it.
+  // A try of a deletion, or of a request with an exclusive disk, begins within 2 seconds of the
+  // arrival of a list that allows it.
   claim before Provider.start(_, _, request, _) {
-    if request is :delete(_) {
+    if not is_always_safe(request) {
       listing is some(held)
         and is_safe(request, held.inventory)
         and last Listing.age(aged) returned age
@@ -141,15 +143,15 @@ fn advance(cloud: Provider, launch: Launch, state: State, listing: Listing?) -> 
 
   :pending(tries, due) = state else return state
   if Clock.monotonic() < due { return state }
-  if launch.request is :delete(delete) {
-    latest = listing else panic("a deletion has no list")
+  if launch.request.needs_list() {
+    latest = listing else panic("there's no list to check a request against")
     age = latest.age()
     if age > max_list_age { return state }
     if tries.times_limited > 1 and age < list_gap {
       return :pending(tries, latest.arrived + list_gap)
     }
 
-    if obstacle(delete.resource, latest.inventory) is some(reason) {
+    if obstacle(launch.request, latest.inventory) is some(reason) {
       return :settled(withdraw(cloud, launch.id, tries, reason))
     }
   }
@@ -161,7 +163,29 @@ fn advance(cloud: Provider, launch: Launch, state: State, listing: Listing?) -> 
   }
 }
 
-fn obstacle(id: Str, inventory: Inventory) -> Text? {
+fn obstacle(request: Request, inventory: Inventory) -> Text? {
+  claim if result is none { is_safe(request, inventory) }
+
+  match request {
+    :create(create) => obstacle_to_attaching(create.exclusive, none, inventory)
+    :update(update) => obstacle_to_attaching(update.exclusive, update.resource, inventory)
+    :delete(delete) => obstacle_to_deleting(delete.resource, inventory)
+  }
+}
+
+fn obstacle_to_attaching(disks: [Text], machine: Text?, inventory: Inventory) -> Text? {
+  claim (result is none) == every disk in disks { inventory.is_safe_to_attach(disk, machine) }
+
+  for disk in disks {
+    if inventory.rival(disk, machine) is some(rival) {
+      return "{disk} is exclusive, and {rival.label()} has it"
+    }
+  }
+
+  none
+}
+
+fn obstacle_to_deleting(id: Str, inventory: Inventory) -> Text? {
   claim if result is none { inventory.is_safe_to_delete(id) }
 
   match inventory.clearance(id) {
@@ -172,8 +196,8 @@ fn obstacle(id: Str, inventory: Inventory) -> Text? {
   }
 }
 
-// A try that seemed to fail may have started the deletion, and may even be why its resource is
-// gone.
+// A try that seemed to fail may have started the operation, and may even be why its resource is
+// gone or its disk is taken.
 fn withdraw(cloud: Provider, id: Str, tries: Tries, reason: Str) -> Outcome {
   if not tries.is_in_doubt { return :failed(reason) }
   if cloud.operation(id) is none { :unconfirmed(reason) } else { :started }
@@ -182,7 +206,19 @@ fn withdraw(cloud: Provider, id: Str, tries: Tries, reason: Str) -> Outcome {
 // ## Terms for the claims
 
 pub spec fn is_safe(request: Request, inventory: Inventory) -> Bool {
-  if request is :delete(delete) { inventory.is_safe_to_delete(delete.resource) } else { true }
+  match request {
+    :create(create) => every disk in create.exclusive { inventory.is_safe_to_attach(disk, none) }
+    :update(update) => every disk in update.exclusive {
+      inventory.is_safe_to_attach(disk, update.resource)
+    }
+    :delete(delete) => inventory.is_safe_to_delete(delete.resource)
+  }
+}
+
+// It isn't a deletion, and has no exclusive disk.
+pub spec fn is_always_safe(request: Request) -> Bool {
+  (request is :create(create) and create.exclusive.size == 0)
+    or (request is :update(update) and update.exclusive.size == 0)
 }
 
 pub spec fn has_started(id: Str) -> Bool {
@@ -244,7 +280,7 @@ pub spec fn is_latest(listing: Listing?, earlier: Listing?) -> Bool {
 }
 
 pub spec fn is_allowed_by_latest(request: Request, earlier: Listing?) -> Bool {
-  request is not :delete(_)
+  is_always_safe(request)
     or (last Provider.list returned latest and is_safe(request, latest.inventory))
     or (Provider.list never called and earlier is some(held) and is_safe(request, held.inventory))
 }

@@ -27,7 +27,8 @@ pub data Put { id: Text, name: Text, at: Moment }
 
 pub shared type FakeCloud {
   pub resources: List<Resource> = [],
-  pub others: List<Text> = [],  // Resources of other kinds, as JSON. They're listed first.
+  pub others: List<Text> = [],       // Resources of other kinds, as JSON. They're listed first.
+  pub exclusive: Set<Text> = Set(),  // A disk with one of these names is never to be shared.
   pub jobs: Map<Text, Job> = Map(),
   // Operations on these names are rejected, or start and then fail. `rejected` may also have ids.
   pub rejected: Set<Text> = Set(),
@@ -44,8 +45,8 @@ pub shared type FakeCloud {
   // The next requests for each name get these answers. `puts` has every try of a request.
   pub hiccups: Map<Text, List<Hiccup>> = Map(),
   pub puts: List<Put> = [],
-  // Set this if calls arrive as they're sent, to check each try of a deletion against the last
-  // list.
+  // Set this if calls arrive as they're sent, to check each try of a deletion, or of a request
+  // that gives an exclusive disk, against the last list.
   pub is_prompt: Bool = false,
   pub inventory_ms: Int = 0,
   pub last_list: (Moment, List<Resource>)? = none,
@@ -221,6 +222,7 @@ fn FakeCloud.perform(edit self, request: Request) -> Resource? {
 
 // This is called when an operation starts, and again when it takes effect.
 fn FakeCloud.check(self, request: Request) {
+  check_unused(@gifts(request, @resources), @resources)
   match request {
     :create(create) => {
       @check_targets(create.config)
@@ -249,10 +251,38 @@ fn check_deletion(id: Str, resources: [Resource]) {
 }
 
 fn FakeCloud.check_last_list(self, call: PeerRequest) {
-  if call.text_at("action") != "delete" { return }
+  request = json.try_decode<Request>(call.body) else panic("a malformed request")
+  if request is not :delete(_) and @gifts(request, @resources).is_empty() { return }
   (arrival, resources) = @last_list else panic("nothing has been listed")
   expect 0s <= call.at - arrival <= 2s
-  check_deletion(call.text_at("resource"), resources)
+  check_unused(@gifts(request, resources), resources)
+  if request is :delete(delete) { check_deletion(delete.resource, resources) }
+}
+
+// The ids of the exclusive disks that the request gives to a machine that hasn't got them.
+fn FakeCloud.gifts(self, request: Request, resources: [Resource]) -> List<Text> {
+  wanted = match request {
+    :create(create) => disks_of(create.config)
+    :update(update) => disks_of(update.config)
+    :delete(_) => return []
+  }
+
+  had = resources
+    .filter(each => subject(request) == each.id)
+    .flat_map(each => disks_of(each.config))
+  wanted.filter(id => {
+    not had.has(id) and @resources.any(each => each.id == id and @exclusive.has(each.name))
+  })
+}
+
+fn check_unused(disks: [Text], resources: [Resource]) {
+  for disk in disks {
+    expect not resources.any(each => disks_of(each.config).has(disk))
+  }
+}
+
+pub fn disks_of(config: Config) -> List<Text> {
+  if config is :machine(machine) { machine.disks.keys() } else { [] }
 }
 
 fn FakeCloud.check_targets(self, config: Config) {

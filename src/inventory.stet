@@ -163,6 +163,23 @@ pub fn Inventory.clearance(self, id: Str) -> Clearance {
   if @other_users(resource).is_empty() { :clear } else { :in_use }
 }
 
+// The machine with this id has the disk already, or else none has. One that's still to be created
+// has no id.
+pub spec fn Inventory.is_safe_to_attach(self, disk: Str, machine: Text?) -> Bool {
+  any own in @resources { machine == own.id and own.config.has_disk(disk) }
+    or every other in @resources { not other.config.has_disk(disk) }
+}
+
+// Another machine that has the disk, if this one hasn't.
+pub fn Inventory.rival(self, disk: Str, machine: Text?) -> read Resource? {
+  claim (result is none) == @is_safe_to_attach(disk, machine)
+
+  // These two answer without a search whenever all is well.
+  if not @referenced.has(disk) { return none }
+  if machine is some(id) and @find(id) is some(own) and own.config.has_disk(disk) { return none }
+  @resources.first_where(each => each.config.has_disk(disk))
+}
+
 // For each resource, the positions of those that refer to it. A link may lead nowhere, if someone
 // deleted its target by hand.
 pub fn Inventory.referrers(self) -> List<List<Size>> {

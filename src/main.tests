@@ -931,6 +931,75 @@ test "marking a disk as exclusive isn't shown or sent, and changes nothing" {
   })
 }
 
+// Another stack's machine, which has this disk.
+fn outsider_with(disk: Str) -> Resource {
+  config = built(database())[2].config.relinked(link => link.target.replace("data-1", disk))
+  Resource { id: "machine-7", address: "10.0.0.7", stack: "blog", name: "db", config }
+}
+
+// The file has db with the disk. This is what's there before, and the disk's id.
+table Outset | file: Text                   | disk: Str {
+  no_disk    | stack_file([lan])            | "r1"
+  no_machine | stack_file([lan, data_disk]) | "data-1"
+  detached   | stack_file([lan, data_disk, db.replace(`"data"`, "")]) | "data-1"
+}
+
+test "every try that gives an exclusive disk follows a fresh list that shows it unused" (
+  outset: Outset,
+  stumbles: [Stumble?; 3],
+  is_taken: Bool,
+  is_list_slow: Bool,
+) {
+  set_time_limit(120s)
+  Peers.resources = built(outset.file)
+  Peers.exclusive.add("data")
+  Peers.is_prompt = true
+  Peers.inventory_ms = if is_list_slow { 3000 } else { 0 }
+  hiccups = stumbles.filter_map(stumble => stumble?.hiccup())
+  Peers.hiccups["db"] =
+    hiccups.map(each => Hiccup { ..each, starts_anyway: false }) + [Hiccup { retry_after: 20 }]
+  with_cloud(() => {
+    process = apply_until_try(exclusive(database()), "db", hiccups.size + 1)
+    if is_taken { Peers.resources.push(outsider_with(outset.disk)) }
+    expect process.wait_for_exit(10m) == if is_taken { 3 } else { 0 }
+    expect process.stderr().contains("is exclusive, and machine db (machine-7) has it") == is_taken
+    expect Peers.puts.count(put => put.name == "db") == hiccups.size + if is_taken { 1 } else { 2 }
+  })
+}
+
+test "a try that gave an exclusive disk, though it seemed to fail, is seen through" {
+  Peers.resources = built(each(Outset.all).file)
+  Peers.exclusive.add("data")
+  Peers.hiccups["db"] = [Hiccup { status: each(0, 503), delay_ms: 9000, starts_anyway: true }]
+  with_cloud(() => {
+    expect run_on("apply", exclusive(database())).exit_code == 0
+      and names() == ["data", "db", "lan"]
+  })
+}
+
+test "an update may keep an exclusive disk that's shared, but not give back one that was moved" {
+  Peers.resources = built(database())
+  Peers.exclusive.add("data")
+  Peers.hiccups["db"] = [Hiccup { retry_after: 5 }]
+  is_moved = each(false, true)
+  with_cloud(() => {
+    process = apply_until_try(exclusive(database()).replace("large", "huge"), "db")
+    if is_moved { Peers.resources = built(Outset.detached.file) }
+    Peers.resources.push(outsider_with("data-1"))
+    expect process.wait_for_exit(1m) == if is_moved { 3 } else { 0 }
+    expect Peers.jobs.is_empty() == is_moved
+  })
+}
+
+test "a disk that isn't exclusive is attached without a list, whoever else has it" {
+  Peers.resources = built(Outset.no_machine.file) + [outsider_with("data-1")]
+  with_cloud(() => {
+    since = checkpoint()
+    expect run_on("apply", database()).exit_code == 0
+    expect since.outgoing_calls("GET").count(call => call.contains("/resources")) == 2
+  })
+}
+
 // ## Generated stacks
 
 // Each change that a printed plan shows, as in "create web" or "delete (r4)".

@@ -28,7 +28,8 @@ pub data Step {
   after: List<Size> = [],
 }
 
-pub type Plan { pub readonly steps: List<Step> }
+// `exclusive` has the names of the exclusive disks.
+pub type Plan { pub readonly steps: List<Step>, pub readonly exclusive: Set<Text> }
 
 pub type Refusal =
   | attached(disk: Resource, machine: Resource, copies: List<Resource>)
@@ -81,7 +82,7 @@ pub fn make(stack: Stack, inventory: Inventory) -> Plan {
   spare_attached_disks(stack, inventory, kept)
   var steps = declared_steps(stack, inventory, kept)
   add_deletions(edit steps, stack, inventory, kept)
-  Plan { steps }
+  Plan { steps, exclusive: stack.exclusive }
 }
 
 // A copy of a disk that's attached and fits the file may be the one with the data, however it

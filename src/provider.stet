@@ -92,9 +92,29 @@ pub type Request = create(Create) | update(Update) | delete(Delete)
 
 pub Request is Json { tag = :member("action") }
 
-pub data Create { stack: Text, name: Text, config: Config }
-pub data Update { stack: Text, name: Text, resource: Text, config: Config }
+// `exclusive` has the ids of the exclusive disks in `config`, and isn't sent.
+pub data Create { stack: Text, name: Text, config: Config, exclusive: List<Text> = [] }
+
+pub data Update {
+  stack: Text,
+  name: Text,
+  resource: Text,
+  config: Config,
+  exclusive: List<Text> = [],
+}
+
 pub data Delete { stack: Text, name: Text, resource: Text }
+
+pub Create is Json { skip exclusive }
+pub Update is Json { skip exclusive }
+
+// Whether each try has to be checked against a fresh list. That includes an update that only keeps
+// an exclusive disk, since it would give the disk back if someone had moved it.
+pub table Request.needs_list(self) -> Bool {
+  :create(create) => not create.exclusive.is_empty()
+  :update(update) => not update.exclusive.is_empty()
+  :delete(_)      => true
+}
 
 pub data Reason is Json { error: Text }
 
@@ -103,15 +123,15 @@ pub type Answer = started | rejected(reason: Text) | again(Tries, pause: Duratio
 // Makes one try at starting an operation. The id makes it harmless to try again. Fails if there are
 // no tries left, and it's unknown whether it has started.
 pub fn Provider.start(self, id: Str, request: Request, take tries: Tries) -> Answer {
-  claim if request is :delete(_) { web.Http.send.calls.size <= 1 }
+  claim if request.needs_list() { web.Http.send.calls.size <= 1 }
   claim if succeeds and (old tries).is_in_doubt {
     result is :started or (result is :again(later, _) and later.is_in_doubt)
   }
 
   body = json.encode(request)
 
-  // Otherwise the client would repeat a deletion by itself, if the connection closed on it.
-  effect: web.Effect = if request is :delete(_) { :once } else { :repeatable }
+  // Otherwise the client would repeat it by itself, unchecked, if the connection closed on it.
+  effect: web.Effect = if request.needs_list() { :once } else { :repeatable }
   call = web.Request { method: "PUT", body: :json(body), effect, truncate_body: true }
   result = @api.send("/operations/{id}", call)
   if tries.pause_after(result) is some(pause) { return :again(tries, pause) }

@@ -1,6 +1,7 @@
 // Carries out a plan: starts every step that's ready, polls, and starts those that this frees.
 import tasks
 import uuid
+import ./config { Config }
 import ./dispatch { Launch, has_doubtful_try, has_started, is_confirmed }
 import ./inventory { Resource, resolve }
 import ./journal { Journal }
@@ -22,9 +23,12 @@ type Runner {
   schedule: Schedule,
   // The resource that stands for each name so far.
   known: Map<Text, Resource>,
+  // The names of the exclusive disks, and the ids of those that exist so far.
+  exclusive_names: read Set<Text>,
+  exclusive_ids: Set<Text>,
   // The step that each running operation belongs to, by the operation's id.
   running: Map<Text, Size> = Map(),
-  // The ids of deletions that were given up while a try may be on its way. They stay in the
+  // The ids of requests that were given up while a try may be on its way. They stay in the
   // journal.
   unconfirmed: List<Text> = [],
 }
@@ -44,7 +48,16 @@ pub fn carry_out(cloud: Provider, journal: Journal, stack: Str, plan: Plan) {
     if step.action is :keep(resource) | :update(resource, _) { known[step.name] = resource }
   }
 
-  var runner = Runner { cloud, journal, stack, schedule: Schedule(plan.steps), known }
+  var runner = Runner {
+    cloud,
+    journal,
+    stack,
+    schedule: Schedule(plan.steps),
+    exclusive_names: plan.exclusive,
+    exclusive_ids: Set.of(plan.exclusive.filter_map(name => known.get(name)?.id)),
+    known,
+  }
+
   var pace = Pace()
   runner.start_ready()
   while not runner.running.is_empty() {
@@ -104,14 +117,14 @@ fn Runner.start_ready(edit self) {
   claim if succeeds { @has_only_started(old self) }
   claim before Provider.start(_, _, request, _) { is_due(request, old @schedule, old @stack) }
   claim before Provider.start(_, _, request, _) {
-    if request is :delete(_) {
+    if not dispatch.is_always_safe(request) {
       last Provider.list returned latest and dispatch.is_safe(request, latest.inventory)
     }
   }
 
   launches = @take_ready()
-  @launch_all(launches.filter(launch => launch.request is not :delete(_)))
-  @launch_all(launches.filter(launch => launch.request is :delete(_)))
+  @launch_all(launches.filter(launch => not launch.request.needs_list()))
+  @launch_all(launches.filter(launch => launch.request.needs_list()))
 }
 
 fn Runner.take_ready(edit self) -> List<Launch> {
@@ -131,16 +144,24 @@ fn Runner.request_for(self, at: Size) -> Request {
   step = @schedule.steps[at]
   match step.action {
     :keep(_) => panic("a kept resource needs no operation")
-    :create(declared) =>
-      :create(Create { stack: @stack, name: step.name, config: resolve(declared, @known) })
-    :update(resource, declared) => :update(Update {
-      stack: @stack,
-      name: step.name,
-      resource: resource.id,
-      config: resolve(declared, @known),
-    })
+    :create(declared) => @creation(step.name, resolve(declared, @known))
+    :update(resource, declared) => @update_of(resource, resolve(declared, @known))
     :delete(resource) => :delete(Delete { stack: @stack, name: step.name, resource: resource.id })
   }
+}
+
+fn Runner.creation(self, name: Str, take config: Config) -> Request {
+  exclusive = @exclusive_in(config)
+  :create(Create { stack: @stack, name, config, exclusive })
+}
+
+fn Runner.update_of(self, resource: Resource, take config: Config) -> Request {
+  exclusive = @exclusive_in(config)
+  :update(Update { stack: @stack, name: resource.name, resource: resource.id, config, exclusive })
+}
+
+fn Runner.exclusive_in(self, config: Config) -> List<Text> {
+  config.disks().filter(id => @exclusive_ids.has(id))
 }
 
 fn Runner.launch_all(edit self, launches: [Launch]) {
@@ -272,6 +293,7 @@ fn Runner.complete_step(edit self, at: Size, created: Resource?) {
   if step.action is :create(_) {
     @known[step.name] = created
       else fail CallFailed { reason: "the provider didn't say what it created for {step.name}" }
+    if @exclusive_names.has(step.name) { @exclusive_ids.add(@known[step.name].id) }
   }
 
   progress("{report.of_step(step)}: done")
