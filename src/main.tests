@@ -1000,6 +1000,28 @@ test "a disk that isn't exclusive is attached without a list, whoever else has i
   })
 }
 
+test "a plan is refused if it would give a machine an exclusive disk that an outsider has" {
+  outsider = Resource { ..outsider_with("data-1"), stack: each("blog", none) }
+  Peers.resources = built(each(Outset.no_machine.file, Outset.detached.file, shop())) + [outsider]
+  file = exclusive(database()).replace("pg16", "pg17")
+  with_cloud(() => expect_refusal(file, 1, ["(data-1) is exclusive", "(machine-7)"]))
+}
+
+test "an outsider's disk is no reason to refuse a plan that gives it to nobody" {
+  Peers.resources = built(database()) + [outsider_with("data-1")]
+  with_cloud(() => {
+    expect run_on("plan", exclusive(database())) == CommandResult { stdout: "No changes.\n" }
+    expect run_on("apply", exclusive(each(Outset.detached.file, Outset.no_machine.file))).exit_code
+      == 0
+  })
+}
+
+test "the other refusals come before the one for an outsider's disk" {
+  logs = protect(data_disk.replace("data", "logs"))
+  Peers.resources = built(stack_file([lan, data_disk, logs])) + [outsider_with("data-1")]
+  with_cloud(() => expect_refusal(exclusive(database()), 1, ["(logs-1) is protected"]))
+}
+
 // ## Generated stacks
 
 // Each change that a printed plan shows, as in "create web" or "delete (r4)".

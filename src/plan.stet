@@ -7,6 +7,7 @@ part plan_rules
 
 import graph
 import ./config { Config, Difference }
+import ./handovers { Gift, is_given }
 import ./inventory { Inventory, Resource, resolve }
 import ./others { Other }
 import ./spread
@@ -37,6 +38,7 @@ pub type Refusal =
   | used_outside(Resource, user: Resource)
   | used_by_other(Resource, user: Other)
   | cycle(List<Resource>)
+  | held_outside(disk: Resource, machine: Resource)
 
 pub fn make(stack: Stack, inventory: Inventory) -> Plan {
   claim if succeeds {
@@ -78,11 +80,42 @@ pub fn make(stack: Stack, inventory: Inventory) -> Plan {
     }
   }
 
+  // No machine is given an exclusive disk that one outside the stack has.
+  claim if succeeds {
+    spares_outsiders(stack, inventory, spread.survivors(stack, inventory))
+  }
+
   kept = spread.survivors(stack, inventory)
+  gifts = handovers.gifts(stack, kept)
   spare_attached_disks(stack, inventory, kept)
   var steps = declared_steps(stack, inventory, kept)
   add_deletions(edit steps, stack, inventory, kept)
+  check_outsiders(stack, inventory, kept, gifts)
   Plan { steps, exclusive: stack.exclusive }
+}
+
+fn check_outsiders(
+  stack: Stack,
+  inventory: Inventory,
+  kept: Map<Text, Resource>,
+  gifts: Map<Text, Gift>,
+) {
+  proved require every id, gift in gifts { is_given(id, gift.disk, gift.receiver, stack, kept) }
+  claim if succeeds {
+    every user in inventory.resources {
+      every id, _ in gifts { user.stack == stack.name or not has_disk(user, id) }
+    }
+  }
+
+  claim if fails refusal { is_justified(refusal, stack, inventory, kept) }
+
+  for user in inventory.resources {
+    :machine(machine) = user.config else continue
+    if user.is_in(stack.name) { continue }
+    for id in machine.disks {
+      if gifts.get(id) is some(gift) { fail Refusal.held_outside(kept[gift.disk], user) }
+    }
+  }
 }
 
 // A copy of a disk that's attached and fits the file may be the one with the data, however it
@@ -278,7 +311,7 @@ fn deletion(
         and user.uses(used)
       :used_by_other(used, user) =>
         identical(used, resource) and is_other_user(user, used, inventory)
-      :attached(_, _, _) | :cycle(_) => false
+      :attached(_, _, _) | :cycle(_) | :held_outside(_, _) => false
     }
   }
 

@@ -151,7 +151,21 @@ spec fn acts_on(step: Step, id: Str) -> Bool {
 
 // ## Refusals
 
-// Something that would have to be deleted can't be, for the reason that's given.
+spec fn spares_outsiders(stack: Stack, inventory: Inventory, kept: Map<Text, Resource>) -> Bool {
+  every user in inventory.resources {
+    every id: Text {
+      if user.stack != stack.name and has_disk(user, id) { not is_gift(id, stack, kept) }
+    }
+  }
+}
+
+spec fn is_gift(id: Str, stack: Stack, kept: Map<Text, Resource>) -> Bool {
+  any disk: Text {
+    any receiver: Text { is_given(id, disk, receiver, stack, kept) }
+  }
+}
+
+// Something that would have to be deleted or attached can't be, for the reason that's given.
 spec fn is_justified(
   refusal: Refusal,
   stack: Stack,
@@ -176,6 +190,10 @@ spec fn is_justified(
     :cycle(resources) => is_cycle(resources) and every resource in resources {
       inventory.lists(resource) and is_left_over(resource, stack, kept)
     }
+    :held_outside(disk, machine) => is_gift(disk.id, stack, kept)
+      and inventory.lists(machine)
+      and machine.stack != stack.name
+      and has_disk(machine, disk.id)
   }
 }
 

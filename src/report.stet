@@ -78,6 +78,7 @@ pub fn of_refusal(refusal: Refusal) -> Text {
     :used_outside(resource, user) => of_outside_use(resource, user.label())
     :used_by_other(resource, user) => of_outside_use(resource, user.label())
     :cycle(resources) => "these would be deleted, but refer to each other: {resources.map(each => each.label()).join(", ")}"
+    :held_outside(disk, machine) => "{disk.label()} is exclusive and would be attached, but {machine.label()} has it outside the stack"
   }
 }
 
