@@ -45,6 +45,16 @@ pub fn Config.disks(self) -> List<Text> {
   if self is :machine(machine) { machine.disks.keys() } else { [] }
 }
 
+pub fn Config.with_disks(take self, added: [Text]) -> Config {
+  if edit self is :machine(machine) { machine.disks.extend(added) }
+  self
+}
+
+pub fn Config.without_disks(take self, is_removed: fn(Text) -> Bool) -> Config {
+  if edit self is :machine(machine) { machine.disks.retain(disk => not is_removed(disk)) }
+  self
+}
+
 // What a property needs of the resource that it refers to.
 pub type Need = id_of(Kind) | address
 

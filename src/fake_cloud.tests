@@ -175,6 +175,10 @@ fn FakeCloud.start(edit self, id: Str, call: PeerRequest) -> FakeResponse {
   if not @jobs.has(id) {
     expect call.text_at("stack") == "shop"
     expect not @running().any((_, job) => job.name == name and job.request == request)
+    if subject(request) is some(resource) {
+      expect not @running().any((_, job) => subject(job.request) == resource)
+    }
+
     @check(request)
     @jobs[id] = Job { request, name, started: call.at }
   }

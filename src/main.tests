@@ -5,10 +5,11 @@ import server/scenarios {
   Behavior, CommandResult, Peers, checkpoint, peer_address, read_file, run_command,
   set_peer_behavior, set_peer, set_peer_deadline, start_command, wait, wait_for, write_file,
 }
-import ./fake_cloud { FakeCloud, Hiccup, Hold }
+import ./config { Config }
+import ./fake_cloud { FakeCloud, Hiccup, Hold, disks_of }
 import ./inventory { Resource }
 import ./model { Design, Edit, Slot }
-import ./samples { built, data_disk, db, exclusive, lan, protect, shop, stack_file }
+import ./samples { built, data_disk, db, exclusive, front, lan, protect, shop, stack_file, web }
 
 with scenarios
 
@@ -1020,6 +1021,105 @@ test "the other refusals come before the one for an outsider's disk" {
   logs = protect(data_disk.replace("data", "logs"))
   Peers.resources = built(stack_file([lan, data_disk, logs])) + [outsider_with("data-1")]
   with_cloud(() => expect_refusal(exclusive(database()), 1, ["(logs-1) is protected"]))
+}
+
+// ## Handovers
+
+// The demo's stack.
+fn demo(image: Str = "pg16") -> Text {
+  webs = ["web1", "web2"].map(name => web.replace("web", name))
+  balancer = front.replace(`"web"`, `"web1","web2"`)
+  file = stack_file([lan, data_disk, db, webs[0], webs[1], balancer])
+  exclusive(protect(file)).replace("pg16", image)
+}
+
+// Its ids are r1 to r6, from lan to front, so data is r2 and db is r3.
+fn build_demo() {
+  Peers.exclusive.add("data")
+  expect run_on("apply", demo()).exit_code == 0
+  Peers.jobs.clear()
+  Peers.puts.clear()
+}
+
+// Each operation, with the disks that it leaves a machine, as in "update r3 [r2]".
+fn operations() -> List<Text> {
+  Peers.jobs.map((_, job) => match job.request {
+    :create(create) => "create {create.name} {disk_list(create.config)}"
+    :update(update) => "update {update.resource} {disk_list(update.config)}"
+    :delete(delete) => "delete {delete.resource}"
+  })
+}
+
+fn disk_list(config: Config) -> Text { "[{disks_of(config).sorted().join(", ")}]" }
+
+// Each machine with this name, as in "pg16 large [r2]".
+fn machines_named(name: Str) -> List<Text> {
+  Peers.resources.filter(each => each.name == name).filter_map(each => {
+    :machine(machine) = each.config else return none
+    "{machine.image} {machine.size} {disk_list(each.config)}"
+  })
+}
+
+test "an upgrade hands the disk to the new machine before anything comes to use that" {
+  with_cloud(() => {
+    build_demo()
+    expect run_on("plan", demo().replace(`"exclusive":true`, `"exclusive":false`)).stdout
+      == "No changes.\n"
+    expect run_on("plan", demo("pg17")).stdout == """
+      * replace machine db
+          image: pg16 -> pg17  [forces replacement]
+      < detach [data] from machine db (r3)
+      > attach [data] to machine db
+      * replace machine web1
+          peers: [10.0.0.3] -> [(new db)]  [forces replacement]
+      * replace machine web2
+          peers: [10.0.0.3] -> [(new db)]  [forces replacement]
+      ~ update load_balancer front (r6)
+          backends: [10.0.0.4, 10.0.0.5] -> [(new web1), (new web2)]
+      - delete machine web1 (r4)
+      - delete machine web2 (r5)
+      - delete machine db (r3)
+      Plan: 0 to create, 1 to update, 3 to replace, 0 to delete, 1 to hand over.
+
+      """
+
+    // A mention by another kind of resource isn't an attachment.
+    if each(false, true) { Peers.others = [bucket(`["r2"]`)] }
+    Peers.is_prompt = true
+    result = run_on("apply", demo("pg17"))
+    expect result.exit_code == 0 and Peers.jobs.size == 9
+    expect operations()[..3] == ["create db []", "update r3 []", "update r7 [r2]"]
+    expect Peers.jobs.values()[1].request is :update(update)
+      and update.config is :machine(machine)
+      and machine.image == "pg16"
+    expect result.stderr.starts_with("""
+      create machine db: started
+      create machine db: done
+      detach [data] from machine db (r3): started
+      detach [data] from machine db (r3): done
+      attach [data] to machine db: started
+      attach [data] to machine db: done
+      create machine web
+      """)
+  })
+}
+
+test "the holder keeps its disk if the receiver can't be created" {
+  with_cloud(() => {
+    build_demo()
+    Peers.failing.add("db")
+    expect run_on("apply", demo("pg17")).exit_code == 3 and Peers.puts.size == 1
+    expect machines_named("db") == ["pg16 large [r2]"]
+  })
+}
+
+test "an upgrade is refused while an outsider has the disk too" {
+  with_cloud(() => {
+    build_demo()
+    Peers.resources.push(outsider_with("r2"))
+    expect run_on("plan", demo()).stdout == "No changes.\n"
+    expect_refusal(demo("pg17"), 1, ["(r2)", "(machine-7)"])
+  })
 }
 
 // ## Generated stacks

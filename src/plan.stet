@@ -7,22 +7,33 @@ part plan_rules
 
 import graph
 import ./config { Config, Difference }
-import ./handovers { Gift, is_given }
+import ./handovers { Gift, Handovers, Holding, is_given }
 import ./inventory { Inventory, Resource, resolve }
 import ./others { Other }
 import ./spread
 import ./stack { Stack }
 
-// Each `declared` config refers to other resources by name.
+// Each `wanted` config refers to other resources by name. It's as declared, but for the disks that
+// a later step of a handover attaches or detaches. Lists of `disks` hold names too, in order.
 pub type Action =
   | keep(Resource)
-  | create(declared: Config)
-  | update(Resource, declared: Config)
+  | create(wanted: Config)
+  | update(Resource, wanted: Config)
+  | detach(Detach)
+  | attach(wanted: Config, disks: List<Text>)
   | delete(Resource)
 
+pub data Detach { holder: Resource, receiver: Text, disks: List<Text>, remainder: Remainder }
+
+// What a detach leaves its holder with. Until its own step a holder is as it's listed, with ids and
+// addresses, some of which have no name in the file. After that it refers to others by name.
+pub type Remainder = listed(Config) | wanted(Config)
+
 pub data Step {
-  name: Text,
+  name: Text,  // That of the resource which it acts on.
   action: Action,
+  // The declared disks that a create leaves to a handover.
+  awaited: List<Text> = [],
   // What an update alters, or why the resource that a create replaces doesn't fit.
   differences: List<Difference> = [],
   // The positions of the steps that have to succeed first, which all come earlier in the plan.
@@ -88,7 +99,7 @@ pub fn make(stack: Stack, inventory: Inventory) -> Plan {
   kept = spread.survivors(stack, inventory)
   gifts = handovers.gifts(stack, kept)
   spare_attached_disks(stack, inventory, kept)
-  var steps = declared_steps(stack, inventory, kept)
+  var steps = declared_steps(stack, inventory, kept, gifts)
   add_deletions(edit steps, stack, inventory, kept)
   check_outsiders(stack, inventory, kept, gifts)
   Plan { steps, exclusive: stack.exclusive }
@@ -172,50 +183,109 @@ fn is_fitting_disk(resource: Resource, stack: Stack, inventory: Inventory) -> Bo
     and network.config.can_become(wanted)
 }
 
-// One step for each declared resource.
-fn declared_steps(stack: Stack, inventory: Inventory, kept: Map<Text, Resource>) -> List<Step> {
-  proved require spread.are_from(kept, stack, inventory)
-  claim every step in result { is_allowed(step.action, stack) }
-  claim result.size == stack.resources.size and builds_all(result, stack, kept)
-
+// A step of its own for each declared resource, followed by the handover that it receives.
+fn declared_steps(
+  stack: Stack,
+  inventory: Inventory,
+  kept: Map<Text, Resource>,
+  gifts: Map<Text, Gift>,
+) -> List<Step> {
   existing = inventory.by_name(stack.name)
-  var steps = List<Step>(), positions = Map<Text, Size>()
+  var moves = Handovers(stack.name, inventory, gifts), draft = Draft {}
   for name, declared in stack.resources {
-    invariant steps.size + _rest.size() == stack.resources.size
-    invariant every known, at in positions { at < steps.size and steps[at].name == known }
-    invariant every at, step in steps {
-      entry = stack.resources.entry_list()[at]
-      step.name == entry.key
-        and builds(step, entry.value, kept)
-        and waits_for_targets(steps, at, entry.value)
-    }
+    draft.add_own(own_step(name, declared, kept, existing, moves), declared)
 
-    wanted = resolve(declared, kept)
-    var step = Step { name, action: :create(declared) }
-    if kept.get(name) is some(resource) {
-      step.differences = resource.config.differences(wanted)
-      step.action = if step.differences.is_empty() {
-        :keep(resource)
+    holdings = moves.detach_for(name)
+    if holdings.is_empty() { continue }
+    detaches = holdings.map(holding => {
+      holder = holding.holder
+      is_rebuilt = draft.own.has(holder.name) and not is_unwanted(holder, stack, kept)
+      remainder: Remainder = if is_rebuilt {
+        :wanted(stack.resources[holder.name].with_disks(moves.still_held(holder)))
       } else {
-        :update(resource, declared)
+        :listed(moves.remainder(holder))
       }
-    } else if existing.get(name) is some(candidates) and candidates.first() is some(replaced) {
-      step.differences = replaced.config.differences(wanted)
-    }
 
-    // Waiting even for a resource that's kept means that all that a link leads to is as declared by
-    // the time it's made. So runs that stop halfway can't add up to a cycle, which couldn't be
-    // deleted.
-    step.after = declared.links().map(link => positions[link.target])
-    positions[name] = steps.size
-    steps.push(step)
+      Detach { holder, receiver: name, disks: holding.disks, remainder }
+    })
+
+    survivor = kept.get(name)
+    held = if survivor is some(resource) { moves.still_held(resource) } else { [] }
+    attach = Action.attach(declared.with_disks(held), moves.disks_for(name).keys().sorted())
+    draft.add_handover(detaches, Step { name, action: attach }, survivor?.id)
   }
 
-  steps
+  take draft.steps
 }
 
-// Adds the steps that delete what's left over. Each waits for its replacement, and for every
-// resource that refers to it to be updated or deleted.
+fn own_step(
+  name: Str,
+  declared: Config,
+  kept: Map<Text, Resource>,
+  existing: Map<Text, List<Resource>>,
+  moves: Handovers,
+) -> Step {
+  awaited = moves.disks_for(name)
+  initial = declared.without_disks(disk => awaited.has(disk))
+  if kept.get(name) is some(resource) {
+    wanted = initial.with_disks(moves.still_held(resource))
+    differences = moves.remainder(resource).differences(resolve(wanted, kept))
+    if differences.is_empty() { return Step { name, action: :keep(resource) } }
+    return Step { name, action: :update(resource, wanted), differences }
+  }
+
+  var step = Step { name, action: :create(initial), awaited: awaited.keys() }
+  if existing.get(name) is some(candidates) and candidates.first() is some(replaced) {
+    step.differences = replaced.config.differences(resolve(declared, kept))
+  }
+
+  step
+}
+
+// The steps so far, and the positions of those that later ones wait for.
+type Draft {
+  steps: List<Step> = [],
+  own: Map<Text, Size> = Map(),       // by name
+  attaches: Map<Text, Size> = Map(),  // by the receiver's name
+  latest: Map<Text, Size> = Map(),    // the last operation on each existing resource, by its id
+}
+
+fn Draft.add_own(edit self, take step: Step, declared: Config) {
+  // Waiting even for a resource that's kept means that all that a link leads to is as declared by
+  // the time it's made. So runs that stop halfway can't add up to a cycle, which couldn't be
+  // deleted.
+  links = declared.links()
+  step.after =
+    links.map(link => @own[link.target]) + links.filter_map(link => @attaches.get(link.target))
+  @own[step.name] = @steps.size
+  changed = if step.action is :update(resource, _) { copy resource.id } else { none }
+  @add(step, changed)
+}
+
+// A receiver that's still to be created has no id.
+fn Draft.add_handover(edit self, take detaches: List<Detach>, take attach: Step, receiver: Text?) {
+  for detach in take detaches {
+    Resource { id, name, .. } = copy detach.holder
+    attach.after.push(@steps.size)
+    @add(Step { name, action: :detach(detach), after: [@own[attach.name]] }, id)
+  }
+
+  @attaches[attach.name] = @steps.size
+  @add(attach, receiver)
+}
+
+// Each operation sends a whole config, so those on one resource have to go one at a time.
+fn Draft.add(edit self, take step: Step, changed: Text?) {
+  if changed is some(id) {
+    if @latest.get(id) is some(previous) { step.after.push(previous) }
+    @latest[id] = @steps.size
+  }
+
+  @steps.push(step)
+}
+
+// Adds the steps that delete what's left over. Each waits for its replacement, for the disks that
+// it hands over to be attached, and for every resource that refers to it to be updated or deleted.
 fn add_deletions(
   edit steps: List<Step>,
   stack: Stack,
@@ -255,8 +325,14 @@ fn add_deletions(
   }
 }
 
-// Where the step for each declared name is, and the step for each existing resource.
-data StepIndex { by_name: Map<Text, Size>, by_id: Map<Text, Size> }
+data StepIndex {
+  // Where each declared name's own step is, and each existing resource's.
+  by_name: Map<Text, Size> = Map(),
+  by_id: Map<Text, Size> = Map(),
+  // Where each receiver's attach is, and the receivers of each holder's disks, by its id.
+  attaches: Map<Text, Size> = Map(),
+  receivers: Map<Text, List<Text>> = Map(),
+}
 
 spec fn StepIndex.is_of(self, steps: [Step]) -> Bool {
   every name, at in @by_name { at < steps.size and declares(steps[at], name) }
@@ -267,9 +343,14 @@ fn StepIndex.of(steps: [Step]) -> StepIndex {
   proved require every step in steps { step.action is not :delete(_) }
   claim result.is_of(steps) and every step in steps { result.by_name.has(step.name) }
 
-  var index = StepIndex { by_name: Map(), by_id: Map() }
+  var index = StepIndex {}
   for at, step in steps {
-    index.by_name[step.name] = at
+    match step.action {
+      :detach(detach) => index.receivers.get_or_insert(detach.holder.id, []).push(detach.receiver)
+      :attach(_, _) => index.attaches[step.name] = at
+      else => index.by_name[step.name] = at
+    }
+
     if step.action is :keep(resource) | :update(resource, _) { index.by_id[resource.id] = at }
   }
 
@@ -326,6 +407,11 @@ fn deletion(
 
   if inventory.other_users(resource).first() is some(at) {
     fail Refusal.used_by_other(resource, inventory.others[at])
+  }
+
+  if index.attaches.get(resource.name) is some(attach) { after.push(attach) }
+  if index.receivers.get(resource.id) is some(receivers) {
+    for receiver in receivers { after.push(index.attaches[receiver]) }
   }
 
   for referrer in referrers {

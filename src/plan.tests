@@ -12,6 +12,8 @@ fn Step.summary(self) -> Text {
     :keep(resource) => "keep {resource.id}"
     :create(_) => "create {@name}"
     :update(resource, _) => "update {resource.id}"
+    :detach(detach) => "detach {detach.holder.id}"
+    :attach(_, _) => "attach {@name}"
     :delete(resource) => "delete {resource.id}"
   }
 }

@@ -4,7 +4,8 @@ part of plan
 // What a step may do to an existing resource, in the words of the rules.
 spec fn is_allowed(action: Action, stack: Stack) -> Bool {
   match action {
-    :keep(_) | :create(_) => true
+    :keep(_) | :create(_) | :attach(_, _) => true
+    :detach(detach) => detach.holder.stack == stack.name
     :update(resource, _) => resource.stack == stack.name
     :delete(resource) => resource.stack == stack.name and not has_protection(resource, stack)
   }
@@ -57,7 +58,7 @@ spec fn builds(step: Step, declared: Config, kept: Map<Text, Resource>) -> Bool 
       and identical(survivor, resource)
       and identical(config, declared)
     :create(config) => not kept.has(step.name) and identical(config, declared)
-    :delete(_) => false
+    :detach(_) | :attach(_, _) | :delete(_) => false
   }
 }
 
@@ -138,7 +139,7 @@ spec fn waits_for_users(
 }
 
 spec fn declares(step: Step, name: Str) -> Bool {
-  step.name == name and step.action is not :delete(_)
+  step.name == name and step.action is :keep(_) | :create(_) | :update(_, _)
 }
 
 spec fn deletes(step: Step, id: Str) -> Bool {

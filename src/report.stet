@@ -9,22 +9,27 @@ import ./plan { Plan, Refusal, Step }
 pub fn progress(line: Str) { Log.line("{system.unquoted_line(line)}") }
 
 pub fn of_plan(plan: Plan) -> Text {
-  var lines = List<Text>(), created = 0, updated = 0, replaced = 0, deleted = 0
+  var lines = List<Text>(), created = 0, updated = 0, replaced = 0, deleted = 0, handed_over = 0
   for step in plan.steps {
     match step.action {
       :keep(_) => continue
-      :create(declared) if step.differences.is_empty() => {
+      :create(wanted) if step.differences.is_empty() => {
         created += 1
         lines.push("+ {of_step(step)}")
-        for setting in declared.settings() { lines.push("    {setting}") }
+        for setting in wanted.with_disks(step.awaited).settings() { lines.push("    {setting}") }
       }
-      :create(declared) => {
+      :create(wanted) => {
         replaced += 1
-        lines.push("* replace {declared.kind().name} {step.name}")
+        lines.push("* replace {wanted.kind().name} {step.name}")
       }
       :update(_, _) => {
         updated += 1
         lines.push("~ {of_step(step)}")
+      }
+      :detach(_) => lines.push("< {of_step(step)}")
+      :attach(_, disks) => {
+        handed_over += disks.size
+        lines.push("> {of_step(step)}")
       }
       :delete(_) => {
         deleted += 1
@@ -40,9 +45,11 @@ pub fn of_plan(plan: Plan) -> Text {
 
   if lines.is_empty() { return "No changes.\n" }
 
+  handovers = if handed_over == 0 { "" } else { ", {handed_over} to hand over" }
+
   // The old half of a replacement has a line of its own, but isn't counted twice.
   lines.push(
-    "Plan: {created} to create, {updated} to update, {replaced} to replace, {deleted - replaced} to delete."
+    "Plan: {created} to create, {updated} to update, {replaced} to replace, {deleted - replaced} to delete{handovers}."
   )
   printable(lines)
 }
@@ -50,8 +57,10 @@ pub fn of_plan(plan: Plan) -> Text {
 pub fn of_step(step: Step) -> Text {
   match step.action {
     :keep(resource) => "keep {resource.label()}"
-    :create(declared) => "create {declared.kind().name} {step.name}"
+    :create(wanted) => "create {wanted.kind().name} {step.name}"
     :update(resource, _) => "update {resource.label()}"
+    :detach(detach) => "detach [{detach.disks.join(", ")}] from {detach.holder.label()}"
+    :attach(_, disks) => "attach [{disks.join(", ")}] to machine {step.name}"
     :delete(resource) => "delete {resource.label()}"
   }
 }

@@ -144,8 +144,13 @@ fn Runner.request_for(self, at: Size) -> Request {
   step = @schedule.steps[at]
   match step.action {
     :keep(_) => panic("a kept resource needs no operation")
-    :create(declared) => @creation(step.name, resolve(declared, @known))
-    :update(resource, declared) => @update_of(resource, resolve(declared, @known))
+    :create(wanted) => @creation(step.name, resolve(wanted, @known))
+    :update(resource, wanted) => @update_of(resource, resolve(wanted, @known))
+    :detach(detach) => @update_of(detach.holder, match detach.remainder {
+      :listed(config) => config
+      :wanted(config) => resolve(config, @known)
+    })
+    :attach(wanted, _) => @update_of(@known[step.name], resolve(wanted, @known))
     :delete(resource) => :delete(Delete { stack: @stack, name: step.name, resource: resource.id })
   }
 }
@@ -323,11 +328,19 @@ spec fn has_succeeded(id: Str) -> Bool {
 spec fn is_request_for(request: Request, step: Step, stack: Str) -> Bool {
   opaque
   match (request, step.action) {
-    (:create(create), :create(declared)) =>
-      create.stack == stack and create.name == step.name and create.config.has_settings_of(declared)
-    (:update(update), :update(resource, declared)) => update.stack == stack
+    (:create(create), :create(wanted)) =>
+      create.stack == stack and create.name == step.name and create.config.has_settings_of(wanted)
+    (:update(update), :update(resource, wanted)) => update.stack == stack
       and update.resource == resource.id
-      and update.config.has_settings_of(declared)
+      and update.config.has_settings_of(wanted)
+    (:update(update), :detach(detach)) => update.stack == stack
+      and update.resource == detach.holder.id
+      and match detach.remainder {
+        :listed(config) => identical(update.config, config)
+        :wanted(config) => update.config.has_settings_of(config)
+      }
+    (:update(update), :attach(wanted, _)) =>
+      update.stack == stack and update.config.has_settings_of(wanted)
     (:delete(delete), :delete(resource)) => delete.stack == stack and delete.resource == resource.id
     else => false
   }
