@@ -9,7 +9,9 @@ import ./config { Config }
 import ./fake_cloud { FakeCloud, Hiccup, Hold, disks_of }
 import ./inventory { Resource }
 import ./model { Design, Edit, Slot }
-import ./samples { built, data_disk, db, exclusive, front, lan, protect, shop, stack_file, web }
+import ./samples {
+  built, data_disk, db, exclusive, front, lan, machine, protect, shop, stack_file, two_disks, web,
+}
 
 with scenarios
 
@@ -1119,6 +1121,99 @@ test "an upgrade is refused while an outsider has the disk too" {
     Peers.resources.push(outsider_with("r2"))
     expect run_on("plan", demo()).stdout == "No changes.\n"
     expect_refusal(demo("pg17"), 1, ["(r2)", "(machine-7)"])
+  })
+}
+
+// Applies these machines to a stack in which a has d1 and b has d2.
+fn rearrange(machines: [Str], exit_code: Int = 0) -> CommandResult {
+  Peers.resources = built(two_disks([machine("a", ["d1"]), machine("b", ["d2"])]))
+  Peers.exclusive = Set.of(["d1", "d2"])
+  result = run_on("apply", two_disks(machines))
+  expect result.exit_code == exit_code
+  result
+}
+
+test "two machines swap their disks" {
+  with_cloud(() => {
+    expect rearrange([machine("a", ["d2"]), machine("b", ["d1"])]).stdout.starts_with("""
+      < detach [d2] from machine b (b-1)
+      > attach [d2] to machine a
+      < detach [d1] from machine a (a-1)
+      > attach [d1] to machine b
+      Plan: 0 to create, 0 to update, 0 to replace, 0 to delete, 2 to hand over.
+      """)
+    expect operations()
+      == ["update b-1 []", "update a-1 [d1-1, d2-1]", "update a-1 [d2-1]", "update b-1 [d1-1]"]
+  })
+}
+
+test "a holder's own update neither takes its disk nor gives it back, before or after the detach" {
+  (a, b) = (machine("a", [], "huge"), machine("b", ["d1", "d2"]))
+  is_holder_first = each(true, false)
+  with_cloud(() => {
+    output = rearrange(if is_holder_first { [a, b] } else { [b, a] }).stdout
+    expect output.contains("~ update machine a (a-1)\n    size: small -> huge\n")
+    expect not output.contains("disks:")
+    expect output.contains("1 to update, 0 to replace, 0 to delete, 1 to hand over.\n")
+    expect operations().size == 3 and operations().has("update a-1 [d1-1]") == is_holder_first
+    expect machines_named("a") + machines_named("b") == ["v1 huge []", "v1 small [d1-1, d2-1]"]
+  })
+}
+
+test "a new machine gets the disks of two peers, which give them up side by side" {
+  with_cloud(() => {
+    c = machine("c", ["d2", "d1"], peers: ["a", "b"])
+    expect rearrange([machine("b", []), machine("a", []), c]).stdout.starts_with("""
+      + create machine c
+          network: lan
+          image: v1
+          size: small
+          disks: [d1, d2]
+          peers: [a, b]
+      < detach [d1] from machine a (a-1)
+      < detach [d2] from machine b (b-1)
+      > attach [d1, d2] to machine c
+      Plan: 1 to create, 0 to update, 0 to replace, 0 to delete, 2 to hand over.
+      """)
+    expect operations()[0] == "create c []" and operations()[3..] == ["update r1 [d1-1, d2-1]"]
+    expect operations()[1..3].sorted() == ["update a-1 []", "update b-1 []"]
+    expect Peers.puts[2].at - Peers.puts[1].at < 100ms
+  })
+}
+
+test "a holder that's dropped is only deleted after the attach" {
+  with_cloud(() => {
+    log = rearrange([machine("b", ["d1", "d2"])]).stderr
+    expect operations() == ["update a-1 []", "update b-1 [d1-1, d2-1]", "delete a-1"]
+    expect log.contains("attach [d1] to machine b: done\ndelete machine a (a-1): started\n")
+  })
+}
+
+test "disks that two machines shared are taken from both, and an update shows what else it does" {
+  logs = data_disk.replace("data", "logs")
+  shared = ["z", "a"].map(name => machine(name, ["d2", "d1"]))
+  Peers.resources = built(two_disks([logs, shared[0], shared[1], machine("b", [])]))
+  Peers.exclusive = Set.of(["d1", "d2"])
+  with_cloud(() => {
+    file = two_disks([
+      logs,
+      machine("a", ["logs"]),
+      machine("b", ["d1", "d2", "logs"]),
+      machine("z", ["logs"]),
+    ])
+    result = run_on("apply", file)
+    expect result.exit_code == 0 and result.stdout.starts_with("""
+      ~ update machine a (a-1)
+          disks: [d1-1, d2-1] -> [d1-1, d2-1, logs-1]
+      ~ update machine b (b-1)
+          disks: [] -> [logs-1]
+      < detach [d1, d2] from machine a (a-1)
+      < detach [d1, d2] from machine z (z-1)
+      > attach [d1, d2] to machine b
+      ~ update machine z (z-1)
+          disks: [] -> [logs-1]
+      Plan: 0 to create, 3 to update, 0 to replace, 0 to delete, 2 to hand over.
+      """)
   })
 }
 

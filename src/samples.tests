@@ -24,6 +24,23 @@ pub fn protect(file: Str) -> Text { file.replace(`"size_gb"`, `"protected":true,
 
 pub fn exclusive(file: Str) -> Text { file.replace(`"size_gb"`, `"exclusive":true,"size_gb"`) }
 
+pub fn machine(name: Str, disks: [Str], size: Str = "small", peers: [Str] = []) -> Text {
+  config = json.object()
+    .put("kind", "machine")
+    .put("network", "lan")
+    .put("image", "v1")
+    .put("size", size)
+    .put("disks", disks.map(disk => "{disk}"))
+    .put("peers", peers.map(peer => "{peer}"))
+  "{json.quote(name)}:{config.finish()}"
+}
+
+// A network, the exclusive disks d1 and d2, and these.
+pub fn two_disks(entries: [Str]) -> Text {
+  disks = ["d1", "d2"].map(name => exclusive(data_disk.replace("data", name)))
+  stack_file([lan, disks[0], disks[1]] + entries)
+}
+
 // What a file's resources would be once built, with ids such as "lan-1" and addresses such as
 // "lan-1.example".
 pub fn built(file: Str, generation: Int = 1) -> List<Resource> {
