@@ -22,7 +22,7 @@
 - An update's `disks` line shows the machine as the plan's earlier steps leave it, so a disk that's detached later is on both sides. The lines of a creation or a replacement show all the declared disks.
 - A receiver's old copy is deleted only after the attach, even if it isn't a holder. Holders' ids are sorted as text.
 - If a machine already has an exclusive disk, keeping it is neither a handover nor refused, whoever else has it. Its updates still need a fresh list, since they'd give the disk back if someone had moved it.
-- A disk is `left detached` once all of its holders have lost it. A run that stops with a detach or an attach unaccounted for says `possibly left detached`.
+- A disk is `left detached` once all of its holders have lost it. A run that stops, without seeing its operations end, says `possibly left detached`.
 - A plan is also refused if it would delete something that's used from outside the stack, or resources that were made to refer to each other by hand.
 - A resource of another kind inside the stack makes both commands exit with 3, with its id and kind, and stops a run that it turns up in. So does a malformed resource of the four kinds, anywhere in the account. A file can't declare other kinds.
 - A disk is protected if either the file or the provider says so. That also stops a plain deletion, as when it's renamed or dropped from the file.

@@ -937,7 +937,7 @@ test "marking a disk as exclusive isn't shown or sent, and changes nothing" {
 // Another stack's machine, which has this disk.
 fn outsider_with(disk: Str) -> Resource {
   config = built(database())[2].config.relinked(link => link.target.replace("data-1", disk))
-  Resource { id: "machine-7", address: "10.0.0.7", stack: "blog", name: "db", config }
+  Resource { id: "machine-7", address: "x.example", stack: "blog", name: "db", config }
 }
 
 // The file has db with the disk. This is what's there before, and the disk's id.
@@ -1110,7 +1110,8 @@ test "the holder keeps its disk if the receiver can't be created" {
   with_cloud(() => {
     build_demo()
     Peers.failing.add("db")
-    expect run_on("apply", demo("pg17")).exit_code == 3 and Peers.puts.size == 1
+    result = run_on("apply", demo("pg17"))
+    expect result.exit_code == 3 and Peers.puts.size == 1 and not result.stderr.contains("detached")
     expect machines_named("db") == ["pg16 large [r2]"]
   })
 }
@@ -1214,6 +1215,88 @@ test "disks that two machines shared are taken from both, and an update shows wh
           disks: [] -> [logs-1]
       Plan: 0 to create, 3 to update, 0 to replace, 0 to delete, 2 to hand over.
       """)
+  })
+}
+
+// ## Handovers that stop
+
+test "a failed attach leaves its disk detached, until one file or the other is applied" {
+  with_cloud(() => {
+    build_demo()
+    process = apply_until_try(demo("pg17"), "db", 2)
+    wait_for(1m, () => Peers.jobs.size == 3)
+    Peers.failing.add("db")
+    expect process.wait_for_exit(1m) == 3 and Peers.jobs.size == 3
+    expect process.stderr()
+      .contains("to machine db: failed: out of capacity\nleft detached: data\n")
+
+    Peers.failing.clear()
+    expect run_on("plan", demo("pg17")).stdout
+      .ends_with("Plan: 0 to create, 2 to update, 2 to replace, 1 to delete.\n")
+    image = each("pg17", "pg16")
+    expect run_on("apply", demo(image)).exit_code == 0
+    expect machines_named("db") == ["{image} large [r2]"] and ids().has("r3") == (image == "pg16")
+  })
+}
+
+test "an attach that had to wait isn't sent again once an outsider has the disk" {
+  with_cloud(() => {
+    build_demo()
+    process = apply_until_try(demo("pg17"), "db", 2)
+    wait_for(1m, () => Peers.jobs.size == 2)
+    Peers.hiccups["db"] = [Hiccup { retry_after: 5 }]
+    wait_for(1m, () => Peers.puts.size == 3)
+    Peers.resources.push(outsider_with("r2"))
+    expect process.wait_for_exit(1m) == 3 and Peers.puts.size == 3 and ids().has("r3")
+    expect process.stderr().contains("(machine-7) has it\nleft detached: data\n")
+  })
+}
+
+test "if one of two detaches fails, only the other's disk is left detached" {
+  Peers.failing.add("a")
+  with_cloud(() => {
+    log = rearrange([machine("c", ["d1", "d2"])], exit_code: 3).stderr
+    expect log.contains("\nleft detached: d2\n") and names() == ["a", "b", "c", "d1", "d2", "lan"]
+  })
+}
+
+test "a run that stops in the middle of a handover names its disk too" {
+  with_cloud(() => {
+    build_demo()
+    process = apply_until_try(demo("pg17"), "db", 2)
+    wait_for(1m, () => Peers.jobs.size == 2)
+    set_peer_behavior("cloud", Behavior {
+      path: each("/resources", "/operations"),
+      response: :status(500),
+    })
+
+    expect process.wait_for_exit(1m) == 3
+    expect process.stderr().contains("\npossibly left detached: data\n")
+  })
+}
+
+fn expect_upgrade_to_finish() {
+  expect run_on("apply", demo("pg17")).exit_code == 0
+  expect machines_named("db") == ["pg17 large [r2]"] and Peers.made == 9
+  expect names() == ["data", "db", "front", "lan", "web1", "web2"]
+}
+
+test "an upgrade that's killed after any one of its requests is finished by the next run" {
+  requests = each(1..10)
+  with_cloud(() => {
+    build_demo()
+    kill_apply(demo("pg17"), () => Peers.jobs.size >= requests)
+    expect_upgrade_to_finish()
+  })
+}
+
+test "whatever fails during an upgrade, the next run finishes it with the same disk" {
+  set_time_limit(120s)
+  with_cloud(() => {
+    build_demo()
+    write_file("shop.json", demo("pg17"))
+    _ = simulate(() => run_command("apply shop.json"))
+    expect_upgrade_to_finish()
   })
 }
 

@@ -58,42 +58,26 @@ pub fn carry_out(cloud: Provider, journal: Journal, stack: Str, plan: Plan) {
     known,
   }
 
-  var pace = Pace()
-  runner.start_ready()
-  while not runner.running.is_empty() {
-    invariant every id: Text {
-      not has_started(id) or runner.running.has(id) or has_ended(id)
-    }
-
-    invariant identical(runner.schedule.steps, plan.steps) and runner.stack == stack
-    invariant every at, step in plan.steps {
-      runner.schedule.statuses[at] is not :succeeded or is_done(step, stack)
-    }
-
-    invariant every id, at in runner.running {
-      at < plan.steps.size and was_sent_for(id, plan.steps[at], stack)
-    }
-
-    pace.wait()
-    has_any_ended = runner.poll()
-    prove identical(runner.schedule.steps, plan.steps) and runner.stack == stack
-    prove every at, step in plan.steps {
-      runner.schedule.statuses[at] is not :succeeded or is_done(step, stack)
-    }
-
-    prove every id, at in runner.running {
-      at < plan.steps.size and was_sent_for(id, plan.steps[at], stack)
-    }
-
-    if has_any_ended {
-      prove every request: Request {
-        not is_due(request, runner.schedule, runner.stack)
-          or may_be_sent(request, plan.steps, stack)
+  {
+    var pace = Pace()
+    runner.start_ready()
+    while not runner.running.is_empty() {
+      invariant every id: Text {
+        not has_started(id) or runner.running.has(id) or has_ended(id)
       }
 
-      spec polled = runner
-      runner.start_ready()
-      prove runner.has_only_started(polled)
+      invariant identical(runner.schedule.steps, plan.steps) and runner.stack == stack
+      invariant every at, step in plan.steps {
+        runner.schedule.statuses[at] is not :succeeded or is_done(step, stack)
+      }
+
+      invariant every id, at in runner.running {
+        at < plan.steps.size and was_sent_for(id, plan.steps[at], stack)
+      }
+
+      pace.wait()
+      has_any_ended = runner.poll()
+      prove identical(runner.schedule.steps, plan.steps) and runner.stack == stack
       prove every at, step in plan.steps {
         runner.schedule.statuses[at] is not :succeeded or is_done(step, stack)
       }
@@ -102,10 +86,32 @@ pub fn carry_out(cloud: Provider, journal: Journal, stack: Str, plan: Plan) {
         at < plan.steps.size and was_sent_for(id, plan.steps[at], stack)
       }
 
-      pace = Pace()
+      if has_any_ended {
+        prove every request: Request {
+          not is_due(request, runner.schedule, runner.stack)
+            or may_be_sent(request, plan.steps, stack)
+        }
+
+        spec polled = runner
+        runner.start_ready()
+        prove runner.has_only_started(polled)
+        prove every at, step in plan.steps {
+          runner.schedule.statuses[at] is not :succeeded or is_done(step, stack)
+        }
+
+        prove every id, at in runner.running {
+          at < plan.steps.size and was_sent_for(id, plan.steps[at], stack)
+        }
+
+        pace = Pace()
+      }
     }
+  } catch e {
+    runner.report_detached("possibly left detached")
+    fail e
   }
 
+  runner.report_detached("left detached")
   failed = runner.schedule.count(:failed)
   if failed > 0 {
     fail StepsFailed { failed, skipped: runner.schedule.count(:waiting) }
@@ -308,6 +314,11 @@ fn Runner.complete_step(edit self, at: Size, created: Resource?) {
 fn Runner.fail_step(edit self, at: Size, reason: Str) {
   progress("{report.of_step(@schedule.steps[at])}: failed: {reason}")
   @schedule.finish(at, false)
+}
+
+fn Runner.report_detached(self, words: Str) {
+  disks = @schedule.detached_disks()
+  if not disks.is_empty() { progress("{words}: {disks.join(", ")}") }
 }
 
 // ## Terms for the claims

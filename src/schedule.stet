@@ -89,3 +89,18 @@ pub fn Schedule.count(self, status: Status) -> Int {
 
   total
 }
+
+// The names of the disks that every holder has lost or is losing, and that aren't yet attached.
+pub fn Schedule.detached_disks(self) -> List<Text> {
+  var detached = Set<Text>(), held = Set<Text>()
+  for at, step in @steps {
+    match (step.action, @statuses[at]) {
+      (:detach(detach), :running | :succeeded) => detached.extend(detach.disks)
+      (:detach(detach), :waiting | :failed) => held.extend(detach.disks)
+      (:attach(_, disks), :succeeded) => held.extend(disks)
+      else => {}
+    }
+  }
+
+  detached.difference(held).keys().sorted()
+}
