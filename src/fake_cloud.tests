@@ -6,7 +6,13 @@ import ./config { Config }
 import ./inventory { Resource }
 import ./provider { Operation, Reason, Request, Running, Success }
 
-pub data Job { request: Request, name: Text, started: Moment, state: Operation = :running }
+pub data Job {
+  request: Request,
+  name: Text,
+  started: Moment,
+  state: Operation = :running,
+  met: List<Resource> = [],  // What existed as it started, if any disk is exclusive.
+}
 
 // An answer to a request that doesn't say that it has started, though it may have.
 pub data Hiccup {
@@ -180,7 +186,8 @@ fn FakeCloud.start(edit self, id: Str, call: PeerRequest) -> FakeResponse {
     }
 
     @check(request)
-    @jobs[id] = Job { request, name, started: call.at }
+    met = if @exclusive.is_empty() { [] } else { @resources }
+    @jobs[id] = Job { request, name, started: call.at, met }
   }
 
   FakeResponse { status: 202 }

@@ -9,6 +9,7 @@ import ./config { Config }
 import ./fake_cloud { FakeCloud, Hiccup, Hold, disks_of }
 import ./inventory { Resource }
 import ./model { Design, Edit, Slot }
+import ./moves { Move, Seat, Transfer }
 import ./samples {
   built, data_disk, db, exclusive, front, lan, machine, protect, shop, stack_file, two_disks, web,
 }
@@ -1409,5 +1410,133 @@ test "after any half-finished changes, a stack can still be built or deleted" (
     Peers.failing.clear()
     expect apply_undisputed(if is_deleted { stack_file([]) } else { design.file() }).exit_code == 0
     expect names() == if is_deleted { [] } else { design.names() }
+  })
+}
+
+// ## Generated handovers
+
+fn start_from(move: Move) {
+  Peers.resources = built(move.old_file())
+  Peers.exclusive = Set.of(["d0", "d1", "d2"])
+  Peers.is_prompt = true
+}
+
+fn holds(resources: [Resource], id: Str, disk: Str) -> Bool {
+  resources.any(each => each.id == id and disks_of(each.config).has("{disk}-1"))
+}
+
+// `receiver` is the id that the receiver ends up with.
+fn expect_orderly(transfer: Transfer, receiver: Str) {
+  holder = "{transfer.holder}-1"
+  for _, job in Peers.jobs {
+    match job.request {
+      :update(update) if holds(job.met, update.resource, transfer.disk) => {
+        if update.resource != holder or disks_of(update.config).has("{transfer.disk}-1") {
+          continue
+        }
+
+        // It takes the disk, so the receiver has to exist, and nothing else may change.
+        expect job.met.any(each => each.id == receiver)
+        expect job.met.first_where(each => each.id == holder)?.config is some(:machine(was))
+          and update.config is :machine(now)
+          and now == config.Machine { ..was, disks: now.disks }
+          and now.disks.all(id => was.disks.has(id))
+          and now.disks.has("data-1") == was.disks.has("data-1")
+      }
+      :delete(delete) if delete.resource == holder => expect holds(job.met, receiver, transfer.disk)
+      :create(create) if create.config is :machine(machine) => {
+        is_peer = job.met.any(each => each.id == receiver and machine.peers.has(each.address))
+        expect not is_peer or holds(job.met, receiver, transfer.disk)
+      }
+      else => {}
+    }
+  }
+}
+
+// The fake checks that no disk is shared, and that a machine has one operation at a time.
+test "any rearrangement hands over just what the model says, in order, and does what it prints" (
+  move: Move,
+) {
+  start_from(move)
+  with_cloud(() => {
+    result = run_on("apply", move.new_file())
+    expect result.exit_code == 0
+    survivors = Peers.resources.filter(each => each.id.ends_with("-1")).map(each => each.name)
+    transfers = move.transfers(survivors)
+
+    lines = result.stdout.lines().filter(line => line[0] is '<' | '>').map(line => "{line}")
+    expect lines.sorted() == moves.lines_for(transfers).sorted()
+    expect Peers.jobs.size == lines.size + changes_shown(result.stdout).size
+    for transfer in transfers {
+      receiver = Peers.resources.first_where(each => each.name == transfer.receiver)
+      expect_orderly(transfer, receiver?.id else panic("it's declared"))
+    }
+  })
+}
+
+type Cut = failure(Seat) | rejection(Seat) | kill(Seconds)
+
+fn unheld_disks() -> List<Str> {
+  ["d0", "d1", "d2"].filter(
+    disk => not Peers.resources.any(each => disks_of(each.config).has("{disk}-1"))
+  )
+}
+
+test "however a rearrangement is cut short, the same file finishes it with the same disks" (
+  move: Move,
+  cuts: [Cut; 2],
+) {
+  start_from(move)
+  with_cloud(() => {
+    for cut in cuts {
+      plan = run_on("plan", move.new_file()).stdout
+      match cut {
+        :failure(seat) => Peers.failing.add("m{seat}")
+        :rejection(seat) => Peers.rejected.add("m{seat}-1")
+        :kill(_) => {}
+      }
+
+      process = start_command("apply shop.json")
+      if process.wait_for_exit(if cut is :kill(seconds) { 1s * seconds } else { 5m }) is none {
+        process.signal(:kill)
+        expect cut is :kill(_) and process.wait_for_exit(1s) == 137
+      } else {
+        attaches = plan.lines().filter(line => line.starts_with("> "))
+        lost = unheld_disks().filter(disk => attaches.any(line => line.contains(disk)))
+        expect process.stderr()
+            .lines()
+            .filter_map(line => line.strip_prefix("left detached: "))
+            .join("")
+          == lost.join(", ")
+      }
+
+      Peers.failing.clear()
+      Peers.rejected.clear()
+    }
+
+    expect run_command("apply shop.json").exit_code == 0
+    expect names() == built(move.new_file()).map(each => each.name).sorted()
+    expect ids().filter(id => id.starts_with("d")) == ["d0-1", "d1-1", "d2-1", "data-1"]
+  })
+}
+
+test "the detaches of a ring run together, where they're on different machines" {
+  Peers.resources = built(two_disks([
+    data_disk,
+    machine("a", ["d1"]),
+    machine("b", ["d2"]),
+    machine("c", ["data"]),
+  ]))
+  Peers.exclusive = Set.of(["d1", "d2", "data"])
+  with_cloud(() => {
+    ring = two_disks([
+      exclusive(data_disk),
+      machine("a", ["d2"]),
+      machine("b", ["data"]),
+      machine("c", ["d1"]),
+    ])
+    expect run_on("apply", ring).exit_code == 0 and Peers.jobs.size == 6
+    expect operations()[..2].sorted() == ["update b-1 []", "update c-1 []"]
+    expect Peers.puts[1].at - Peers.puts[0].at < 100ms
   })
 }
