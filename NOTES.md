@@ -2,6 +2,7 @@
 
 ## Open questions
 - Operations on one machine go one at a time. If one fails or is skipped, should the later ones still go? For now they're skipped, since each sends the machine's whole config and builds on the one before. So in a ring or a chain of moves, one failure can leave another handover's disk detached.
+- Is one more refusal acceptable, to keep rule 11? After a race, being attached may be all that tells an unprotected disk from a spare copy, or its network from one. So for now its detach waits until the spares that fit the file are deleted. If such a deletion has to wait for a handover itself, the plan is refused, after all other refusals.
 
 ## Rules that must always hold
 1. A resource is never deleted while the provider's latest list shows that another refers to it, even one outside my stack. No try of a deletion is sent unless a list that arrived at most 2 seconds before shows the resource unprotected, with nothing of any kind referring to it.

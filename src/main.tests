@@ -1301,6 +1301,46 @@ test "whatever fails during an upgrade, the next run finishes it with the same d
   })
 }
 
+// Only being attached tells data-1 from the older copy, which a race has left.
+test "a handover that's cut short doesn't let a spare copy take its disk's place" {
+  stray = Resource { ..built(database())[1], id: "stray", address: "stray.example" }
+  Peers.resources = [stray] + built(database())
+  Peers.exclusive.add("data")
+  Peers.rejected = Set.of(each(["r1"], ["r1", "stray"]))
+  with_cloud(() => {
+    file = exclusive(database()).replace("pg16", "pg17")
+    expect run_on("apply", file).exit_code == 3
+    Peers.rejected.clear()
+    expect run_on("apply", file).exit_code == 0 and ids() == ["data-1", "lan-1", "r1"]
+  })
+}
+
+// Without the attachment the two networks would tie, and the older would be kept.
+test "a handover is refused if a spare copy of its disk's network can't be deleted first" {
+  logs = data_disk.replace("data", "logs")
+  (a, b) = (machine("a", []), machine("b", []))
+  spares = built(stack_file([lan, logs, a, b]), 2)
+  Peers.resources = spares + built(stack_file([lan, data_disk, machine("a", ["data"]), b]))
+  with_cloud(() => {
+    file = stack_file([lan, exclusive(data_disk), a, machine("b", ["data"])])
+    expect_refusal(file, 1, ["data can't be handed over", "(lan-2)"])
+
+    // Either of the remedies that it names will do.
+    is_protected = each(true, false)
+    if not is_protected { Peers.resources.retain(each => each.id.ends_with("-1")) }
+    expect run_on("apply", if is_protected { protect(file) } else { file }).exit_code == 0
+    expect ids() == ["a-1", "b-1", "data-1", "lan-1"]
+  })
+}
+
+test "a detach waits for a spare copy of its disk's network to be deleted" {
+  Peers.resources = built(stack_file([lan, data_disk]), 2) + built(database())
+  with_cloud(() => {
+    expect run_on("apply", exclusive(database()).replace("pg16", "pg17")).exit_code == 0
+    expect operations()[1..4] == ["delete data-2", "delete lan-2", "update db-1 []"]
+  })
+}
+
 // ## Generated stacks
 
 // Each change that a printed plan shows, as in "create web" or "delete (r4)".

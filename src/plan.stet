@@ -36,7 +36,8 @@ pub data Step {
   awaited: List<Text> = [],
   // What an update alters, or why the resource that a create replaces doesn't fit.
   differences: List<Difference> = [],
-  // The positions of the steps that have to succeed first, which all come earlier in the plan.
+  // The positions of the steps that have to succeed first. They come earlier in the plan, except
+  // that a detach may wait for the deletion of a spare copy.
   after: List<Size> = [],
 }
 
@@ -50,6 +51,7 @@ pub type Refusal =
   | used_by_other(Resource, user: Other)
   | cycle(List<Resource>)
   | held_outside(disk: Resource, machine: Resource)
+  | spare_in_the_way(disk: Text, spare: Resource)
 
 pub fn make(stack: Stack, inventory: Inventory) -> Plan {
   claim if succeeds {
@@ -102,6 +104,7 @@ pub fn make(stack: Stack, inventory: Inventory) -> Plan {
   var steps = declared_steps(stack, inventory, kept, gifts)
   add_deletions(edit steps, stack, inventory, kept)
   check_outsiders(stack, inventory, kept, gifts)
+  await_spares(edit steps, spare_deletions(steps, stack, inventory))
   Plan { steps, exclusive: stack.exclusive }
 }
 
@@ -181,6 +184,53 @@ fn is_fitting_disk(resource: Resource, stack: Stack, inventory: Inventory) -> Bo
     and stack.resources.get(declared.network) is some(wanted)
     and wanted is :network(_)
     and network.config.can_become(wanted)
+}
+
+// Unless a disk is protected, being attached may be all that tells it from a spare copy, or its
+// network from one. If a run stopped after the detach, the next could keep the wrong one. So this
+// finds the deletions that have to come before each disk's detach.
+fn spare_deletions(steps: [Step], stack: Stack, inventory: Inventory) -> Map<Text, List<Size>> {
+  var spares = Map<Text, List<(Size, Resource)>>(), follows_handover = List<Bool>()
+  for at, step in steps {
+    follows_handover.push(
+      step.action is :detach(_) or step.after.any(needed => follows_handover[needed])
+    )
+    if step.action is :delete(resource) and could_be_kept(resource, stack, inventory) {
+      spares.get_or_insert(resource.name, []).push((at, resource))
+    }
+  }
+
+  var deletions = Map<Text, List<Size>>()
+  for step in steps {
+    :attach(_, disks) = step.action else continue
+    for disk in disks {
+      :disk(declared) = stack.resources[disk] else panic("only a disk is handed over")
+      if declared.protected { continue }
+      for (at, spare) in (spares.get(disk) else []) + (spares.get(declared.network) else []) {
+        if follows_handover[at] { fail Refusal.spare_in_the_way(disk, spare) }
+        deletions.get_or_insert(disk, []).push(at)
+      }
+    }
+  }
+
+  deletions
+}
+
+// Whether it's a disk or a network that fits the file.
+fn could_be_kept(resource: Resource, stack: Stack, inventory: Inventory) -> Bool {
+  declared = stack.resources.get(resource.name) else return false
+  if declared is :network(_) {
+    resource.config.can_become(declared)
+  } else {
+    is_fitting_disk(resource, stack, inventory)
+  }
+}
+
+fn await_spares(edit steps: List<Step>, deletions: Map<Text, List<Size>>) {
+  for edit step in steps {
+    :detach(detach) = step.action else continue
+    step.after += detach.disks.flat_map(disk => deletions.get(disk) else [])
+  }
 }
 
 // A step of its own for each declared resource, followed by the handover that it receives.
@@ -392,7 +442,7 @@ fn deletion(
         and user.uses(used)
       :used_by_other(used, user) =>
         identical(used, resource) and is_other_user(user, used, inventory)
-      :attached(_, _, _) | :cycle(_) | :held_outside(_, _) => false
+      :attached(_, _, _) | :cycle(_) | :held_outside(_, _) | :spare_in_the_way(_, _) => false
     }
   }
 

@@ -195,6 +195,12 @@ spec fn is_justified(
       and inventory.lists(machine)
       and machine.stack != stack.name
       and has_disk(machine, disk.id)
+    :spare_in_the_way(disk, spare) => inventory.lists(spare)
+      and is_left_over(spare, stack, kept)
+      and stack.exclusive.has(disk)
+      and stack.resources.get(disk) is some(:disk(declared))
+      and not declared.protected
+      and (spare.name == disk or spare.name == declared.network)
   }
 }
 

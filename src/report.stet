@@ -88,6 +88,9 @@ pub fn of_refusal(refusal: Refusal) -> Text {
     :used_by_other(resource, user) => of_outside_use(resource, user.label())
     :cycle(resources) => "these would be deleted, but refer to each other: {resources.map(each => each.label()).join(", ")}"
     :held_outside(disk, machine) => "{disk.label()} is exclusive and would be attached, but {machine.label()} has it outside the stack"
+    :spare_in_the_way(disk, spare) =>
+      "{disk} can't be handed over while {spare.label()} exists, since a run that was cut short "
+        + "might then keep that spare copy. Delete it first, or protect {disk}"
   }
 }
 
