@@ -1261,6 +1261,18 @@ test "if one of two detaches fails, only the other's disk is left detached" {
   })
 }
 
+test "a disk isn't left detached while one of its two holders has it" {
+  Peers.resources = built(two_disks([machine("a", ["d1"]), machine("b", ["d1"])]))
+  Peers.failing.add("a")
+  with_cloud(() => {
+    // If a is resized, that's the step that fails, and its detach is skipped.
+    file = two_disks([machine("a", [], each("small", "huge")), machine("c", ["d1"])])
+    result = run_on("apply", file)
+    expect result.exit_code == 3 and not result.stderr.contains("left detached")
+    expect machines_named("a") + machines_named("b") == ["v1 small [d1-1]", "v1 small []"]
+  })
+}
+
 test "a run that stops in the middle of a handover names its disk too" {
   with_cloud(() => {
     build_demo()

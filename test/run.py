@@ -60,7 +60,13 @@ operations = len(cloud.states)
 run("apply", shop.replace("/16", "/20"), exit_code=1)
 assert len(cloud.states) == operations
 
-# A wide stack is built, replaced whole and deleted.
+# The demo's disk is handed over to a new db.
+assert run("apply", shop.replace("pg16", "pg17")).count("[data]") == 2
+assert len(cloud.states) == operations + 9
+shop = shop.replace("pg16", "pg17")
+
+# A wide stack is built and replaced whole. Its disks are handed over to new machines, then round a
+# ring, and then to one machine, and it's deleted.
 count = int(os.environ.get("MACHINES", 1000))
 machine = {"kind": "machine", "network": "lan", "image": "v1", "size": "small"}
 resources = {"lan": {"kind": "network", "cidr": "10.0.0.0/8"}}
@@ -73,6 +79,15 @@ wide = json.dumps({"stack": "wide", "resources": resources})
 
 run("apply", wide)
 assert f" {len(resources)} to replace" in run("apply", wide.replace("/8", "/9"))
+assert names("wide") == sorted(resources)
+resources["lan"]["cidr"] = "10.0.0.0/9"
+for move in ("upgrade", "ring", "gather"):
+    for i in range(count):
+        resources[f"d{i}"]["exclusive"] = True
+        disks = {"upgrade": [i], "ring": [(i + 1) % count], "gather": range(count if i == 0 else 0)}[move]
+        resources[f"m{i}"].update(image="v2", disks=[f"d{disk}" for disk in disks])
+    moved = count - 1 if move == "gather" else count
+    assert f" {moved} to hand over." in run("apply", json.dumps({"stack": "wide", "resources": resources}))
 assert names("wide") == sorted(resources)
 run("apply", json.dumps({"stack": "wide", "resources": {}}))
 assert names("wide") == [] and len(names("shop")) == 6
