@@ -45,13 +45,20 @@ pub fn Config.disks(self) -> List<Text> {
   if self is :machine(machine) { machine.disks.keys() } else { [] }
 }
 
-pub fn Config.with_disks(take self, added: [Text]) -> Config {
-  if edit self is :machine(machine) { machine.disks.extend(added) }
-  self
+// Whether the two are the same, apart from any of these disks.
+pub spec fn Config.differs_only_in(self, other: Config, disks: Set<Text>) -> Bool {
+  match (self, other) {
+    (:machine(a), :machine(b)) => a.network == b.network
+      and a.image == b.image
+      and a.size == b.size
+      and identical(a.peers, b.peers)
+      and every disk: Text { disks.has(disk) or a.disks.has(disk) == b.disks.has(disk) }
+    else => identical(self, other)
+  }
 }
 
-pub fn Config.without_disks(take self, is_removed: fn(Text) -> Bool) -> Config {
-  if edit self is :machine(machine) { machine.disks.retain(disk => not is_removed(disk)) }
+pub fn Config.with_disks(take self, added: [Text]) -> Config {
+  if edit self is :machine(machine) { machine.disks.extend(added) }
   self
 }
 

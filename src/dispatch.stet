@@ -6,7 +6,7 @@
 import tasks
 import ./inventory { Inventory }
 import ./polling { pause }
-import ./provider { CallFailed, Listing, Provider, Request }
+import ./provider { CallFailed, Listing, Provider, Request, is_always_safe }
 import ./retries { Tries }
 
 const max_list_age = 2s
@@ -213,12 +213,6 @@ pub spec fn is_safe(request: Request, inventory: Inventory) -> Bool {
     }
     :delete(delete) => inventory.is_safe_to_delete(delete.resource)
   }
-}
-
-// It isn't a deletion, and has no exclusive disk.
-pub spec fn is_always_safe(request: Request) -> Bool {
-  (request is :create(create) and create.exclusive.size == 0)
-    or (request is :update(update) and update.exclusive.size == 0)
 }
 
 pub spec fn has_started(id: Str) -> Bool {

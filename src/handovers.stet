@@ -1,6 +1,6 @@
 // Works out which exclusive disks change machines.
 import ./config { Config }
-import ./inventory { Inventory, Resource }
+import ./inventory { Inventory, Resource, has_disk }
 import ./stack { Stack }
 
 // A kept exclusive disk that the file gives to a machine that hasn't got it. These are their names.
@@ -19,8 +19,24 @@ pub fn gifts(stack: Stack, kept: Map<Text, Resource>) -> Map<Text, Gift> {
 
   var found = Map<Text, Gift>()
   for receiver, declared in stack.resources {
+    invariant every id: Text {
+      every disk: Text {
+        every done: Text {
+          _rest.has(done) or not is_given(id, disk, done, stack, kept) or found.has(id)
+        }
+      }
+    }
+
     :machine(machine) = declared else continue
+    spec earlier = found
     for disk in machine.disks {
+      invariant every id, _ in earlier { found.has(id) }
+      invariant every id: Text {
+        every done: Text {
+          _rest.has(done) or not is_given(id, done, receiver, stack, kept) or found.has(id)
+        }
+      }
+
       if not stack.exclusive.has(disk) { continue }
       survivor = kept.get(disk) else continue
       has_it = kept.get(receiver) is some(own) and own.config.has_disk(survivor.id)
@@ -43,10 +59,15 @@ pub type Handovers {
   served: Set<Text> = Set(),
 }
 
-pub fn Handovers.new(stack: Str, inventory: Inventory, gifts: Map<Text, Gift>) -> Handovers {
+pub fn Handovers.new(stack: Stack, inventory: Inventory, gifts: Map<Text, Gift>) -> Handovers {
+  proved require are_declared(gifts, stack)
+  claim result.are_for(stack)
+
   var holdings = Map<Text, List<Holding>>()
   for holder in inventory.resources {
-    if not holder.is_in(stack) { continue }
+    invariant are_fair(holdings, stack)
+
+    if not holder.is_in(stack.name) { continue }
     held = holder.config.disks().filter_map(id => gifts.get(id))
     for receiver, given in held.group_by(gift => gift.receiver) {
       disks = given.map(gift => gift.disk).sorted()
@@ -58,10 +79,14 @@ pub fn Handovers.new(stack: Str, inventory: Inventory, gifts: Map<Text, Gift>) -
   Handovers { gifts, holdings }
 }
 
-// The names of the disks that are handed to this machine.
-pub fn Handovers.disks_for(self, receiver: Str) -> Set<Text> {
-  holdings = @holdings.get(receiver) else return Set()
-  Set.of(holdings.flat_map(holding => holding.disks))
+// The names of the disks that are handed to this machine, in order.
+pub fn Handovers.disks_for(self, receiver: Str) -> List<Text> {
+  claim every stack: Stack {
+    not @are_for(stack) or every disk in result { is_declared(disk, receiver, stack) }
+  }
+
+  holdings = @holdings.get(receiver) else return []
+  Set.of(holdings.flat_map(holding => holding.disks)).keys().sorted()
 }
 
 // Returns who has this machine's disks, which count as detached from now on.
@@ -73,13 +98,37 @@ pub fn Handovers.detach_for(edit self, receiver: Str) -> List<Holding> {
 
 // The resource's config as it's listed, less the disks that have been detached.
 pub fn Handovers.remainder(self, resource: Resource) -> Config {
-  resource.config.without_disks(id => @gifts.get(id) is some(gift) and @served.has(gift.receiver))
+  var config = resource.config
+  if edit config is :machine(machine) {
+    machine.disks.retain(id => not (@gifts.get(id) is some(gift) and @served.has(gift.receiver)))
+  }
+
+  config
 }
 
-// The names of the disks that the resource has to hold on to until they're detached.
-pub fn Handovers.still_held(self, resource: Resource) -> List<Text> {
-  held = resource.config.disks().filter_map(id => @gifts.get(id))
-  held.filter(gift => not @served.has(gift.receiver)).map(gift => gift.disk)
+// The declared config, without the disks that the machine is yet to be handed, and with those that
+// it has to hold on to until they're detached.
+pub fn Handovers.interim(self, name: Str, declared: Config, kept: Map<Text, Resource>) -> Config {
+  claim every stack: Stack {
+    not @are_for(stack) or result.differs_only_in(declared, stack.exclusive)
+  }
+
+  var config = declared
+  if edit config is :machine(machine) {
+    if not @served.has(name) {
+      for disk in @disks_for(name) { machine.disks.swap_remove(disk) }
+    }
+
+    if kept.get(name) is some(own) {
+      for id in own.config.disks() {
+        if @gifts.get(id) is some(gift) and not @served.has(gift.receiver) {
+          machine.disks.add(gift.disk)
+        }
+      }
+    }
+  }
+
+  config
 }
 
 // ## Terms for the claims
@@ -91,10 +140,33 @@ pub spec fn is_given(
   stack: Stack,
   kept: Map<Text, Resource>,
 ) -> Bool {
-  stack.exclusive.has(disk)
+  is_declared(disk, receiver, stack)
     and kept.get(disk) is some(survivor)
     and survivor.id == id
+    and not (kept.get(receiver) is some(own) and has_disk(own, id))
+}
+
+// The file gives this exclusive disk to this machine.
+pub spec fn is_declared(disk: Str, receiver: Str, stack: Stack) -> Bool {
+  stack.exclusive.has(disk)
     and stack.resources.get(receiver) is some(:machine(declared))
     and declared.disks.has(disk)
-    and not (kept.get(receiver) is some(own) and own.config is :machine(has) and has.disks.has(id))
+}
+
+pub spec fn are_declared(gifts: Map<Text, Gift>, stack: Stack) -> Bool {
+  every _, gift in gifts { is_declared(gift.disk, gift.receiver, stack) }
+}
+
+pub spec fn Holding.is_for(self, receiver: Str, stack: Stack) -> Bool {
+  @holder.stack == stack.name and every disk in @disks { is_declared(disk, receiver, stack) }
+}
+
+spec fn are_fair(holdings: Map<Text, List<Holding>>, stack: Stack) -> Bool {
+  every receiver, list in holdings {
+    every holding in list { holding.is_for(receiver, stack) }
+  }
+}
+
+pub spec fn Handovers.are_for(self, stack: Stack) -> Bool {
+  are_declared(@gifts, stack) and are_fair(@holdings, stack)
 }

@@ -166,8 +166,12 @@ pub fn Inventory.clearance(self, id: Str) -> Clearance {
 // The machine with this id has the disk already, or else none has. One that's still to be created
 // has no id.
 pub spec fn Inventory.is_safe_to_attach(self, disk: Str, machine: Text?) -> Bool {
-  any own in @resources { machine == own.id and own.config.has_disk(disk) }
-    or every other in @resources { not other.config.has_disk(disk) }
+  any own in @resources { machine == own.id and has_disk(own, disk) }
+    or every other in @resources { not has_disk(other, disk) }
+}
+
+pub spec fn has_disk(user: Resource, id: Str) -> Bool {
+  user.config is :machine(machine) and machine.disks.has(id)
 }
 
 // Another machine that has the disk, if this one hasn't.

@@ -7,8 +7,8 @@ part plan_rules
 
 import graph
 import ./config { Config, Difference }
-import ./handovers { Gift, Handovers, Holding, is_given }
-import ./inventory { Inventory, Resource, resolve }
+import ./handovers { Gift, Handovers, Holding, is_declared, is_given }
+import ./inventory { Inventory, Resource, has_disk, resolve }
 import ./others { Other }
 import ./spread
 import ./stack { Stack }
@@ -58,10 +58,13 @@ pub fn make(stack: Stack, inventory: Inventory) -> Plan {
     every step in result.steps { is_allowed(step.action, stack) }
   }
 
-  // Each declared name has one step, which keeps its survivor or else creates it.
+  // Each declared name has one step, which keeps its survivor or else creates it. A detach waits
+  // for that step of its receiver.
   claim if succeeds {
     builds_all(result.steps, stack, spread.survivors(stack, inventory))
   }
+
+  claim if succeeds { own_names(result.steps) == stack.resources.keys() }
 
   // All else in the stack is deleted, after its replacement and the steps of what refers to it.
   claim if succeeds {
@@ -104,7 +107,15 @@ pub fn make(stack: Stack, inventory: Inventory) -> Plan {
   var steps = declared_steps(stack, inventory, kept, gifts)
   add_deletions(edit steps, stack, inventory, kept)
   check_outsiders(stack, inventory, kept, gifts)
+  spec undelayed = steps
+  prove builds_all(steps, stack, kept)
   await_spares(edit steps, spare_deletions(steps, stack, inventory))
+  prove every at, step in steps { is_fair_step(step, steps[..at], stack, kept) } by {
+    step_stays_fair(steps, undelayed, at, stack, kept)
+  }
+
+  proof names_alike(steps, undelayed)
+  proof deletions_stay_fair(steps, undelayed, stack, inventory, kept)
   Plan { steps, exclusive: stack.exclusive }
 }
 
@@ -190,8 +201,26 @@ fn is_fitting_disk(resource: Resource, stack: Stack, inventory: Inventory) -> Bo
 // network from one. If a run stopped after the detach, the next could keep the wrong one. So this
 // finds the deletions that have to come before each disk's detach.
 fn spare_deletions(steps: [Step], stack: Stack, inventory: Inventory) -> Map<Text, List<Size>> {
+  claim if fails refusal {
+    refusal is :spare_in_the_way(disk, spare)
+      and any step in steps {
+        step.action is :delete(deleted) and identical(deleted, spare)
+      }
+      and any step in steps { step.action is :attach(_, disks) and disks.has(disk) }
+      and is_spare_for(disk, spare, stack)
+  }
+
   var spares = Map<Text, List<(Size, Resource)>>(), follows_handover = List<Bool>()
   for at, step in steps {
+    invariant every name, found in spares {
+      every spare in found {
+        spare.0 < at
+          and spare.1.name == name
+          and steps[spare.0].action is :delete(deleted)
+          and identical(deleted, spare.1)
+      }
+    }
+
     follows_handover.push(
       step.action is :detach(_) or step.after.any(needed => follows_handover[needed])
     )
@@ -227,6 +256,8 @@ fn could_be_kept(resource: Resource, stack: Stack, inventory: Inventory) -> Bool
 }
 
 fn await_spares(edit steps: List<Step>, deletions: Map<Text, List<Size>>) {
+  claim only_delays_detaches(steps, old steps)
+
   for edit step in steps {
     :detach(detach) = step.action else continue
     step.after += detach.disks.flat_map(disk => deletions.get(disk) else [])
@@ -240,29 +271,24 @@ fn declared_steps(
   kept: Map<Text, Resource>,
   gifts: Map<Text, Gift>,
 ) -> List<Step> {
+  proved require spread.are_from(kept, stack, inventory) and handovers.are_declared(gifts, stack)
+  claim every step in result {
+    is_allowed(step.action, stack) and step.action is not :delete(_)
+  }
+
+  claim builds_all(result, stack, kept)
+  claim own_names(result) == stack.resources.keys()
+
   existing = inventory.by_name(stack.name)
-  var moves = Handovers(stack.name, inventory, gifts), draft = Draft {}
+  var moves = Handovers(stack, inventory, gifts), draft = Draft { stack, kept }
   for name, declared in stack.resources {
+    invariant moves.are_for(stack) and identical(draft.stack, stack) and identical(draft.kept, kept)
+    invariant every each, _ in stack.resources { draft.own.has(each) == not _rest.has(each) }
+    invariant own_names(draft.steps)
+      == stack.resources.keys()[..stack.resources.size - _rest.size()]
+
     draft.add_own(own_step(name, declared, kept, existing, moves), declared)
-
-    holdings = moves.detach_for(name)
-    if holdings.is_empty() { continue }
-    detaches = holdings.map(holding => {
-      holder = holding.holder
-      is_rebuilt = draft.own.has(holder.name) and not is_unwanted(holder, stack, kept)
-      remainder: Remainder = if is_rebuilt {
-        :wanted(stack.resources[holder.name].with_disks(moves.still_held(holder)))
-      } else {
-        :listed(moves.remainder(holder))
-      }
-
-      Detach { holder, receiver: name, disks: holding.disks, remainder }
-    })
-
-    survivor = kept.get(name)
-    held = if survivor is some(resource) { moves.still_held(resource) } else { [] }
-    attach = Action.attach(declared.with_disks(held), moves.disks_for(name).keys().sorted())
-    draft.add_handover(detaches, Step { name, action: attach }, survivor?.id)
+    draft.add_handover(name, declared, edit moves)
   }
 
   take draft.steps
@@ -275,16 +301,18 @@ fn own_step(
   existing: Map<Text, List<Resource>>,
   moves: Handovers,
 ) -> Step {
-  awaited = moves.disks_for(name)
-  initial = declared.without_disks(disk => awaited.has(disk))
+  claim result.name == name and every stack: Stack {
+    not moves.are_for(stack) or builds(result, declared, stack, kept)
+  }
+
+  wanted = moves.interim(name, declared, kept)
   if kept.get(name) is some(resource) {
-    wanted = initial.with_disks(moves.still_held(resource))
     differences = moves.remainder(resource).differences(resolve(wanted, kept))
     if differences.is_empty() { return Step { name, action: :keep(resource) } }
     return Step { name, action: :update(resource, wanted), differences }
   }
 
-  var step = Step { name, action: :create(initial), awaited: awaited.keys() }
+  var step = Step { name, action: :create(wanted), awaited: moves.disks_for(name) }
   if existing.get(name) is some(candidates) and candidates.first() is some(replaced) {
     step.differences = replaced.config.differences(resolve(declared, kept))
   }
@@ -294,44 +322,97 @@ fn own_step(
 
 // The steps so far, and the positions of those that later ones wait for.
 type Draft {
+  stack: read Stack,
+  kept: read Map<Text, Resource>,
   steps: List<Step> = [],
   own: Map<Text, Size> = Map(),       // by name
   attaches: Map<Text, Size> = Map(),  // by the receiver's name
   latest: Map<Text, Size> = Map(),    // the last operation on each existing resource, by its id
 }
+  claim every at, step in @steps { is_fair_step(step, @steps[..at], @stack, @kept) }
+  claim every step in @steps {
+    step.action is not :delete(_) and (not declares(step, step.name) or @own.has(step.name))
+  }
+
+  claim every name, at in @own { at < @steps.size and declares(@steps[at], name) }
+  claim every name, at in @attaches { at < @steps.size and attaches_to(@steps[at], name) }
+  claim every id, at in @latest { at < @steps.size and alters(@steps[at], id, @kept) }
+
+// It's for the same plan, and has new steps of their own for just these names.
+spec fn Draft.extends(self, earlier: Draft, names: [Text]) -> Bool {
+  identical(@stack, earlier.stack)
+    and identical(@kept, earlier.kept)
+    and own_names(@steps) == own_names(earlier.steps) + names
+    and every name: Text { @own.has(name) == (earlier.own.has(name) or names.has(name)) }
+}
 
 fn Draft.add_own(edit self, take step: Step, declared: Config) {
+  proved require @stack.resources.get(step.name) is some(config) and identical(config, declared)
+  proved require builds(step, declared, @stack, @kept) and not @own.has(step.name)
+  claim @extends(old self, [(old step).name])
+
   // Waiting even for a resource that's kept means that all that a link leads to is as declared by
   // the time it's made. So runs that stop halfway can't add up to a cycle, which couldn't be
   // deleted.
   links = declared.links()
   step.after =
     links.map(link => @own[link.target]) + links.filter_map(link => @attaches.get(link.target))
-  @own[step.name] = @steps.size
-  changed = if step.action is :update(resource, _) { copy resource.id } else { none }
-  @add(step, changed)
+  @add(step)
 }
 
-// A receiver that's still to be created has no id.
-fn Draft.add_handover(edit self, take detaches: List<Detach>, take attach: Step, receiver: Text?) {
-  for detach in take detaches {
-    Resource { id, name, .. } = copy detach.holder
-    attach.after.push(@steps.size)
-    @add(Step { name, action: :detach(detach), after: [@own[attach.name]] }, id)
+fn Draft.add_handover(edit self, receiver: Str, declared: Config, edit moves: Handovers) {
+  proved require @stack.resources.get(receiver) is some(config) and identical(config, declared)
+  proved require moves.are_for(@stack)
+  claim @extends(old self, []) and moves.are_for(@stack)
+
+  holdings = moves.detach_for(receiver)
+  if holdings.is_empty() { return }
+
+  var detaches = List<Size>()
+  for holding in holdings {
+    invariant @extends(old self, [])
+
+    Holding { holder, disks } = holding
+    detach = Detach { holder, receiver, disks, remainder: @remainder(holder, moves) }
+    detaches.push(@steps.size)
+    @add(Step { name: holder.name, action: :detach(detach), after: [@own[receiver]] })
   }
 
-  @attaches[attach.name] = @steps.size
-  @add(attach, receiver)
+  attach = Action.attach(moves.interim(receiver, declared, @kept), moves.disks_for(receiver))
+  @add(Step { name: receiver, action: attach, after: detaches })
+}
+
+fn Draft.remainder(self, holder: Resource, moves: Handovers) -> Remainder {
+  has_had_own_step = @own.has(holder.name) and not is_unwanted(holder, @stack, @kept)
+  if not has_had_own_step { return :listed(moves.remainder(holder)) }
+  :wanted(moves.interim(holder.name, @stack.resources[holder.name], @kept))
 }
 
 // Each operation sends a whole config, so those on one resource have to go one at a time.
-fn Draft.add(edit self, take step: Step, changed: Text?) {
-  if changed is some(id) {
+fn Draft.add(edit self, take step: Step) {
+  proved require is_fair_step(step, @steps, @stack, @kept) and step.action is not :delete(_)
+  claim @extends(old self, own_names([old step]))
+
+  at = @steps.size
+  if altered_id(step, @kept) is some(id) {
     if @latest.get(id) is some(previous) { step.after.push(previous) }
-    @latest[id] = @steps.size
+    @latest[id] = at
   }
 
+  prove is_fair_step(step, @steps, @stack, @kept)
+  if step.action is :keep(_) | :create(_) | :update(_, _) { @own[step.name] = at }
+  if step.action is :attach(_, _) { @attaches[step.name] = at }
   @steps.push(step)
+}
+
+// A receiver that's still to be created has no id, and nothing but its attach alters it.
+fn altered_id(step: Step, kept: Map<Text, Resource>) -> Text? {
+  match step.action {
+    :update(resource, _) => resource.id
+    :detach(detach) => detach.holder.id
+    :attach(_, _) => kept.get(step.name)?.id
+    :keep(_) | :create(_) | :delete(_) => none
+  }
 }
 
 // Adds the steps that delete what's left over. Each waits for its replacement, for the disks that
@@ -342,15 +423,19 @@ fn add_deletions(
   inventory: Inventory,
   kept: Map<Text, Resource>,
 ) {
-  proved require steps.size == stack.resources.size and builds_all(steps, stack, kept)
+  proved require builds_all(steps, stack, kept)
+    and every step in steps { step.action is not :delete(_) }
   claim if succeeds {
     (old steps).size <= steps.size and identical(steps[..(old steps).size], (old steps)[..])
   }
 
   claim if succeeds {
-    every step in steps[(old steps).size..] { is_allowed(step.action, stack) }
+    every step in steps[(old steps).size..] {
+      step.action is :delete(_) and is_allowed(step.action, stack)
+    }
   }
 
+  claim if succeeds { own_names(steps) == own_names(old steps) }
   claim if succeeds { deletes_the_rest(steps, stack, inventory, kept) }
   claim if fails refusal { is_justified(refusal, stack, inventory, kept) }
 
@@ -360,7 +445,7 @@ fn add_deletions(
   for done, at in order {
     invariant steps.size == (old steps).size + done
       and identical(steps[..(old steps).size], (old steps)[..])
-    invariant every i in stack.resources.size..steps.size {
+    invariant every i in (old steps).size..steps.size {
       is_fair_deletion(steps, i, stack, inventory, kept)
     }
 
@@ -387,11 +472,24 @@ data StepIndex {
 spec fn StepIndex.is_of(self, steps: [Step]) -> Bool {
   every name, at in @by_name { at < steps.size and declares(steps[at], name) }
     and every id, at in @by_id { at < steps.size and acts_on(steps[at], id) }
+    and every name, at in @attaches { at < steps.size and attaches_to(steps[at], name) }
+    and every id, names in @receivers {
+      every name in names {
+        any step in steps { hands_over(step, id, name) }
+      }
+    }
+    and every step in steps {
+      if step.action is :detach(detach) {
+        @receivers.get(detach.holder.id) is some(names) and names.has(detach.receiver)
+      }
+    }
 }
 
 fn StepIndex.of(steps: [Step]) -> StepIndex {
   proved require every step in steps { step.action is not :delete(_) }
-  claim result.is_of(steps) and every step in steps { result.by_name.has(step.name) }
+  claim result.is_of(steps) and every step in steps {
+    not declares(step, step.name) or result.by_name.has(step.name)
+  }
 
   var index = StepIndex {}
   for at, step in steps {

@@ -17,10 +17,6 @@ spec fn has_protection(resource: Resource, stack: Stack) -> Bool {
       or (stack.resources.get(resource.name) is some(:disk(declared)) and declared.protected))
 }
 
-spec fn has_disk(user: Resource, id: Str) -> Bool {
-  user.config is :machine(machine) and machine.disks.has(id)
-}
-
 spec fn is_attached(disk: Resource, inventory: Inventory) -> Bool {
   any user in inventory.resources { has_disk(user, disk.id) }
 }
@@ -42,35 +38,108 @@ spec fn fits_file(resource: Resource, stack: Stack, inventory: Inventory) -> Boo
 
 // ## The steps for what's declared
 
-// The first steps are one for each declared name, in the stack's order.
+// Each declared name has one step of its own, and so may have a handover.
 spec fn builds_all(steps: [Step], stack: Stack, kept: Map<Text, Resource>) -> Bool {
-  stack.resources.size <= steps.size and every at, entry in stack.resources.entry_list() {
-    steps[at].name == entry.key
-      and builds(steps[at], entry.value, kept)
-      and waits_for_targets(steps, at, entry.value)
+  every name, _ in stack.resources {
+    any step in steps { declares(step, name) }
+  } and every at, step in steps { is_fair_step(step, steps[..at], stack, kept) }
+}
+
+// The names of the steps that keep, update or create a resource, in the plan's order.
+spec fn own_names(steps: [Step]) -> [Text] {
+  steps.filter(step => declares(step, step.name)).map(step => step.name)
+}
+
+spec fn is_fair_step(step: Step, earlier: [Step], stack: Stack, kept: Map<Text, Resource>) -> Bool {
+  opaque
+  match step.action {
+    :keep(_) | :create(_) | :update(_, _) => stack.resources.get(step.name) is some(declared)
+      and builds(step, declared, stack, kept)
+      and waits_for_targets(step, earlier, declared, kept)
+      and every other in earlier { not declares(other, step.name) }
+    :detach(detach) => is_for_receiver(detach, stack)
+      and any at in step.after { at < earlier.size and declares(earlier[at], detach.receiver) }
+    :attach(_, _) => completes(step, stack)
+    :delete(_) => true
   }
 }
 
-spec fn builds(step: Step, declared: Config, kept: Map<Text, Resource>) -> Bool {
+spec fn builds(step: Step, declared: Config, stack: Stack, kept: Map<Text, Resource>) -> Bool {
   match step.action {
     :keep(resource) => kept.get(step.name) is some(survivor) and identical(survivor, resource)
-    :update(resource, config) => kept.get(step.name) is some(survivor)
+    :update(resource, wanted) => kept.get(step.name) is some(survivor)
       and identical(survivor, resource)
-      and identical(config, declared)
-    :create(config) => not kept.has(step.name) and identical(config, declared)
+      and wanted.differs_only_in(declared, stack.exclusive)
+    :create(wanted) => not kept.has(step.name) and wanted.differs_only_in(declared, stack.exclusive)
     :detach(_) | :attach(_, _) | :delete(_) => false
   }
 }
 
-// It waits for each resource that it refers to, and for nothing else.
-spec fn waits_for_targets(steps: [Step], at: Int, declared: Config) -> Bool {
-  0 <= at < steps.size
-    and every needed in steps[at].after { needed < at and declared.refers_to(steps[needed].name) }
+// It waits for each resource that it refers to. It waits for nothing else, but for their attaches
+// and for an operation on its own resource.
+spec fn waits_for_targets(
+  step: Step,
+  earlier: [Step],
+  declared: Config,
+  kept: Map<Text, Resource>,
+) -> Bool {
+  every at in step.after {
+    at < earlier.size
+      and (is_about_target(earlier[at], declared)
+        or (step.action is :update(resource, _) and alters(earlier[at], resource.id, kept)))
+  }
     and every name: Text {
       if declared.refers_to(name) {
-        any needed in steps[at].after { needed < at and steps[needed].name == name }
+        any at in step.after { at < earlier.size and declares(earlier[at], name) }
       }
     }
+}
+
+spec fn is_about_target(step: Step, declared: Config) -> Bool {
+  declared.refers_to(step.name) and (declares(step, step.name) or attaches_to(step, step.name))
+}
+
+// ## Handovers
+
+// It's from a machine of the stack, and the file gives each of its disks to its receiver.
+spec fn is_for_receiver(detach: Detach, stack: Stack) -> Bool {
+  detach.holder.stack == stack.name
+    and every disk in detach.disks { is_declared(disk, detach.receiver, stack) }
+}
+
+// It's an attach, of exclusive disks that the file gives to its machine.
+spec fn completes(step: Step, stack: Stack) -> Bool {
+  step.action is :attach(wanted, disks)
+    and stack.resources.get(step.name) is some(declared)
+    and wanted.differs_only_in(declared, stack.exclusive)
+    and every disk in disks { is_declared(disk, step.name, stack) }
+}
+
+spec fn attaches_to(step: Step, name: Str) -> Bool {
+  step.name == name and step.action is :attach(_, _)
+}
+
+// It's an update, a detach or an attach on the existing resource with this id.
+spec fn alters(step: Step, id: Str, kept: Map<Text, Resource>) -> Bool {
+  match step.action {
+    :update(resource, _) => resource.id == id
+    :detach(detach) => detach.holder.id == id
+    :attach(_, _) => kept.get(step.name) is some(resource) and resource.id == id
+    :keep(_) | :create(_) | :delete(_) => false
+  }
+}
+
+// The two are the same, except that a detach may wait for more.
+spec fn only_delays_detaches(later: [Step], steps: [Step]) -> Bool {
+  later.size == steps.size and every at, step in steps {
+    later[at].name == step.name
+      and identical(later[at].action, step.action)
+      and if step.action is :detach(_) {
+        every needed in step.after { later[at].after.has(needed) }
+      } else {
+        identical(later[at], step)
+      }
+  }
 }
 
 // ## The deletions
@@ -88,8 +157,8 @@ spec fn deletes_the_rest(
   inventory: Inventory,
   kept: Map<Text, Resource>,
 ) -> Bool {
-  every at in stack.resources.size..steps.size {
-    is_fair_deletion(steps, at, stack, inventory, kept)
+  every at, step in steps {
+    step.action is not :delete(_) or is_fair_deletion(steps, at, stack, inventory, kept)
   }
     and every resource in inventory.resources {
       if is_left_over(resource, stack, kept) {
@@ -112,8 +181,9 @@ spec fn is_fair_deletion(
     and waits_for_users(steps[at].after, steps[..at], resource, stack, inventory)
 }
 
-// It waits for its replacement, for the step of each resource that refers to it, and for nothing
-// else. Those resources are all in the stack, so none is of another kind.
+// It waits for its replacement, for the step of each resource that refers to it, for the attach of
+// each disk that it gives up, and for nothing else but its replacement's attach. Those resources
+// are all in the stack, so none is of another kind.
 spec fn waits_for_users(
   after: [Size],
   earlier: [Step],
@@ -123,10 +193,23 @@ spec fn waits_for_users(
 ) -> Bool {
   every at in after {
     at < earlier.size
-      and (declares(earlier[at], resource.name) or any user in inventory.resources {
-        user.uses(resource) and acts_on(earlier[at], user.id)
-      })
+      and (declares(earlier[at], resource.name)
+        or attaches_to(earlier[at], resource.name)
+        or any step in earlier {
+          hands_over(step, resource.id, earlier[at].name)
+            and attaches_to(earlier[at], earlier[at].name)
+        }
+        or any user in inventory.resources {
+          user.uses(resource) and acts_on(earlier[at], user.id)
+        })
   }
+    and every step in earlier {
+      if step.action is :detach(detach) and detach.holder.id == resource.id {
+        any at in after {
+          at < earlier.size and attaches_to(earlier[at], detach.receiver)
+        }
+      }
+    }
     and (not stack.resources.has(resource.name)
       or any at in after { at < earlier.size and declares(earlier[at], resource.name) })
     and every other in inventory.others { not resource.is_used_by(other) }
@@ -140,6 +223,10 @@ spec fn waits_for_users(
 
 spec fn declares(step: Step, name: Str) -> Bool {
   step.name == name and step.action is :keep(_) | :create(_) | :update(_, _)
+}
+
+spec fn hands_over(step: Step, holder: Str, receiver: Str) -> Bool {
+  step.action is :detach(detach) and detach.holder.id == holder and detach.receiver == receiver
 }
 
 spec fn deletes(step: Step, id: Str) -> Bool {
@@ -198,10 +285,15 @@ spec fn is_justified(
     :spare_in_the_way(disk, spare) => inventory.lists(spare)
       and is_left_over(spare, stack, kept)
       and stack.exclusive.has(disk)
-      and stack.resources.get(disk) is some(:disk(declared))
-      and not declared.protected
-      and (spare.name == disk or spare.name == declared.network)
+      and is_spare_for(disk, spare, stack)
   }
+}
+
+// It's a copy of this unprotected disk, or of its network.
+spec fn is_spare_for(disk: Str, spare: Resource, stack: Stack) -> Bool {
+  stack.resources.get(disk) is some(:disk(declared))
+    and not declared.protected
+    and (spare.name == disk or spare.name == declared.network)
 }
 
 spec fn is_other_user(user: Other, resource: Resource, inventory: Inventory) -> Bool {
@@ -212,5 +304,67 @@ spec fn is_other_user(user: Other, resource: Resource, inventory: Inventory) -> 
 spec fn is_cycle(resources: [Resource]) -> Bool {
   resources.size > 0 and every resource in resources {
     any user in resources { user.uses(resource) }
+  }
+}
+
+// ## Lemmas
+
+spec fn are_alike(a: [Step], b: [Step]) -> Bool {
+  a.size == b.size and every at in 0..a.size {
+    a[at].name == b[at].name and identical(a[at].action, b[at].action)
+  }
+}
+
+proof fn step_stays_fair(
+  later: [Step],
+  steps: [Step],
+  at: Int,
+  stack: Stack,
+  kept: Map<Text, Resource>,
+) {
+  require only_delays_detaches(later, steps) and 0 <= at < steps.size
+  require is_fair_step(steps[at], steps[..at], stack, kept)
+  claim is_fair_step(later[at], later[..at], stack, kept)
+
+  prove are_alike(later[..at], steps[..at])
+}
+
+proof fn names_alike(a: [Step], b: [Step]) {
+  require are_alike(a, b)
+  claim own_names(a) == own_names(b)
+
+  if a.size > 0 { names_alike(a[..a.size - 1], b[..b.size - 1]) }
+}
+
+proof fn waits_alike(
+  after: [Size],
+  later: [Step],
+  earlier: [Step],
+  resource: Resource,
+  stack: Stack,
+  inventory: Inventory,
+) {
+  require are_alike(later, earlier) and waits_for_users(after, earlier, resource, stack, inventory)
+  claim waits_for_users(after, later, resource, stack, inventory)
+}
+
+proof fn deletions_stay_fair(
+  later: [Step],
+  steps: [Step],
+  stack: Stack,
+  inventory: Inventory,
+  kept: Map<Text, Resource>,
+) {
+  require only_delays_detaches(later, steps) and deletes_the_rest(steps, stack, inventory, kept)
+  claim deletes_the_rest(later, stack, inventory, kept)
+
+  prove every at, step in later {
+    if step.action is :delete(resource) {
+      waits_for_users(step.after, later[..at], resource, stack, inventory)
+    }
+  } by {
+    if step.action is :delete(deleted) {
+      waits_alike(step.after, later[..at], steps[..at], deleted, stack, inventory)
+    }
   }
 }

@@ -116,6 +116,12 @@ pub table Request.needs_list(self) -> Bool {
   :delete(_)      => true
 }
 
+// It isn't a deletion, and has no exclusive disk.
+pub spec fn is_always_safe(request: Request) -> Bool {
+  (request is :create(create) and create.exclusive.size == 0)
+    or (request is :update(update) and update.exclusive.size == 0)
+}
+
 pub data Reason is Json { error: Text }
 
 pub type Answer = started | rejected(reason: Text) | again(Tries, pause: Duration)
@@ -123,7 +129,7 @@ pub type Answer = started | rejected(reason: Text) | again(Tries, pause: Duratio
 // Makes one try at starting an operation. The id makes it harmless to try again. Fails if there are
 // no tries left, and it's unknown whether it has started.
 pub fn Provider.start(self, id: Str, request: Request, take tries: Tries) -> Answer {
-  claim if request.needs_list() { web.Http.send.calls.size <= 1 }
+  claim if not is_always_safe(request) { web.Http.send.calls.size <= 1 }
   claim if succeeds and (old tries).is_in_doubt {
     result is :started or (result is :again(later, _) and later.is_in_doubt)
   }

@@ -123,7 +123,7 @@ fn Runner.start_ready(edit self) {
   claim if succeeds { @has_only_started(old self) }
   claim before Provider.start(_, _, request, _) { is_due(request, old @schedule, old @stack) }
   claim before Provider.start(_, _, request, _) {
-    if not dispatch.is_always_safe(request) {
+    if not provider.is_always_safe(request) {
       last Provider.list returned latest and dispatch.is_safe(request, latest.inventory)
     }
   }
