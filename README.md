@@ -10,7 +10,7 @@
     out/applier apply demo/shop.json    # doesn't ask before it goes ahead
 
     sed s/pg16/pg17/ demo/shop.json > /tmp/shop.json
-    out/applier apply /tmp/shop.json    # replaces db, and so web1 and web2, and updates front
+    out/applier apply /tmp/shop.json    # replaces db and hands it the disk, replaces web1 and web2, and updates front
 
     sed s,/16,/20, demo/shop.json > /tmp/shop.json
     out/applier apply /tmp/shop.json    # refused: a new network would replace the protected disk
@@ -35,22 +35,43 @@ A resource that's dropped from the file is deleted, and a replaced disk starts o
 
 A half-finished replacement or a race can leave several copies of a disk, and the command can't know which has your data. So it refuses a plan that would delete a copy which a machine has attached and which fits the file: it's no larger than declared, and its network has the declared name and `cidr`. Delete the unwanted copy at the provider, and run it again. A copy that no machine has attached isn't spared, so check the plan's deletions if you've detached one by hand.
 
+## Handovers
+Give a disk `"exclusive": true` if two machines must never have it at once. Only one machine may then list it. The mark stays in the file: it isn't sent to the provider or shown in a plan, and changing it alone changes nothing.
+
+When a plan gives such a disk to a machine, the *receiver*, while another machine of the stack has it, the *holder*, the disk is handed over. That happens when the machine is replaced, and when you move the disk. Each step waits for the one before to succeed:
+1. The receiver is created or updated, without the disk.
+2. The disk is detached from its holder.
+3. It's attached to the receiver.
+
+**The disk is unavailable between the detach and the attach.** What refers to the receiver waits for the attach, and so does the holder's deletion. The demo's upgrade shows these lines after the replacement of `db`, and its count ends with `1 to hand over`:
+
+    < detach [data] from machine db (machine-3)
+    > attach [data] to machine db
+
+A receiver's disks move together, and operations on one machine go one at a time, in the plan's order. So machines can swap disks, though an attach may have to wait its turn. A handover replaces nothing, and protection doesn't stop it.
+
+Nothing is rolled back. If a step fails in between, standard error has a line such as `left detached: data`. Apply the same file again to finish, or the earlier one to give the disk back.
+
+A plan is refused if it would give an exclusive disk to a machine while one outside the stack has it. If another machine takes it during the run, the step that would attach it fails. If a race has left a spare copy of an unprotected disk or of its network, that's deleted before the detach, and the plan is refused if it can't be.
+
 ## What's proved
 The proofs are about what the command does with the provider's answers. That the provider keeps to PROVIDER.md is assumed.
 
 **The plan**
 - A resource counts as alterable in place exactly when the table above says so.
 - A replacement spreads as far as it has to, and no further. A declared name keeps an existing resource exactly when one fits that table, with its `network` and `peers` kept too. This relies on PROVIDER.md's word that no id or address begins with `(new `. If a name has several that fit, which one is kept is only tested. It replaces nothing after two runs have raced and one has finished, but in other mixtures another choice might have spread less, or avoided a refusal.
-- Each declared name has one step, which keeps or updates that resource, or else creates one. The rest of the stack is deleted, and nothing outside it is updated or deleted. Whether a resource that stays needs an update is only tested.
-- A step waits for the steps of what it refers to. A deletion waits for its replacement, and for the step of each resource that refers to it. None waits for anything else.
+- Each declared name has one step of its own, which keeps or updates that resource, or else creates one. What it asks for is as declared, apart from exclusive disks. The rest of the stack is deleted, and nothing outside it is updated, deleted or has a disk detached. Whether a resource that stays needs an update is only tested.
+- Such a step waits for the steps of what it refers to. A deletion waits for its replacement, and for the step of each resource that refers to it. Neither waits for anything else, except for steps of a handover.
+- A detach waits for the step that keeps, updates or creates its receiver, and a holder's deletion waits for the attach. The rest of a handover is only tested: that it's planned when it's needed, which disks each request leaves a machine with, and the other waits.
 - A plan that isn't refused neither deletes a protected disk nor creates anything under its name.
 - Nor does it delete an attached disk that fits the file, or anything that's referred to from outside the stack. Finding the strings in another kind's `config` is only tested.
-- A plan is refused only if it would have to delete a protected disk, an attached copy that fits the file, something that's used from outside the stack, or resources that refer to each other.
+- Nor does it give a kept exclusive disk to a machine that hasn't got it, while a machine outside the stack has it.
+- A plan is refused only for that, or if it would have to delete a protected disk, an attached copy that fits the file, something that's used from outside the stack, resources that refer to each other, or another copy of an unprotected exclusive disk or of its network. That this last happens only if the copy can't be deleted before a detach is only tested.
 
 **Carrying it out**
 - No change is requested until a plan has been made without refusal and printed, and never by `plan`. That same plan is carried out, once. That the printed text describes it is only tested.
-- Each request is for one of that plan's steps, with its action, its resource and the declared settings. The ids and addresses that it refers to are only tested.
-- A request is sent only after the provider has said that every operation which its step waits for has succeeded.
+- Each request is for one of that plan's steps, with its action, its resource and the declared settings. The ids and addresses that it refers to are only tested, and so is the machine that an attach goes to.
+- A request is sent only after the provider has said that every operation which its step waits for has succeeded. That proof can't always tell a detach or an attach from another update with the same settings, so waiting for those is only tested.
 - Each time the schedule is asked, it releases every step that can start, and none twice. That it's asked in time, and that those steps then run together, is only tested.
 - At most 16 requests for operations are sent together, and a pause between polls is under 2 seconds. The limit on other calls, and the time from poll to poll, are only tested. NOTES.md says when a poll can be late.
 - Counting a 429 uses up none of a call's tries. The pause that it gives is at least what was asked for, and ends within 5 minutes of the call's first 429. It never gives up while the provider asks for no more than 4 minutes from then. Reading the header, waiting, and that a whole run gets through a rate limit are only tested.
@@ -60,10 +81,11 @@ The proofs are about what the command does with the provider's answers. That the
 - The next run keeps the journal until the provider knows every id in it, or 60 seconds have been waited. It then waits until none of the stack's operations is running, and only then reads the list that it plans from. That the journal reads back, and that the lock keeps a second run out, are only tested.
 
 ## What's checked at run time
-It's proved that the first two checks are always made. That a run passes them is only tested.
+It's proved that the first three checks are always made. That a run passes them is only tested.
 - Each try of a deletion begins only if the latest list from the provider is at most 2 seconds old, and shows the resource unprotected, with nothing referring to it. That the age is counted from the list's arrival is only tested. The list can't show what someone does after that, as while a try is connecting or on its way, or what another stack's running operations are about to do.
+- Each try of a request with an exclusive disk needs such a list too. It has to show that the machine has the disk already, or that none has. Finding a request's exclusive disks is only tested.
 - `apply` succeeds only if the provider lists each declared name exactly once, in a list that was read after every operation that the run started had been seen to end. That the same check compares each resource with the file is only tested.
 - The order of a file's resources, the order of deletions, and a cycle that a plan is refused for come from a library, and are checked on every call. A wrong one would stop the command with a panic, before any change. Nothing proves that planning never panics.
 
 ## What's only tested
-The real `main` runs against a fake provider that fails the test at any harmful call, with kills, power cuts, disk faults, and lost or late requests. That covers each resource being created once however a run was cut short, two runs at once, and the jobs named above. On generated stacks, what survives is compared with a plain model, and the printed lines with the requests. Generated races check which copies are kept. Drawn delays, rate limits and configs of other kinds check each try of a deletion, and that a run gets through. Reading the file and the provider's answers has plain tests. test/run.py runs the built program over a real socket on 2,000 resources, and beside 100,000 buckets. Nothing has been tried against a real cloud.
+The real `main` runs against a fake provider that fails the test at any harmful call, with kills, power cuts, disk faults, and lost or late requests. That covers each resource being created once however a run was cut short, two runs at once, and the jobs named above. On generated stacks, what survives is compared with a plain model, and the printed lines with the requests. Generated races check which copies are kept. Drawn delays, rate limits and configs of other kinds check each try of a deletion or of a request that gives an exclusive disk, and that a run gets through. Generated handovers are compared with a model, and cut short by failures and kills, to check that the same file finishes them with the same disks. Reading the file and the provider's answers has plain tests. test/run.py runs the built program over a real socket on 2,000 resources, with 1,000 disks handed over, and beside 100,000 buckets. Nothing has been tried against a real cloud.
