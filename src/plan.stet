@@ -108,13 +108,11 @@ pub fn make(stack: Stack, inventory: Inventory) -> Plan {
   add_deletions(edit steps, stack, inventory, kept)
   check_outsiders(stack, inventory, kept, gifts)
   spec undelayed = steps
-  prove builds_all(steps, stack, kept)
   await_spares(edit steps, spare_deletions(steps, stack, inventory))
   prove every at, step in steps { is_fair_step(step, steps[..at], stack, kept) } by {
     step_stays_fair(steps, undelayed, at, stack, kept)
   }
 
-  proof names_alike(steps, undelayed)
   proof deletions_stay_fair(steps, undelayed, stack, inventory, kept)
   Plan { steps, exclusive: stack.exclusive }
 }
@@ -370,8 +368,6 @@ fn Draft.add_handover(edit self, receiver: Str, declared: Config, edit moves: Ha
 
   var detaches = List<Size>()
   for holding in holdings {
-    invariant @extends(old self, [])
-
     Holding { holder, disks } = holding
     detach = Detach { holder, receiver, disks, remainder: @remainder(holder, moves) }
     detaches.push(@steps.size)

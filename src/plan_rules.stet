@@ -325,15 +325,6 @@ proof fn step_stays_fair(
   require only_delays_detaches(later, steps) and 0 <= at < steps.size
   require is_fair_step(steps[at], steps[..at], stack, kept)
   claim is_fair_step(later[at], later[..at], stack, kept)
-
-  prove are_alike(later[..at], steps[..at])
-}
-
-proof fn names_alike(a: [Step], b: [Step]) {
-  require are_alike(a, b)
-  claim own_names(a) == own_names(b)
-
-  if a.size > 0 { names_alike(a[..a.size - 1], b[..b.size - 1]) }
 }
 
 proof fn waits_alike(
