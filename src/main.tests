@@ -1126,6 +1126,23 @@ test "an upgrade is refused while an outsider has the disk too" {
   })
 }
 
+// Each try of the attach needs a list, which mustn't keep taking its turn.
+test "a rate limit only slows a handover down" {
+  set_time_limit(120s)
+  with_cloud(() => {
+    build_demo()
+    Peers.is_prompt = true
+    if each(true, false) {
+      Peers.calls_per_second = 1
+    } else {
+      Peers.holds = [Hold { seconds: 240, hint: each(:silent, :whole) }]
+    }
+
+    write_file("shop.json", demo("pg17"))
+    expect start_command("apply shop.json").wait_for_exit(24h) == 0 and Peers.jobs.size == 9
+  })
+}
+
 // Applies these machines to a stack in which a has d1 and b has d2.
 fn rearrange(machines: [Str], exit_code: Int = 0) -> CommandResult {
   Peers.resources = built(two_disks([machine("a", ["d1"]), machine("b", ["d2"])]))
