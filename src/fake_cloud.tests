@@ -35,6 +35,7 @@ pub shared type FakeCloud {
   pub resources: List<Resource> = [],
   pub others: List<Text> = [],       // Resources of other kinds, as JSON. They're listed first.
   pub exclusive: Set<Text> = Set(),  // A disk with one of these names is never to be shared.
+  pub rebuilt: Set<Text> = Set(),    // Only these names may get a twin of a resource that exists.
   pub jobs: Map<Text, Job> = Map(),
   // Operations on these names are rejected, or start and then fail. `rejected` may also have ids.
   pub rejected: Set<Text> = Set(),
@@ -237,11 +238,12 @@ fn FakeCloud.check(self, request: Request) {
   match request {
     :create(create) => {
       @check_targets(create.config)
-      expect not @resources.any(
-        each => each.stack == create.stack
-          and each.name == create.name
-          and each.config == create.config
-      )
+      expect @rebuilt.has(create.name)
+        or not @resources.any(
+          each => each.stack == create.stack
+            and each.name == create.name
+            and each.config == create.config
+        )
     }
     :update(update) => {
       @check_targets(update.config)

@@ -1,9 +1,10 @@
-// applier plan FILE
-// applier apply FILE
+// applier plan FILE [--replace NAME]...
+// applier apply FILE [--replace NAME]...
 //
 // PROVIDER_URL says where the provider is, and PROVIDER_TOKEN is the token for it.
 import cli
 import io
+import json
 import system
 import ./dispatch
 import ./inventory { Inventory, Resource }
@@ -18,19 +19,28 @@ import ./stack { Stack }
 
 // Builds the cloud resources that a file declares, at the provider that PROVIDER_URL and
 // PROVIDER_TOKEN name.
-data Options { command: Command }
+data Options {
+  replace: List<Text>,  // replace this declared resource, even if it fits the file
+  command: Command,
+}
 
 type Command =
   | plan(file: cli.File)   // print what would change
   | apply(file: cli.File)  // print the plan, carry it out and print the addresses
 
-Options is cli.Cli { command as "COMMAND" }
+Options is cli.Cli { replace as "--replace NAME", command as "COMMAND" }
 
 data BadInput { reason: Text }
 
-fn read_stack(file: cli.File) -> Stack {
+fn read_stack(file: cli.File, to_replace: [Text]) -> Stack {
   source = io.read(file.path()) catch e { fail BadInput { reason: "{e}" } }
-  stack.parse(source) catch e { fail BadInput { reason: "invalid stack file: {e.reason}" } }
+  parsed = stack.parse(source) catch e {
+    fail BadInput { reason: "invalid stack file: {e.reason}" }
+  }
+
+  parsed.replacing(to_replace) catch e {
+    fail BadInput { reason: "--replace names {json.quote(e.name)}, which isn't declared" }
+  }
 }
 
 spec fn is_from_file(declared: Stack) -> Bool {
@@ -47,7 +57,7 @@ spec fn is_latest(listed: Inventory) -> Bool {
   last provider.Provider.list returned latest and identical(latest.inventory, listed)
 }
 
-fn run(command: Command) {
+fn run(command: Command, to_replace: [Text]) {
   // Nothing is changed unless there's a plan that wasn't refused, and it has been printed.
   claim before provider.Provider.start(_, _, _, _) {
     plan.make returned _
@@ -89,7 +99,7 @@ fn run(command: Command) {
     :plan(file) | :apply(file) => file
   }
 
-  declared = read_stack(file)
+  declared = read_stack(file, to_replace)
   cloud = provider.from_env() catch e { fail BadInput { reason: "{e}" } }
   folder = journal.folder() catch e { fail BadInput { reason: "{e}" } }
 
@@ -120,7 +130,7 @@ fn stop(exit_code: u8, message: Str) -> u8 {
 
 fn main() -> u8 {
   options = cli.read<Options>("applier") catch e { return cli.report(e) }
-  run(options.command) catch failure {
+  run(options.command, options.replace) catch failure {
     return match failure {
       plan.Refusal(refusal) => stop(refused, "plan refused: {report.of_refusal(refusal)}")
       BadInput(e) => stop(bad_input, e.reason)

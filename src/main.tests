@@ -1370,6 +1370,104 @@ test "a detach waits for a spare copy of its disk's network to be deleted" {
   })
 }
 
+// ## Replacing on request
+
+fn replace_options(asked: [Text]) -> Text { asked.map(name => " --replace {name}").join("") }
+
+fn run_replacing(command: Str, file: Str, asked: [Text]) -> CommandResult {
+  write_file("shop.json", file)
+  Peers.rebuilt = Set.of(asked)
+  run_command("{command} shop.json{replace_options(asked)}")
+}
+
+test "a name to replace has to be declared, which is checked before the settings" {
+  (command, asked, word) = each(
+    ("plan", "wbe1", "wbe1"),
+    ("apply", "web1 cache", "cache"),
+    ("apply", "machine-4", "machine-4"),
+    ("plan", "web1 front web1", "PROVIDER_URL"),
+  )
+  file = stack_file([lan, machine("web1", []), front.replace("web", "web1")])
+  with_cloud(() => {
+    result = run_replacing("PROVIDER_URL= {command}", file, asked.words().map(name => "{name}"))
+    expect result.exit_code == 2 and result.stdout == "" and result.stderr.contains(word)
+  })
+}
+
+test "a machine is replaced on request, however often it's named, and that isn't remembered" {
+  asked = List.filled(each(1, 2), Text("web1"))
+  with_cloud(() => {
+    build_demo()
+    planned = """
+      * replace machine web1
+          asked for  [forces replacement]
+      ~ update load_balancer front (r6)
+          backends: [10.0.0.4, 10.0.0.5] -> [(new web1), 10.0.0.5]
+      - delete machine web1 (r4)
+      Plan: 0 to create, 1 to update, 1 to replace, 0 to delete.
+
+      """
+    expect run_replacing("plan", demo(), asked) == CommandResult { stdout: planned }
+    expect Peers.puts.is_empty()
+
+    result = run_replacing("apply", demo(), asked)
+    expect result.exit_code == 0 and result.stdout.starts_with(planned)
+    expect result.stdout.contains("\n  web1 = 10.0.0.7\n")
+    expect changes_requested() == ["create web1", "update (r6)", "delete (r4)"]
+    expect run_on("plan", demo()) == CommandResult { stdout: "No changes.\n" }
+  })
+}
+
+test "a replacement that's asked for spreads like an upgrade, and hands the disk over" {
+  with_cloud(() => {
+    build_demo()
+    planned = run_replacing("plan", demo(), ["db"]).stdout
+    expect planned
+      == run_on("plan", demo("pg17")).stdout.replace("image: pg16 -> pg17", "asked for")
+    expect planned.ends_with("1 to update, 3 to replace, 0 to delete, 1 to hand over.\n")
+
+    expect run_replacing("apply", demo(), ["db"]).exit_code == 0 and Peers.jobs.size == 9
+    expect machines_named("db") == ["pg16 large [r2]"] and not ids().has("r3")
+  })
+}
+
+test "a request to replace is shown before the resource's differences" {
+  small = web.replace("web", "web1")
+  file = demo().replace(small, small.replace("small", "large"))
+  with_cloud(() => {
+    build_demo()
+    expect run_replacing("plan", file, ["web1", "front"]).stdout == """
+      * replace machine web1
+          asked for  [forces replacement]
+          size: small -> large
+      * replace load_balancer front
+          asked for  [forces replacement]
+          backends: [10.0.0.4, 10.0.0.5] -> [(new web1), 10.0.0.5]
+      - delete load_balancer front (r6)
+      - delete machine web1 (r4)
+      Plan: 0 to create, 0 to update, 2 to replace, 0 to delete.
+
+      """
+  })
+}
+
+test "a resource to replace that doesn't exist yet is simply created" {
+  with_cloud(() => {
+    result = run_replacing("plan", demo(), [each("web1", "data", "lan")])
+    expect result == run_on("plan", demo())
+    expect result.stdout.ends_with("Plan: 6 to create, 0 to update, 0 to replace, 0 to delete.\n")
+  })
+}
+
+test "a resource that's used from outside the stack isn't replaced on request" {
+  Peers.resources = built(database()) + [peer_of_db()]
+  with_cloud(() => {
+    result = run_replacing("apply", database(), ["db"])
+    expect result.exit_code == 1 and result.stderr.contains("refers to it from outside the stack")
+    expect Peers.puts.is_empty()
+  })
+}
+
 // ## Generated stacks
 
 // Each change that a printed plan shows, as in "create web" or "delete (r4)".

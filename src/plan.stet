@@ -29,13 +29,20 @@ pub data Detach { holder: Resource, receiver: Text, disks: List<Text>, remainder
 // addresses, some of which have no name in the file. After that it refers to others by name.
 pub type Remainder = listed(Config) | wanted(Config)
 
+pub type Cause = asked_for | differs(Difference)
+
+pub table Cause.forces_replacement(self) -> Bool {
+  :asked_for           => true
+  :differs(difference) => difference.forces_replacement
+}
+
 pub data Step {
   name: Text,  // That of the resource which it acts on.
   action: Action,
   // The declared disks that a create leaves to a handover.
   awaited: List<Text> = [],
-  // What an update alters, or why the resource that a create replaces doesn't fit.
-  differences: List<Difference> = [],
+  // What an update alters, or why the resource that a create replaces can't stay.
+  causes: List<Cause> = [],
   // The positions of the steps that have to succeed first. They come earlier in the plan, except
   // that a detach may wait for the deletion of a spare copy.
   after: List<Size> = [],
@@ -46,7 +53,7 @@ pub type Plan { pub readonly steps: List<Step>, pub readonly exclusive: Set<Text
 
 pub type Refusal =
   | attached(disk: Resource, machine: Resource, copies: List<Resource>)
-  | protected(disk: Resource, why_replaced: List<Difference>)
+  | protected(disk: Resource, why_replaced: List<Cause>)
   | used_outside(Resource, user: Resource)
   | used_by_other(Resource, user: Other)
   | cycle(List<Resource>)
@@ -285,7 +292,8 @@ fn declared_steps(
     invariant own_names(draft.steps)
       == stack.resources.keys()[..stack.resources.size - _rest.size()]
 
-    draft.add_own(own_step(name, declared, kept, existing, moves), declared)
+    step = own_step(name, declared, stack.asked_for.has(name), kept, existing, moves)
+    draft.add_own(step, declared)
     draft.add_handover(name, declared, edit moves)
   }
 
@@ -295,6 +303,7 @@ fn declared_steps(
 fn own_step(
   name: Str,
   declared: Config,
+  is_asked_for: Bool,
   kept: Map<Text, Resource>,
   existing: Map<Text, List<Resource>>,
   moves: Handovers,
@@ -305,17 +314,22 @@ fn own_step(
 
   wanted = moves.interim(name, declared, kept)
   if kept.get(name) is some(resource) {
-    differences = moves.remainder(resource).differences(resolve(wanted, kept))
-    if differences.is_empty() { return Step { name, action: :keep(resource) } }
-    return Step { name, action: :update(resource, wanted), differences }
+    causes = causes_between(moves.remainder(resource), resolve(wanted, kept))
+    if causes.is_empty() { return Step { name, action: :keep(resource) } }
+    return Step { name, action: :update(resource, wanted), causes }
   }
 
   var step = Step { name, action: :create(wanted), awaited: moves.disks_for(name) }
   if existing.get(name) is some(candidates) and candidates.first() is some(replaced) {
-    step.differences = replaced.config.differences(resolve(declared, kept))
+    if is_asked_for { step.causes.push(:asked_for) }
+    step.causes += causes_between(replaced.config, resolve(declared, kept))
   }
 
   step
+}
+
+fn causes_between(existing: Config, wanted: Config) -> List<Cause> {
+  existing.differences(wanted).map(difference => Cause.differs(difference))
 }
 
 // The steps so far, and the positions of those that later ones wait for.
@@ -543,10 +557,7 @@ fn deletion(
   var after = List<Size>()
   if index.by_name.get(resource.name) is some(replacement) { after.push(replacement) }
   if is_protected(resource, stack) {
-    fail Refusal.protected(
-      resource,
-      after.flat_map(replacement => earlier[replacement].differences),
-    )
+    fail Refusal.protected(resource, after.flat_map(replacement => earlier[replacement].causes))
   }
 
   if inventory.other_users(resource).first() is some(at) {

@@ -1,9 +1,8 @@
 // The text that the user reads.
 import printf
 import system
-import ./config { Difference }
 import ./inventory { Resource }
-import ./plan { Plan, Refusal, Step }
+import ./plan { Cause, Plan, Refusal, Step }
 
 // Progress goes to standard error, which leaves standard output for the plan and the addresses.
 pub fn progress(line: Str) { Log.line("{system.unquoted_line(line)}") }
@@ -13,7 +12,7 @@ pub fn of_plan(plan: Plan) -> Text {
   for step in plan.steps {
     match step.action {
       :keep(_) => continue
-      :create(wanted) if step.differences.is_empty() => {
+      :create(wanted) if step.causes.is_empty() => {
         created += 1
         lines.push("+ {of_step(step)}")
         for setting in wanted.with_disks(step.awaited).settings() { lines.push("    {setting}") }
@@ -37,9 +36,9 @@ pub fn of_plan(plan: Plan) -> Text {
       }
     }
 
-    for difference in step.differences {
-      note = if difference.forces_replacement { "  [forces replacement]" } else { "" }
-      lines.push("    {of_difference(difference)}{note}")
+    for cause in step.causes {
+      note = if cause.forces_replacement() { "  [forces replacement]" } else { "" }
+      lines.push("    {of_cause(cause)}{note}")
     }
   }
 
@@ -65,8 +64,9 @@ pub fn of_step(step: Step) -> Text {
   }
 }
 
-fn of_difference(difference: Difference) -> Text {
-  "{difference.property}: {difference.from} -> {difference.to}"
+table of_cause(cause: Cause) -> Text {
+  :asked_for           => "asked for"
+  :differs(difference) => "{difference.property}: {difference.from} -> {difference.to}"
 }
 
 pub fn of_refusal(refusal: Refusal) -> Text {
@@ -79,8 +79,8 @@ pub fn of_refusal(refusal: Refusal) -> Text {
       "{disk.label()} would be deleted, but it fits the file and {machine.label()} has it attached. "
         + "{cause}, so delete the unwanted copy at the provider"
     }
-    :protected(disk, differences) => {
-      causes = differences.filter(each => each.forces_replacement).map(of_difference)
+    :protected(disk, why_replaced) => {
+      causes = why_replaced.filter(each => each.forces_replacement()).map(of_cause)
       fate = if causes.is_empty() { "deleted" } else { "replaced ({causes.join("; ")})" }
       "{disk.label()} is protected, and would be {fate}"
     }

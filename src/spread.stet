@@ -27,6 +27,7 @@ pub fn survivors(stack: Stack, inventory: Inventory) -> Map<Text, Resource> {
       }
     }
 
+    if stack.asked_for.has(name) { continue }
     candidates = existing.get(name) else continue
     spec earlier = kept
     if best_fit(candidates, declared, kept, ranks) is some(resource) { kept[name] = resource }

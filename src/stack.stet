@@ -16,6 +16,8 @@ pub type Stack {
   pub readonly resources: Map<Text, Config>,
   // The names of the disks that two machines may never have at once.
   pub readonly exclusive: Set<Text>,
+  // The names whose resources this run has been asked to replace, even if they fit the file.
+  pub readonly asked_for: Set<Text> = Set(),
 }
   claim is_in_order(@resources)
 
@@ -95,6 +97,17 @@ pub fn parse(source: [u8]) -> Stack {
       reason: "the references form a cycle: {cycle.join(" -> ")} -> {cycle[0]}",
     }
   }
+}
+
+pub data Undeclared { name: Text }
+
+pub fn Stack.replacing(take self, names: [Text]) -> Stack {
+  for name in names {
+    if not @resources.has(name) { fail Undeclared { name } }
+  }
+
+  @asked_for = Set.of(names)
+  self
 }
 
 fn check_unshared(resources: Map<Name, Config>, exclusive: Set<Text>) {
