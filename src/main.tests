@@ -1468,6 +1468,53 @@ test "a resource that's used from outside the stack isn't replaced on request" {
   })
 }
 
+test "a protected disk isn't replaced on request, and nor is its network" {
+  (name, cause) = each(("data", "asked for"), ("lan", "network: lan-1 -> (new lan)"))
+  file = each(database(), Outset.detached.file)
+  (existing, declared) = each((protect(file), file), (file, protect(file)))
+  Peers.resources = built(existing)
+  with_cloud(() => {
+    expect run_replacing(each("plan", "apply"), declared, [name]) == CommandResult {
+      exit_code: 1,
+      stderr: "applier: plan refused: disk data (data-1) is protected, and would be replaced ({cause})\n",
+    }
+
+    expect Peers.puts.is_empty()
+  })
+}
+
+test "a disk that fits the file is only replaced on request once it has been detached" {
+  name: Text = each("data", "lan")
+  Peers.resources = built(database())
+  with_cloud(() => {
+    file = each(database(), database(200), Outset.detached.file)
+    expect run_replacing(each("plan", "apply"), file, [name]) == CommandResult {
+      exit_code: 1,
+      stderr: "applier: plan refused: --replace {name} would delete disk data (data-1), but it fits "
+        + "the file and machine db (db-1) has it attached. If its data may be lost, first apply a "
+        + "file that gives it to no machine\n",
+    }
+
+    expect Peers.puts.is_empty()
+
+    expect run_on("apply", Outset.detached.file).exit_code == 0
+    expect run_replacing("apply", database(), [name]).exit_code == 0
+    expect names() == ["data", "db", "lan"] and not ids().has("data-1")
+  })
+}
+
+test "an attached disk may be named if the file forces its replacement anyway" {
+  Peers.resources = built(database())
+  with_cloud(() => {
+    result = run_replacing("apply", database(50), ["data"])
+    expect result.exit_code == 0 and result.stdout.starts_with("""
+      * replace disk data
+          asked for  [forces replacement]
+          size_gb: 100 -> 50  [forces replacement]
+      """)
+  })
+}
+
 // ## Generated stacks
 
 // Each change that a printed plan shows, as in "create web" or "delete (r4)".

@@ -53,6 +53,7 @@ pub type Plan { pub readonly steps: List<Step>, pub readonly exclusive: Set<Text
 
 pub type Refusal =
   | attached(disk: Resource, machine: Resource, copies: List<Resource>)
+  | asked_while_attached(disk: Resource, machine: Resource, asked_for: Text)
   | protected(disk: Resource, why_replaced: List<Cause>)
   | used_outside(Resource, user: Resource)
   | used_by_other(Resource, user: Other)
@@ -149,7 +150,7 @@ fn check_outsiders(
 }
 
 // A copy of a disk that's attached and fits the file may be the one with the data, however it
-// ranks.
+// ranks. Asking for its replacement doesn't let it go either.
 fn spare_attached_disks(stack: Stack, inventory: Inventory, kept: Map<Text, Resource>) {
   claim if succeeds {
     every disk in inventory.resources {
@@ -164,11 +165,23 @@ fn spare_attached_disks(stack: Stack, inventory: Inventory, kept: Map<Text, Reso
   holders = disk_holders(inventory.resources)
   for disk in inventory.resources {
     holder = holders.get(disk.id) else continue
-    if is_unwanted(disk, stack, kept) and is_fitting_disk(disk, stack, inventory) {
-      copies = inventory.by_name(stack.name)[disk.name].filter(each => each.config is :disk(_))
-      fail Refusal.attached(disk, inventory.resources[holder], copies)
+    if not (is_unwanted(disk, stack, kept) and is_fitting_disk(disk, stack, inventory)) { continue }
+    machine = inventory.resources[holder]
+    if request_reaching(disk.name, stack) is some(name) {
+      if is_protected(disk, stack) { continue }  // Its deletion is refused for that.
+      fail Refusal.asked_while_attached(disk, machine, name)
     }
+
+    copies = inventory.by_name(stack.name)[disk.name].filter(each => each.config is :disk(_))
+    fail Refusal.attached(disk, machine, copies)
   }
+}
+
+// The name that was asked for, if it's that of this disk or of its network.
+fn request_reaching(disk: Str, stack: Stack) -> Text? {
+  some(:disk(declared)) = stack.resources.get(disk) else return none
+  if stack.asked_for.has(disk) { return disk }
+  if stack.asked_for.has(declared.network) { declared.network } else { none }
 }
 
 // For each attached disk's id, the position of a machine that has it.
@@ -550,7 +563,8 @@ fn deletion(
         and user.uses(used)
       :used_by_other(used, user) =>
         identical(used, resource) and is_other_user(user, used, inventory)
-      :attached(_, _, _) | :cycle(_) | :held_outside(_, _) | :spare_in_the_way(_, _) => false
+      :attached(_, _, _) | :asked_while_attached(_, _, _) => false
+      :cycle(_) | :held_outside(_, _) | :spare_in_the_way(_, _) => false
     }
   }
 

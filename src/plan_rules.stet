@@ -261,7 +261,7 @@ spec fn is_justified(
   kept: Map<Text, Resource>,
 ) -> Bool {
   match refusal {
-    :attached(disk, _, _) => inventory.lists(disk)
+    :attached(disk, _, _) | :asked_while_attached(disk, _, _) => inventory.lists(disk)
       and is_left_over(disk, stack, kept)
       and is_attached(disk, inventory)
       and fits_file(disk, stack, inventory)

@@ -79,6 +79,9 @@ pub fn of_refusal(refusal: Refusal) -> Text {
       "{disk.label()} would be deleted, but it fits the file and {machine.label()} has it attached. "
         + "{cause}, so delete the unwanted copy at the provider"
     }
+    :asked_while_attached(disk, machine, name) =>
+      "--replace {name} would delete {disk.label()}, but it fits the file and {machine.label()} "
+        + "has it attached. If its data may be lost, first apply a file that gives it to no machine"
     :protected(disk, why_replaced) => {
       causes = why_replaced.filter(each => each.forces_replacement()).map(of_cause)
       fate = if causes.is_empty() { "deleted" } else { "replaced ({causes.join("; ")})" }
