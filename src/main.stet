@@ -83,7 +83,7 @@ fn run(command: Command, to_replace: [Text]) {
   }
 
   // The outcome is judged on a list that was read after the whole plan had been carried out.
-  claim before read_outcome(_, judged) { is_from_file(judged) and runner.carry_out returned _ }
+  claim before read_outcome(_, judged, _) { is_from_file(judged) and runner.carry_out returned _ }
   claim never uses outcome.confirm except [read_outcome]
 
   // Every request passes through these three, whose own claims say when it may be sent.
@@ -106,18 +106,28 @@ fn run(command: Command, to_replace: [Text]) {
   requests = journal.open(folder, declared.name)
   recovery.settle(cloud, declared.name, requests)
 
-  changes = plan.make(declared, cloud.list(declared.name).inventory)
+  (changes, outgoing) = {
+    existing = cloud.list(declared.name).inventory
+    (plan.make(declared, existing), outcome.outgoing(declared, existing))
+  }
+
   io.write_stdout(report.of_plan(changes))
   if command is :plan(_) { return }
 
   runner.carry_out(cloud, requests, declared.name, changes)
-  io.write_stdout(report.of_addresses(read_outcome(cloud, declared)))
+  io.write_stdout(report.of_addresses(read_outcome(cloud, declared, outgoing)))
 }
 
-fn read_outcome(cloud: provider.Provider, declared: Stack) -> Map<Text, Resource> {
-  claim before outcome.confirm(judged, listed) { identical(judged, declared) and is_latest(listed) }
+fn read_outcome(
+  cloud: provider.Provider,
+  declared: Stack,
+  outgoing: Set<Text>,
+) -> Map<Text, Resource> {
+  claim before outcome.confirm(judged, _, listed) {
+    identical(judged, declared) and is_latest(listed)
+  }
 
-  outcome.confirm(declared, cloud.list(declared.name).inventory)
+  outcome.confirm(declared, outgoing, cloud.list(declared.name).inventory)
 }
 
 const refused: u8 = 1
@@ -144,6 +154,7 @@ fn main() -> u8 {
         unfinished,
         "{e.name} isn't as declared, so something else may have changed it meanwhile",
       )
+      outcome.NotReplaced(e) => stop(unfinished, "the provider still lists the old {e.name}")
       io.Error(e) => stop(unfinished, "{e}")
     }
   }

@@ -1515,6 +1515,20 @@ test "an attached disk may be named if the file forces its replacement anyway" {
   })
 }
 
+test "a run doesn't succeed if the provider ends up listing the old resource in place of the new" {
+  Peers.resources = built(shop())
+  Peers.rebuilt.add("front")
+  with_cloud(() => {
+    write_file("shop.json", shop())
+    process = start_command("apply shop.json --replace front")
+    wait_for(1m, () => Peers.jobs.size == 2)
+    stale = `{"resources":` + json.encode(built(shop())) + "}"
+    set_peer_behavior("cloud", Behavior { path: "/resources", body: stale })
+    expect process.wait_for_exit(1m) == 3 and not process.stdout().contains("Addresses")
+    expect process.stderr().ends_with("applier: the provider still lists the old front\n")
+  })
+}
+
 // ## Generated stacks
 
 // Each change that a printed plan shows, as in "create web" or "delete (r4)".

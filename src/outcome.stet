@@ -4,10 +4,22 @@ import ./inventory { Inventory, Resource, resolve }
 import ./stack { Stack }
 
 pub data Mismatch { name: Text }
+pub data NotReplaced { name: Text }
+
+// The ids of the resources that a run has been asked to replace. They may be just as declared, so
+// nothing else tells them from their replacements.
+pub fn outgoing(stack: Stack, inventory: Inventory) -> Set<Text> {
+  var ids = Set<Text>()
+  for resource in inventory.resources {
+    if resource.is_in(stack.name) and stack.asked_for.has(resource.name) { ids.add(resource.id) }
+  }
+
+  ids
+}
 
 // Returns the resource for each declared name. Fails unless each exists exactly once, as it's
-// declared, and the stack has nothing else.
-pub fn confirm(stack: Stack, inventory: Inventory) -> Map<Text, Resource> {
+// declared, none is outgoing, and the stack has nothing else.
+pub fn confirm(stack: Stack, outgoing_ids: Set<Text>, inventory: Inventory) -> Map<Text, Resource> {
   claim if succeeds {
     every name, _ in stack.resources {
       inventory.resources.count(each => each.stack == stack.name and each.name == name) == 1
@@ -22,6 +34,7 @@ pub fn confirm(stack: Stack, inventory: Inventory) -> Map<Text, Resource> {
     }
 
     if not resource.is_in(stack.name) { continue }
+    if outgoing_ids.has(resource.id) { fail NotReplaced { name: resource.name } }
     if found.has(resource.name) or not stack.resources.has(resource.name) {
       fail Mismatch { name: resource.name }
     }
