@@ -342,7 +342,11 @@ test "neither of two attached copies that a race left is deleted while their dis
 // Starts an apply, and kills it as soon as `has_come` is true.
 fn kill_apply(file: Str, has_come: fn() -> Bool) {
   write_file("shop.json", file)
-  process = start_command("apply shop.json")
+  kill_command("apply shop.json", has_come)
+}
+
+fn kill_command(command: Str, has_come: fn() -> Bool) {
+  process = start_command(command)
   wait_for(1m, has_come)
   process.signal(:kill)
   expect process.wait_for_exit(1s) == 137
@@ -1529,6 +1533,59 @@ test "a run doesn't succeed if the provider ends up listing the old resource in 
   })
 }
 
+// Applies the demo's file after a `--replace db` was cut short, with the option or without it.
+fn expect_rebuild_to_settle(is_asked_again: Bool) {
+  wait(2m)
+  expect run_on("plan", demo()).exit_code == 0  // The fake only ends operations when it's called.
+  before = ids()
+  expect run_replacing("apply", demo(), if is_asked_again { ["db"] } else { [] }).exit_code == 0
+  expect names() == ["data", "db", "front", "lan", "web1", "web2"]
+  expect machines_named("db") == ["pg16 large [r2]"]
+  expect Peers.resources.filter(each => not before.has(each.id)).map(each => each.name).sorted()
+    == if is_asked_again { ["db", "web1", "web2"] } else { [] }
+}
+
+test "after a kill, asking again replaces every copy, and not asking keeps one of each" {
+  (requests, is_asked_again) = (each(1..10), each(false, true))
+  with_cloud(() => {
+    build_demo()
+    Peers.rebuilt.add("db")
+    kill_command("apply shop.json --replace db", () => Peers.jobs.size >= requests)
+    expect_rebuild_to_settle(is_asked_again)
+  })
+}
+
+test "whatever fails during a replacement on request, the next run leaves one of each" {
+  set_time_limit(120s)
+  with_cloud(() => {
+    build_demo()
+    Peers.rebuilt.add("db")
+    _ = simulate(() => run_command("apply shop.json --replace db"))
+    expect_rebuild_to_settle(is_asked_again: each(false, true))
+  })
+}
+
+// The new disk may have data by then.
+test "a network's replacement that stops after its new disk is attached doesn't lose that disk" {
+  Peers.resources = built(shop().replace(`["data"]`, "[]"))
+  Peers.failing.add("web")
+  is_old_disk_left = each(false, true)
+  if is_old_disk_left { Peers.rejected.add("data-1") }
+  with_cloud(() => {
+    expect run_replacing("apply", shop(), ["lan"]).exit_code == 3
+    Peers.failing.clear()
+    Peers.rejected.clear()
+    Peers.jobs.clear()
+    expect run_replacing("apply", shop(), ["lan"]).exit_code == 1
+    if is_old_disk_left {
+      expect_refusal(shop(), 1, ["(r2)", "(r3) has it attached", "delete the unwanted copy"])
+      Peers.resources.retain(each => each.id != "data-1")
+    }
+
+    expect run_on("apply", shop()).exit_code == 0 and names() == shop_names and ids().has("r2")
+  })
+}
+
 // ## Generated stacks
 
 // Each change that a printed plan shows, as in "create web" or "delete (r4)".
@@ -1572,6 +1629,33 @@ test "a change replaces just what the model says, and does just what it prints" 
         expect exit_code == 1 and Peers.jobs.size == operations
       }
     }
+  })
+}
+
+test "a request replaces just what the model says, and only what it names is shown as asked for" (
+  design: Design,
+  change: Edit?,
+  picks: [u8?; 3],
+) {
+  var next = design
+  if change is some(made) { next.change(made) }
+  declared = next.names()
+  asked = picks.filter_map(pick => declared[Int(try pick) % declared.size])
+  Peers.resources = built(design.file())
+  with_cloud(() => {
+    result = run_replacing("apply", next.file(), asked)
+    expect changes_shown(result.stdout).sorted() == changes_requested().sorted()
+    expected = model.survivors(design, next, asked) else {
+      expect result.exit_code == 1 and Peers.puts.is_empty()
+      return
+    }
+
+    expect result.exit_code == 0 and names() == declared
+    expect ids().filter_map(id => id.strip_suffix("-1").map(name => "{name}")) == expected
+
+    shown = declared.filter(name => result.stdout.contains(" {name}\n    asked for  [forces"))
+    expect shown == declared.filter(name => asked.has(name) and design.names().has(name))
+    expect result.stdout.count("asked for") == shown.size
   })
 }
 
@@ -1704,6 +1788,27 @@ test "any rearrangement hands over just what the model says, in order, and does 
 
 type Cut = failure(Seat) | rejection(Seat) | kill(Seconds)
 
+// Returns the command's standard error, or none if it was killed.
+fn run_until_cut(command: Str, cut: Cut) -> Text? {
+  match cut {
+    :failure(seat) => Peers.failing.add("m{seat}")
+    :rejection(seat) => Peers.rejected.add("m{seat}-1")
+    :kill(_) => {}
+  }
+
+  process = start_command(command)
+  has_ended =
+    process.wait_for_exit(if cut is :kill(seconds) { 1s * seconds } else { 5m }) is not none
+  if not has_ended {
+    process.signal(:kill)
+    expect cut is :kill(_) and process.wait_for_exit(1s) == 137
+  }
+
+  Peers.failing.clear()
+  Peers.rejected.clear()
+  if has_ended { process.stderr() } else { none }
+}
+
 fn unheld_disks() -> List<Str> {
   ["d0", "d1", "d2"].filter(
     disk => not Peers.resources.any(each => disks_of(each.config).has("{disk}-1"))
@@ -1718,33 +1823,44 @@ test "however a rearrangement is cut short, the same file finishes it with the s
   with_cloud(() => {
     for cut in cuts {
       plan = run_on("plan", move.new_file()).stdout
-      match cut {
-        :failure(seat) => Peers.failing.add("m{seat}")
-        :rejection(seat) => Peers.rejected.add("m{seat}-1")
-        :kill(_) => {}
-      }
-
-      process = start_command("apply shop.json")
-      if process.wait_for_exit(if cut is :kill(seconds) { 1s * seconds } else { 5m }) is none {
-        process.signal(:kill)
-        expect cut is :kill(_) and process.wait_for_exit(1s) == 137
-      } else {
-        attaches = plan.lines().filter(line => line.starts_with("> "))
-        lost = unheld_disks().filter(disk => attaches.any(line => line.contains(disk)))
-        expect process.stderr()
-            .lines()
-            .filter_map(line => line.strip_prefix("left detached: "))
-            .join("")
-          == lost.join(", ")
-      }
-
-      Peers.failing.clear()
-      Peers.rejected.clear()
+      log = run_until_cut("apply shop.json", cut) else continue
+      attaches = plan.lines().filter(line => line.starts_with("> "))
+      lost = unheld_disks().filter(disk => attaches.any(line => line.contains(disk)))
+      expect log.lines().filter_map(line => line.strip_prefix("left detached: ")).join("")
+        == lost.join(", ")
     }
 
     expect run_command("apply shop.json").exit_code == 0
     expect names() == built(move.new_file()).map(each => each.name).sorted()
     expect ids().filter(id => id.starts_with("d")) == ["d0-1", "d1-1", "d2-1", "data-1"]
+  })
+}
+
+test "however a rearrangement with --replace is cut short, the next run has the same disks" (
+  move: Move,
+  seats: [Seat; 2],
+  cut: Cut,
+  is_asked_again: Bool,
+) {
+  start_from(move)
+  declared = built(move.new_file()).map(each => each.name).sorted()
+  asked = seats.map(seat => "m{seat}").filter(name => declared.has(name))
+  Peers.rebuilt = Set.of(asked)
+  with_cloud(() => {
+    write_file("shop.json", move.new_file())
+    _ = run_until_cut("apply shop.json{replace_options(asked)}", cut)
+    before = ids()
+
+    expect run_replacing(
+      "apply",
+      move.new_file(),
+      if is_asked_again { asked } else { [] },
+    ).exit_code == 0
+    expect names() == declared
+    expect ids().filter(id => id.starts_with("d")) == ["d0-1", "d1-1", "d2-1", "data-1"]
+    if is_asked_again {
+      expect not Peers.resources.any(each => asked.has(each.name) and before.has(each.id))
+    }
   })
 }
 

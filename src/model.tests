@@ -81,29 +81,38 @@ pub fn Design.file(self) -> Text {
   json.object().put("stack", "shop").raw("resources", resources.finish()).finish()
 }
 
-fn survives(slot: Int, before: Design, after: Design) -> Bool {
+fn survives(slot: Int, before: Design, after: Design, asked: [Text]) -> Bool {
   (was, now) = (before.drafts[slot], after.drafts[slot])
   network = bit(now.is_on_second_network)
   if was.sort != now.sort or was.is_on_second_network != now.is_on_second_network { return false }
   if before.ranges[network] != after.ranges[network] { return false }
+  if asked.has("s{slot}") or asked.has("n{network}") { return false }
   match now.sort {
     :absent => false
     :disk => now.fixed or not was.fixed
     :load_balancer => was.fixed == now.fixed
     :machine => was.fixed == now.fixed
       and before.peers(slot) == after.peers(slot)
-      and after.peers(slot).all(peer => survives(peer, before, after))
+      and after.peers(slot).all(peer => survives(peer, before, after, asked))
   }
 }
 
-// The names that keep their resource, or none if the change has to be refused.
-pub fn survivors(before: Design, after: Design) -> List<Text>? {
+fn Design.is_attached(self, slot: Int) -> Bool {
+  [0, 1, 2, 3, 4].any(user => @drafts[user].sort is :machine and @linked(user, [:disk]).has(slot))
+}
+
+// The names that keep their resource, or none if the change has to be refused. `asked` has the
+// names that are given to --replace.
+pub fn survivors(before: Design, after: Design, asked: [Text] = []) -> List<Text>? {
   var names = [0, 1].filter(at => before.ranges[at] == after.ranges[at]).map(at => "n{at}")
+  names.retain(name => not asked.has(name))
   for slot, was in before.drafts {
     now = after.drafts[slot]
-    if survives(slot, before, after) {
+    if survives(slot, before, after, asked) {
       names.push("s{slot}")
     } else if was.sort is :disk and (was.free or (now.sort is :disk and now.free)) {
+      return none
+    } else if before.is_attached(slot) and survives(slot, before, after, []) {
       return none
     }
   }
