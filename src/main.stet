@@ -33,6 +33,10 @@ Options is cli.Cli { replace as "--replace NAME", command as "COMMAND" }
 data BadInput { reason: Text }
 
 fn read_stack(file: cli.File, to_replace: [Text]) -> Stack {
+  claim if succeeds {
+    every name: Text { result.asked_for.has(name) == to_replace.has(name) }
+  }
+
   source = io.read(file.path()) catch e { fail BadInput { reason: "{e}" } }
   parsed = stack.parse(source) catch e {
     fail BadInput { reason: "invalid stack file: {e.reason}" }
@@ -84,6 +88,10 @@ fn run(command: Command, to_replace: [Text]) {
 
   // The outcome is judged on a list that was read after the whole plan had been carried out.
   claim before read_outcome(_, judged, _) { is_from_file(judged) and runner.carry_out returned _ }
+  claim before read_outcome(_, _, ids) {
+    last plan.make(planned, listed) returned _ and outcome.has_all_asked_for(ids, planned, listed)
+  }
+
   claim never uses outcome.confirm except [read_outcome]
 
   // Every request passes through these three, whose own claims say when it may be sent.
@@ -123,8 +131,8 @@ fn read_outcome(
   declared: Stack,
   outgoing: Set<Text>,
 ) -> Map<Text, Resource> {
-  claim before outcome.confirm(judged, _, listed) {
-    identical(judged, declared) and is_latest(listed)
+  claim before outcome.confirm(judged, ids, listed) {
+    identical(judged, declared) and identical(ids, outgoing) and is_latest(listed)
   }
 
   outcome.confirm(declared, outgoing, cloud.list(declared.name).inventory)

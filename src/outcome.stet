@@ -9,12 +9,20 @@ pub data NotReplaced { name: Text }
 // The ids of the resources that a run has been asked to replace. They may be just as declared, so
 // nothing else tells them from their replacements.
 pub fn outgoing(stack: Stack, inventory: Inventory) -> Set<Text> {
+  claim has_all_asked_for(result, stack, inventory)
+
   var ids = Set<Text>()
   for resource in inventory.resources {
     if resource.is_in(stack.name) and stack.asked_for.has(resource.name) { ids.add(resource.id) }
   }
 
   ids
+}
+
+pub spec fn has_all_asked_for(ids: Set<Text>, stack: Stack, inventory: Inventory) -> Bool {
+  every resource in inventory.resources {
+    if resource.stack == stack.name and stack.asked_for.has(resource.name) { ids.has(resource.id) }
+  }
 }
 
 // Returns the resource for each declared name. Fails unless each exists exactly once, as it's
@@ -24,6 +32,10 @@ pub fn confirm(stack: Stack, outgoing_ids: Set<Text>, inventory: Inventory) -> M
     every name, _ in stack.resources {
       inventory.resources.count(each => each.stack == stack.name and each.name == name) == 1
     }
+  }
+
+  claim if succeeds {
+    every each in inventory.resources { each.stack != stack.name or not outgoing_ids.has(each.id) }
   }
 
   var found = Map<Text, Resource>()

@@ -79,6 +79,21 @@ pub fn make(stack: Stack, inventory: Inventory) -> Plan {
     deletes_the_rest(result.steps, stack, inventory, spread.survivors(stack, inventory))
   }
 
+  // Each name that was asked for gets a new resource, and every one that it had is deleted.
+  claim if succeeds {
+    every step in result.steps {
+      if stack.asked_for.has(step.name) { step.action is not :keep(_) | :update(_, _) }
+    }
+  }
+
+  claim if succeeds {
+    every resource in inventory.resources {
+      if resource.stack == stack.name and stack.asked_for.has(resource.name) {
+        any step in result.steps { deletes(step, resource.id) }
+      }
+    }
+  }
+
   // It's only refused for one of these reasons.
   claim if fails refusal {
     is_justified(refusal, stack, inventory, spread.survivors(stack, inventory))
@@ -155,7 +170,7 @@ fn spare_attached_disks(stack: Stack, inventory: Inventory, kept: Map<Text, Reso
   claim if succeeds {
     every disk in inventory.resources {
       if is_attached(disk, inventory) and fits_file(disk, stack, inventory) {
-        not is_left_over(disk, stack, kept)
+        not is_left_over(disk, stack, kept) or has_protection(disk, stack)
       }
     }
   }

@@ -9,6 +9,8 @@ import ./stack { Stack }
 pub fn survivors(stack: Stack, inventory: Inventory) -> Map<Text, Resource> {
   claim are_from(result, stack, inventory)
 
+  claim every name in stack.asked_for { not result.has(name) }
+
   // A replacement spreads as far as it has to, and no further.
   claim all_fit(result, stack)
   claim every resource in inventory.resources {
@@ -98,6 +100,7 @@ spec fn all_fit(kept: Map<Text, Resource>, stack: Stack) -> Bool {
 
 spec fn could_stay(resource: Resource, stack: Stack, kept: Map<Text, Resource>) -> Bool {
   resource.stack == stack.name
+    and not stack.asked_for.has(resource.name)
     and stack.resources.get(resource.name) is some(declared)
     and fits(resource.config, declared, kept)
 }

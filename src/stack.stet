@@ -102,6 +102,15 @@ pub fn parse(source: [u8]) -> Stack {
 pub data Undeclared { name: Text }
 
 pub fn Stack.replacing(take self, names: [Text]) -> Stack {
+  claim succeeds == every name in names { (old @resources).has(name) }
+  claim if succeeds {
+    every name: Text { result.asked_for.has(name) == names.has(name) }
+  }
+
+  claim if succeeds {
+    identical(result, Stack { ..old self, asked_for: result.asked_for })
+  }
+
   for name in names {
     if not @resources.has(name) { fail Undeclared { name } }
   }
