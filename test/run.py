@@ -22,14 +22,14 @@ os.environ.update(
 )
 
 
-def arguments(command, text):
+def arguments(command, text, replace=()):
     pathlib.Path("stack.json").write_text(text)
-    return [os.environ["PROGRAM"], command, "stack.json"]
+    return [os.environ["PROGRAM"], command, "stack.json"] + [f"--replace={name}" for name in replace]
 
 
-def run(command, text, exit_code=0):
+def run(command, text, exit_code=0, replace=()):
     started = time.monotonic()
-    result = subprocess.run(arguments(command, text), capture_output=True, text=True, timeout=300)
+    result = subprocess.run(arguments(command, text, replace), capture_output=True, text=True, timeout=300)
     assert result.returncode == exit_code, (result.returncode, result.stderr[-2000:])
     print(f"{command}: {len(text)} bytes, {time.monotonic() - started:.1f} s")
     return result.stdout
@@ -66,7 +66,7 @@ assert len(cloud.states) == operations + 9
 shop = shop.replace("pg16", "pg17")
 
 # A wide stack is built and replaced whole. Its disks are handed over to new machines, then round a
-# ring, and then to one machine, and it's deleted.
+# ring, and then to one machine. Every machine is replaced on request, and it's deleted.
 count = int(os.environ.get("MACHINES", 1000))
 machine = {"kind": "machine", "network": "lan", "image": "v1", "size": "small"}
 resources = {"lan": {"kind": "network", "cidr": "10.0.0.0/8"}}
@@ -88,6 +88,11 @@ for move in ("upgrade", "ring", "gather"):
         resources[f"m{i}"].update(image="v2", disks=[f"d{disk}" for disk in disks])
     moved = count - 1 if move == "gather" else count
     assert f" {moved} to hand over." in run("apply", json.dumps({"stack": "wide", "resources": resources}))
+assert names("wide") == sorted(resources)
+before = set(cloud.resources)
+output = run("apply", json.dumps({"stack": "wide", "resources": resources}), replace=backends)
+assert output.count("asked for") == count and f" {count} to hand over." in output
+assert sorted(cloud.resources[key]["name"] for key in cloud.resources.keys() - before) == sorted(backends)
 assert names("wide") == sorted(resources)
 run("apply", json.dumps({"stack": "wide", "resources": {}}))
 assert names("wide") == [] and len(names("shop")) == 6
