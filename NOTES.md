@@ -32,6 +32,7 @@
 - If a name has several resources that fit, one is kept and the rest are deleted. A protected disk comes first, and then a larger one. Other copies are judged along with what's tied to them, and the first of these decides: something there is protected or used from outside the stack, it has more disks, more resources, more that refer to it, or it's older.
 - The refusal for an attached copy of a disk, which README.md describes, comes before any other, and names one disk at a time. The machine and the network may be outside the stack. It applies to a disk's only copy too, if that's on a copy of its network that isn't kept.
 - `--replace` keeps none of a name's copies. The plan shows the differences from the oldest, and counts the others as deletions.
+- If a run with `--replace` is cut short after it has attached a new disk, rule 7 covers that disk too. So naming it or its network again is refused. Without the option the run finishes, unless an old copy of the disk is left and preferred, which is the refusal for an attached copy.
 - If `--replace` reaches a disk that's both protected and attached, the refusal is the one for a protected disk.
 - If a copy that isn't kept is protected, the plan is refused until someone removes that copy, or its protection both at the provider and in the file.
 - If a deletion, or a request with an exclusive disk, may not be tried again, but an earlier try may have started it, the provider is asked. One that has started is seen through. Otherwise the step fails, and the request stays unaccounted for.

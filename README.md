@@ -54,19 +54,31 @@ Nothing is rolled back. If a step fails in between, standard error has a line su
 
 A plan is refused if it would give an exclusive disk to a machine while one outside the stack has it. If another machine takes it during the run, the step that would attach it fails. If a race has left a spare copy of an unprotected disk or of its network, that's deleted before the detach, and the plan is refused if it can't be.
 
+## Replacing on request
+To get a fresh resource although the file hasn't changed, name it to `plan` or `apply`:
+
+    out/applier apply demo/shop.json --replace web1
+
+For this run it counts as one that can't be altered in place, so its replacement spreads and is carried out like any other. The plan shows `asked for  [forces replacement]` before its differences. Give the option once for each name. A name that the file doesn't declare exits with 2, and a resource that doesn't exist yet is simply created.
+
+**The option isn't remembered.** After a run that was cut short, giving it again replaces whatever then has that name, even the new copy. Leaving it out may keep either copy, so give it again if the old one has to go.
+
+It doesn't override a refusal. Nor does it delete an attached disk that fits the file, so naming such a disk or its network is refused. If you do want that disk empty, apply a file in which no machine lists it, run `--replace` with that file, and then list the disk again.
+
 ## What's proved
 The proofs are about what the command does with the provider's answers. That the provider keeps to PROVIDER.md is assumed.
 
 **The plan**
 - A resource counts as alterable in place exactly when the table above says so.
-- A replacement spreads as far as it has to, and no further. A declared name keeps an existing resource exactly when one fits that table, with its `network` and `peers` kept too. This relies on PROVIDER.md's word that no id or address begins with `(new `. If a name has several that fit, which one is kept is only tested. It replaces nothing after two runs have raced and one has finished, but in other mixtures another choice might have spread less, or avoided a refusal.
+- A replacement spreads as far as it has to, and no further. A declared name keeps an existing resource exactly when it isn't given to `--replace`, and one fits that table, with its `network` and `peers` kept too. This relies on PROVIDER.md's word that no id or address begins with `(new `. If a name has several that fit, which one is kept is only tested. It replaces nothing after two runs have raced and one has finished, but in other mixtures another choice might have spread less, or avoided a refusal.
 - Each declared name has one step of its own, which keeps or updates that resource, or else creates one. What it asks for is as declared, apart from exclusive disks. The rest of the stack is deleted, and nothing outside it is updated, deleted or has a disk detached. Whether a resource that stays needs an update is only tested.
 - Such a step waits for the steps of what it refers to. A deletion waits for its replacement, and for the step of each resource that refers to it. Neither waits for anything else, except for steps of a handover.
+- A name that's given to `--replace` gets a new resource, and every one that it had is deleted. Reading the option is only tested.
 - A detach waits for the step that keeps, updates or creates its receiver, and a holder's deletion waits for the attach. The rest of a handover is only tested: that it's planned when it's needed, which disks each request leaves a machine with, and the other waits.
 - A plan that isn't refused neither deletes a protected disk nor creates anything under its name.
-- Nor does it delete an attached disk that fits the file, or anything that's referred to from outside the stack. Finding the strings in another kind's `config` is only tested.
+- Nor does it delete an attached disk that fits the file, even on request, or anything that's referred to from outside the stack. Finding the strings in another kind's `config` is only tested.
 - Nor does it give a kept exclusive disk to a machine that hasn't got it, while a machine outside the stack has it.
-- A plan is refused only for that, or if it would have to delete a protected disk, an attached copy that fits the file, something that's used from outside the stack, resources that refer to each other, or another copy of an unprotected exclusive disk or of its network. That this last happens only if the copy can't be deleted before a detach is only tested.
+- A plan is refused only for that, or if it would have to delete a protected disk, an attached disk that fits the file, something that's used from outside the stack, resources that refer to each other, or another copy of an unprotected exclusive disk or of its network. That this last happens only if the copy can't be deleted before a detach is only tested.
 
 **Carrying it out**
 - No change is requested until a plan has been made without refusal and printed, and never by `plan`. That same plan is carried out, once. That the printed text describes it is only tested.
@@ -84,8 +96,8 @@ The proofs are about what the command does with the provider's answers. That the
 It's proved that the first three checks are always made. That a run passes them is only tested.
 - Each try of a deletion begins only if the latest list from the provider is at most 2 seconds old, and shows the resource unprotected, with nothing referring to it. That the age is counted from the list's arrival is only tested. The list can't show what someone does after that, as while a try is connecting or on its way, or what another stack's running operations are about to do.
 - Each try of a request with an exclusive disk needs such a list too. It has to show that the machine has the disk already, or that none has. Finding a request's exclusive disks is only tested.
-- `apply` succeeds only if the provider lists each declared name exactly once, in a list that was read after every operation that the run started had been seen to end. That the same check compares each resource with the file is only tested.
+- `apply` succeeds only if the provider lists each declared name exactly once, in a list that was read after every operation that the run started had been seen to end. For a name that's given to `--replace`, it mustn't be a resource that had that name when the plan was made. That the same check compares each resource with the file is only tested.
 - The order of a file's resources, the order of deletions, and a cycle that a plan is refused for come from a library, and are checked on every call. A wrong one would stop the command with a panic, before any change. Nothing proves that planning never panics.
 
 ## What's only tested
-The real `main` runs against a fake provider that fails the test at any harmful call, with kills, power cuts, disk faults, and lost or late requests. That covers each resource being created once however a run was cut short, two runs at once, and the jobs named above. On generated stacks, what survives is compared with a plain model, and the printed lines with the requests. Generated races check which copies are kept. Drawn delays, rate limits and configs of other kinds check each try of a deletion or of a request that gives an exclusive disk, and that a run gets through. Generated handovers are compared with a model, and cut short by failures and kills, to check that the same file finishes them with the same disks. Reading the file and the provider's answers has plain tests. test/run.py runs the built program over a real socket on 2,000 resources, with 1,000 disks handed over, and beside 100,000 buckets. Nothing has been tried against a real cloud.
+The real `main` runs against a fake provider that fails the test at any harmful call, with kills, power cuts, disk faults, and lost or late requests. That covers each resource being created once however a run was cut short, two runs at once, and the jobs named above. On generated stacks, what survives is compared with a plain model, and the printed lines with the requests. Generated races check which copies are kept. Drawn delays, rate limits and configs of other kinds check each try of a deletion or of a request that gives an exclusive disk, and that a run gets through. Generated handovers are compared with a model, and cut short by failures and kills, to check that the same file finishes them with the same disks. Generated uses of `--replace` are compared with the model too, and cut short, and then run again with the option and without it. Reading the file and the provider's answers has plain tests. test/run.py runs the built program over a real socket on 2,000 resources, with 1,000 disks handed over and 1,000 machines replaced on request, and beside 100,000 buckets. Nothing has been tried against a real cloud.
