@@ -10,6 +10,7 @@ pub data Job {
   request: Request,
   name: Text,
   started: Moment,
+  may_be_twin: Bool,  // Its name was in `rebuilt` as it started.
   state: Operation = :running,
   met: List<Resource> = [],  // What existed as it started, if any disk is exclusive.
 }
@@ -186,9 +187,10 @@ fn FakeCloud.start(edit self, id: Str, call: PeerRequest) -> FakeResponse {
       expect not @running().any((_, job) => subject(job.request) == resource)
     }
 
-    @check(request)
+    may_be_twin = @rebuilt.has(name)
+    @check(request, may_be_twin)
     met = if @exclusive.is_empty() { [] } else { @resources }
-    @jobs[id] = Job { request, name, started: call.at, met }
+    @jobs[id] = Job { request, name, started: call.at, may_be_twin, met }
   }
 
   FakeResponse { status: 202 }
@@ -201,7 +203,7 @@ fn FakeCloud.finish_jobs(edit self, now: Moment) {
     state: Operation = if @failing.has(job.name) {
       :failed(Reason { error: "out of capacity" })
     } else {
-      @check(job.request)
+      @check(job.request, job.may_be_twin)
       :succeeded(Success { resource: @perform(job.request) })
     }
 
@@ -233,12 +235,12 @@ fn FakeCloud.perform(edit self, request: Request) -> Resource? {
 }
 
 // This is called when an operation starts, and again when it takes effect.
-fn FakeCloud.check(self, request: Request) {
+fn FakeCloud.check(self, request: Request, may_be_twin: Bool) {
   check_unused(@gifts(request, @resources), @resources)
   match request {
     :create(create) => {
       @check_targets(create.config)
-      expect @rebuilt.has(create.name)
+      expect may_be_twin
         or not @resources.any(
           each => each.stack == create.stack
             and each.name == create.name

@@ -1555,6 +1555,20 @@ test "after a kill, asking again replaces every copy, and not asking keeps one o
   })
 }
 
+test "a copy that's still being created is waited for, and replaced too if it's asked for again" {
+  Peers.resources = built(shop())
+  Peers.rebuilt.add("web")
+  is_asked_again = each(false, true)
+  with_cloud(() => {
+    write_file("shop.json", shop())
+    kill_command("apply shop.json --replace web", () => Peers.jobs.size == 1)
+    result = run_replacing("apply", shop(), if is_asked_again { ["web"] } else { [] })
+    expect result.exit_code == 0 and result.stderr.starts_with("picking up the operation on web\n")
+    expect Peers.resources.filter(each => each.name == "web").map(each => each.id)
+      == if is_asked_again { ["r2"] } else { ["web-1"] }
+  })
+}
+
 test "whatever fails during a replacement on request, the next run leaves one of each" {
   set_time_limit(120s)
   with_cloud(() => {
