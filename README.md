@@ -66,30 +66,35 @@ For this run it counts as one that can't be altered in place, so its replacement
 It doesn't override a refusal. Nor does it delete an attached disk that fits the file, so naming such a disk or its network is refused. If you do want that disk empty, apply a file in which no machine lists it, run `--replace` with that file, and then list the disk again.
 
 ## What's proved
-The proofs are about what the command does with the provider's answers. That the provider keeps to PROVIDER.md is assumed.
+The proofs are about what the command does with the file, the options and the provider's answers once it has read them. Reading them is only tested, including finding the references in another kind's `config`. That the provider keeps to PROVIDER.md is assumed.
 
 **The plan**
 - A resource counts as alterable in place exactly when the table above says so.
-- A replacement spreads as far as it has to, and no further. A declared name keeps an existing resource exactly when it isn't given to `--replace`, and one fits that table, with its `network` and `peers` kept too. This relies on PROVIDER.md's word that no id or address begins with `(new `. If a name has several that fit, which one is kept is only tested. It replaces nothing after two runs have raced and one has finished, but in other mixtures another choice might have spread less, or avoided a refusal.
-- Each declared name has one step of its own, which keeps or updates that resource, or else creates one. What it asks for is as declared, apart from exclusive disks. The rest of the stack is deleted, and nothing outside it is updated, deleted or has a disk detached. Whether a resource that stays needs an update is only tested.
+- A replacement spreads as far as it has to, and no further. A name gets a new resource exactly when you give it to `--replace`, or it has none that can be altered in place, or its `network` or one of its `peers` gets a new one.
+- If a name has several copies that could stay, one does. Which one is only tested, and another choice might have spread less, or avoided a refusal.
+- Each declared name has one step that keeps, updates or creates its resource. That step asks for what the file declares, apart from exclusive disks. The rest of the stack is deleted, and nothing outside it is updated, deleted or has a disk detached. Whether a resource that stays needs an update is only tested.
 - Such a step waits for the steps of what it refers to. A deletion waits for its replacement, and for the step of each resource that refers to it. Neither waits for anything else, except for steps of a handover.
-- A name that's given to `--replace` gets a new resource, and every one that it had is deleted. Reading the option is only tested.
+- A name that's given to `--replace` gets a new resource, and every one that it had is deleted.
 - A detach waits for the step that keeps, updates or creates its receiver, and a holder's deletion waits for the attach. The rest of a handover is only tested: that it's planned when it's needed, which disks each request leaves a machine with, and the other waits.
-- A plan that isn't refused neither deletes a protected disk nor creates anything under its name.
-- Nor does it delete an attached disk that fits the file, even on request, or anything that's referred to from outside the stack. Finding the strings in another kind's `config` is only tested.
-- Nor does it give a kept exclusive disk to a machine that hasn't got it, while a machine outside the stack has it.
-- A plan is refused only for that, or if it would have to delete a protected disk, an attached disk that fits the file, something that's used from outside the stack, resources that refer to each other, or another copy of an unprotected exclusive disk or of its network. That this last happens only if the copy can't be deleted before a detach is only tested.
+- A plan never deletes a protected disk, or creates anything under its name. Nor does it delete anything that's referred to from outside the stack.
+- A plan never deletes a disk that fits the file and is attached when that plan is made, even on request. This doesn't carry over to the next run. If a disk has a spare copy, and a run detaches the disk and then stops, the next may delete it and keep the spare ([REVIEWS.md](REVIEWS.md)).
+- A plan is refused if the file gives an exclusive disk to a machine that hasn't got it, while a machine outside the stack has it, unless the disk is being replaced.
+- Otherwise a plan is refused only if it would have to delete one of these:
+  - a protected disk, or an attached disk that fits the file
+  - something that's used from outside the stack
+  - resources that refer to each other
+  - a spare copy of an unprotected exclusive disk, or of its network. It's only tested that this is refused just when the copy can't be deleted before a detach.
 
 **Carrying it out**
 - No change is requested until a plan has been made without refusal and printed, and never by `plan`. That same plan is carried out, once. That the printed text describes it is only tested.
 - Each request is for one of that plan's steps, with its action, its resource and the declared settings. The ids and addresses that it refers to are only tested, and so is the machine that an attach goes to.
-- A request is sent only after the provider has said that every operation which its step waits for has succeeded. That proof can't always tell a detach or an attach from another update with the same settings, so waiting for those is only tested.
-- Each time the schedule is asked, it releases every step that can start, and none twice. That it's asked in time, and that those steps then run together, is only tested.
+- A request is sent only after the provider has said that every operation which its step waits for has succeeded. Waiting for a detach or an attach is only tested.
+- Whenever the run looks for steps to start, it picks every one that's ready, and none twice. For a detach that waits for a spare copy's deletion, being picked is only tested. It's also only tested that the run looks in time, and that the steps then run together.
 - At most 16 requests for operations are sent together, and a pause between polls is under 2 seconds. The limit on other calls, and the time from poll to poll, are only tested. NOTES.md says when a poll can be late.
-- Counting a 429 uses up none of a call's tries. The pause that it gives is at least what was asked for, and ends within 5 minutes of the call's first 429. It never gives up while the provider asks for no more than 4 minutes from then. Reading the header, waiting, and that a whole run gets through a rate limit are only tested.
+- A 429 uses up none of a call's tries. The pause that's chosen is at least what the provider asked for, and ends within 5 minutes of the call's first 429. A 429 never makes a call give up if the wait that it asks for ends within 4 minutes of the first. The waiting itself, and that a whole run gets through a rate limit, are only tested.
 
 **After a crash**
-- A request is sent only after its id has been saved in the journal, and the run clears that only once each of its tries has been turned away, or the provider has said whether it has started. Which answers count as turning it away, and that a doubtful id outlasts the polls between batches, are only tested.
+- A request is sent only after its id has been saved in the journal, a file on your machine. The run removes the id only once every try has been turned away, or the provider has said whether the operation started. Which answers count as turning it away is only tested, and so is that an id which is still in doubt stays saved for the rest of the run.
 - The next run keeps the journal until the provider knows every id in it, or 60 seconds have been waited. It then waits until none of the stack's operations is running, and only then reads the list that it plans from. That the journal reads back, and that the lock keeps a second run out, are only tested.
 
 ## What's checked at run time
