@@ -337,6 +337,54 @@ test "neither of two attached copies that a race left is deleted while their dis
   })
 }
 
+fn disk_on(owner: Str) -> Text {
+  machines = ["a", "b"].map(name => machine(name, if name == owner { ["data"] } else { [] }))
+  stack_file([lan, data_disk, machines[0], machines[1]])
+}
+
+// Leaves the stale data-1 beside r1, which has the data. No machine has either.
+fn move_halfway(file: Str) {
+  Peers.resources = built(disk_on("nobody"))
+  Peers.rejected = Set.of(["data-1", "b-1"])
+  expect run_replacing("apply", disk_on("a"), ["data"]).exit_code == 3
+  expect run_on("apply", file).exit_code == 3
+  expect machines_named("a") + machines_named("b") == ["v1 small []", "v1 small []"]
+  Peers.rejected.clear()
+  Peers.jobs.clear()
+}
+
+test "a move that was cut short is refused while neither copy of its disk is attached" {
+  file = each(disk_on("b"), exclusive(disk_on("nobody")))
+  with_cloud(() => {
+    move_halfway(file)
+    expect_refusal(file, 1, ["data-1, r1", "delete the unwanted copy at the provider"])
+  })
+}
+
+test "that move is finished once a copy is deleted by hand, or both are replaced on request" {
+  is_asked_for = each(false, true)
+  with_cloud(() => {
+    move_halfway(disk_on("b"))
+    if not is_asked_for { Peers.resources.retain(each => each.id != "data-1") }
+    expect run_replacing("apply", disk_on("b"), if is_asked_for { ["data"] } else { [] }).exit_code
+      == 0
+    disk = if is_asked_for { "r2" } else { "r1" }
+    expect ids() == ["a-1", "b-1", "lan-1", disk] and machines_named("b") == ["v1 small [{disk}]"]
+  })
+}
+
+test "a refusal for a disk's only copy names its network's copies, and calls neither the spare" {
+  logs = data_disk.replace("data", "logs")
+  user = if each(true, false) { machine("a", ["logs"]) } else { machine("a", []) }
+  Peers.resources =
+    built(stack_file([lan, data_disk, db, web, front])) + built(stack_file([lan, logs, user]), 2)
+  with_cloud(() => {
+    file = stack_file([lan, data_disk, db, web, front, logs, user])
+    expect_refusal(file, 1, ["(logs-2)", "lan-1, lan-2"])
+    expect not run_on("plan", file).stderr.contains("spare")
+  })
+}
+
 // ## Crashes and other runs
 
 // Starts an apply, and kills it as soon as `has_come` is true.
@@ -1357,6 +1405,7 @@ test "a handover is refused if a spare copy of its disk's network can't be delet
   with_cloud(() => {
     file = stack_file([lan, exclusive(data_disk), a, machine("b", ["data"])])
     expect_refusal(file, 1, ["data can't be handed over", "(lan-2)"])
+    expect not run_on("plan", file).stderr.contains("spare")
 
     // Either of the remedies that it names will do.
     is_protected = each(true, false)
