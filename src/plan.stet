@@ -119,6 +119,15 @@ pub fn make(stack: Stack, inventory: Inventory) -> Plan {
     }
   }
 
+  // Unless it's asked for, a disk that fits the file only goes for a copy that's evidently in use.
+  claim if succeeds {
+    every disk in inventory.resources {
+      if may_have_the_data(disk, stack, inventory, spread.survivors(stack, inventory)) {
+        every step in result.steps { not deletes(step, disk.id) }
+      }
+    }
+  }
+
   // No machine is given an exclusive disk that one outside the stack has.
   claim if succeeds {
     spares_outsiders(stack, inventory, spread.survivors(stack, inventory))

@@ -36,6 +36,23 @@ spec fn fits_file(resource: Resource, stack: Stack, inventory: Inventory) -> Boo
     }
 }
 
+// It fits the file, neither it nor its network was asked for, and no copy that's kept is attached
+// or protected.
+spec fn may_have_the_data(
+  disk: Resource,
+  stack: Stack,
+  inventory: Inventory,
+  kept: Map<Text, Resource>,
+) -> Bool {
+  fits_file(disk, stack, inventory)
+    and not stack.asked_for.has(disk.name)
+    and not (stack.resources.get(disk.name) is some(:disk(declared))
+      and stack.asked_for.has(declared.network))
+    and not (kept.get(disk.name) is some(survivor)
+      and (is_attached(survivor, inventory)
+        or (survivor.config is :disk(config) and config.protected)))
+}
+
 // ## The steps for what's declared
 
 // Each declared name has one step of its own, and so may have a handover.
