@@ -1,28 +1,29 @@
 # Notes
 
 ## Open questions
-- May `--replace` delete an attached disk? Its ticket says that the replacement is like any other, but doesn't name rule 7, which forbids this. So for now the plan is refused if the option names such a disk or its network, unless the file forces that disk's replacement anyway. A disk that no machine has attached is replaced.
+None.
 
 ## Rules that must always hold
 1. A resource is never deleted while the provider's latest list shows that another refers to it, even one outside my stack. No try of a deletion is sent unless a list that arrived at most 2 seconds before shows the resource unprotected, with nothing of any kind referring to it.
 2. A plan that would replace or delete a protected disk is refused before any call changes anything.
-3. Each resource that I declare ends up existing exactly once, however often a run was cut short.
+3. Each resource that I declare ends up existing exactly once, however often a run was cut short. I may first have to choose between copies, by rule 13.
 4. A resource is replaced only if I name it with `--replace` or it can't be altered in place, and a replacement spreads no further than it has to.
 5. Nothing is changed that wasn't in the plan printed beforehand, and nothing outside my stack is changed at all.
 6. An operation starts only after those that it depends on have succeeded, and independent ones run together, though a slow or waiting call may delay their starts.
-7. An attached disk is never deleted unless my file drops it, or differs from it in a way that forces a replacement.
+7. An attached disk is never deleted unless my file drops it, or differs from it in a way that forces a replacement. `--replace` doesn't override that.
 8. A provider that holds no call off for over 4 minutes with 429s only slows my run, and each resource still ends up existing exactly once.
 9. No request gives an exclusive disk to a machine while the provider's latest list shows another machine with it. Each try of one needs a list that arrived at most 2 seconds before.
 10. A handover takes a disk from its holder only once its receiver exists.
-11. However a handover was cut short, applying the same file finishes it, with the same disk, and each resource exactly once.
+11. However a handover was cut short, applying the same file finishes it, with the same disk, and each resource exactly once. Rule 13 may refuse it first.
 12. When `apply` exits with 0, each resource that I named with `--replace` is a new one, and exists exactly once.
+13. A disk that fits my file is deleted only for a copy that's attached or protected, unless `--replace` names it or its network.
 
 ## Other rules
 - PROVIDER.md is the provider's API.
 - A replacement creates the new resource, moves its users over, and only then deletes the old one. So for a while two networks can have the same range, and two machines the same disk, unless it's exclusive.
 - An update's `disks` line shows the machine as the plan's earlier steps leave it, so a disk that's detached later is on both sides. The lines of a creation or a replacement show all the declared disks.
 - Operations on one machine go one at a time. If one fails or is skipped, the later ones are skipped, since each sends the machine's whole config and builds on the one before. So in a ring or a chain of moves, one failure can leave another handover's disk detached.
-- After a race, being attached may be all that tells an unprotected disk from a spare copy, or its network from one. So to keep rule 11, its detach waits until the spares that fit the file are deleted. If such a deletion has to wait for a handover itself, the plan is refused, after all other refusals.
+- After a race, being attached may be all that tells an unprotected disk from a spare copy, or its network from one. So to keep rule 11, its detach waits until the spares that fit the file are deleted. If such a deletion has to wait for a handover itself, the plan is refused. That comes after all other refusals but rule 13's.
 - A receiver's old copy is deleted only after the attach, even if it isn't a holder. Holders' ids are sorted as text.
 - If a machine already has an exclusive disk, keeping it is neither a handover nor refused, whoever else has it. Its updates still need a fresh list, since they'd give the disk back if someone had moved it.
 - A disk is `left detached` once all of its holders have lost it. A run that stops, without seeing its operations end, says `possibly left detached`.
@@ -31,8 +32,9 @@
 - A disk is protected if either the file or the provider says so. That also stops a plain deletion, as when it's renamed or dropped from the file.
 - If a name has several resources that fit, one is kept and the rest are deleted. A protected disk comes first, and then a larger one. Other copies are judged along with what's tied to them, and the first of these decides: something there is protected or used from outside the stack, it has more disks, more resources, more that refer to it, or it's older.
 - The refusal for an attached copy of a disk, which README.md describes, comes before any other, and names one disk at a time. The machine and the network may be outside the stack. It applies to a disk's only copy too, if that's on a copy of its network that isn't kept.
+- Rule 13's refusal comes last, and names one disk at a time. It and the one for an attached copy give the ids of the disk's copies, or of its network's if the disk has no other. No refusal calls a copy the spare.
 - `--replace` keeps none of a name's copies. The plan shows the differences from the oldest, and counts the others as deletions.
-- If a run with `--replace` is cut short after it has attached a new disk, rule 7 covers that disk too. So naming it or its network again is refused. Without the option the run finishes, unless an old copy of the disk is left and preferred, which is the refusal for an attached copy.
+- If a run with `--replace` is cut short after it has attached a new disk, rule 7 covers that disk too. So naming it or its network again is refused. Without the option the run finishes, unless an old copy of the disk is left and preferred, which is the refusal for an attached copy. If it's cut short while no machine has either copy, leaving the option out is refused by rule 13.
 - If `--replace` reaches a disk that's both protected and attached, the refusal is the one for a protected disk.
 - If a copy that isn't kept is protected, the plan is refused until someone removes that copy, or its protection both at the provider and in the file.
 - If a deletion, or a request with an exclusive disk, may not be tried again, but an earlier try may have started it, the provider is asked. One that has started is seen through. Otherwise the step fails, and the request stays unaccounted for.

@@ -33,7 +33,7 @@ Resources of other kinds, such as someone else's bucket, are never changed. What
 
 A resource that's dropped from the file is deleted, and a replaced disk starts out empty. To replace or delete a protected disk, first apply the file with only `protected` turned off.
 
-A half-finished replacement or a race can leave several copies of a disk, and the command can't know which has your data. So it refuses a plan that would delete a copy which a machine has attached and which fits the file: it's no larger than declared, and its network has the declared name and `cidr`. Delete the unwanted copy at the provider, and run it again. A copy that no machine has attached isn't spared, so check the plan's deletions if you've detached one by hand.
+A half-finished replacement or a race can leave several copies of a disk, and the command can't know which has your data. A copy *fits the file* if it's no larger than declared, and its network has the declared name and `cidr`. A plan that would delete such a copy is refused if a machine has it attached. It's also refused if the copy that would be kept is neither attached nor protected, or if none would be kept, unless `--replace` names the disk or its network. The message gives the ids of the disk's copies, or else of its network's. Delete the unwanted one at the provider, and run it again. An unattached copy does give way to an attached or protected one, so check the plan's deletions if you've moved disks by hand.
 
 ## Handovers
 Give a disk `"exclusive": true` if two machines must never have it at once. Only one machine may then list it. The mark stays in the file: it isn't sent to the provider or shown in a plan, and changing it alone changes nothing.
@@ -61,7 +61,7 @@ To get a fresh resource although the file hasn't changed, name it to `plan` or `
 
 For this run it counts as one that can't be altered in place, so its replacement spreads and is carried out like any other. The plan shows `asked for  [forces replacement]` before its differences. Give the option once for each name. A name that the file doesn't declare exits with 2, and a resource that doesn't exist yet is simply created.
 
-**The option isn't remembered.** After a run that was cut short, giving it again replaces whatever then has that name, even the new copy. Leaving it out may keep either copy, so give it again if the old one has to go.
+**The option isn't remembered.** After a run that was cut short, giving it again replaces whatever then has that name, even the new copy. Leaving it out may keep either copy, or be refused if they're disks, so give it again if the old one has to go.
 
 It doesn't override a refusal. Nor does it delete an attached disk that fits the file, so naming such a disk or its network is refused. If you do want that disk empty, apply a file in which no machine lists it, run `--replace` with that file, and then list the disk again.
 
@@ -77,10 +77,11 @@ The proofs are about what the command does with the file, the options and the pr
 - A name that's given to `--replace` gets a new resource, and every one that it had is deleted.
 - A detach waits for the step that keeps, updates or creates its receiver, and a holder's deletion waits for the attach. The rest of a handover is only tested: that it's planned when it's needed, which disks each request leaves a machine with, and the other waits.
 - A plan never deletes a protected disk, or creates anything under its name. Nor does it delete anything that's referred to from outside the stack.
-- A plan never deletes a disk that fits the file and is attached when that plan is made, even on request. This doesn't carry over to the next run. If a disk has a spare copy, and a run detaches the disk and then stops, the next may delete it and keep the spare ([REVIEWS.md](REVIEWS.md)).
+- A plan never deletes a disk that fits the file and is attached when that plan is made, even on request.
+- Unless `--replace` names it or its network, a plan deletes a disk that fits the file only if it keeps a copy that's attached or protected when that plan is made.
 - A plan is refused if the file gives an exclusive disk to a machine that hasn't got it, while a machine outside the stack has it, unless the disk is being replaced.
 - Otherwise a plan is refused only if it would have to delete one of these:
-  - a protected disk, or an attached disk that fits the file
+  - a protected disk, or a disk that the two rules on fitting the file keep
   - something that's used from outside the stack
   - resources that refer to each other
   - a spare copy of an unprotected exclusive disk, or of its network. It's only tested that this is refused just when the copy can't be deleted before a detach.

@@ -1722,7 +1722,9 @@ test "a request replaces just what the model says, and only what it names is sho
   })
 }
 
-// The ids of the disks that fit the file and are attached, though a larger copy fits it too.
+fn is_held(id: Str) -> Bool { Peers.resources.any(each => disks_of(each.config).has(id)) }
+
+// The ids of the disks that fit the file beside a larger copy, unless only that one is attached.
 fn disputed_disks(file: Str) -> List<Text> {
   declared = built(file)
   fitting = Peers.resources.filter_map(resource => {
@@ -1736,9 +1738,10 @@ fn disputed_disks(file: Str) -> List<Text> {
   })
 
   fitting
-    .filter(((disk, size)) => fitting.any(other => other.0.name == disk.name and other.1 > size))
+    .filter(((disk, size)) => fitting.any(((other, other_size)) => {
+      other.name == disk.name and other_size > size and (is_held(disk.id) or not is_held(other.id))
+    }))
     .map(((disk, _)) => disk.id)
-    .filter(id => Peers.resources.any(each => each.config is :machine(user) and user.disks.has(id)))
 }
 
 // If a disk is disputed, the file has to be refused, and its owner deletes that copy by hand.

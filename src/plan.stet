@@ -51,6 +51,7 @@ pub data Step {
 // `exclusive` has the names of the exclusive disks.
 pub type Plan { pub readonly steps: List<Step>, pub readonly exclusive: Set<Text> }
 
+// `copies` are those of the disk, or of its network if the disk has no other.
 pub type Refusal =
   | attached(disk: Resource, machine: Resource, copies: List<Resource>)
   | asked_while_attached(disk: Resource, machine: Resource, asked_for: Text)
@@ -60,6 +61,7 @@ pub type Refusal =
   | cycle(List<Resource>)
   | held_outside(disk: Resource, machine: Resource)
   | spare_in_the_way(disk: Text, spare: Resource)
+  | unclear(disk: Resource, copies: List<Resource>)
 
 pub fn make(stack: Stack, inventory: Inventory) -> Plan {
   claim if succeeds {
@@ -146,6 +148,7 @@ pub fn make(stack: Stack, inventory: Inventory) -> Plan {
   }
 
   proof deletions_stay_fair(steps, undelayed, stack, inventory, kept)
+  check_unclear_copies(stack, inventory, kept)
   Plan { steps, exclusive: stack.exclusive }
 }
 
@@ -196,9 +199,44 @@ fn spare_attached_disks(stack: Stack, inventory: Inventory, kept: Map<Text, Reso
       fail Refusal.asked_while_attached(disk, machine, name)
     }
 
-    copies = inventory.by_name(stack.name)[disk.name].filter(each => each.config is :disk(_))
-    fail Refusal.attached(disk, machine, copies)
+    fail Refusal.attached(disk, machine, copies_to_choose_from(disk, stack, inventory))
   }
+}
+
+// A disk that no machine has may still be the one with the data, as in the middle of a move.
+fn check_unclear_copies(stack: Stack, inventory: Inventory, kept: Map<Text, Resource>) {
+  claim if succeeds {
+    every disk in inventory.resources {
+      not (is_left_over(disk, stack, kept) and may_have_the_data(disk, stack, inventory, kept))
+    }
+  }
+
+  claim if fails refusal { is_justified(refusal, stack, inventory, kept) }
+
+  holders = disk_holders(inventory.resources)
+  for disk in inventory.resources {
+    if not (is_unwanted(disk, stack, kept) and is_fitting_disk(disk, stack, inventory)) { continue }
+    is_settled = kept.get(disk.name) is some(survivor)
+      and (holders.has(survivor.id) or survivor.config.is_protected())
+    if is_settled or request_reaching(disk.name, stack) is not none { continue }
+    fail Refusal.unclear(disk, copies_to_choose_from(disk, stack, inventory))
+  }
+}
+
+// A disk's only copy can still be on a copy of its network that isn't kept.
+fn copies_to_choose_from(disk: Resource, stack: Stack, inventory: Inventory) -> List<Resource> {
+  copies = copies_of(disk, stack, inventory)
+  if copies.size > 1 { return copies }
+  network = inventory.resources.first_where(each => disk.is_bound_to(each))
+  copies_of(network else panic("a disk that fits has a network"), stack, inventory)
+}
+
+// The resource, and the others of its name and kind in the stack.
+fn copies_of(resource: Resource, stack: Stack, inventory: Inventory) -> List<Resource> {
+  inventory.resources.filter(each => {
+    is_alike = each.name == resource.name and each.config.kind() == resource.config.kind()
+    each.id == resource.id or (each.is_in(stack.name) and is_alike)
+  })
 }
 
 // The name that was asked for, if it's that of this disk or of its network.
@@ -587,7 +625,7 @@ fn deletion(
         and user.uses(used)
       :used_by_other(used, user) =>
         identical(used, resource) and is_other_user(user, used, inventory)
-      :attached(_, _, _) | :asked_while_attached(_, _, _) => false
+      :attached(_, _, _) | :asked_while_attached(_, _, _) | :unclear(_, _) => false
       :cycle(_) | :held_outside(_, _) | :spare_in_the_way(_, _) => false
     }
   }

@@ -122,7 +122,7 @@ test "a disk's only copy stays too, if it's attached on a copy of its network th
   _ = plan_for(file, built(file) + other) catch Refusal(refusal) {
     expect report.of_refusal(refusal)
       == "disk data (data-1) would be deleted, but it fits the file and machine db (db-1) has it "
-        + "attached. Its network is a spare copy, so delete the unwanted copy at the provider"
+        + "attached. Its network's copies are lan-1, lan-2, so delete the unwanted copy at the provider"
     return
   }
 
@@ -138,8 +138,11 @@ test "a copy that can't be deleted is kept, and then one with a disk on it, what
     == "create web, create front, delete front-1, delete web-1, delete lan-1"
 
   outsider = Resource { ..larger[2], id: "x", address: "x.example", stack: none }
-  expect changes(file, with_disk + larger + [outsider])
-    == "create data, delete data-2, delete lan-2"
+  expect changes(file, with_disk + larger + [outsider]) fails :unclear(
+    Resource { id: "data-2", .. },
+    _,
+  )
+  expect changes(file, with_disk[..1] + larger + [outsider]) == "create data, delete lan-2"
 
   protected = built(protect(stack_file([lan, data_disk])), 2)
   expect changes(protect(shop()), built(shop().replace(`"data"`, `"other"`)) + protected)
@@ -149,18 +152,38 @@ test "a copy that can't be deleted is kept, and then one with a disk on it, what
 test "a copy that a resource of another kind refers to is the one that's kept" {
   file = stack_file([lan, data_disk])
   bucket = Other { id: "b", name: "logs", kind: "bucket", strings: Set.of(["data-2.example"]) }
-  steps = make(stacks.parse(file), Inventory(built(file) + built(file, 2), [bucket])).steps
-  expect steps.map(step => step.summary())
-    == ["keep lan-2", "keep data-2", "delete data-1", "delete lan-1"]
+  existing = Inventory(built(file) + built(file, 2), [bucket])
+  expect spread.survivors(stacks.parse(file), existing).map((_, kept) => kept.id)
+    == ["lan-2", "data-2"]
+
+  // That doesn't show which copy has the data.
+  expect make(stacks.parse(file), existing) fails :unclear(Resource { id: "data-1", .. }, _)
 }
 
 test "copies with the same users are told apart by age, and one that's used beats one that isn't" {
-  file = stack_file([lan, data_disk])
-  expect changes(file, built(file, 2) + built(file)) == "delete data-1, delete lan-1"
+  file = stack_file([lan, front.replace(`"web"`, "")])
+  expect changes(file, built(file, 2) + built(file)) == "delete front-1, delete lan-1"
+
+  // Age doesn't show which copy of a disk has the data.
+  disk = stack_file([lan, data_disk])
+  expect changes(disk, built(disk, 2) + built(disk)) fails :unclear(
+    Resource { id: "data-1", .. },
+    _,
+  )
 
   // These are all in one group, since the network has a copy too.
   strays = [0, 2].map(at => Resource { ..built(shop())[at], id: "x{at}", address: "x{at}.example" })
   expect changes(shop(), strays + built(shop())) == "delete x0, delete x2"
+}
+
+test "the other refusals come before the one for copies that nothing tells apart" {
+  file = stack_file([lan, data_disk])
+  stray = Resource { ..built(file)[1], id: "stray", address: "stray.example" }
+  logs = built(protect(file.replace("data", "logs")))[1]
+  expect changes(file, built(file) + [stray, logs]) fails :protected(
+    Resource { id: "logs-1", .. },
+    _,
+  )
 }
 
 test "another stack's resources are left alone, and so is what they refer to" {

@@ -303,6 +303,9 @@ spec fn is_justified(
       and is_left_over(spare, stack, kept)
       and stack.exclusive.has(disk)
       and is_spare_for(disk, spare, stack)
+    :unclear(disk, _) => inventory.lists(disk)
+      and is_left_over(disk, stack, kept)
+      and may_have_the_data(disk, stack, inventory, kept)
   }
 }
 

@@ -71,14 +71,8 @@ table of_cause(cause: Cause) -> Text {
 
 pub fn of_refusal(refusal: Refusal) -> Text {
   match refusal {
-    :attached(disk, machine, copies) => {
-      ids = copies.map(each => each.id).join(", ")
-
-      // A disk's only copy can still be on a copy of its network that isn't kept.
-      cause = if copies.size > 1 { "Its copies are {ids}" } else { "Its network is a spare copy" }
-      "{disk.label()} would be deleted, but it fits the file and {machine.label()} has it attached. "
-        + "{cause}, so delete the unwanted copy at the provider"
-    }
+    :attached(disk, machine, copies) => "{disk.label()} would be deleted, but it fits the file and {machine.label()} has it attached. "
+      + of_choice(copies)
     :asked_while_attached(disk, machine, name) =>
       "--replace {name} would delete {disk.label()}, but it fits the file and {machine.label()} "
         + "has it attached. If its data may be lost, first apply a file that gives it to no machine"
@@ -91,10 +85,18 @@ pub fn of_refusal(refusal: Refusal) -> Text {
     :used_by_other(resource, user) => of_outside_use(resource, user.label())
     :cycle(resources) => "these would be deleted, but refer to each other: {resources.map(each => each.label()).join(", ")}"
     :held_outside(disk, machine) => "{disk.label()} is exclusive and would be attached, but {machine.label()} has it outside the stack"
-    :spare_in_the_way(disk, spare) =>
-      "{disk} can't be handed over while {spare.label()} exists, since a run that was cut short "
-        + "might then keep that spare copy. Delete it first, or protect {disk}"
+    :spare_in_the_way(disk, spare) => "{disk} can't be handed over while {spare.label()} exists too, since a run that was cut short "
+      + "couldn't tell the copies apart. Delete the unwanted copy first, or protect {disk}"
+    :unclear(disk, copies) =>
+      "{disk.label()} would be deleted, but it fits the file and may have your data. "
+        + of_choice(copies)
   }
+}
+
+fn of_choice(copies: [Resource]) -> Text {
+  whose = if copies.all(each => each.config is :network(_)) { "Its network's" } else { "Its" }
+  ids = copies.map(each => each.id).join(", ")
+  "{whose} copies are {ids}, so delete the unwanted copy at the provider"
 }
 
 fn of_outside_use(resource: Resource, user: Str) -> Text {

@@ -80,7 +80,17 @@ test "once one of two racing runs has built the stack, none of it is replaced" (
     return
   }
 
-  for step in plan.make(stack, Inventory(resources)).steps {
+  // The owner has to choose between two copies that no machine has.
+  unclear = resources.filter(each => {
+    survivor = kept[each.name]
+    each.config is :disk(_) and each.id != survivor.id and not attached.has(survivor)
+  })
+
+  if not unclear.is_empty() {
+    expect plan.make(stack, Inventory(resources)) fails :unclear(_, _)
+  }
+
+  for step in plan.make(stack, Inventory(resources.filter(each => not unclear.has(each)))).steps {
     expect step.action is not :create(_)
 
     // Nor is a machine moved to another copy of its disk, unless the two runs left things mixed.
