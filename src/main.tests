@@ -374,7 +374,7 @@ test "that move is finished once a copy is deleted by hand, or both are replaced
 }
 
 test "a refusal for a disk's only copy names its network's copies, and calls neither the spare" {
-  logs = data_disk.replace("data", "logs")
+  logs = disk_named("logs")
   user = if each(true, false) { machine("a", ["logs"]) } else { machine("a", []) }
   Peers.resources =
     built(stack_file([lan, data_disk, db, web, front])) + built(stack_file([lan, logs, user]), 2)
@@ -382,6 +382,29 @@ test "a refusal for a disk's only copy names its network's copies, and calls nei
     file = stack_file([lan, data_disk, db, web, front, logs, user])
     expect_refusal(file, 1, ["(logs-2)", "lan-1, lan-2"])
     expect not run_on("plan", file).stderr.contains("spare")
+  })
+}
+
+fn disk_named(name: Str) -> Text { data_disk.replace("data", name) }
+
+test "a rerun finishes deleting a spare network, whose disks the file has dropped" {
+  (archive, tmp1, tmp2) = (disk_named("archive"), disk_named("tmp1"), disk_named("tmp2"))
+  user = each(machine("web", []), machine("web", ["archive"]))
+  file = stack_file([lan, archive, user])
+  Peers.resources = built(file) + built(stack_file([lan, tmp1, tmp2]), 2)
+  with_cloud(() => {
+    // With tmp1 declared, each network has a disk's only copy.
+    expect_refusal(stack_file([lan, archive, user, tmp1]), 1, ["lan-1, lan-2"])
+
+    expect run_on("plan", file).stdout == """
+      - delete disk tmp1 (tmp1-2)
+      - delete disk tmp2 (tmp2-2)
+      - delete network lan (lan-2)
+      Plan: 0 to create, 0 to update, 0 to replace, 3 to delete.
+
+      """
+    expect run_on("apply", file).exit_code == 0 and Peers.jobs.size == 3
+    expect Peers.resources == built(file)
   })
 }
 
