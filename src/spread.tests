@@ -1,4 +1,4 @@
-import ./model { Design }
+import ./model { Design, Sort }
 import ./plan
 import ./stack as stacks
 
@@ -96,4 +96,27 @@ test "once one of two racing runs has built the stack, none of it is replaced" (
     // Nor is a machine moved to another copy of its disk, unless the two runs left things mixed.
     expect has_rival_updated or step.action is not :update(_, _)
   }
+}
+
+// So a run that has deleted some of them, and then stopped, leaves the next one the same choice.
+test "the same copies are kept, whichever of the resources that the file drops are left" (
+  design: Design,
+  pasts: [Past; 7],
+  new_sorts: [Sort?; 5],
+  is_gone: [Bool; 14],
+) {
+  var next = design
+  for slot, sort in new_sorts { next.drafts[slot].sort = sort else design.drafts[slot].sort }
+  stack = stacks.parse(next.file())
+
+  var resources = race(stacks.parse(design.file()), pasts).resources, left = List<Resource>()
+  for at, edit resource in resources {
+    is_dropped = stack.resources.get(resource.name)?.kind() != resource.config.kind()
+
+    // An attachment shows where the data is, whoever has the disk.
+    if is_dropped and edit resource.config is :machine(machine) { machine.disks.clear() }
+    if not (is_dropped and is_gone[at]) { left.push(resource) }
+  }
+
+  expect survivors(stack, Inventory(left)) == survivors(stack, Inventory(resources))
 }
