@@ -30,7 +30,7 @@ None.
 - A plan is also refused if it would delete something that's used from outside the stack, or resources that were made to refer to each other by hand.
 - A resource of another kind inside the stack makes both commands exit with 3, with its id and kind, and stops a run that it turns up in. So does a malformed resource of the four kinds, anywhere in the account. A file can't declare other kinds.
 - A disk is protected if either the file or the provider says so. That also stops a plain deletion, as when it's renamed or dropped from the file.
-- If a name has several resources that fit, one is kept and the rest are deleted. A protected disk comes first, and then a larger one. Other copies are judged along with what's tied to them, and the first of these decides: something there is protected or used from outside the stack, it has more disks, more resources, more that refer to it, or it's older.
+- If a name has several resources that fit, one is kept and the rest are deleted. A protected disk comes first, and then a larger one. Other copies are judged along with what's tied to them, and the first of these decides: something there is protected or used from outside the stack, it has more disks, more resources, more that refer to it, or it's older. A resource that the file drops, or declares as another kind, doesn't count, except that a disk which it has attached is in use.
 - The refusal for an attached copy of a disk, which README.md describes, comes before any other, and names one disk at a time. The machine and the network may be outside the stack. It applies to a disk's only copy too, if that's on a copy of its network that isn't kept.
 - Rule 13's refusal comes last, and names one disk at a time. It and the one for an attached copy give the ids of the disk's copies, or of its network's if the disk has no other. No refusal calls a copy the spare.
 - `--replace` keeps none of a name's copies. The plan shows the differences from the oldest, and counts the others as deletions.

@@ -106,4 +106,4 @@ It's proved that the first three checks are always made. That a run passes them 
 - The order of a file's resources, the order of deletions, and a cycle that a plan is refused for come from a library, and are checked on every call. A wrong one would stop the command with a panic, before any change. Nothing proves that planning never panics.
 
 ## What's only tested
-The real `main` runs against a fake provider that fails the test at any harmful call, with kills, power cuts, disk faults, and lost or late requests. That covers each resource being created once however a run was cut short, two runs at once, and the jobs named above. On generated stacks, what survives is compared with a plain model, and the printed lines with the requests. Generated races check which copies are kept. Drawn delays, rate limits and configs of other kinds check each try of a deletion or of a request that gives an exclusive disk, and that a run gets through. Generated handovers are compared with a model, and cut short by failures and kills, to check that the same file finishes them with the same disks. Generated uses of `--replace` are compared with the model too, and cut short, and then run again with the option and without it. Reading the file and the provider's answers has plain tests. test/run.py runs the built program over a real socket on 2,000 resources, with 1,000 disks handed over and 1,000 machines replaced on request, and beside 100,000 buckets. Nothing has been tried against a real cloud.
+The real `main` runs against a fake provider that fails the test at any harmful call, with kills, power cuts, disk faults, and lost or late requests. That covers each resource being created once however a run was cut short, two runs at once, and the jobs named above. On generated stacks, what survives is compared with a plain model, and the printed lines with the requests. Generated races check which copies are kept, and that what the file drops doesn't decide it. Drawn delays, rate limits and configs of other kinds check each try of a deletion or of a request that gives an exclusive disk, and that a run gets through. Generated handovers are compared with a model, and cut short by failures and kills, to check that the same file finishes them with the same disks. Generated uses of `--replace` are compared with the model too, and cut short, and then run again with the option and without it. Reading the file and the provider's answers has plain tests. test/run.py runs the built program over a real socket on 2,000 resources, with 1,000 disks handed over and 1,000 machines replaced on request, and beside 100,000 buckets. Nothing has been tried against a real cloud.

@@ -4,6 +4,7 @@
 // groups. Choosing name by name could keep half of each run's work, and replace what rests on both.
 import graph
 import ./inventory { Inventory, Resource }
+import ./stack { Stack }
 
 // The greater is the better, and the fields are compared in order.
 pub data Rank {
@@ -27,9 +28,9 @@ pub Rank is Ordered
 pub Group is Ordered
 
 // The rank of each resource, by its id.
-pub fn ranks(stack: Str, inventory: Inventory) -> Map<Text, Rank> {
+pub fn ranks(stack: Stack, inventory: Inventory) -> Map<Text, Rank> {
   resources = inventory.resources
-  referrers = inventory.referrers()
+  referrers = users_that_count(stack, inventory)
   other_uses = resources.map(resource => inventory.other_users(resource).size)
   group_of = grouped(stack, resources, referrers)
 
@@ -37,7 +38,7 @@ pub fn ranks(stack: Str, inventory: Inventory) -> Map<Text, Rank> {
   for at, resource in resources {
     edit group = groups[group_of[at]]
     is_used_outside =
-      other_uses[at] > 0 or referrers[at].any(user => not resources[user].is_in(stack))
+      other_uses[at] > 0 or referrers[at].any(user => not resources[user].is_in(stack.name))
     if resource.config.is_protected() or is_used_outside { group.must_stay = true }
     if resource.config is :disk(_) { group.disks += 1 }
     group.members += 1
@@ -58,14 +59,33 @@ pub fn ranks(stack: Str, inventory: Inventory) -> Map<Text, Rank> {
   found
 }
 
-// For each resource, a position that stands for its group.
-fn grouped(stack: Str, resources: [Resource], referrers: [List<Size>]) -> List<Size> {
-  var counts = Map<Text, Int>()
-  for resource in resources {
-    if resource.is_in(stack) { counts.increment(resource.name) }
+// For each resource, the positions of those that refer to it. What the file drops is deleted
+// whichever copy is kept, so it's left out. But an attachment still shows which disk has the data.
+fn users_that_count(stack: Stack, inventory: Inventory) -> List<List<Size>> {
+  var referrers = inventory.referrers()
+  for at, resource in inventory.resources {
+    referrers[at].retain(position => {
+      user = inventory.resources[position]
+      not user.is_in(stack.name) or is_declared(user, stack) or user.config.has_disk(resource.id)
+    })
   }
 
-  is_copy = resources.map(each => each.is_in(stack) and counts[each.name] > 1)
+  referrers
+}
+
+fn is_declared(resource: Resource, stack: Stack) -> Bool {
+  resource.is_in(stack.name)
+    and stack.resources.get(resource.name)?.kind() == resource.config.kind()
+}
+
+// For each resource, a position that stands for its group.
+fn grouped(stack: Stack, resources: [Resource], referrers: [List<Size>]) -> List<Size> {
+  var counts = Map<Text, Int>()
+  for resource in resources {
+    if is_declared(resource, stack) { counts.increment(resource.name) }
+  }
+
+  is_copy = resources.map(each => is_declared(each, stack) and counts[each.name] > 1)
   var groups = graph.UnionFind()
   for at, resource in resources {
     if not is_copy[at] { continue }

@@ -1419,7 +1419,6 @@ test "a handover that's cut short doesn't let a spare copy take its disk's place
   })
 }
 
-// Without the attachment the two networks would tie, and the older would be kept.
 test "a handover is refused if a spare copy of its disk's network can't be deleted first" {
   logs = data_disk.replace("data", "logs")
   (a, b) = (machine("a", []), machine("b", []))

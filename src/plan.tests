@@ -103,6 +103,12 @@ test "of two copies of a disk, the one that's attached is kept" {
   expect changes(shop(), [stray] + built(shop())) == "delete stray"
 }
 
+test "the copy that's attached is kept even if the file drops its machine" {
+  file = stack_file([lan, data_disk])
+  expect changes(file, built(file, 2) + built(stack_file([lan, data_disk, db])))
+    == "delete data-2, delete lan-2, delete db-1"
+}
+
 test "a disk's shrinking can't be taken back once its machine has moved to the new one" {
   var existing = built(shop().replace("100", "50"))
   existing.insert(0, Resource { ..built(shop())[1], id: "original", address: "original.example" })

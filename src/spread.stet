@@ -18,7 +18,7 @@ pub fn survivors(stack: Stack, inventory: Inventory) -> Map<Text, Resource> {
   }
 
   existing = inventory.by_name(stack.name)
-  ranks = copies.ranks(stack.name, inventory)
+  ranks = copies.ranks(stack, inventory)
   var kept = Map<Text, Resource>()
   for name, declared in stack.resources {
     invariant are_from(kept, stack, inventory) and all_fit(kept, stack)
