@@ -408,6 +408,57 @@ test "a rerun finishes deleting a spare network, whose disks the file has droppe
   })
 }
 
+// ## Disks that are larger than declared
+
+// The demo's file without protection. Its disk r2 is then enlarged at the provider.
+fn enlarge_demo() -> Text {
+  file = demo().replace(`"protected":true,`, "")
+  Peers.exclusive.add("data")
+  expect run_on("apply", file).exit_code == 0
+  Peers.resources[1].config = :disk(config.Disk { network: "r1", size_gb: 150 })
+  Peers.jobs.clear()
+  Peers.puts.clear()
+  file
+}
+
+test "an attached disk that was enlarged at the provider isn't emptied unless it's named" {
+  asked: List<Text> = each([], ["lan"], ["db"])
+  with_cloud(() => {
+    file = enlarge_demo()
+    result = run_replacing(each("plan", "apply"), file, asked)
+    expect result.exit_code == 1 and result.stdout == "" and Peers.puts.is_empty()
+    for word in ["(r2)", "150", "100", "size_gb", "--replace data"] {
+      expect result.stderr.contains(word)
+    }
+
+    expect run_on("plan", file.replace("100", "150")).stdout == "No changes.\n"
+  })
+}
+
+test "a shrink that's asked for goes ahead, and is finished without the option if it stops" {
+  is_cut_short = each(false, true)
+  with_cloud(() => {
+    file = enlarge_demo()
+    if is_cut_short { Peers.failing.add("db") }
+    expect run_replacing("apply", file, ["data"]).exit_code == if is_cut_short { 3 } else { 0 }
+    Peers.failing.clear()
+    if is_cut_short { expect run_on("apply", file).exit_code == 0 }
+    expect machines_named("db") == ["pg16 large [r7]"] and not ids().has("r2")
+    expect Peers.resources[5].config == :disk(config.Disk { network: "r1", size_gb: 100 })
+  })
+}
+
+test "a larger disk is replaced unasked if no machine has it, or its network gets a new range" {
+  (existing, file) = each(
+    (stack_file([lan, data_disk]), database(50)),
+    (database(), database(50).replace("/16", "/20")),
+  )
+  Peers.resources = built(existing)
+  with_cloud(() => {
+    expect run_on("apply", file).exit_code == 0 and not ids().has("data-1")
+  })
+}
+
 // ## Crashes and other runs
 
 // Starts an apply, and kills it as soon as `has_come` is true.
