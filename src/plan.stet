@@ -130,6 +130,15 @@ pub fn make(stack: Stack, inventory: Inventory) -> Plan {
     }
   }
 
+  // An attached disk isn't emptied just for being larger than declared.
+  claim if succeeds {
+    every disk in inventory.resources {
+      if may_have_been_enlarged(disk, stack, inventory) {
+        every step in result.steps { not deletes(step, disk.id) }
+      }
+    }
+  }
+
   // No machine is given an exclusive disk that one outside the stack has.
   claim if succeeds {
     spares_outsiders(stack, inventory, spread.survivors(stack, inventory))

@@ -27,13 +27,35 @@ spec fn fits_file(resource: Resource, stack: Stack, inventory: Inventory) -> Boo
   resource.config is :disk(disk)
     and stack.resources.get(resource.name) is some(:disk(declared))
     and disk.size_gb <= declared.size_gb
-    and stack.resources.get(declared.network) is some(:network(wanted))
-    and any host in inventory.resources {
-      host.id == disk.network
-        and host.name == declared.network
-        and host.config is :network(network)
-        and network.cidr.text() == wanted.cidr.text()
-    }
+    and is_network_for(disk.network, declared.network, stack, inventory)
+}
+
+// The resource with this id has this name, and the range that the file declares for it.
+spec fn is_network_for(id: Str, name: Str, stack: Stack, inventory: Inventory) -> Bool {
+  stack.resources.get(name) is some(:network(wanted)) and any host in inventory.resources {
+    host.id == id
+      and host.name == name
+      and host.config is :network(network)
+      and network.cidr.text() == wanted.cidr.text()
+  }
+}
+
+// It's attached, and would fit the file but for being larger. Nobody has asked for it to be
+// replaced, and it has no copy that fits.
+spec fn may_have_been_enlarged(resource: Resource, stack: Stack, inventory: Inventory) -> Bool {
+  resource.config is :disk(disk)
+    and stack.resources.get(resource.name) is some(:disk(declared))
+    and disk.size_gb > declared.size_gb
+    and is_network_for(disk.network, declared.network, stack, inventory)
+    and is_attached(resource, inventory)
+    and not stack.asked_for.has(resource.name)
+    and not has_fitting_copy(resource.name, stack, inventory)
+}
+
+spec fn has_fitting_copy(name: Str, stack: Stack, inventory: Inventory) -> Bool {
+  any each in inventory.resources {
+    each.stack == stack.name and each.name == name and fits_file(each, stack, inventory)
+  }
 }
 
 // It fits the file, neither it nor its network was asked for, and no copy that's kept is attached
