@@ -17,13 +17,14 @@ None.
 11. However a handover was cut short, applying the same file finishes it, with the same disk, and each resource exactly once. Rule 13 may refuse it first.
 12. When `apply` exits with 0, each resource that I named with `--replace` is a new one, and exists exactly once.
 13. A disk that fits my file is deleted only for a copy that's attached or protected, unless `--replace` names it or its network.
+14. An attached disk is never emptied just for being larger than declared, unless I name it or a copy that fits already exists.
 
 ## Other rules
 - PROVIDER.md is the provider's API.
 - A replacement creates the new resource, moves its users over, and only then deletes the old one. So for a while two networks can have the same range, and two machines the same disk, unless it's exclusive.
 - An update's `disks` line shows the machine as the plan's earlier steps leave it, so a disk that's detached later is on both sides. The lines of a creation or a replacement show all the declared disks.
 - Operations on one machine go one at a time. If one fails or is skipped, the later ones are skipped, since each sends the machine's whole config and builds on the one before. So in a ring or a chain of moves, one failure can leave another handover's disk detached.
-- After a race, being attached may be all that tells an unprotected disk from a spare copy, or its network from one. So to keep rule 11, its detach waits until the spares that fit the file are deleted. If such a deletion has to wait for a handover itself, the plan is refused. That comes after all other refusals but rule 13's.
+- After a race, being attached may be all that tells an unprotected disk from a spare copy, or its network from one. So to keep rule 11, its detach waits until the spares that fit the file are deleted. If such a deletion has to wait for a handover itself, the plan is refused. That comes after all other refusals but those of rules 13 and 14.
 - A receiver's old copy is deleted only after the attach, even if it isn't a holder. Holders' ids are sorted as text.
 - If a machine already has an exclusive disk, keeping it is neither a handover nor refused, whoever else has it. Its updates still need a fresh list, since they'd give the disk back if someone had moved it.
 - A disk is `left detached` once all of its holders have lost it. A run that stops, without seeing its operations end, says `possibly left detached`.
@@ -32,7 +33,8 @@ None.
 - A disk is protected if either the file or the provider says so. That also stops a plain deletion, as when it's renamed or dropped from the file.
 - If a name has several resources that fit, one is kept and the rest are deleted. A protected disk comes first, and then a larger one. Other copies are judged along with what's tied to them, and the first of these decides: something there is protected or used from outside the stack, it has more disks, more resources, more that refer to it, or it's older. A resource that the file drops, or declares as another kind, doesn't count, except that a disk which it has attached is in use.
 - The refusal for an attached copy of a disk, which README.md describes, comes before any other, and names one disk at a time. The machine and the network may be outside the stack. It applies to a disk's only copy too, if that's on a copy of its network that isn't kept.
-- Rule 13's refusal comes last, and names one disk at a time. It and the one for an attached copy give the ids of the disk's copies, or of its network's if the disk has no other. No refusal calls a copy the spare.
+- The refusals of rules 13 and 14 come last, in that order, and name one disk at a time. Rule 13's and the one for an attached copy give the ids of the disk's copies, or of its network's if the disk has no other. No refusal calls a copy the spare.
+- For rule 14, any copy in the stack that fits the file will do, even if `--replace` names its network, so that it's replaced too.
 - `--replace` keeps none of a name's copies. The plan shows the differences from the oldest, and counts the others as deletions.
 - If a run with `--replace` is cut short after it has attached a new disk, rule 7 covers that disk too. So naming it or its network again is refused. Without the option the run finishes, unless an old copy of the disk is left and preferred, which is the refusal for an attached copy. If it's cut short while no machine has either copy, leaving the option out is refused by rule 13.
 - If `--replace` reaches a disk that's both protected and attached, the refusal is the one for a protected disk.

@@ -35,6 +35,8 @@ A resource that's dropped from the file is deleted, and a replaced disk starts o
 
 A half-finished replacement or a race can leave several copies of a disk, and the command can't know which has your data. A copy *fits the file* if it's no larger than declared, and its network has the declared name and `cidr`. A plan that would delete such a copy is refused if a machine has it attached. It's also refused if the copy that would be kept is neither attached nor protected, or if none would be kept, unless `--replace` names the disk or its network. The message gives the ids of the disk's copies, or else of its network's. Delete the unwanted one at the provider, and run it again. An unattached copy does give way to an attached or protected one, so check the plan's deletions if you've moved disks by hand.
 
+A disk that was enlarged at the provider looks just like one that the file shrinks. So a plan is refused if it would replace an attached disk that fits the file but for being larger. Raise `size_gb` to keep the disk, or name it with `--replace` to get an empty one. A larger disk is still replaced unasked if no machine has it, or if it has a copy that fits. That finishes a shrink that was cut short, but a stale copy counts too, so delete any before you enlarge a disk by hand.
+
 ## Handovers
 Give a disk `"exclusive": true` if two machines must never have it at once. Only one machine may then list it. The mark stays in the file: it isn't sent to the provider or shown in a plan, and changing it alone changes nothing.
 
@@ -79,9 +81,10 @@ The proofs are about what the command does with the file, the options and the pr
 - A plan never deletes a protected disk, or creates anything under its name. Nor does it delete anything that's referred to from outside the stack.
 - A plan never deletes a disk that fits the file and is attached when that plan is made, even on request.
 - Unless `--replace` names it or its network, a plan deletes a disk that fits the file only if it keeps a copy that's attached or protected when that plan is made.
+- A plan never deletes an attached disk that would fit the file but for being larger, unless `--replace` names that disk, or it has a copy that fits.
 - A plan is refused if the file gives an exclusive disk to a machine that hasn't got it, while a machine outside the stack has it, unless the disk is being replaced.
 - Otherwise a plan is refused only if it would have to delete one of these:
-  - a protected disk, or a disk that the two rules on fitting the file keep
+  - a protected disk, or a disk that the three rules on fitting the file keep
   - something that's used from outside the stack
   - resources that refer to each other
   - a spare copy of an unprotected exclusive disk, or of its network. It's only tested that this is refused just when the copy can't be deleted before a detach.

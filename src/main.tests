@@ -285,7 +285,8 @@ fn ids() -> List<Text> { Peers.resources.map(each => each.id).sorted() }
 fn shrink_halfway(rejected: Str) {
   Peers.resources = built(database())
   Peers.rejected.add(rejected)
-  expect run_on("apply", database(50)).exit_code == 3
+  expect run_replacing("apply", database(50), ["data"]).exit_code == 3
+  Peers.rebuilt.clear()
   Peers.rejected.clear()
   Peers.jobs.clear()
 }
@@ -547,7 +548,7 @@ test "a request that never arrived isn't sent again ahead of a refusal" {
   with_cloud(() => {
     smaller = shop().replace("100", "50")
     set_peer_behavior("cloud", Behavior { path: "/operations/", response: :drop })
-    result = run_on("apply", smaller)
+    result = run_replacing("apply", smaller, ["data"])
     expect result.exit_code == 3 and result.stderr.contains("can't tell whether")
 
     set_peer_behavior("cloud", Behavior { path: "/operations/" })
@@ -611,9 +612,9 @@ test "of two runs at once, one builds the stack and the other is turned away" {
 }
 
 // Changes the provider's resources while an apply is on its first operation.
-fn apply_with_meddling(file: Str, meddle: fn()) -> Text {
+fn apply_with_meddling(file: Str, asked: [Text] = [], meddle: fn()) -> Text {
   write_file("shop.json", file)
-  process = start_command("apply shop.json")
+  process = start_command("apply shop.json{replace_options(asked)}")
   wait_for(1m, () => not Peers.jobs.is_empty())
   meddle()
   expect process.wait_for_exit(5m) == 3
@@ -632,7 +633,7 @@ test "a resource that an outsider starts to use during the run isn't deleted" {
 test "a disk that's protected during the run isn't deleted" {
   Peers.resources = built(shop())
   with_cloud(() => {
-    log = apply_with_meddling(shop().replace("100", "50"), () => {
+    log = apply_with_meddling(shop().replace("100", "50"), ["data"], () => {
       Peers.resources[1] = built(protect(shop()))[1]
     })
 
@@ -906,7 +907,7 @@ test "a provider that holds no call off for over 4 minutes only slows a run down
   if has_errors_too { Peers.setbacks = [500, 502, 503, 504, 500] }
   with_cloud(() => {
     write_file("shop.json", database(50))
-    expect start_command("apply shop.json").wait_for_exit(24h) == 0
+    expect start_command("apply shop.json --replace data").wait_for_exit(24h) == 0
     expect changes_requested() == ["create data", "update (db-1)", "delete (data-1)"]
     expect names() == ["data", "db", "lan"]
   })
@@ -1797,27 +1798,43 @@ test "a request replaces just what the model says, and only what it names is sho
 
 fn is_held(id: Str) -> Bool { Peers.resources.any(each => disks_of(each.config).has(id)) }
 
-// The ids of the disks that fit the file beside a larger copy, unless only that one is attached.
-fn disputed_disks(file: Str) -> List<Text> {
+// The disks that are on a network as the file declares it, each with how much it's too large by.
+fn disks_in_place(file: Str) -> List<(Resource, Int)> {
   declared = built(file)
-  fitting = Peers.resources.filter_map(resource => {
+  Peers.resources.filter_map(resource => {
     :disk(disk) = resource.config else return none
     :disk(wanted) =
       (try declared.first_where(each => each.name == resource.name)).config else return none
     host = try Peers.resources.first_where(each => each.id == disk.network)
     wanted_host = try declared.first_where(each => each.id == wanted.network)
     is_on_network = host.name == wanted_host.name and host.config == wanted_host.config
-    if is_on_network and disk.size_gb <= wanted.size_gb { (resource, disk.size_gb) } else { none }
+    if is_on_network { (resource, disk.size_gb - wanted.size_gb) } else { none }
   })
+}
 
+// The names of the attached disks that are too large, and have no copy that fits.
+fn shrunk_disks(file: Str) -> List<Text> {
+  disks = disks_in_place(file)
+  disks
+    .filter(((disk, _)) => is_held(disk.id))
+    .map(((disk, _)) => disk.name)
+    .filter(name => disks.all(((disk, excess)) => disk.name != name or excess > 0))
+}
+
+// The ids of the disks that fit the file beside a larger copy, unless only that one is attached.
+fn disputed_disks(file: Str) -> List<Text> {
+  fitting = disks_in_place(file).filter(((_, excess)) => excess <= 0)
   fitting
-    .filter(((disk, size)) => fitting.any(((other, other_size)) => {
-      other.name == disk.name and other_size > size and (is_held(disk.id) or not is_held(other.id))
+    .filter(((disk, excess)) => fitting.any(((other, other_excess)) => {
+      other.name == disk.name
+        and other_excess > excess
+        and (is_held(disk.id) or not is_held(other.id))
     }))
     .map(((disk, _)) => disk.id)
 }
 
-// If a disk is disputed, the file has to be refused, and its owner deletes that copy by hand.
+// If a disk is disputed, the file has to be refused, and its owner deletes that copy by hand. A
+// shrink has to be refused too, until its owner asks for it.
 fn apply_undisputed(file: Str) -> CommandResult {
   disputed = disputed_disks(file)
   if not disputed.is_empty() {
@@ -1825,7 +1842,9 @@ fn apply_undisputed(file: Str) -> CommandResult {
     Peers.resources.retain(each => not disputed.has(each.id))
   }
 
-  run_on("apply", file)
+  shrunk = shrunk_disks(file)
+  if not shrunk.is_empty() { expect run_on("apply", file).exit_code == 1 }
+  run_replacing("apply", file, shrunk)
 }
 
 test "a shrink that moved one machine but not the other is finished or taken back" {

@@ -97,6 +97,14 @@ fn survives(slot: Int, before: Design, after: Design, asked: [Text]) -> Bool {
   }
 }
 
+fn is_only_shrunk(slot: Int, before: Design, after: Design) -> Bool {
+  var large = after
+  large.drafts[slot].fixed = true
+  after.drafts[slot].sort is :disk
+    and not survives(slot, before, after, [])
+    and survives(slot, before, large, [])
+}
+
 fn Design.is_attached(self, slot: Int) -> Bool {
   [0, 1, 2, 3, 4].any(user => @drafts[user].sort is :machine and @linked(user, [:disk]).has(slot))
 }
@@ -113,6 +121,10 @@ pub fn survivors(before: Design, after: Design, asked: [Text] = []) -> List<Text
     } else if was.sort is :disk and (was.free or (now.sort is :disk and now.free)) {
       return none
     } else if before.is_attached(slot) and survives(slot, before, after, []) {
+      return none
+    } else if before.is_attached(slot)
+        and is_only_shrunk(slot, before, after)
+        and not asked.has("s{slot}") {
       return none
     }
   }

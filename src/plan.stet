@@ -62,6 +62,7 @@ pub type Refusal =
   | held_outside(disk: Resource, machine: Resource)
   | spare_in_the_way(disk: Text, spare: Resource)
   | unclear(disk: Resource, copies: List<Resource>)
+  | larger(disk: Resource, size_gb: Int, declared_gb: Int)
 
 pub fn make(stack: Stack, inventory: Inventory) -> Plan {
   claim if succeeds {
@@ -158,6 +159,7 @@ pub fn make(stack: Stack, inventory: Inventory) -> Plan {
 
   proof deletions_stay_fair(steps, undelayed, stack, inventory, kept)
   check_unclear_copies(stack, inventory, kept)
+  check_larger_disks(stack, inventory, kept)
   Plan { steps, exclusive: stack.exclusive }
 }
 
@@ -232,6 +234,43 @@ fn check_unclear_copies(stack: Stack, inventory: Inventory, kept: Map<Text, Reso
   }
 }
 
+// A disk that was enlarged at the provider looks just like one that the file shrinks.
+fn check_larger_disks(stack: Stack, inventory: Inventory, kept: Map<Text, Resource>) {
+  claim if succeeds {
+    every disk in inventory.resources {
+      not (is_left_over(disk, stack, kept) and may_have_been_enlarged(disk, stack, inventory))
+    }
+  }
+
+  claim if fails refusal { is_justified(refusal, stack, inventory, kept) }
+
+  holders = disk_holders(inventory.resources)
+  fitting = names_that_fit(stack, inventory)
+  for resource in inventory.resources {
+    :disk(disk) = resource.config else continue
+    some(:disk(declared)) = stack.resources.get(resource.name) else continue
+    if is_unwanted(resource, stack, kept)
+        and disk.size_gb > declared.size_gb
+        and is_fitting_network(disk.network, declared.network, stack, inventory)
+        and holders.has(resource.id)
+        and not (stack.asked_for.has(resource.name) or fitting.has(resource.name)) {
+      fail Refusal.larger(resource, disk.size_gb, declared.size_gb)
+    }
+  }
+}
+
+// The names of the disks that have a copy which fits the file.
+fn names_that_fit(stack: Stack, inventory: Inventory) -> Set<Text> {
+  claim every name: Text { result.has(name) == has_fitting_copy(name, stack, inventory) }
+
+  var names = Set<Text>()
+  for disk in inventory.resources {
+    if disk.is_in(stack.name) and is_fitting_disk(disk, stack, inventory) { names.add(disk.name) }
+  }
+
+  names
+}
+
 // A disk's only copy can still be on a copy of its network that isn't kept.
 fn copies_to_choose_from(disk: Resource, stack: Stack, inventory: Inventory) -> List<Resource> {
   copies = copies_of(disk, stack, inventory)
@@ -278,10 +317,16 @@ fn is_fitting_disk(resource: Resource, stack: Stack, inventory: Inventory) -> Bo
 
   :disk(disk) = resource.config else return false
   some(:disk(declared)) = stack.resources.get(resource.name) else return false
-  network = inventory.find(disk.network) else return false
   disk.size_gb <= declared.size_gb
-    and network.name == declared.network
-    and stack.resources.get(declared.network) is some(wanted)
+    and is_fitting_network(disk.network, declared.network, stack, inventory)
+}
+
+fn is_fitting_network(id: Str, name: Str, stack: Stack, inventory: Inventory) -> Bool {
+  claim result == is_network_for(id, name, stack, inventory)
+
+  network = inventory.find(id) else return false
+  network.name == name
+    and stack.resources.get(name) is some(wanted)
     and wanted is :network(_)
     and network.config.can_become(wanted)
 }
@@ -635,7 +680,7 @@ fn deletion(
       :used_by_other(used, user) =>
         identical(used, resource) and is_other_user(user, used, inventory)
       :attached(_, _, _) | :asked_while_attached(_, _, _) | :unclear(_, _) => false
-      :cycle(_) | :held_outside(_, _) | :spare_in_the_way(_, _) => false
+      :cycle(_) | :held_outside(_, _) | :spare_in_the_way(_, _) | :larger(_, _, _) => false
     }
   }
 

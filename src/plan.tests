@@ -3,8 +3,8 @@ import ./report
 import ./samples { built, data_disk, db, front, lan, protect, shop, stack_file, web }
 import ./stack as stacks
 
-fn plan_for(file: Str, existing: [Resource]) -> Plan {
-  make(stacks.parse(file), Inventory(existing))
+fn plan_for(file: Str, existing: [Resource], asked: [Text] = []) -> Plan {
+  make(stacks.parse(file).replacing(asked), Inventory(existing))
 }
 
 fn Step.summary(self) -> Text {
@@ -18,8 +18,8 @@ fn Step.summary(self) -> Text {
   }
 }
 
-fn changes(file: Str, existing: [Resource] = built(shop())) -> Text {
-  steps = plan_for(file, existing).steps.filter(step => step.action is not :keep(_))
+fn changes(file: Str, existing: [Resource] = built(shop()), asked: [Text] = []) -> Text {
+  steps = plan_for(file, existing, asked).steps.filter(step => step.action is not :keep(_))
   steps.map(step => step.summary()).join(", ")
 }
 
@@ -34,7 +34,8 @@ test "a change in place doesn't spread" {
 }
 
 test "a replacement spreads through fixed properties, and stops at one that can change" {
-  expect changes(shop().replace("100", "50")) == "create data, update db-1, delete data-1"
+  expect changes(shop().replace("100", "50"), asked: ["data"])
+    == "create data, update db-1, delete data-1"
   expect changes(shop().replace("pg16", "pg17"))
     == "create db, create web, update front-1, delete web-1, delete db-1"
   expect plan_for(shop().replace("/16", "/20"), built(shop())).steps

@@ -328,6 +328,9 @@ spec fn is_justified(
     :unclear(disk, _) => inventory.lists(disk)
       and is_left_over(disk, stack, kept)
       and may_have_the_data(disk, stack, inventory, kept)
+    :larger(disk, _, _) => inventory.lists(disk)
+      and is_left_over(disk, stack, kept)
+      and may_have_been_enlarged(disk, stack, inventory)
   }
 }
 

@@ -90,6 +90,10 @@ pub fn of_refusal(refusal: Refusal) -> Text {
     :unclear(disk, copies) =>
       "{disk.label()} would be deleted, but it fits the file and may have your data. "
         + of_choice(copies)
+    :larger(disk, size_gb, declared_gb) =>
+      "{disk.label()} is attached and would be replaced by an empty one, since it has {size_gb} GB "
+        + "and the file declares {declared_gb}. Raise its size_gb to keep it, or give "
+        + "--replace {disk.name} if its data may be lost"
   }
 }
 
