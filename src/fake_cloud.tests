@@ -30,6 +30,9 @@ pub type Hint = silent | half | whole
 
 pub data Hold { seconds: HoldSeconds, hint: Hint }
 
+// It takes a call only this long after the last that it took. A 429 may say how long is left.
+pub data SteadyLimit { gap_ms: Int, has_retry_after: Bool }
+
 pub data Put { id: Text, name: Text, at: Moment }
 
 pub shared type FakeCloud {
@@ -61,6 +64,8 @@ pub shared type FakeCloud {
   // It answers this many calls in each second, and gives the rest a 429.
   pub calls_per_second: Int? = none,
   pub calls_by_second: Map<Int, Int> = Map(),
+  pub steady_limit: SteadyLimit? = none,
+  pub last_taken: Moment? = none,
   // After its setbacks, each call gets 429s for the next of these times, which are used in turn.
   pub holds: List<Hold> = [],
   pub held: Map<List<Text>, (Moment, Hold)> = Map(),
@@ -81,6 +86,7 @@ pub FakeCloud is Peers {
     }
 
     if @is_over_limit(request.at) { return refusal(429, none) }
+    if @keep_steady(request.at) is some(response) { return response }
     if not @held.has(request.route) and @setback(request) is some(status) {
       return FakeResponse { status }
     }
@@ -117,6 +123,17 @@ fn FakeCloud.is_over_limit(edit self, now: Moment) -> Bool {
   limit = @calls_per_second else return false
   @calls_by_second.increment(now.seconds())
   @calls_by_second[now.seconds()] > limit
+}
+
+fn FakeCloud.keep_steady(edit self, now: Moment) -> FakeResponse? {
+  limit = @steady_limit else return none
+  left = if @last_taken is some(last) { last + 1ms * limit.gap_ms - now } else { 0s }
+  if left > 0s {
+    return refusal(429, if limit.has_retry_after { left.round_up(1s).seconds() } else { none })
+  }
+
+  @last_taken = now
+  none
 }
 
 fn FakeCloud.hold_off(edit self, call: PeerRequest) -> FakeResponse? {

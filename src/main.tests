@@ -6,7 +6,7 @@ import server/scenarios {
   set_peer_behavior, set_peer, set_peer_deadline, start_command, wait, wait_for, write_file,
 }
 import ./config { Config }
-import ./fake_cloud { FakeCloud, Hiccup, Hold, disks_of }
+import ./fake_cloud { FakeCloud, Hiccup, Hold, SteadyLimit, disks_of }
 import ./inventory { Resource }
 import ./model { Design, Edit, Slot }
 import ./moves { Move, Seat, Transfer }
@@ -1494,6 +1494,56 @@ test "a detach waits for a spare copy of its disk's network to be deleted" {
   with_cloud(() => {
     expect run_on("apply", exclusive(database()).replace("pg16", "pg17")).exit_code == 0
     expect operations()[1..4] == ["delete data-2", "delete lan-2", "update db-1 []"]
+  })
+}
+
+// ## Steady limits
+
+fn apply_under(limit: SteadyLimit, file: Str) -> CommandResult {
+  Peers.steady_limit = limit
+  Peers.is_prompt = true
+  write_file("shop.json", file)
+  process = start_command("apply shop.json")
+  exit_code = process.wait_for_exit(2h) else panic("it never ended")
+  CommandResult { exit_code, stdout: process.stdout(), stderr: process.stderr() }
+}
+
+fn every_limit(gap_ms: Int) -> SteadyLimit {
+  SteadyLimit { gap_ms, has_retry_after: each(false, true) }
+}
+
+test "one call every 1.2 or 1.8 seconds only slows an upgrade down" {
+  limit = every_limit(each(1200, 1800))
+  with_cloud(() => {
+    build_demo()
+    expect apply_under(limit, demo("pg17")).exit_code == 0 and Peers.jobs.size == 9
+  })
+}
+
+test "one call every 1.2 or 1.8 seconds only slows a machine's deletion down" {
+  limit = every_limit(each(1200, 1800))
+  Peers.resources = built(machines_file(1))
+  with_cloud(() => {
+    expect apply_under(limit, stack_file([lan])).exit_code == 0 and ids() == ["lan-1"]
+  })
+}
+
+test "at one call every 3 seconds, an upgrade stops before its detach" {
+  limit = every_limit(3000)
+  with_cloud(() => {
+    build_demo()
+    result = apply_under(limit, demo("pg17"))
+    expect result.exit_code == 3 and not result.stderr.contains("left detached")
+    expect machines_named("db") == ["pg16 large [r2]", "pg17 large []"]
+  })
+}
+
+test "creations and updates with no exclusive disk get through one call every 3 seconds" {
+  limit = every_limit(3000)
+  Peers.resources = built(machines_file(20))
+  with_cloud(() => {
+    expect apply_under(limit, machines_file(25).replace("large", "huge")).exit_code == 0
+    expect Peers.jobs.size == 25
   })
 }
 
