@@ -1538,6 +1538,24 @@ test "at one call every 3 seconds, an upgrade stops before its detach" {
   })
 }
 
+test "near the tightest limit that an attach can meet, a disk moves or else stays where it is" {
+  limit = SteadyLimit { gap_ms: 10 * each(180..=201), has_retry_after: false }
+  Peers.resources = built(disk_on("a"))
+  Peers.exclusive.add("data")
+  with_cloud(() => {
+    exit_code = apply_under(limit, exclusive(disk_on("b"))).exit_code
+    expect machines_named(if exit_code == 0 { "b" } else { "a" }) == ["v1 small [data-1]"]
+  })
+}
+
+test "a stack is deleted at one call every 1.8 seconds, though its deletions compete" {
+  limit = every_limit(1800)
+  Peers.resources = built(disks_file(20))
+  with_cloud(() => {
+    expect apply_under(limit, stack_file([])).exit_code == 0 and ids() == []
+  })
+}
+
 test "creations and updates with no exclusive disk get through one call every 3 seconds" {
   limit = every_limit(3000)
   Peers.resources = built(machines_file(20))
@@ -2069,6 +2087,23 @@ test "however a rearrangement with --replace is cut short, the next run has the 
     if is_asked_again {
       expect not Peers.resources.any(each => asked.has(each.name) and before.has(each.id))
     }
+  })
+}
+
+type GapMs = Int where 500 <= it <= 3500
+
+test "no steady limit strands a disk, and one of up to 1.8 seconds only slows a rearrangement" (
+  move: Move,
+  gap_ms: GapMs,
+  has_retry_after: Bool,
+) {
+  set_time_limit(120s)
+  start_from(move)
+  with_cloud(() => {
+    result = apply_under(SteadyLimit { gap_ms, has_retry_after }, move.new_file())
+    expect result.exit_code == 0 or (result.exit_code == 3 and gap_ms > 1800)
+    attaches = result.stdout.lines().filter(line => line.starts_with("> "))
+    expect unheld_disks().all(disk => not attaches.any(line => line.contains(disk)))
   })
 }
 
