@@ -11,7 +11,7 @@ None.
 5. Nothing is changed that wasn't in the plan printed beforehand, and nothing outside my stack is changed at all.
 6. An operation starts only after those that it depends on have succeeded, and independent ones run together, though a slow or waiting call may delay their starts.
 7. An attached disk is never deleted unless my file drops it, or differs from it in a way that forces a replacement. `--replace` doesn't override that.
-8. A provider that holds no call off for over 4 minutes with 429s only slows my run, and each resource still ends up existing exactly once.
+8. A provider that holds no call off for over 4 minutes with 429s only slows my run, and each resource still ends up existing exactly once. But where a steady limit is too tight for rules 1 and 9, they outrank this one, and a handover fails before its detach.
 9. No request gives an exclusive disk to a machine while the provider's latest list shows another machine with it. Each try of one needs a list that arrived at most 2 seconds before.
 10. A handover takes a disk from its holder only once its receiver exists.
 11. However a handover was cut short, applying the same file finishes it, with the same disk, and each resource exactly once. Rule 13 may refuse it first.
@@ -39,14 +39,15 @@ None.
 - If a run with `--replace` is cut short after it has attached a new disk, rule 7 covers that disk too. So naming it or its network again is refused. Without the option the run finishes, unless an old copy of the disk is left and preferred, which is the refusal for an attached copy. If it's cut short while no machine has either copy, leaving the option out is refused by rule 13.
 - If `--replace` reaches a disk that's both protected and attached, the refusal is the one for a protected disk.
 - If a copy that isn't kept is protected, the plan is refused until someone removes that copy, or its protection both at the provider and in the file.
-- If a deletion, or a request with an exclusive disk, may not be tried again, but an earlier try may have started it, the provider is asked. One that has started is seen through. Otherwise the step fails, and the request stays unaccounted for.
-- If a list takes over 2 seconds to parse, it can't allow any deletion or request with an exclusive disk, and the run stops.
+- If a deletion, a detach or a request with an exclusive disk may not be tried again, but an earlier try may have started it, the provider is asked. One that has started is seen through. Otherwise the step fails, and the request stays unaccounted for.
+- If a list takes over 2 seconds to parse, it can't allow any deletion, detach or request with an exclusive disk, and the run stops.
 - A failed operation isn't tried again in the same run. What depends on it is skipped, and the rest goes on. Nothing is rolled back.
 - A try of a call gets 10 seconds, and calls aren't paced.
 - The pause between tries starts at 250 ms and doubles up to 4 seconds. It's up to half as long again after a 429, and up to half shorter after anything else. A server error's Retry-After is heeded too, up to 84 seconds in all for a call. A wait of over 10 seconds after a 429 is announced on standard error.
 - A request that's given up on a 429 fails its step, unless an earlier try may have started it. Any other call that's given up stops the run.
-- Giving up is decided when a try ends, by the pause that would follow. So a deletion whose list is held off too still gets its next try, even if that's then past the 5 minutes, as rule 8 needs. So does a request with an exclusive disk.
-- A request that needs a list and has had two 429s is sent a second after its list, so that they don't compete for the same turn.
+- Giving up is decided when a try ends, by the pause that would follow. So a deletion whose list is held off too still gets its next try, even if that's then past the 5 minutes, as rule 8 needs. So does a detach, or a request with an exclusive disk.
+- Each try of a detach needs a list that arrived at most 2 seconds before, as its attach will.
+- A request that needs such a list and has had two 429s is sent a second after its list, so that they don't compete for the same turn. After more 429s it leaves 1.9 seconds, or 1.81 if it's a detach.
 - If the provider still doesn't answer after the retries, the run stops at once, and leaves its operations for the next. A 408 or 499 to a request stops it too, since a gateway may send those after passing the request on.
 - An operation is polled for as long as it takes, at least every 2 seconds, unless a slow or waiting call delays the poll. There's no limit on how many run at once, but at most 16 calls are open.
 - Both commands first wait for the stack's running operations. If a request of an earlier run is unaccounted for, they wait 60 seconds before that.

@@ -2,7 +2,8 @@
 //
 // Someone may begin to use a resource, or protect it, at any time before its deletion, and may take
 // an exclusive disk at any time before it's attached. So each try of such a request needs a fresh
-// list. The tries go in rounds, which lets them share it.
+// list. So does a detach, or it could get through a rate limit that its attach can't. The tries go
+// in rounds, which lets them share the list.
 import tasks
 import ./inventory { Inventory }
 import ./polling { pause }
@@ -16,8 +17,15 @@ const max_list_age = 2s
 const list_reuse = 1500ms
 
 // Under a tight rate limit, the list can take the very turn that its request needs, time after
-// time. So a request that keeps getting 429s leaves this long after the list.
-const list_gap = 1s
+// time. So a request that keeps getting 429s leaves this long after the list. A detach leaves less
+// than its attach will, so that a limit which only just lets it through lets the attach through
+// too.
+table list_gap(times_limited: Int, is_detach: Bool) -> Duration {
+  0 or 1 | _     => 0s
+  2      | _     => 1s
+  _      | true  => 1810ms
+  _      | false => 1900ms
+}
 
 pub data Launch { id: Text, step: Size, request: Request }
 
@@ -116,8 +124,8 @@ fn advance(cloud: Provider, launch: Launch, state: State, listing: Listing?) -> 
     id == launch.id and identical(request, launch.request)
   }
 
-  // A try of a deletion, or of a request with an exclusive disk, begins within 2 seconds of the
-  // arrival of a list that allows it.
+  // A try of a deletion, a detach or a request with an exclusive disk begins within 2 seconds of
+  // the arrival of a list that allows it.
   claim before Provider.start(_, _, request, _) {
     if not is_always_safe(request) {
       listing is some(held)
@@ -145,12 +153,11 @@ fn advance(cloud: Provider, launch: Launch, state: State, listing: Listing?) -> 
   if Clock.monotonic() < due { return state }
   if launch.request.needs_list() {
     latest = listing else panic("there's no list to check a request against")
-    age = latest.age()
-    if age > max_list_age { return state }
-    if tries.times_limited > 1 and age < list_gap {
-      return :pending(tries, latest.arrived + list_gap)
-    }
 
+    // Waiting within the round keeps the next round's list from taking the turn.
+    wait = list_gap(tries.times_limited, launch.request.is_detach()) - latest.age()
+    if wait > 0s and tasks.sleep(wait) is not :woke { return state }
+    if latest.age() > max_list_age { return state }
     if obstacle(launch.request, latest.inventory) is some(reason) {
       return :settled(withdraw(cloud, launch.id, tries, reason))
     }

@@ -92,7 +92,7 @@ pub type Request = create(Create) | update(Update) | delete(Delete)
 
 pub Request is Json { tag = :member("action") }
 
-// `exclusive` has the ids of the exclusive disks in `config`, and isn't sent.
+// `exclusive` has the ids of the exclusive disks in `config`. Neither it nor `is_detach` is sent.
 pub data Create { stack: Text, name: Text, config: Config, exclusive: List<Text> = [] }
 
 pub data Update {
@@ -101,25 +101,28 @@ pub data Update {
   resource: Text,
   config: Config,
   exclusive: List<Text> = [],
+  is_detach: Bool = false,
 }
 
 pub data Delete { stack: Text, name: Text, resource: Text }
 
 pub Create is Json { skip exclusive }
-pub Update is Json { skip exclusive }
+pub Update is Json { skip exclusive, is_detach }
+
+pub fn Request.is_detach(self) -> Bool { self is :update(update) and update.is_detach }
 
 // Whether each try has to be checked against a fresh list. That includes an update that only keeps
 // an exclusive disk, since it would give the disk back if someone had moved it.
 pub table Request.needs_list(self) -> Bool {
   :create(create) => not create.exclusive.is_empty()
-  :update(update) => not update.exclusive.is_empty()
+  :update(update) => update.is_detach or not update.exclusive.is_empty()
   :delete(_)      => true
 }
 
-// It isn't a deletion, and has no exclusive disk.
+// It isn't a deletion or a detach, and has no exclusive disk.
 pub spec fn is_always_safe(request: Request) -> Bool {
   (request is :create(create) and create.exclusive.size == 0)
-    or (request is :update(update) and update.exclusive.size == 0)
+    or (request is :update(update) and update.exclusive.size == 0 and not update.is_detach)
 }
 
 pub data Reason is Json { error: Text }

@@ -152,10 +152,14 @@ fn Runner.request_for(self, at: Size) -> Request {
     :keep(_) => panic("a kept resource needs no operation")
     :create(wanted) => @creation(step.name, resolve(wanted, @known))
     :update(resource, wanted) => @update_of(resource, resolve(wanted, @known))
-    :detach(detach) => @update_of(detach.holder, match detach.remainder {
-      :listed(config) => config
-      :wanted(config) => resolve(config, @known)
-    })
+    :detach(detach) => {
+      remainder = match detach.remainder {
+        :listed(config) => config
+        :wanted(config) => resolve(config, @known)
+      }
+
+      @update_of(detach.holder, remainder, is_detach: true)
+    }
     :attach(wanted, _) => @update_of(@known[step.name], resolve(wanted, @known))
     :delete(resource) => :delete(Delete { stack: @stack, name: step.name, resource: resource.id })
   }
@@ -166,9 +170,21 @@ fn Runner.creation(self, name: Str, take config: Config) -> Request {
   :create(Create { stack: @stack, name, config, exclusive })
 }
 
-fn Runner.update_of(self, resource: Resource, take config: Config) -> Request {
+fn Runner.update_of(
+  self,
+  resource: Resource,
+  take config: Config,
+  is_detach: Bool = false,
+) -> Request {
   exclusive = @exclusive_in(config)
-  :update(Update { stack: @stack, name: resource.name, resource: resource.id, config, exclusive })
+  :update(Update {
+    stack: @stack,
+    name: resource.name,
+    resource: resource.id,
+    config,
+    exclusive,
+    is_detach,
+  })
 }
 
 fn Runner.exclusive_in(self, config: Config) -> List<Text> {
@@ -346,6 +362,7 @@ spec fn is_request_for(request: Request, step: Step, stack: Str) -> Bool {
       and update.config.has_settings_of(wanted)
     (:update(update), :detach(detach)) => update.stack == stack
       and update.resource == detach.holder.id
+      and update.is_detach
       and match detach.remainder {
         :listed(config) => identical(update.config, config)
         :wanted(config) => update.config.has_settings_of(config)
