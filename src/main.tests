@@ -708,6 +708,61 @@ test "a copy that another machine makes during the run is reported, and the next
   })
 }
 
+// ## Changes after the plan
+
+const has_changed = "failed: it has changed since the plan was made"
+
+test "an update doesn't turn off protection that a disk was given during the run" {
+  Peers.resources = built(stack_file([lan, data_disk]))
+  with_cloud(() => {
+    file = stack_file([lan.replace("}", `,"mtu":9000}`), data_disk.replace("100", "200")])
+    protected = built(protect(stack_file([lan, data_disk])))[1]
+    log = apply_with_meddling(file, () => { Peers.resources[1] = protected })
+    expect log.contains("update disk data (data-1): {has_changed}")
+    expect Peers.puts.map(put => put.name) == ["lan"] and Peers.resources[1] == protected
+  })
+}
+
+test "a detach doesn't undo what was done to its holder during the run" {
+  Peers.resources = built(stack_file([lan, data_disk, machine("a", ["data"])]))
+  with_cloud(() => {
+    theirs = built(stack_file([disk_named("logs"), machine("a", ["data", "logs"], "huge")]))
+    log = apply_with_meddling(exclusive(disk_on("b")), () => {
+      Peers.resources[2] = theirs[1]
+      Peers.resources.push(Resource { ..theirs[0], stack: "blog" })
+    })
+
+    expect log.contains("from machine a (a-1): {has_changed}") and not log.contains("left detached")
+    expect operations() == ["create b []"] and machines_named("a") == ["v1 huge [data-1, logs-1]"]
+  })
+}
+
+test "an attach doesn't undo what was done to its new machine during the detach" {
+  with_cloud(() => {
+    build_demo()
+    process = apply_until_try(demo("pg17"), "db", 2)
+    if edit Peers.resources[6].config is :machine(receiver) { receiver.size = "huge" }
+    expect process.wait_for_exit(1m) == 3 and Peers.puts.size == 2
+    expect process.stderr().contains("to machine db: {has_changed}\nleft detached: data\n")
+    expect machines_named("db") == ["pg16 large []", "pg17 huge []"]
+    expect_upgrade_to_finish()
+  })
+}
+
+test "a resource that's deleted or relabeled during the run isn't updated" {
+  Peers.resources = built(stack_file([lan, data_disk]))
+  with_cloud(() => {
+    file = stack_file([lan.replace("}", `,"mtu":9000}`), data_disk.replace("100", "200")])
+    log = apply_with_meddling(file, () => match each(0..3) {
+      0 => Peers.resources.truncate(1)
+      1 => Peers.resources[1].stack = "blog"
+      else => Peers.resources[1].name = "logs"
+    })
+
+    expect log.contains("(data-1): {has_changed}") and Peers.puts.size == 1
+  })
+}
+
 // ## Deletions that are tried again
 
 // Starts an apply, and waits until this name's request has had that many tries.
