@@ -2182,3 +2182,69 @@ test "the detaches of a ring run together, where they're on different machines" 
     expect Peers.puts[1].at - Peers.puts[0].at < 100ms
   })
 }
+
+// ## Generated changes after the plan
+
+fn change_by_hand(edit config: Config) {
+  match edit config {
+    :network(network) => network.mtu += 1
+    :disk(disk) => disk.protected = not disk.protected
+    :machine(machine) => machine.size = "by hand"
+    :load_balancer(balancer) => _ = balancer.backends.add("192.0.2.1")
+  }
+}
+
+// Changes a resource that the plan alters, as one of the run's operations starts. No update may
+// overwrite that, but for one that's already running or starts within 2 seconds.
+fn expect_change_to_be_heeded(file: Str, pick: u8, moment: u8) {
+  lines = run_on("plan", file).stdout.lines().map(line => "{line}")
+  altering = lines.filter(line => line[0] is '~' | '<' | '>')
+  if altering.is_empty() { return }
+  words = altering[Int(pick) % altering.size].words().list()
+  name = words[words.size - if words[0] == ">" { 1 } else { 2 }]
+
+  Peers.extra_time = 1s
+  process = start_command("apply shop.json")
+  wait_for(5m, () => Peers.jobs.size > Int(moment) % altering.size)
+  now = Clock.now()
+  running = Peers.jobs.filter((_, job) => job.state is :running).keys()
+  changed = Peers.resources.filter(each => each.name == name).map(each => each.id)
+  for edit resource in Peers.resources {
+    if changed.has(resource.id) { change_by_hand(edit resource.config) }
+  }
+
+  expect process.wait_for_exit(10m) is some(0 | 3)
+  for id in changed {
+    updates = Peers.jobs.filter((key, job) => {
+      job.request is :update(update)
+        and update.resource == id
+        and (job.started >= now or running.has(key))
+    })
+
+    expect updates.values().first() is not some(first) or first.started <= now + 2s
+  }
+}
+
+test "no update of any kind overwrites what was done by hand a few seconds before" (
+  design: Design,
+  edits: [Edit; 4],
+  pick: u8,
+  moment: u8,
+) {
+  var next = design
+  for change in edits { next.change(change) }
+  Peers.resources = built(design.file())
+  with_cloud(() => {
+    // A network's update comes first, so that the others have to wait.
+    expect_change_to_be_heeded(next.file().replace(`"cidr"`, `"mtu":9000,"cidr"`), pick, moment)
+  })
+}
+
+test "no step of a rearrangement overwrites what was done by hand a few seconds before" (
+  move: Move,
+  pick: u8,
+  moment: u8,
+) {
+  start_from(move)
+  with_cloud(() => expect_change_to_be_heeded(move.new_file(), pick, moment))
+}
