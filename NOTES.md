@@ -18,6 +18,7 @@ None.
 12. When `apply` exits with 0, each resource that I named with `--replace` is a new one, and exists exactly once.
 13. A disk that fits my file is deleted only for a copy that's attached or protected, unless `--replace` names it or its network.
 14. An attached disk is never emptied just for being larger than declared, unless I name it or a copy that fits already exists.
+15. No step overwrites a change that its list shows. An update, a detach or an attach fails unsent if its resource isn't as the plan and its earlier steps left it, by a list that arrived at most 2 seconds before its turn came.
 
 ## Other rules
 - PROVIDER.md is the provider's API.
@@ -46,6 +47,7 @@ None.
 - The pause between tries starts at 250 ms and doubles up to 4 seconds. It's up to half as long again after a 429, and up to half shorter after anything else. A server error's Retry-After is heeded too, up to 84 seconds in all for a call. A wait of over 10 seconds after a 429 is announced on standard error.
 - A request that's given up on a 429 fails its step, unless an earlier try may have started it. Any other call that's given up stops the run.
 - Giving up is decided when a try ends, by the pause that would follow. So a deletion whose list is held off too still gets its next try, even if that's then past the 5 minutes, as rule 8 needs. So does a detach, or a request with an exclusive disk.
+- For rule 15, a resource has changed if it's gone, or has another config, `stack` or `name`, even if it's now as declared. An update with no exclusive disk is judged once, as its turn comes. Creations that are ready with it wait for that list.
 - Each try of a detach needs a list that arrived at most 2 seconds before, as its attach will.
 - A request that needs such a list and has had two 429s is sent a second after its list, so that they don't compete for the same turn. After more 429s it leaves 1.9 seconds, or 1.81 if it's a detach.
 - If the provider still doesn't answer after the retries, the run stops at once, and leaves its operations for the next. A 408 or 499 to a request stops it too, since a gateway may send those after passing the request on.

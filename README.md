@@ -67,6 +67,11 @@ For this run it counts as one that can't be altered in place, so its replacement
 
 It doesn't override a refusal. Nor does it delete an attached disk that fits the file, so naming such a disk or its network is refused. If you do want that disk empty, apply a file in which no machine lists it, run `--replace` with that file, and then list the disk again.
 
+## Changes during a run
+An update, a detach or an attach sends the resource's whole config. So it first checks a recent list, and fails with `it has changed since the plan was made` if the resource isn't as the plan and its earlier steps left it. `apply` then exits with 3. Look at the next plan before you apply it, since that puts the resource back as the file declares it. If it's an attach that fails, its disk is left detached.
+
+The list arrives at most 2 seconds before the step's turn comes. A later change may be missed and overwritten, as while the request waits out a 429, or its operation is running.
+
 ## Rate limits
 A call that gets a 429 is tried again for up to 5 minutes. A deletion, a detach or a request with an exclusive disk has to follow a list of the resources within 2 seconds, so it needs a provider that takes a call at least every 1.8 seconds, or allows a burst. Under a tighter limit such a step fails after those 5 minutes, and `apply` exits with 3. A handover then stops before its detach, unless the limit only tightens after it. Other creations and updates still get through.
 
@@ -105,11 +110,12 @@ The proofs are about what the command does with the file, the options and the pr
 - The next run keeps the journal until the provider knows every id in it, or 60 seconds have been waited. It then waits until none of the stack's operations is running, and only then reads the list that it plans from. That the journal reads back, and that the lock keeps a second run out, are only tested.
 
 ## What's checked at run time
-It's proved that the first three checks are always made. That a run passes them is only tested.
+It's proved that the first four checks are always made. That a run passes them is only tested.
 - Each try of a deletion begins only if the latest list from the provider is at most 2 seconds old, and shows the resource unprotected, with nothing referring to it. That the age is counted from the list's arrival is only tested. The list can't show what someone does after that, as while a try is connecting or on its way, or what another stack's running operations are about to do.
 - Each try of a request with an exclusive disk needs such a list too. It has to show that the machine has the disk already, or that none has. Finding a request's exclusive disks is only tested. Each try of a detach needs a list that's as recent.
+- An update, a detach or an attach is sent only if the latest list shows its resource in the stack, under its name, and with the config that the run expects. That list is read after the steps that it waits for have ended. That the run expects what the plan and those steps left is only tested.
 - `apply` succeeds only if the provider lists each declared name exactly once, in a list that was read after every operation that the run started had been seen to end. For a name that's given to `--replace`, it mustn't be a resource that had that name when the plan was made. That the same check compares each resource with the file is only tested.
 - The order of a file's resources, the order of deletions, and a cycle that a plan is refused for come from a library, and are checked on every call. A wrong one would stop the command with a panic, before any change. Nothing proves that planning never panics.
 
 ## What's only tested
-The real `main` runs against a fake provider that fails the test at any harmful call, with kills, power cuts, disk faults, and lost or late requests. That covers each resource being created once however a run was cut short, two runs at once, and the jobs named above. On generated stacks, what survives is compared with a plain model, and the printed lines with the requests. Generated races check which copies are kept, and that what the file drops doesn't decide it. Drawn delays, rate limits and configs of other kinds check each try of a deletion or of a request that gives an exclusive disk, and that a run gets through. Generated handovers are compared with a model, run under drawn steady limits, and cut short by failures and kills, to check that the same file finishes them with the same disks. Generated uses of `--replace` are compared with the model too, and cut short, and then run again with the option and without it. Reading the file and the provider's answers has plain tests. test/run.py runs the built program over a real socket on 2,000 resources, with 1,000 disks handed over and 1,000 machines replaced on request, and beside 100,000 buckets. Nothing has been tried against a real cloud.
+The real `main` runs against a fake provider that fails the test at any harmful call, with kills, power cuts, disk faults, and lost or late requests. That covers each resource being created once however a run was cut short, two runs at once, and the jobs named above. On generated stacks, what survives is compared with a plain model, and the printed lines with the requests. Generated races check which copies are kept, and that what the file drops doesn't decide it. Drawn delays, rate limits and configs of other kinds check each try of a deletion or of a request that gives an exclusive disk, and that a run gets through. Generated handovers are compared with a model, run under drawn steady limits, and cut short by failures and kills, to check that the same file finishes them with the same disks. Drawn changes by hand during a run check that no step overwrites them. Generated uses of `--replace` are compared with the model too, and cut short, and then run again with the option and without it. Reading the file and the provider's answers has plain tests. test/run.py runs the built program over a real socket on 2,000 resources, with 1,000 disks handed over and 1,000 machines replaced on request, and beside 100,000 buckets. Nothing has been tried against a real cloud.

@@ -4,10 +4,15 @@
 // an exclusive disk at any time before it's attached. So each try of such a request needs a fresh
 // list. So does a detach, or it could get through a rate limit that its attach can't. The tries go
 // in rounds, which lets them share the list.
+//
+// An update sends a whole config, which would undo any change since the plan. So it needs a list
+// too, though one may do for all of its tries.
 import tasks
 import ./inventory { Inventory }
 import ./polling { pause }
-import ./provider { CallFailed, Listing, Provider, Request, is_always_safe }
+import ./provider {
+  CallFailed, Listing, Provider, Request, Update, is_always_safe, is_safe_to_repeat,
+}
 import ./retries { Tries }
 
 const max_list_age = 2s
@@ -73,7 +78,7 @@ pub fn send(cloud: Provider, stack: Str, batch: [Launch], edit listing: Listing?
 
     wait = due - Clock.monotonic()
     if wait > 0s { pause(wait) }
-    refresh(cloud, stack, batch, edit listing)
+    if needs_fresh_list(batch) { refresh(cloud, stack, batch, edit listing) }
     states = advance_all(cloud, batch, states, listing)
   }
 
@@ -87,13 +92,17 @@ fn next_due(states: [State]) -> MonotonicTime? {
   states.filter_map(state => if state is :pending(_, due) { due } else { none }).min()
 }
 
+fn needs_fresh_list(batch: [Launch]) -> Bool {
+  batch.any(launch => launch.request.needs_fresh_list())
+}
+
 // Reads the list if the batch needs one, and there's none that's recent.
 pub fn refresh(cloud: Provider, stack: Str, batch: [Launch], edit listing: Listing?) {
   if batch.all(launch => not launch.request.needs_list()) { return }
   if listing is some(latest) and latest.age() <= list_reuse { return }
 
   latest = cloud.list(stack)
-  if latest.age() > max_list_age {
+  if needs_fresh_list(batch) and latest.age() > max_list_age {
     fail CallFailed { reason: "the list of resources was out of date by the time it was read" }
   }
 
@@ -124,10 +133,15 @@ fn advance(cloud: Provider, launch: Launch, state: State, listing: Listing?) -> 
     id == launch.id and identical(request, launch.request)
   }
 
+  // No update is sent unless the list shows its resource as expected.
+  claim before Provider.start(_, _, request, _) {
+    if not is_always_safe(request) { listing is some(held) and is_safe(request, held.inventory) }
+  }
+
   // A try of a deletion, a detach or a request with an exclusive disk begins within 2 seconds of
   // the arrival of a list that allows it.
   claim before Provider.start(_, _, request, _) {
-    if not is_always_safe(request) {
+    if not is_safe_to_repeat(request) {
       listing is some(held)
         and is_safe(request, held.inventory)
         and last Listing.age(aged) returned age
@@ -153,11 +167,13 @@ fn advance(cloud: Provider, launch: Launch, state: State, listing: Listing?) -> 
   if Clock.monotonic() < due { return state }
   if launch.request.needs_list() {
     latest = listing else panic("there's no list to check a request against")
+    if launch.request.needs_fresh_list() {
+      // Waiting within the round keeps the next round's list from taking the turn.
+      wait = list_gap(tries.times_limited, launch.request.is_detach()) - latest.age()
+      if wait > 0s and tasks.sleep(wait) is not :woke { return state }
+      if latest.age() > max_list_age { return state }
+    }
 
-    // Waiting within the round keeps the next round's list from taking the turn.
-    wait = list_gap(tries.times_limited, launch.request.is_detach()) - latest.age()
-    if wait > 0s and tasks.sleep(wait) is not :woke { return state }
-    if latest.age() > max_list_age { return state }
     if obstacle(launch.request, latest.inventory) is some(reason) {
       return :settled(withdraw(cloud, launch.id, tries, reason))
     }
@@ -175,9 +191,20 @@ fn obstacle(request: Request, inventory: Inventory) -> Text? {
 
   match request {
     :create(create) => obstacle_to_attaching(create.exclusive, none, inventory)
-    :update(update) => obstacle_to_attaching(update.exclusive, update.resource, inventory)
+    :update(update) => obstacle_to_updating(update, inventory)
+      else obstacle_to_attaching(update.exclusive, update.resource, inventory)
     :delete(delete) => obstacle_to_deleting(delete.resource, inventory)
   }
+}
+
+fn obstacle_to_updating(update: Update, inventory: Inventory) -> Text? {
+  claim (result is none) == is_as_expected(update, inventory)
+
+  is_unchanged = inventory.find(update.resource) is some(listed)
+    and listed.is_in(update.stack)
+    and listed.name == update.name
+    and update.expected == listed.config
+  if is_unchanged { none } else { "it has changed since the plan was made" }
 }
 
 fn obstacle_to_attaching(disks: [Text], machine: Text?, inventory: Inventory) -> Text? {
@@ -204,7 +231,7 @@ fn obstacle_to_deleting(id: Str, inventory: Inventory) -> Text? {
 }
 
 // A try that seemed to fail may have started the operation, and may even be why its resource is
-// gone or its disk is taken.
+// gone or changed, or its disk is taken.
 fn withdraw(cloud: Provider, id: Str, tries: Tries, reason: Str) -> Outcome {
   if not tries.is_in_doubt { return :failed(reason) }
   if cloud.operation(id) is none { :unconfirmed(reason) } else { :started }
@@ -215,10 +242,18 @@ fn withdraw(cloud: Provider, id: Str, tries: Tries, reason: Str) -> Outcome {
 pub spec fn is_safe(request: Request, inventory: Inventory) -> Bool {
   match request {
     :create(create) => every disk in create.exclusive { inventory.is_safe_to_attach(disk, none) }
-    :update(update) => every disk in update.exclusive {
-      inventory.is_safe_to_attach(disk, update.resource)
-    }
+    :update(update) => is_as_expected(update, inventory)
+      and every disk in update.exclusive { inventory.is_safe_to_attach(disk, update.resource) }
     :delete(delete) => inventory.is_safe_to_delete(delete.resource)
+  }
+}
+
+spec fn is_as_expected(update: Update, inventory: Inventory) -> Bool {
+  any listed in inventory.resources {
+    listed.id == update.resource
+      and listed.stack == update.stack
+      and listed.name == update.name
+      and update.expected == listed.config
   }
 }
 

@@ -92,7 +92,8 @@ pub type Request = create(Create) | update(Update) | delete(Delete)
 
 pub Request is Json { tag = :member("action") }
 
-// `exclusive` has the ids of the exclusive disks in `config`. Neither it nor `is_detach` is sent.
+// `exclusive` has the ids of the exclusive disks in `config`. It isn't sent, and nor are the
+// fields after it.
 pub data Create { stack: Text, name: Text, config: Config, exclusive: List<Text> = [] }
 
 pub data Update {
@@ -102,26 +103,37 @@ pub data Update {
   config: Config,
   exclusive: List<Text> = [],
   is_detach: Bool = false,
+  // The config that the plan and its earlier steps have left the resource with.
+  expected: Config? = none,
 }
 
 pub data Delete { stack: Text, name: Text, resource: Text }
 
 pub Create is Json { skip exclusive }
-pub Update is Json { skip exclusive, is_detach }
+pub Update is Json { skip exclusive, is_detach, expected }
 
 pub fn Request.is_detach(self) -> Bool { self is :update(update) and update.is_detach }
 
 // Whether each try has to be checked against a fresh list. That includes an update that only keeps
 // an exclusive disk, since it would give the disk back if someone had moved it.
-pub table Request.needs_list(self) -> Bool {
+pub table Request.needs_fresh_list(self) -> Bool {
   :create(create) => not create.exclusive.is_empty()
   :update(update) => update.is_detach or not update.exclusive.is_empty()
   :delete(_)      => true
 }
 
-// It isn't a deletion or a detach, and has no exclusive disk.
+// Any other update is checked against the list that there is as its turn comes. So it can get
+// through a rate limit that leaves no time for a list before each try.
+pub fn Request.needs_list(self) -> Bool { self is :update(_) or @needs_fresh_list() }
+
+// It's a creation with no exclusive disk.
 pub spec fn is_always_safe(request: Request) -> Bool {
-  (request is :create(create) and create.exclusive.size == 0)
+  request is :create(create) and create.exclusive.size == 0
+}
+
+// It isn't a deletion or a detach, and has no exclusive disk.
+pub spec fn is_safe_to_repeat(request: Request) -> Bool {
+  is_always_safe(request)
     or (request is :update(update) and update.exclusive.size == 0 and not update.is_detach)
 }
 
@@ -132,7 +144,7 @@ pub type Answer = started | rejected(reason: Text) | again(Tries, pause: Duratio
 // Makes one try at starting an operation. The id makes it harmless to try again. Fails if there are
 // no tries left, and it's unknown whether it has started.
 pub fn Provider.start(self, id: Str, request: Request, take tries: Tries) -> Answer {
-  claim if not is_always_safe(request) { web.Http.send.calls.size <= 1 }
+  claim if not is_safe_to_repeat(request) { web.Http.send.calls.size <= 1 }
   claim if succeeds and (old tries).is_in_doubt {
     result is :started or (result is :again(later, _) and later.is_in_doubt)
   }
@@ -140,7 +152,7 @@ pub fn Provider.start(self, id: Str, request: Request, take tries: Tries) -> Ans
   body = json.encode(request)
 
   // Otherwise the client would repeat it by itself, unchecked, if the connection closed on it.
-  effect: web.Effect = if request.needs_list() { :once } else { :repeatable }
+  effect: web.Effect = if request.needs_fresh_list() { :once } else { :repeatable }
   call = web.Request { method: "PUT", body: :json(body), effect, truncate_body: true }
   result = @api.send("/operations/{id}", call)
   if tries.pause_after(result) is some(pause) { return :again(tries, pause) }

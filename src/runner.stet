@@ -23,6 +23,8 @@ type Runner {
   schedule: Schedule,
   // The resource that stands for each name so far.
   known: Map<Text, Resource>,
+  // The config that this run has last given each resource, by its id.
+  given: Map<Text, Config> = Map(),
   // The names of the exclusive disks, and the ids of those that exist so far.
   exclusive_names: read Set<Text>,
   exclusive_ids: Set<Text>,
@@ -129,8 +131,8 @@ fn Runner.start_ready(edit self) {
   }
 
   launches = @take_ready()
-  @launch_all(launches.filter(launch => not launch.request.needs_list()))
-  @launch_all(launches.filter(launch => launch.request.needs_list()))
+  @launch_all(launches.filter(launch => not launch.request.needs_fresh_list()))
+  @launch_all(launches.filter(launch => launch.request.needs_fresh_list()))
 }
 
 fn Runner.take_ready(edit self) -> List<Launch> {
@@ -184,6 +186,7 @@ fn Runner.update_of(
     config,
     exclusive,
     is_detach,
+    expected: @given.get(resource.id) else resource.config,
   })
 }
 
@@ -317,10 +320,16 @@ fn Runner.poll(edit self) -> Bool {
 
 fn Runner.complete_step(edit self, at: Size, created: Resource?) {
   step = @schedule.steps[at]
-  if step.action is :create(_) {
-    @known[step.name] = created
-      else fail CallFailed { reason: "the provider didn't say what it created for {step.name}" }
-    if @exclusive_names.has(step.name) { @exclusive_ids.add(@known[step.name].id) }
+  match @request_for(at) {
+    :create(create) => {
+      resource = created
+        else fail CallFailed { reason: "the provider didn't say what it created for {step.name}" }
+      if @exclusive_names.has(step.name) { @exclusive_ids.add(resource.id) }
+      @given[resource.id] = create.config
+      @known[step.name] = resource
+    }
+    :update(update) => @given[update.resource] = update.config
+    :delete(_) => {}
   }
 
   progress("{report.of_step(step)}: done")
