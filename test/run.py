@@ -65,8 +65,8 @@ assert run("apply", shop.replace("pg16", "pg17")).count("[data]") == 2
 assert len(cloud.states) == operations + 9
 shop = shop.replace("pg16", "pg17")
 
-# A wide stack is built and replaced whole. Its disks are handed over to new machines, then round a
-# ring, and then to one machine. Every machine is replaced on request, and it's deleted.
+# A wide stack is built, updated and replaced whole. Its disks are handed over to new machines, then
+# round a ring, and then to one machine. Every machine is replaced on request, and it's deleted.
 count = int(os.environ.get("MACHINES", 1000))
 machine = {"kind": "machine", "network": "lan", "image": "v1", "size": "small"}
 resources = {"lan": {"kind": "network", "cidr": "10.0.0.0/8"}}
@@ -78,6 +78,9 @@ resources["front"] = {"kind": "load_balancer", "network": "lan", "port": 443, "b
 wide = json.dumps({"stack": "wide", "resources": resources})
 
 run("apply", wide)
+grown = wide.replace('"size_gb": 10', '"size_gb": 20')
+assert f" {2 * count} to update" in run("apply", grown.replace("small", "large"))
+run("apply", wide, exit_code=1)  # Its disks are now larger than declared.
 assert f" {len(resources)} to replace" in run("apply", wide.replace("/8", "/9"))
 assert names("wide") == sorted(resources)
 resources["lan"]["cidr"] = "10.0.0.0/9"
