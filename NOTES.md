@@ -28,7 +28,7 @@ None.
 - After a race, being attached may be all that tells an unprotected disk from a spare copy, or its network from one. So to keep rule 11, its detach waits until the spares that fit the file are deleted. If such a deletion has to wait for a handover itself, the plan is refused. That comes after all other refusals but those of rules 13 and 14.
 - A receiver's old copy is deleted only after the attach, even if it isn't a holder. Holders' ids are sorted as text.
 - If a machine already has an exclusive disk, keeping it is neither a handover nor refused, whoever else has it. Its updates still need a fresh list, since they'd give the disk back if someone had moved it.
-- A disk is `left detached` once all of its holders have lost it. A run that stops, without seeing its operations end, says `possibly left detached`.
+- A disk is `left detached` once all of its holders have lost it. A run that stops, without seeing its operations end, says `possibly left detached` if the detaches may have been sent.
 - A plan is also refused if it would delete something that's used from outside the stack, or resources that were made to refer to each other by hand.
 - A resource of another kind inside the stack makes both commands exit with 3, with its id and kind, and stops a run that it turns up in. So does a malformed resource of the four kinds, anywhere in the account. A file can't declare other kinds.
 - A disk is protected if either the file or the provider says so. That also stops a plain deletion, as when it's renamed or dropped from the file.

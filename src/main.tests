@@ -1487,6 +1487,16 @@ test "a run that stops in the middle of a handover names its disk too" {
   })
 }
 
+test "a run that stops for want of its detach's list names no disk" {
+  with_cloud(() => {
+    build_demo()
+    process = apply_until_try(demo("pg17"), "db")
+    set_peer_behavior("cloud", Behavior { path: "/resources", response: :status(500) })
+    expect process.wait_for_exit(1m) == 3 and Peers.puts.size == 1
+    expect process.stderr().contains("can't list") and not process.stderr().contains("detached")
+  })
+}
+
 fn expect_upgrade_to_finish() {
   expect run_on("apply", demo("pg17")).exit_code == 0
   expect machines_named("db") == ["pg17 large [r2]"] and Peers.made == 9

@@ -28,6 +28,8 @@ type Runner {
   // The names of the exclusive disks, and the ids of those that exist so far.
   exclusive_names: read Set<Text>,
   exclusive_ids: Set<Text>,
+  // The steps whose requests may have gone out. One that's ready may still be waiting for a list.
+  sent: Set<Size> = Set(),
   // The step that each running operation belongs to, by the operation's id.
   running: Map<Text, Size> = Map(),
   // The ids of requests that were given up while a try may be on its way. They stay in the
@@ -255,6 +257,7 @@ fn Runner.launch(edit self, batch: [Launch], edit listing: Listing?) {
   // If the list can't be had, the next run needn't wait for requests that were never sent.
   dispatch.refresh(@cloud, @stack, batch, edit listing)
   @journal.record(@unconfirmed + batch.map(launch => launch.id))
+  @sent.extend(batch.map(launch => launch.step))
   outcomes = dispatch.send(@cloud, @stack, batch, edit listing)
 
   for at, launch in batch {
@@ -342,7 +345,7 @@ fn Runner.fail_step(edit self, at: Size, reason: Str) {
 }
 
 fn Runner.report_detached(self, words: Str) {
-  disks = @schedule.detached_disks()
+  disks = @schedule.detached_disks(@sent)
   if not disks.is_empty() { progress("{words}: {disks.join(", ")}") }
 }
 

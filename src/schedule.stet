@@ -91,12 +91,13 @@ pub fn Schedule.count(self, status: Status) -> Int {
 }
 
 // The names of the disks that every holder has lost or is losing, and that aren't yet attached.
-pub fn Schedule.detached_disks(self) -> List<Text> {
+// `sent` has the positions of the steps whose requests may have gone out.
+pub fn Schedule.detached_disks(self, sent: Set<Size>) -> List<Text> {
   var detached = Set<Text>(), held = Set<Text>()
   for at, step in @steps {
     match (step.action, @statuses[at]) {
-      (:detach(detach), :running | :succeeded) => detached.extend(detach.disks)
-      (:detach(detach), :waiting | :failed) => held.extend(detach.disks)
+      (:detach(detach), :running | :succeeded) if sent.has(at) => detached.extend(detach.disks)
+      (:detach(detach), _) => held.extend(detach.disks)
       (:attach(_, disks), :succeeded) => held.extend(disks)
       else => {}
     }
