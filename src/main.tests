@@ -1654,6 +1654,19 @@ test "a name to replace has to be declared, which is checked before the settings
   })
 }
 
+test "a disk is named by its name and not its id, and its size is checked even if it's named" {
+  (command, file, word) = each(
+    ("apply --replace data", database(50), "PROVIDER_URL"),
+    ("apply --replace disk-2", database(50), "disk-2"),
+    ("apply --replace data", database(0), "size_gb"),
+    ("plan", disk_on("b").replace(`["data"]`, `["disk-5"]`), "disk-5"),
+  )
+  with_cloud(() => {
+    result = run_on("PROVIDER_URL= {command}", file)
+    expect result.exit_code == 2 and result.stdout == "" and result.stderr.contains(word)
+  })
+}
+
 test "a machine is replaced on request, however often it's named, and that isn't remembered" {
   asked = List.filled(each(1, 2), Text("web1"))
   with_cloud(() => {
