@@ -37,7 +37,7 @@ None.
 - The refusals of rules 13 and 14 come last, in that order, and name one disk at a time. Rule 13's and the one for an attached copy give the ids of the disk's copies, or of its network's if the disk has no other. No refusal calls a copy the spare.
 - For rule 14, any copy in the stack that fits the file will do, even if `--replace` names its network, so that it's replaced too.
 - `--replace` keeps none of a name's copies. The plan shows the differences from the oldest, and counts the others as deletions.
-- If a run with `--replace` is cut short after it has attached a new disk, rule 7 covers that disk too. So naming it or its network again is refused. Without the option the run finishes, unless an old copy of the disk is left and preferred, which is the refusal for an attached copy. If it's cut short while no machine has either copy, leaving the option out is refused by rule 13.
+- If a run with `--replace` is cut short after it has attached a new disk, rule 7 covers that disk too. So naming it or its network again is refused. Without the option the run finishes, unless an old copy of the disk is left and preferred, which is the refusal for an attached copy. If it's cut short while both copies fit and no machine has either, leaving the option out is refused by rule 13.
 - If `--replace` reaches a disk that's both protected and attached, the refusal is the one for a protected disk.
 - If a copy that isn't kept is protected, the plan is refused until someone removes that copy, or its protection both at the provider and in the file.
 - If a deletion, a detach or a request with an exclusive disk may not be tried again, but an earlier try may have started it, the provider is asked. One that has started is seen through. Otherwise the step fails, and the request stays unaccounted for.
@@ -54,5 +54,5 @@ None.
 - An operation is polled for as long as it takes, at least every 2 seconds, unless a slow or waiting call delays the poll. There's no limit on how many run at once, but at most 16 calls are open.
 - Both commands first wait for the stack's running operations. If a request of an earlier run is unaccounted for, they wait 60 seconds before that.
 - The journal and a lock for each stack name are in `$XDG_STATE_HOME/applier`, or else `~/.local/state/applier`. A second run on the same stack exits with 3.
-- Runs from different machines or users don't lock each other out, and may make a second copy of a resource. A run that sees one at its end exits with 3, and the next removes it.
+- Runs from different machines or users don't lock each other out, and may make a second copy of a resource. A run that sees one at its end exits with 3, and the next removes it, unless rule 7 or 13 refuses that.
 - The order of `disks`, `peers` and `backends` makes no difference.

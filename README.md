@@ -65,7 +65,7 @@ For this run it counts as one that can't be altered in place, so its replacement
 
 **The option isn't remembered.** After a run that was cut short, giving it again replaces whatever then has that name, even the new copy. Leaving it out may keep either copy, or be refused if they're disks, so give it again if the old one has to go.
 
-It doesn't override a refusal. Nor does it delete an attached disk that fits the file, so naming such a disk or its network is refused. If you do want that disk empty, apply a file in which no machine lists it, run `--replace` with that file, and then list the disk again.
+It lifts only the two refusals above that mention it. It never deletes an attached disk that fits the file, so naming such a disk or its network is refused. If you do want that disk empty, apply a file in which no machine lists it, run `--replace` with that file, and then list the disk again.
 
 ## Changes during a run
 An update, a detach or an attach sends the resource's whole config. So it first checks a recent list, and fails with `it has changed since the plan was made` if the resource isn't as the plan and its earlier steps left it. `apply` then exits with 3. Look at the next plan before you apply it, since that puts the resource back as the file declares it. If it's an attach that fails, its disk is left detached.
