@@ -6,7 +6,10 @@ import server/scenarios {
   set_peer_behavior, set_peer, set_peer_deadline, start_command, wait, wait_for, write_file,
 }
 import ./config { Config }
-import ./fake_cloud { FakeCloud, Hiccup, Hold, SteadyLimit, disks_of }
+import ./fake/checks { disks_of }
+import ./fake/cloud { FakeCloud }
+import ./fake/faults { Hiccup }
+import ./fake/rate_limits { Hold, RateLimit, holding, per_second, steady }
 import ./inventory { Resource }
 import ./model { Design, Edit, Slot }
 import ./moves { Move, Seat, Transfer }
@@ -170,7 +173,7 @@ test "independent operations all run at once" {
 // Each of these calls stays open for a second, so those that start within one are open together.
 test "at most 16 calls are open, to start operations and to fetch their results" {
   Peers.resources = built(stack_file([lan]))
-  Peers.listing_ms = 8000  // Many operations then end between two polls.
+  Peers.delays.operation_list_ms = 8000  // Many operations then end between two polls.
   with_cloud(() => {
     set_peer_behavior("cloud", Behavior { path: "/operations/", response: :slow(1s) })
     since = checkpoint()
@@ -182,7 +185,7 @@ test "at most 16 calls are open, to start operations and to fetch their results"
 }
 
 test "calls are still tried again when the provider has been busy for a while" {
-  Peers.setbacks = [429, 429, 429, 429]
+  Peers.faults.setbacks = [429, 429, 429, 429]
   with_cloud(() => {
     result = run_on("apply", disks_file(70))
     expect result.exit_code == 0 and Peers.made == 71
@@ -204,15 +207,16 @@ test "a run finishes, however long it is, if each call is answered by its sixth 
   skipped: [Bool; 2],
 ) {
   set_time_limit(120s)
-  Peers.setbacks = setbacks[skipped.count(is_skipped => is_skipped)..].map(each => each.status)
+  Peers.faults.setbacks =
+    setbacks[skipped.count(is_skipped => is_skipped)..].map(each => each.status)
   with_cloud(() => {
     expect run_on("apply", disks_file(40)).exit_code == 0 and Peers.made == 41
   })
 }
 
 test "a long operation is polled to its end, at least every 2 seconds" {
-  Peers.extra_time = 3m
-  Peers.listing_ms = each(0, 1500)
+  Peers.delays.operation = 3m
+  Peers.delays.operation_list_ms = each(0, 1500)
   with_cloud(() => {
     if each(false, true) { kill_apply(stack_file([lan]), () => Peers.jobs.size == 1) }
     since = checkpoint()
@@ -243,7 +247,7 @@ test "nothing changes if the plan can't be printed" {
 
 test "a step that fails leaves the old resources working, and the next run finishes" {
   Peers.resources = built(shop())
-  if each(true, false) { Peers.rejected.add("web") } else { Peers.failing.add("web") }
+  if each(true, false) { Peers.faults.rejected.add("web") } else { Peers.faults.failing.add("web") }
   with_cloud(() => {
     file = shop().replace("pg16", "pg17").replace("100", "200")
     result = run_on("apply", file)
@@ -252,8 +256,8 @@ test "a step that fails leaves the old resources working, and the next run finis
     expect result.stderr.ends_with("applier: 1 step failed, and 3 had to be skipped\n")
     expect names() == ["data", "db", "db", "front", "lan", "web"]
 
-    Peers.rejected.clear()
-    Peers.failing.clear()
+    Peers.faults.rejected.clear()
+    Peers.faults.failing.clear()
     expect run_on("apply", file).exit_code == 0 and names() == shop_names
   })
 }
@@ -284,10 +288,10 @@ fn ids() -> List<Text> { Peers.resources.map(each => each.id).sorted() }
 // Shrinks data-1 to the new disk r1, but the provider rejects a later request.
 fn shrink_halfway(rejected: Str) {
   Peers.resources = built(database())
-  Peers.rejected.add(rejected)
+  Peers.faults.rejected.add(rejected)
   expect run_replacing("apply", database(50), ["data"]).exit_code == 3
-  Peers.rebuilt.clear()
-  Peers.rejected.clear()
+  Peers.checks.rebuilt.clear()
+  Peers.faults.rejected.clear()
   Peers.jobs.clear()
 }
 
@@ -346,11 +350,11 @@ fn disk_on(owner: Str) -> Text {
 // Leaves the stale data-1 beside r1, which has the data. No machine has either.
 fn move_halfway(file: Str) {
   Peers.resources = built(disk_on("nobody"))
-  Peers.rejected = Set.of(["data-1", "b-1"])
+  Peers.faults.rejected = Set.of(["data-1", "b-1"])
   expect run_replacing("apply", disk_on("a"), ["data"]).exit_code == 3
   expect run_on("apply", file).exit_code == 3
   expect machines_named("a") + machines_named("b") == ["v1 small []", "v1 small []"]
-  Peers.rejected.clear()
+  Peers.faults.rejected.clear()
   Peers.jobs.clear()
 }
 
@@ -414,7 +418,7 @@ test "a rerun finishes deleting a spare network, whose disks the file has droppe
 // The demo's file without protection. Its disk r2 is then enlarged at the provider.
 fn enlarge_demo() -> Text {
   file = demo().replace(`"protected":true,`, "")
-  Peers.exclusive.add("data")
+  Peers.checks.exclusive.add("data")
   expect run_on("apply", file).exit_code == 0
   Peers.resources[1].config = :disk(config.Disk { network: "r1", size_gb: 150 })
   Peers.jobs.clear()
@@ -440,9 +444,9 @@ test "a shrink that's asked for goes ahead, and is finished without the option i
   is_cut_short = each(false, true)
   with_cloud(() => {
     file = enlarge_demo()
-    if is_cut_short { Peers.failing.add("db") }
+    if is_cut_short { Peers.faults.failing.add("db") }
     expect run_replacing("apply", file, ["data"]).exit_code == if is_cut_short { 3 } else { 0 }
-    Peers.failing.clear()
+    Peers.faults.failing.clear()
     if is_cut_short { expect run_on("apply", file).exit_code == 0 }
     expect machines_named("db") == ["pg16 large [r7]"] and not ids().has("r2")
     expect Peers.resources[5].config == :disk(config.Disk { network: "r1", size_gb: 100 })
@@ -508,14 +512,14 @@ test "a create that arrives after the crash isn't repeated" {
 // The late one is the first, a middle or the last of those sent together, or in a later batch.
 test "of several creates on their way at a crash, one that arrives late isn't repeated" {
   Peers.resources = built(stack_file([lan]))
-  Peers.delayed.add(each("data0", "data7", "data15", "data18"))
+  Peers.faults.delayed.add(each("data0", "data7", "data15", "data18"))
   with_cloud(() => {
-    kill_apply(disks_file(20), () => Peers.jobs.size >= 15 and Peers.on_their_way.size == 1)
+    kill_apply(disks_file(20), () => Peers.jobs.size >= 15 and Peers.faults.on_their_way.size == 1)
     result = run_on("apply", disks_file(20))
     expect result.exit_code == 0 and result.stderr.starts_with("waiting ")
     wait(2m)
     expect run_on("plan", disks_file(20)) == CommandResult { stdout: "No changes.\n" }
-    expect Peers.jobs.size == 20 and Peers.on_their_way.is_empty()
+    expect Peers.jobs.size == 20 and Peers.faults.on_their_way.is_empty()
   })
 }
 
@@ -778,7 +782,7 @@ fn peer_of_db() -> Resource { Resource { ..built(shop())[3], stack: "blog" } }
 
 test "a deletion that had to wait isn't sent again once something refers to its resource" {
   Peers.resources = built(database())
-  Peers.hiccups["db"] = [Hiccup { retry_after: 5 }]
+  Peers.faults.hiccups["db"] = [Hiccup { retry_after: 5 }]
   with_cloud(() => {
     process = apply_until_try(stack_file([lan, data_disk]), "db")
     Peers.resources.push(peer_of_db())
@@ -790,7 +794,7 @@ test "a deletion that had to wait isn't sent again once something refers to its 
 
 test "a deletion that had to wait is sent again if nothing has changed" {
   Peers.resources = built(database())
-  Peers.hiccups["db"] = [Hiccup { retry_after: 5 }]
+  Peers.faults.hiccups["db"] = [Hiccup { retry_after: 5 }]
   with_cloud(() => {
     expect run_on("apply", stack_file([lan, data_disk])).exit_code == 0
     expect Peers.puts is [first, second] and first.id == second.id and second.at - first.at >= 5s
@@ -799,7 +803,9 @@ test "a deletion that had to wait is sent again if nothing has changed" {
 
 test "a deletion whose try worked, though it seemed to fail, is seen through" {
   Peers.resources = built(database())
-  Peers.hiccups["db"] = [Hiccup { status: each(0, 503), delay_ms: 9000, starts_anyway: true }]
+  Peers.faults.hiccups["db"] = [
+    Hiccup { status: each(0, 503), delay_ms: 9000, starts_anyway: true },
+  ]
   with_cloud(() => {
     expect run_on("apply", stack_file([lan])).exit_code == 0 and ids() == ["lan-1"]
     expect Peers.puts.count(put => put.name == "db") == 1
@@ -815,7 +821,7 @@ test "a deletion that's given up stays in the journal while its try may be on it
     address: "x.example",
   })
 
-  Peers.hiccups["db"] = [Hiccup { status: 503, retry_after: 5 }]
+  Peers.faults.hiccups["db"] = [Hiccup { status: 503, retry_after: 5 }]
   with_cloud(() => {
     // The deletion of logs comes in a later batch.
     file = stack_file([lan, data_disk])
@@ -834,7 +840,7 @@ test "a deletion that's given up stays in the journal while its try may be on it
 
 test "a deletion isn't sent again if the list can't be had" {
   Peers.resources = built(database())
-  Peers.hiccups["db"] = [Hiccup { retry_after: 5 }]
+  Peers.faults.hiccups["db"] = [Hiccup { retry_after: 5 }]
   with_cloud(() => {
     process = apply_until_try(stack_file([lan, data_disk]), "db")
     set_peer_behavior("cloud", Behavior { path: "/resources", response: :status(500) })
@@ -863,17 +869,17 @@ test "every try of a deletion follows a fresh list that allows it, whatever held
 ) {
   set_time_limit(120s)
   Peers.resources = built(disks_file(3))
-  Peers.is_prompt = true
-  Peers.inventory_ms = if is_list_slow { 3000 } else { 0 }
+  Peers.checks.is_prompt = true
+  Peers.delays.resource_list_ms = if is_list_slow { 3000 } else { 0 }
   for at, drawn in stumbles {
-    Peers.hiccups["data{at}"] = drawn.filter_map(stumble => stumble?.hiccup())
+    Peers.faults.hiccups["data{at}"] = drawn.filter_map(stumble => stumble?.hiccup())
   }
 
   // Someone may meddle with data0 while it's waiting, for longer than a list takes.
-  for edit hiccup in Peers.hiccups["data0"] { hiccup.starts_anyway = false }
-  Peers.hiccups["data0"].push(Hiccup { retry_after: 20 })
+  for edit hiccup in Peers.faults.hiccups["data0"] { hiccup.starts_anyway = false }
+  Peers.faults.hiccups["data0"].push(Hiccup { retry_after: 20 })
   with_cloud(() => {
-    process = apply_until_try(stack_file([lan]), "data0", Peers.hiccups["data0"].size)
+    process = apply_until_try(stack_file([lan]), "data0", Peers.faults.hiccups["data0"].size)
     match meddling {
       :nothing => {}
       :protect => Peers.resources[1].config = built(protect(shop()))[1].config
@@ -898,7 +904,7 @@ fn machines_file(count: Size) -> Text {
 
 test "a rate limit's long wait is announced and sat out" {
   Peers.resources = built(database())
-  Peers.hiccups["db"] = [Hiccup { retry_after: 120 }]
+  Peers.faults.hiccups["db"] = [Hiccup { retry_after: 120 }]
   with_cloud(() => {
     result = run_on("apply", database().replace("large", "huge"))
     expect result.exit_code == 0 and result.stderr.starts_with("waiting 120s")
@@ -908,7 +914,7 @@ test "a rate limit's long wait is announced and sat out" {
 
 test "a rate limit's wait is only announced if it's over 10 seconds" {
   seconds = each(10, 11)
-  Peers.holds = [Hold { seconds, hint: :whole }]
+  Peers.rate_limit = holding([Hold { seconds, hint: :whole }])
   with_cloud(() => {
     result = run_on("plan", shop())
     expect result.exit_code == 0 and result.stderr.count("waiting ") == 2 * (seconds - 10)
@@ -933,7 +939,7 @@ test "a poll that fails stops the run, even while another is waiting out a rate 
 
 test "a rate limit's wait of over 5 minutes fails the step at once" {
   Peers.resources = built(database())
-  Peers.hiccups["db"] = [Hiccup { retry_after: 600 }]
+  Peers.faults.hiccups["db"] = [Hiccup { retry_after: 600 }]
   with_cloud(() => {
     began = Clock.now()
     result = run_on("apply", database().replace("large", "huge"))
@@ -944,7 +950,7 @@ test "a rate limit's wait of over 5 minutes fails the step at once" {
 
 test "a rate limit of 10 calls a second only slows a large stack down" {
   set_time_limit(120s)
-  Peers.calls_per_second = 10
+  Peers.rate_limit = per_second(10)
   with_cloud(() => {
     expect run_on("apply", machines_file(100)).exit_code == 0
     expect Peers.jobs.size == 101 and Peers.resources.size == 101
@@ -957,9 +963,9 @@ test "a provider that holds no call off for over 4 minutes only slows a run down
 ) {
   set_time_limit(120s)
   Peers.resources = built(database())
-  Peers.is_prompt = true
-  Peers.holds = holds[..]
-  if has_errors_too { Peers.setbacks = [500, 502, 503, 504, 500] }
+  Peers.checks.is_prompt = true
+  Peers.rate_limit = holding(holds[..])
+  if has_errors_too { Peers.faults.setbacks = [500, 502, 503, 504, 500] }
   with_cloud(() => {
     write_file("shop.json", database(50))
     expect start_command("apply shop.json --replace data").wait_for_exit(24h) == 0
@@ -971,8 +977,8 @@ test "a provider that holds no call off for over 4 minutes only slows a run down
 // Even at one call a second, the list that a deletion needs mustn't keep taking its turn.
 test "a stack is built and deleted under any steady limit on calls" {
   set_time_limit(120s)
-  Peers.calls_per_second = each(1, 2, 5)
-  Peers.is_prompt = true
+  Peers.rate_limit = per_second(each(1, 2, 5))
+  Peers.checks.is_prompt = true
   with_cloud(() => {
     for (file, count) in [(disks_file(20), 21), (stack_file([]), 0)] {
       write_file("shop.json", file)
@@ -1070,7 +1076,7 @@ test "a resource of any other kind holds back just what a string value in its co
 
   other = bucket(sources).replace(`"bucket",`, "{json.quote("x{kind}")},")
   Peers.resources = built(database())
-  Peers.hiccups["db"] = [Hiccup { retry_after: 5 }]
+  Peers.faults.hiccups["db"] = [Hiccup { retry_after: 5 }]
   with_cloud(() => {
     file = stack_file([lan, data_disk])
     if comes_late {
@@ -1138,11 +1144,11 @@ test "every try that gives an exclusive disk follows a fresh list that shows it 
 ) {
   set_time_limit(120s)
   Peers.resources = built(outset.file)
-  Peers.exclusive.add("data")
-  Peers.is_prompt = true
-  Peers.inventory_ms = if is_list_slow { 3000 } else { 0 }
+  Peers.checks.exclusive.add("data")
+  Peers.checks.is_prompt = true
+  Peers.delays.resource_list_ms = if is_list_slow { 3000 } else { 0 }
   hiccups = stumbles.filter_map(stumble => stumble?.hiccup())
-  Peers.hiccups["db"] =
+  Peers.faults.hiccups["db"] =
     hiccups.map(each => Hiccup { ..each, starts_anyway: false }) + [Hiccup { retry_after: 20 }]
   with_cloud(() => {
     process = apply_until_try(exclusive(database()), "db", hiccups.size + 1)
@@ -1155,8 +1161,10 @@ test "every try that gives an exclusive disk follows a fresh list that shows it 
 
 test "a try that gave an exclusive disk, though it seemed to fail, is seen through" {
   Peers.resources = built(each(Outset.all).file)
-  Peers.exclusive.add("data")
-  Peers.hiccups["db"] = [Hiccup { status: each(0, 503), delay_ms: 9000, starts_anyway: true }]
+  Peers.checks.exclusive.add("data")
+  Peers.faults.hiccups["db"] = [
+    Hiccup { status: each(0, 503), delay_ms: 9000, starts_anyway: true },
+  ]
   with_cloud(() => {
     expect run_on("apply", exclusive(database())).exit_code == 0
       and names() == ["data", "db", "lan"]
@@ -1165,8 +1173,8 @@ test "a try that gave an exclusive disk, though it seemed to fail, is seen throu
 
 test "an update may keep an exclusive disk that's shared, but not give back one that was moved" {
   Peers.resources = built(database())
-  Peers.exclusive.add("data")
-  Peers.hiccups["db"] = [Hiccup { retry_after: 5 }]
+  Peers.checks.exclusive.add("data")
+  Peers.faults.hiccups["db"] = [Hiccup { retry_after: 5 }]
   is_moved = each(false, true)
   with_cloud(() => {
     process = apply_until_try(exclusive(database()).replace("large", "huge"), "db")
@@ -1220,7 +1228,7 @@ fn demo(image: Str = "pg16") -> Text {
 
 // Its ids are r1 to r6, from lan to front, so data is r2 and db is r3.
 fn build_demo() {
-  Peers.exclusive.add("data")
+  Peers.checks.exclusive.add("data")
   expect run_on("apply", demo()).exit_code == 0
   Peers.jobs.clear()
   Peers.puts.clear()
@@ -1270,7 +1278,7 @@ test "an upgrade hands the disk to the new machine before anything comes to use 
 
     // A mention by another kind of resource isn't an attachment.
     if each(false, true) { Peers.others = [bucket(`["r2"]`)] }
-    Peers.is_prompt = true
+    Peers.checks.is_prompt = true
     result = run_on("apply", demo("pg17"))
     expect result.exit_code == 0 and Peers.jobs.size == 9
     expect operations()[..3] == ["create db []", "update r3 []", "update r7 [r2]"]
@@ -1292,7 +1300,7 @@ test "an upgrade hands the disk to the new machine before anything comes to use 
 test "the holder keeps its disk if the receiver can't be created" {
   with_cloud(() => {
     build_demo()
-    Peers.failing.add("db")
+    Peers.faults.failing.add("db")
     result = run_on("apply", demo("pg17"))
     expect result.exit_code == 3 and Peers.puts.size == 1 and not result.stderr.contains("detached")
     expect machines_named("db") == ["pg16 large [r2]"]
@@ -1313,11 +1321,11 @@ test "a rate limit only slows a handover down" {
   set_time_limit(120s)
   with_cloud(() => {
     build_demo()
-    Peers.is_prompt = true
+    Peers.checks.is_prompt = true
     if each(true, false) {
-      Peers.calls_per_second = 1
+      Peers.rate_limit = per_second(1)
     } else {
-      Peers.holds = [Hold { seconds: 240, hint: each(:silent, :whole) }]
+      Peers.rate_limit = holding([Hold { seconds: 240, hint: each(:silent, :whole) }])
     }
 
     write_file("shop.json", demo("pg17"))
@@ -1328,7 +1336,7 @@ test "a rate limit only slows a handover down" {
 // Applies these machines to a stack in which a has d1 and b has d2.
 fn rearrange(machines: [Str], exit_code: Int = 0) -> CommandResult {
   Peers.resources = built(two_disks([machine("a", ["d1"]), machine("b", ["d2"])]))
-  Peers.exclusive = Set.of(["d1", "d2"])
+  Peers.checks.exclusive = Set.of(["d1", "d2"])
   result = run_on("apply", two_disks(machines))
   expect result.exit_code == exit_code
   result
@@ -1394,7 +1402,7 @@ test "disks that two machines shared are taken from both, and an update shows wh
   logs = data_disk.replace("data", "logs")
   shared = ["z", "a"].map(name => machine(name, ["d2", "d1"]))
   Peers.resources = built(two_disks([logs, shared[0], shared[1], machine("b", [])]))
-  Peers.exclusive = Set.of(["d1", "d2"])
+  Peers.checks.exclusive = Set.of(["d1", "d2"])
   with_cloud(() => {
     file = two_disks([
       logs,
@@ -1425,12 +1433,12 @@ test "a failed attach leaves its disk detached, until one file or the other is a
     build_demo()
     process = apply_until_try(demo("pg17"), "db", 2)
     wait_for(1m, () => Peers.jobs.size == 3)
-    Peers.failing.add("db")
+    Peers.faults.failing.add("db")
     expect process.wait_for_exit(1m) == 3 and Peers.jobs.size == 3
     expect process.stderr()
       .contains("to machine db: failed: out of capacity\nleft detached: data\n")
 
-    Peers.failing.clear()
+    Peers.faults.failing.clear()
     expect run_on("plan", demo("pg17")).stdout
       .ends_with("Plan: 0 to create, 2 to update, 2 to replace, 1 to delete.\n")
     image = each("pg17", "pg16")
@@ -1444,7 +1452,7 @@ test "an attach that had to wait isn't sent again once an outsider has the disk"
     build_demo()
     process = apply_until_try(demo("pg17"), "db", 2)
     wait_for(1m, () => Peers.jobs.size == 2)
-    Peers.hiccups["db"] = [Hiccup { retry_after: 5 }]
+    Peers.faults.hiccups["db"] = [Hiccup { retry_after: 5 }]
     wait_for(1m, () => Peers.puts.size == 3)
     Peers.resources.push(outsider_with("r2"))
     expect process.wait_for_exit(1m) == 3 and Peers.puts.size == 3 and ids().has("r3")
@@ -1453,7 +1461,7 @@ test "an attach that had to wait isn't sent again once an outsider has the disk"
 }
 
 test "if one of two detaches fails, only the other's disk is left detached" {
-  Peers.failing.add("a")
+  Peers.faults.failing.add("a")
   with_cloud(() => {
     log = rearrange([machine("c", ["d1", "d2"])], exit_code: 3).stderr
     expect log.contains("\nleft detached: d2\n") and names() == ["a", "b", "c", "d1", "d2", "lan"]
@@ -1462,7 +1470,7 @@ test "if one of two detaches fails, only the other's disk is left detached" {
 
 test "a disk isn't left detached while one of its two holders has it" {
   Peers.resources = built(two_disks([machine("a", ["d1"]), machine("b", ["d1"])]))
-  Peers.failing.add("a")
+  Peers.faults.failing.add("a")
   with_cloud(() => {
     // If a is resized, that's the step that fails, and its detach is skipped.
     file = two_disks([machine("a", [], each("small", "huge")), machine("c", ["d1"])])
@@ -1526,12 +1534,12 @@ test "whatever fails during an upgrade, the next run finishes it with the same d
 test "a handover that's cut short doesn't let a spare copy take its disk's place" {
   stray = Resource { ..built(database())[1], id: "stray", address: "stray.example" }
   Peers.resources = [stray] + built(database())
-  Peers.exclusive.add("data")
-  Peers.rejected = Set.of(each(["r1"], ["r1", "stray"]))
+  Peers.checks.exclusive.add("data")
+  Peers.faults.rejected = Set.of(each(["r1"], ["r1", "stray"]))
   with_cloud(() => {
     file = exclusive(database()).replace("pg16", "pg17")
     expect run_on("apply", file).exit_code == 3
-    Peers.rejected.clear()
+    Peers.faults.rejected.clear()
     expect run_on("apply", file).exit_code == 0 and ids() == ["data-1", "lan-1", "r1"]
   })
 }
@@ -1564,18 +1572,16 @@ test "a detach waits for a spare copy of its disk's network to be deleted" {
 
 // ## Steady limits
 
-fn apply_under(limit: SteadyLimit, file: Str) -> CommandResult {
-  Peers.steady_limit = limit
-  Peers.is_prompt = true
+fn apply_under(limit: RateLimit, file: Str) -> CommandResult {
+  Peers.rate_limit = limit
+  Peers.checks.is_prompt = true
   write_file("shop.json", file)
   process = start_command("apply shop.json")
   exit_code = process.wait_for_exit(2h) else panic("it never ended")
   CommandResult { exit_code, stdout: process.stdout(), stderr: process.stderr() }
 }
 
-fn every_limit(gap_ms: Int) -> SteadyLimit {
-  SteadyLimit { gap_ms, has_retry_after: each(false, true) }
-}
+fn every_limit(gap_ms: Int) -> RateLimit { steady(gap_ms, has_retry_after: each(false, true)) }
 
 test "one call every 1.2 or 1.8 seconds only slows an upgrade down" {
   limit = every_limit(each(1200, 1800))
@@ -1604,9 +1610,9 @@ test "at one call every 3 seconds, an upgrade stops before its detach" {
 }
 
 test "near the tightest limit that an attach can meet, a disk moves or else stays where it is" {
-  limit = SteadyLimit { gap_ms: 10 * each(180..=201), has_retry_after: false }
+  limit = steady(gap_ms: 10 * each(180..=201), has_retry_after: false)
   Peers.resources = built(disk_on("a"))
-  Peers.exclusive.add("data")
+  Peers.checks.exclusive.add("data")
   with_cloud(() => {
     exit_code = apply_under(limit, exclusive(disk_on("b"))).exit_code
     expect machines_named(if exit_code == 0 { "b" } else { "a" }) == ["v1 small [data-1]"]
@@ -1636,7 +1642,7 @@ fn replace_options(asked: [Text]) -> Text { asked.map(name => " --replace {name}
 
 fn run_replacing(command: Str, file: Str, asked: [Text]) -> CommandResult {
   write_file("shop.json", file)
-  Peers.rebuilt = Set.of(asked)
+  Peers.checks.rebuilt = Set.of(asked)
   run_command("{command} shop.json{replace_options(asked)}")
 }
 
@@ -1790,7 +1796,7 @@ test "an attached disk may be named if the file forces its replacement anyway" {
 
 test "a run doesn't succeed if the provider ends up listing the old resource in place of the new" {
   Peers.resources = built(shop())
-  Peers.rebuilt.add("front")
+  Peers.checks.rebuilt.add("front")
   with_cloud(() => {
     write_file("shop.json", shop())
     process = start_command("apply shop.json --replace front")
@@ -1818,7 +1824,7 @@ test "after a kill, asking again replaces every copy, and not asking keeps one o
   (requests, is_asked_again) = (each(1..10), each(false, true))
   with_cloud(() => {
     build_demo()
-    Peers.rebuilt.add("db")
+    Peers.checks.rebuilt.add("db")
     kill_command("apply shop.json --replace db", () => Peers.jobs.size >= requests)
     expect_rebuild_to_settle(is_asked_again)
   })
@@ -1826,7 +1832,7 @@ test "after a kill, asking again replaces every copy, and not asking keeps one o
 
 test "a copy that's still being created is waited for, and replaced too if it's asked for again" {
   Peers.resources = built(shop())
-  Peers.rebuilt.add("web")
+  Peers.checks.rebuilt.add("web")
   is_asked_again = each(false, true)
   with_cloud(() => {
     write_file("shop.json", shop())
@@ -1842,7 +1848,7 @@ test "whatever fails during a replacement on request, the next run leaves one of
   set_time_limit(120s)
   with_cloud(() => {
     build_demo()
-    Peers.rebuilt.add("db")
+    Peers.checks.rebuilt.add("db")
     _ = simulate(() => run_command("apply shop.json --replace db"))
     expect_rebuild_to_settle(is_asked_again: each(false, true))
   })
@@ -1851,13 +1857,13 @@ test "whatever fails during a replacement on request, the next run leaves one of
 // The new disk may have data by then.
 test "a network's replacement that stops after its new disk is attached doesn't lose that disk" {
   Peers.resources = built(shop().replace(`["data"]`, "[]"))
-  Peers.failing.add("web")
+  Peers.faults.failing.add("web")
   is_old_disk_left = each(false, true)
-  if is_old_disk_left { Peers.rejected.add("data-1") }
+  if is_old_disk_left { Peers.faults.rejected.add("data-1") }
   with_cloud(() => {
     expect run_replacing("apply", shop(), ["lan"]).exit_code == 3
-    Peers.failing.clear()
-    Peers.rejected.clear()
+    Peers.faults.failing.clear()
+    Peers.faults.rejected.clear()
     Peers.jobs.clear()
     expect run_replacing("apply", shop(), ["lan"]).exit_code == 1
     if is_old_disk_left {
@@ -1996,11 +2002,11 @@ fn apply_undisputed(file: Str) -> CommandResult {
 test "a shrink that moved one machine but not the other is finished or taken back" {
   file = stack_file([lan, data_disk, db, db.replace(`"db"`, `"spare"`)])
   Peers.resources = built(file)
-  Peers.failing.add("spare")
+  Peers.faults.failing.add("spare")
   with_cloud(() => {
     expect apply_undisputed(file.replace("100", "50")).exit_code == 3
     expect disputed_disks(file) == ["r1"]
-    Peers.failing.clear()
+    Peers.faults.failing.clear()
     expect apply_undisputed(each(file, file.replace("100", "50"))).exit_code == 0
   })
 }
@@ -2020,10 +2026,10 @@ test "after any half-finished changes, a stack can still be built or deleted" (
       }
 
       expect apply_undisputed(design.file()).exit_code is 0 | 3
-      Peers.failing = Set.of(["s{failing}"])
+      Peers.faults.failing = Set.of(["s{failing}"])
     }
 
-    Peers.failing.clear()
+    Peers.faults.failing.clear()
     expect apply_undisputed(if is_deleted { stack_file([]) } else { design.file() }).exit_code == 0
     expect names() == if is_deleted { [] } else { design.names() }
   })
@@ -2033,8 +2039,8 @@ test "after any half-finished changes, a stack can still be built or deleted" (
 
 fn start_from(move: Move) {
   Peers.resources = built(move.old_file())
-  Peers.exclusive = Set.of(["d0", "d1", "d2"])
-  Peers.is_prompt = true
+  Peers.checks.exclusive = Set.of(["d0", "d1", "d2"])
+  Peers.checks.is_prompt = true
 }
 
 fn holds(resources: [Resource], id: Str, disk: Str) -> Bool {
@@ -2095,8 +2101,8 @@ type Cut = failure(Seat) | rejection(Seat) | kill(Seconds)
 // Returns the command's standard error, or none if it was killed.
 fn run_until_cut(command: Str, cut: Cut) -> Text? {
   match cut {
-    :failure(seat) => Peers.failing.add("m{seat}")
-    :rejection(seat) => Peers.rejected.add("m{seat}-1")
+    :failure(seat) => Peers.faults.failing.add("m{seat}")
+    :rejection(seat) => Peers.faults.rejected.add("m{seat}-1")
     :kill(_) => {}
   }
 
@@ -2108,8 +2114,8 @@ fn run_until_cut(command: Str, cut: Cut) -> Text? {
     expect cut is :kill(_) and process.wait_for_exit(1s) == 137
   }
 
-  Peers.failing.clear()
-  Peers.rejected.clear()
+  Peers.faults.failing.clear()
+  Peers.faults.rejected.clear()
   if has_ended { process.stderr() } else { none }
 }
 
@@ -2149,7 +2155,7 @@ test "however a rearrangement with --replace is cut short, the next run has the 
   start_from(move)
   declared = built(move.new_file()).map(each => each.name).sorted()
   asked = seats.map(seat => "m{seat}").filter(name => declared.has(name))
-  Peers.rebuilt = Set.of(asked)
+  Peers.checks.rebuilt = Set.of(asked)
   with_cloud(() => {
     write_file("shop.json", move.new_file())
     _ = run_until_cut("apply shop.json{replace_options(asked)}", cut)
@@ -2178,7 +2184,7 @@ test "no steady limit strands a disk, and one of up to 1.8 seconds only slows a 
   set_time_limit(120s)
   start_from(move)
   with_cloud(() => {
-    result = apply_under(SteadyLimit { gap_ms, has_retry_after }, move.new_file())
+    result = apply_under(steady(gap_ms, has_retry_after), move.new_file())
     expect result.exit_code == 0 or (result.exit_code == 3 and gap_ms > 1800)
     attaches = result.stdout.lines().filter(line => line.starts_with("> "))
     expect unheld_disks().all(disk => not attaches.any(line => line.contains(disk)))
@@ -2192,7 +2198,7 @@ test "the detaches of a ring run together, where they're on different machines" 
     machine("b", ["d2"]),
     machine("c", ["data"]),
   ]))
-  Peers.exclusive = Set.of(["d1", "d2", "data"])
+  Peers.checks.exclusive = Set.of(["d1", "d2", "data"])
   with_cloud(() => {
     ring = two_disks([
       exclusive(data_disk),
@@ -2226,7 +2232,7 @@ fn expect_change_to_be_heeded(file: Str, pick: u8, moment: u8) {
   words = altering[Int(pick) % altering.size].words().list()
   name = words[words.size - if words[0] == ">" { 1 } else { 2 }]
 
-  Peers.extra_time = 1s
+  Peers.delays.operation = 1s
   process = start_command("apply shop.json")
   wait_for(5m, () => Peers.jobs.size > Int(moment) % altering.size)
   now = Clock.now()
