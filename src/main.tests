@@ -13,6 +13,10 @@ import ./fake/rate_limits { Hold, RateLimit, holding, per_second, steady }
 import ./inventory { Resource }
 import ./model { Design, Edit, Slot }
 import ./moves { Move, Seat, Transfer }
+import ./scenes/commands {
+  apply_until_try, apply_with_faults, apply_with_meddling, expect_refusal, kill_apply, prepare,
+  run_on, start_apply,
+}
 import ./samples {
   built, data_disk, db, exclusive, front, lan, machine, protect, shop, stack_file, two_disks, web,
 }
@@ -29,11 +33,6 @@ fn with_cloud(story: fn()) {
   ]
   set_peer_deadline("cloud", 60s)
   scenarios.run(main, autostart: false, settings: settings, story)
-}
-
-fn run_on(command: Str, file: Str) -> CommandResult {
-  write_file("shop.json", file)
-  run_command("{command} shop.json")
 }
 
 // ## Planning
@@ -238,8 +237,7 @@ test "a refused plan changes nothing, not even what it safely could" {
 
 test "nothing changes if the plan can't be printed" {
   with_cloud(() => {
-    write_file("shop.json", shop())
-    process = start_command("apply shop.json")
+    process = start_apply(shop())
     process.close_output()
     expect process.wait_for_exit(1m) == 3 and Peers.jobs.is_empty()
   })
@@ -289,18 +287,9 @@ fn ids() -> List<Text> { Peers.resources.map(each => each.id).sorted() }
 fn shrink_halfway(rejected: Str) {
   Peers.resources = built(database())
   Peers.faults.rejected.add(rejected)
-  expect run_replacing("apply", database(50), ["data"]).exit_code == 3
-  Peers.checks.rebuilt.clear()
+  expect run_on("apply", database(50), replace: ["data"]).exit_code == 3
   Peers.faults.rejected.clear()
   Peers.jobs.clear()
-}
-
-fn expect_refusal(file: Str, exit_code: Int, words: [Str]) {
-  for command in ["plan", "apply"] {
-    result = run_on(command, file)
-    expect result.exit_code == exit_code and result.stdout == "" and Peers.jobs.is_empty()
-    for word in words { expect result.stderr.contains(word) }
-  }
 }
 
 test "the disk that a machine has moved to isn't deleted for a stale, larger one" {
@@ -351,7 +340,7 @@ fn disk_on(owner: Str) -> Text {
 fn move_halfway(file: Str) {
   Peers.resources = built(disk_on("nobody"))
   Peers.faults.rejected = Set.of(["data-1", "b-1"])
-  expect run_replacing("apply", disk_on("a"), ["data"]).exit_code == 3
+  expect run_on("apply", disk_on("a"), replace: ["data"]).exit_code == 3
   expect run_on("apply", file).exit_code == 3
   expect machines_named("a") + machines_named("b") == ["v1 small []", "v1 small []"]
   Peers.faults.rejected.clear()
@@ -371,8 +360,7 @@ test "that move is finished once a copy is deleted by hand, or both are replaced
   with_cloud(() => {
     move_halfway(disk_on("b"))
     if not is_asked_for { Peers.resources.retain(each => each.id != "data-1") }
-    expect run_replacing("apply", disk_on("b"), if is_asked_for { ["data"] } else { [] }).exit_code
-      == 0
+    expect run_on("apply", disk_on("b"), if is_asked_for { ["data"] } else { [] }).exit_code == 0
     disk = if is_asked_for { "r2" } else { "r1" }
     expect ids() == ["a-1", "b-1", "lan-1", disk] and machines_named("b") == ["v1 small [{disk}]"]
   })
@@ -430,7 +418,7 @@ test "an attached disk that was enlarged at the provider isn't emptied unless it
   asked: List<Text> = each([], ["lan"], ["db"])
   with_cloud(() => {
     file = enlarge_demo()
-    result = run_replacing(each("plan", "apply"), file, asked)
+    result = run_on(each("plan", "apply"), file, asked)
     expect result.exit_code == 1 and result.stdout == "" and Peers.puts.is_empty()
     for word in ["(r2)", "150", "100", "size_gb", "--replace data"] {
       expect result.stderr.contains(word)
@@ -445,7 +433,7 @@ test "a shrink that's asked for goes ahead, and is finished without the option i
   with_cloud(() => {
     file = enlarge_demo()
     if is_cut_short { Peers.faults.failing.add("db") }
-    expect run_replacing("apply", file, ["data"]).exit_code == if is_cut_short { 3 } else { 0 }
+    expect run_on("apply", file, replace: ["data"]).exit_code == if is_cut_short { 3 } else { 0 }
     Peers.faults.failing.clear()
     if is_cut_short { expect run_on("apply", file).exit_code == 0 }
     expect machines_named("db") == ["pg16 large [r7]"] and not ids().has("r2")
@@ -465,19 +453,6 @@ test "a larger disk is replaced unasked if no machine has it, or its network get
 }
 
 // ## Crashes and other runs
-
-// Starts an apply, and kills it as soon as `has_come` is true.
-fn kill_apply(file: Str, has_come: fn() -> Bool) {
-  write_file("shop.json", file)
-  kill_command("apply shop.json", has_come)
-}
-
-fn kill_command(command: Str, has_come: fn() -> Bool) {
-  process = start_command(command)
-  wait_for(1m, has_come)
-  process.signal(:kill)
-  expect process.wait_for_exit(1s) == 137
-}
 
 test "an operation that's running is picked up, even from another machine" {
   with_cloud(() => {
@@ -552,7 +527,7 @@ test "a request that never arrived isn't sent again ahead of a refusal" {
   with_cloud(() => {
     smaller = shop().replace("100", "50")
     set_peer_behavior("cloud", Behavior { path: "/operations/", response: :drop })
-    result = run_replacing("apply", smaller, ["data"])
+    result = run_on("apply", smaller, replace: ["data"])
     expect result.exit_code == 3 and result.stderr.contains("can't tell whether")
 
     set_peer_behavior("cloud", Behavior { path: "/operations/" })
@@ -563,8 +538,7 @@ test "a request that never arrived isn't sent again ahead of a refusal" {
 test "whatever fails while a stack is built, each resource is created once" {
   set_time_limit(120s)
   with_cloud(() => {
-    write_file("shop.json", shop())
-    _ = simulate(() => run_command("apply shop.json"))
+    apply_with_faults(shop())
     expect run_on("apply", shop()).exit_code == 0
     expect names() == shop_names and Peers.made == 5
   })
@@ -575,8 +549,7 @@ test "whatever fails during a replacement, the next run finishes it or takes it 
   Peers.resources = built(protect(shop()))
   with_cloud(() => {
     changed = protect(shop()).replace("pg16", "pg17").replace("100", "200")
-    write_file("shop.json", changed)
-    _ = simulate(() => run_command("apply shop.json"))
+    apply_with_faults(changed)
     expect run_on("apply", each(changed, changed.replace("pg17", "pg16"))).exit_code == 0
     expect names() == shop_names and Peers.resources.any(each => each.id == "data-1")
   })
@@ -588,10 +561,9 @@ test "runs that follow each other against a flaky provider build the stack once"
 ) {
   set_time_limit(120s)
   with_cloud(() => {
-    write_file("shop.json", shop())
     set_peer("cloud", :flaky(40))
     for lifetime in lifetimes {
-      process = start_command("apply shop.json")
+      process = start_apply(shop())
       if process.wait_for_exit(300ms * Int(lifetime)) is none {
         process.signal(:kill)
         _ = process.wait_for_exit(1s)
@@ -599,30 +571,20 @@ test "runs that follow each other against a flaky provider build the stack once"
     }
 
     set_peer("cloud", :ok)
-    expect run_command("apply shop.json").exit_code == 0
+    expect run_on("apply", shop()).exit_code == 0
     wait(2m)
-    expect run_command("plan shop.json").stdout == "No changes.\n" and Peers.made == 5
+    expect run_on("plan", shop()).stdout == "No changes.\n" and Peers.made == 5
   })
 }
 
 test "of two runs at once, one builds the stack and the other is turned away" {
   with_cloud(() => {
-    write_file("shop.json", shop())
-    results = simulate(only: [], () => tasks.map_index(2, _ => run_command("apply shop.json")))
+    command = prepare("apply", shop())
+    results = simulate(only: [], () => tasks.map_index(2, _ => run_command(command)))
     expect results.map(result => result.exit_code).sorted() == [0, 3]
     expect results.any(result => result.stderr == "applier: another run is working on shop\n")
     expect names() == shop_names
   })
-}
-
-// Changes the provider's resources while an apply is on its first operation.
-fn apply_with_meddling(file: Str, asked: [Text] = [], meddle: fn()) -> Text {
-  write_file("shop.json", file)
-  process = start_command("apply shop.json{replace_options(asked)}")
-  wait_for(1m, () => not Peers.jobs.is_empty())
-  meddle()
-  expect process.wait_for_exit(5m) == 3
-  process.stderr()
 }
 
 test "a resource that an outsider starts to use during the run isn't deleted" {
@@ -637,11 +599,12 @@ test "a resource that an outsider starts to use during the run isn't deleted" {
 test "a disk that's protected during the run isn't deleted" {
   Peers.resources = built(shop())
   with_cloud(() => {
-    log = apply_with_meddling(shop().replace("100", "50"), ["data"], () => {
+    log = apply_with_meddling(shop().replace("100", "50"), replace: ["data"], () => {
       Peers.resources[1] = built(protect(shop()))[1]
     })
 
     expect log.contains("delete disk data (data-1): failed: it has been protected")
+    expect Peers.made == 1
   })
 }
 
@@ -669,8 +632,7 @@ test "a deletion heeds whatever was done a few seconds before it's requested" (
   Peers.resources = built(disks_file(100))
   with_cloud(() => {
     set_peer_behavior("cloud", Behavior { path: "/operations/", response: :slow(1s * latency) })
-    write_file("shop.json", stack_file([lan]))
-    process = start_command("apply shop.json")
+    process = start_apply(stack_file([lan]))
     sent = if is_later { 32 } else { 16 }
     wait_for(1m, () => Peers.jobs.size >= sent)
 
@@ -768,14 +730,6 @@ test "a resource that's deleted or relabeled during the run isn't updated" {
 }
 
 // ## Deletions that are tried again
-
-// Starts an apply, and waits until this name's request has had that many tries.
-fn apply_until_try(file: Str, name: Str, count: Int = 1) -> scenarios.HostProcess {
-  write_file("shop.json", file)
-  process = start_command("apply shop.json")
-  wait_for(10m, () => Peers.puts.count(put => put.name == name) >= count)
-  process
-}
 
 // Another stack's machine, which has db-1 for a peer.
 fn peer_of_db() -> Resource { Resource { ..built(shop())[3], stack: "blog" } }
@@ -967,8 +921,7 @@ test "a provider that holds no call off for over 4 minutes only slows a run down
   Peers.rate_limit = holding(holds[..])
   if has_errors_too { Peers.faults.setbacks = [500, 502, 503, 504, 500] }
   with_cloud(() => {
-    write_file("shop.json", database(50))
-    expect start_command("apply shop.json --replace data").wait_for_exit(24h) == 0
+    expect start_apply(database(50), replace: ["data"]).wait_for_exit(24h) == 0
     expect changes_requested() == ["create data", "update (db-1)", "delete (data-1)"]
     expect names() == ["data", "db", "lan"]
   })
@@ -981,8 +934,7 @@ test "a stack is built and deleted under any steady limit on calls" {
   Peers.checks.is_prompt = true
   with_cloud(() => {
     for (file, count) in [(disks_file(20), 21), (stack_file([]), 0)] {
-      write_file("shop.json", file)
-      expect start_command("apply shop.json").wait_for_exit(1h) == 0
+      expect start_apply(file).wait_for_exit(1h) == 0
       expect Peers.resources.size == count and Peers.made == 21
     }
   })
@@ -1328,8 +1280,7 @@ test "a rate limit only slows a handover down" {
       Peers.rate_limit = holding([Hold { seconds: 240, hint: each(:silent, :whole) }])
     }
 
-    write_file("shop.json", demo("pg17"))
-    expect start_command("apply shop.json").wait_for_exit(24h) == 0 and Peers.jobs.size == 9
+    expect start_apply(demo("pg17")).wait_for_exit(24h) == 0 and Peers.jobs.size == 9
   })
 }
 
@@ -1524,8 +1475,7 @@ test "whatever fails during an upgrade, the next run finishes it with the same d
   set_time_limit(120s)
   with_cloud(() => {
     build_demo()
-    write_file("shop.json", demo("pg17"))
-    _ = simulate(() => run_command("apply shop.json"))
+    apply_with_faults(demo("pg17"))
     expect_upgrade_to_finish()
   })
 }
@@ -1575,8 +1525,7 @@ test "a detach waits for a spare copy of its disk's network to be deleted" {
 fn apply_under(limit: RateLimit, file: Str) -> CommandResult {
   Peers.rate_limit = limit
   Peers.checks.is_prompt = true
-  write_file("shop.json", file)
-  process = start_command("apply shop.json")
+  process = start_apply(file)
   exit_code = process.wait_for_exit(2h) else panic("it never ended")
   CommandResult { exit_code, stdout: process.stdout(), stderr: process.stderr() }
 }
@@ -1638,14 +1587,6 @@ test "creations and updates with no exclusive disk get through one call every 3 
 
 // ## Replacing on request
 
-fn replace_options(asked: [Text]) -> Text { asked.map(name => " --replace {name}").join("") }
-
-fn run_replacing(command: Str, file: Str, asked: [Text]) -> CommandResult {
-  write_file("shop.json", file)
-  Peers.checks.rebuilt = Set.of(asked)
-  run_command("{command} shop.json{replace_options(asked)}")
-}
-
 test "a name to replace has to be declared, which is checked before the settings" {
   (command, asked, word) = each(
     ("plan", "wbe1", "wbe1"),
@@ -1655,7 +1596,7 @@ test "a name to replace has to be declared, which is checked before the settings
   )
   file = stack_file([lan, machine("web1", []), front.replace("web", "web1")])
   with_cloud(() => {
-    result = run_replacing("PROVIDER_URL= {command}", file, asked.words().map(name => "{name}"))
+    result = run_on("PROVIDER_URL= {command}", file, asked.words().map(name => "{name}"))
     expect result.exit_code == 2 and result.stdout == "" and result.stderr.contains(word)
   })
 }
@@ -1686,10 +1627,10 @@ test "a machine is replaced on request, however often it's named, and that isn't
       Plan: 0 to create, 1 to update, 1 to replace, 0 to delete.
 
       """
-    expect run_replacing("plan", demo(), asked) == CommandResult { stdout: planned }
+    expect run_on("plan", demo(), asked) == CommandResult { stdout: planned }
     expect Peers.puts.is_empty()
 
-    result = run_replacing("apply", demo(), asked)
+    result = run_on("apply", demo(), asked)
     expect result.exit_code == 0 and result.stdout.starts_with(planned)
     expect result.stdout.contains("\n  web1 = 10.0.0.7\n")
     expect changes_requested() == ["create web1", "update (r6)", "delete (r4)"]
@@ -1700,12 +1641,12 @@ test "a machine is replaced on request, however often it's named, and that isn't
 test "a replacement that's asked for spreads like an upgrade, and hands the disk over" {
   with_cloud(() => {
     build_demo()
-    planned = run_replacing("plan", demo(), ["db"]).stdout
+    planned = run_on("plan", demo(), replace: ["db"]).stdout
     expect planned
       == run_on("plan", demo("pg17")).stdout.replace("image: pg16 -> pg17", "asked for")
     expect planned.ends_with("1 to update, 3 to replace, 0 to delete, 1 to hand over.\n")
 
-    expect run_replacing("apply", demo(), ["db"]).exit_code == 0 and Peers.jobs.size == 9
+    expect run_on("apply", demo(), replace: ["db"]).exit_code == 0 and Peers.jobs.size == 9
     expect machines_named("db") == ["pg16 large [r2]"] and not ids().has("r3")
   })
 }
@@ -1715,7 +1656,7 @@ test "a request to replace is shown before the resource's differences" {
   file = demo().replace(small, small.replace("small", "large"))
   with_cloud(() => {
     build_demo()
-    expect run_replacing("plan", file, ["web1", "front"]).stdout == """
+    expect run_on("plan", file, replace: ["web1", "front"]).stdout == """
       * replace machine web1
           asked for  [forces replacement]
           size: small -> large
@@ -1732,7 +1673,7 @@ test "a request to replace is shown before the resource's differences" {
 
 test "a resource to replace that doesn't exist yet is simply created" {
   with_cloud(() => {
-    result = run_replacing("plan", demo(), [each("web1", "data", "lan")])
+    result = run_on("plan", demo(), replace: [each("web1", "data", "lan")])
     expect result == run_on("plan", demo())
     expect result.stdout.ends_with("Plan: 6 to create, 0 to update, 0 to replace, 0 to delete.\n")
   })
@@ -1741,7 +1682,7 @@ test "a resource to replace that doesn't exist yet is simply created" {
 test "a resource that's used from outside the stack isn't replaced on request" {
   Peers.resources = built(database()) + [peer_of_db()]
   with_cloud(() => {
-    result = run_replacing("apply", database(), ["db"])
+    result = run_on("apply", database(), replace: ["db"])
     expect result.exit_code == 1 and result.stderr.contains("refers to it from outside the stack")
     expect Peers.puts.is_empty()
   })
@@ -1753,7 +1694,7 @@ test "a protected disk isn't replaced on request, and nor is its network" {
   (existing, declared) = each((protect(file), file), (file, protect(file)))
   Peers.resources = built(existing)
   with_cloud(() => {
-    expect run_replacing(each("plan", "apply"), declared, [name]) == CommandResult {
+    expect run_on(each("plan", "apply"), declared, replace: [name]) == CommandResult {
       exit_code: 1,
       stderr: "applier: plan refused: disk data (data-1) is protected, and would be replaced ({cause})\n",
     }
@@ -1767,7 +1708,7 @@ test "a disk that fits the file is only replaced on request once it has been det
   Peers.resources = built(database())
   with_cloud(() => {
     file = each(database(), database(200), Outset.detached.file)
-    expect run_replacing(each("plan", "apply"), file, [name]) == CommandResult {
+    expect run_on(each("plan", "apply"), file, replace: [name]) == CommandResult {
       exit_code: 1,
       stderr: "applier: plan refused: --replace {name} would delete disk data (data-1), but it fits "
         + "the file and machine db (db-1) has it attached. If its data may be lost, first apply a "
@@ -1777,7 +1718,7 @@ test "a disk that fits the file is only replaced on request once it has been det
     expect Peers.puts.is_empty()
 
     expect run_on("apply", Outset.detached.file).exit_code == 0
-    expect run_replacing("apply", database(), [name]).exit_code == 0
+    expect run_on("apply", database(), replace: [name]).exit_code == 0
     expect names() == ["data", "db", "lan"] and not ids().has("data-1")
   })
 }
@@ -1785,7 +1726,7 @@ test "a disk that fits the file is only replaced on request once it has been det
 test "an attached disk may be named if the file forces its replacement anyway" {
   Peers.resources = built(database())
   with_cloud(() => {
-    result = run_replacing("apply", database(50), ["data"])
+    result = run_on("apply", database(50), replace: ["data"])
     expect result.exit_code == 0 and result.stdout.starts_with("""
       * replace disk data
           asked for  [forces replacement]
@@ -1796,10 +1737,8 @@ test "an attached disk may be named if the file forces its replacement anyway" {
 
 test "a run doesn't succeed if the provider ends up listing the old resource in place of the new" {
   Peers.resources = built(shop())
-  Peers.checks.rebuilt.add("front")
   with_cloud(() => {
-    write_file("shop.json", shop())
-    process = start_command("apply shop.json --replace front")
+    process = start_apply(shop(), replace: ["front"])
     wait_for(1m, () => Peers.jobs.size == 2)
     stale = `{"resources":` + json.encode(built(shop())) + "}"
     set_peer_behavior("cloud", Behavior { path: "/resources", body: stale })
@@ -1813,7 +1752,7 @@ fn expect_rebuild_to_settle(is_asked_again: Bool) {
   wait(2m)
   expect run_on("plan", demo()).exit_code == 0  // The fake only ends operations when it's called.
   before = ids()
-  expect run_replacing("apply", demo(), if is_asked_again { ["db"] } else { [] }).exit_code == 0
+  expect run_on("apply", demo(), if is_asked_again { ["db"] } else { [] }).exit_code == 0
   expect names() == ["data", "db", "front", "lan", "web1", "web2"]
   expect machines_named("db") == ["pg16 large [r2]"]
   expect Peers.resources.filter(each => not before.has(each.id)).map(each => each.name).sorted()
@@ -1824,20 +1763,17 @@ test "after a kill, asking again replaces every copy, and not asking keeps one o
   (requests, is_asked_again) = (each(1..10), each(false, true))
   with_cloud(() => {
     build_demo()
-    Peers.checks.rebuilt.add("db")
-    kill_command("apply shop.json --replace db", () => Peers.jobs.size >= requests)
+    kill_apply(demo(), replace: ["db"], () => Peers.jobs.size >= requests)
     expect_rebuild_to_settle(is_asked_again)
   })
 }
 
 test "a copy that's still being created is waited for, and replaced too if it's asked for again" {
   Peers.resources = built(shop())
-  Peers.checks.rebuilt.add("web")
   is_asked_again = each(false, true)
   with_cloud(() => {
-    write_file("shop.json", shop())
-    kill_command("apply shop.json --replace web", () => Peers.jobs.size == 1)
-    result = run_replacing("apply", shop(), if is_asked_again { ["web"] } else { [] })
+    kill_apply(shop(), replace: ["web"], () => Peers.jobs.size == 1)
+    result = run_on("apply", shop(), if is_asked_again { ["web"] } else { [] })
     expect result.exit_code == 0 and result.stderr.starts_with("picking up the operation on web\n")
     expect Peers.resources.filter(each => each.name == "web").map(each => each.id)
       == if is_asked_again { ["r2"] } else { ["web-1"] }
@@ -1848,8 +1784,7 @@ test "whatever fails during a replacement on request, the next run leaves one of
   set_time_limit(120s)
   with_cloud(() => {
     build_demo()
-    Peers.checks.rebuilt.add("db")
-    _ = simulate(() => run_command("apply shop.json --replace db"))
+    apply_with_faults(demo(), replace: ["db"])
     expect_rebuild_to_settle(is_asked_again: each(false, true))
   })
 }
@@ -1861,11 +1796,11 @@ test "a network's replacement that stops after its new disk is attached doesn't 
   is_old_disk_left = each(false, true)
   if is_old_disk_left { Peers.faults.rejected.add("data-1") }
   with_cloud(() => {
-    expect run_replacing("apply", shop(), ["lan"]).exit_code == 3
+    expect run_on("apply", shop(), replace: ["lan"]).exit_code == 3
     Peers.faults.failing.clear()
     Peers.faults.rejected.clear()
     Peers.jobs.clear()
-    expect run_replacing("apply", shop(), ["lan"]).exit_code == 1
+    expect run_on("apply", shop(), replace: ["lan"]).exit_code == 1
     if is_old_disk_left {
       expect_refusal(shop(), 1, ["(r2)", "(r3) has it attached", "delete the unwanted copy"])
       Peers.resources.retain(each => each.id != "data-1")
@@ -1932,7 +1867,7 @@ test "a request replaces just what the model says, and only what it names is sho
   asked = picks.filter_map(pick => declared[Int(try pick) % declared.size])
   Peers.resources = built(design.file())
   with_cloud(() => {
-    result = run_replacing("apply", next.file(), asked)
+    result = run_on("apply", next.file(), asked)
     expect changes_shown(result.stdout).sorted() == changes_requested().sorted()
     expected = model.survivors(design, next, asked) else {
       expect result.exit_code == 1 and Peers.puts.is_empty()
@@ -1996,7 +1931,7 @@ fn apply_undisputed(file: Str) -> CommandResult {
 
   shrunk = shrunk_disks(file)
   if not shrunk.is_empty() { expect run_on("apply", file).exit_code == 1 }
-  run_replacing("apply", file, shrunk)
+  run_on("apply", file, shrunk)
 }
 
 test "a shrink that moved one machine but not the other is finished or taken back" {
@@ -2099,14 +2034,14 @@ test "any rearrangement hands over just what the model says, in order, and does 
 type Cut = failure(Seat) | rejection(Seat) | kill(Seconds)
 
 // Returns the command's standard error, or none if it was killed.
-fn run_until_cut(command: Str, cut: Cut) -> Text? {
+fn apply_until_cut(file: Str, cut: Cut, replace: [Text] = []) -> Text? {
   match cut {
     :failure(seat) => Peers.faults.failing.add("m{seat}")
     :rejection(seat) => Peers.faults.rejected.add("m{seat}-1")
     :kill(_) => {}
   }
 
-  process = start_command(command)
+  process = start_apply(file, replace)
   has_ended =
     process.wait_for_exit(if cut is :kill(seconds) { 1s * seconds } else { 5m }) is not none
   if not has_ended {
@@ -2133,14 +2068,14 @@ test "however a rearrangement is cut short, the same file finishes it with the s
   with_cloud(() => {
     for cut in cuts {
       plan = run_on("plan", move.new_file()).stdout
-      log = run_until_cut("apply shop.json", cut) else continue
+      log = apply_until_cut(move.new_file(), cut) else continue
       attaches = plan.lines().filter(line => line.starts_with("> "))
       lost = unheld_disks().filter(disk => attaches.any(line => line.contains(disk)))
       expect log.lines().filter_map(line => line.strip_prefix("left detached: ")).join("")
         == lost.join(", ")
     }
 
-    expect run_command("apply shop.json").exit_code == 0
+    expect run_on("apply", move.new_file()).exit_code == 0
     expect names() == built(move.new_file()).map(each => each.name).sorted()
     expect ids().filter(id => id.starts_with("d")) == ["d0-1", "d1-1", "d2-1", "data-1"]
   })
@@ -2155,17 +2090,11 @@ test "however a rearrangement with --replace is cut short, the next run has the 
   start_from(move)
   declared = built(move.new_file()).map(each => each.name).sorted()
   asked = seats.map(seat => "m{seat}").filter(name => declared.has(name))
-  Peers.checks.rebuilt = Set.of(asked)
   with_cloud(() => {
-    write_file("shop.json", move.new_file())
-    _ = run_until_cut("apply shop.json{replace_options(asked)}", cut)
+    _ = apply_until_cut(move.new_file(), cut, asked)
     before = ids()
 
-    expect run_replacing(
-      "apply",
-      move.new_file(),
-      if is_asked_again { asked } else { [] },
-    ).exit_code == 0
+    expect run_on("apply", move.new_file(), if is_asked_again { asked } else { [] }).exit_code == 0
     expect names() == declared
     expect ids().filter(id => id.starts_with("d")) == ["d0-1", "d1-1", "d2-1", "data-1"]
     if is_asked_again {
@@ -2233,7 +2162,7 @@ fn expect_change_to_be_heeded(file: Str, pick: u8, moment: u8) {
   name = words[words.size - if words[0] == ">" { 1 } else { 2 }]
 
   Peers.delays.operation = 1s
-  process = start_command("apply shop.json")
+  process = start_apply(file)
   wait_for(5m, () => Peers.jobs.size > Int(moment) % altering.size)
   now = Clock.now()
   running = Peers.jobs.filter((_, job) => job.state is :running).keys()
