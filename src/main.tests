@@ -13,12 +13,17 @@ import ./fake/rate_limits { Hold, RateLimit, holding, per_second, steady }
 import ./inventory { Resource }
 import ./model { Design, Edit, Slot }
 import ./moves { Move, Seat, Transfer }
+import ./scenes/account {
+  delete_by_hand, edit_by_hand, enlarge_by_hand, forget_requests, ids, is_held, machines_named,
+  names, operations, protect_by_hand, with_id,
+}
 import ./scenes/commands {
   apply_until_try, apply_with_faults, apply_with_meddling, expect_refusal, kill_apply, prepare,
   run_on, start_apply,
 }
 import ./samples {
-  built, data_disk, db, exclusive, front, lan, machine, protect, shop, stack_file, two_disks, web,
+  built, built_one, data_disk, db, disk_named, exclusive, front, lan, machine, protect, shop,
+  stack_file, two_disks, web,
 }
 
 with scenarios
@@ -117,13 +122,11 @@ test "a list that can't be had isn't taken for an empty one" {
 
 // ## Applying
 
-fn names() -> List<Text> { Peers.resources.map(each => each.name).sorted() }
-
 const shop_names: List<Text> = ["data", "db", "front", "lan", "web"]
 
 // A network with disks that are named data0, data1 and so on.
 fn disks_file(count: Size) -> Text {
-  disks = List.filled_by(count, i => data_disk.replace("data", "data{i}"))
+  disks = List.filled_by(count, i => disk_named("data{i}"))
   stack_file([lan] + disks.map(disk => disk[..]))
 }
 
@@ -144,7 +147,10 @@ test "apply prints the plan and then the addresses, and a second one changes not
     result = run_on("apply", shop())
     expect result.exit_code == 0 and result.stdout == planned + addresses
     expect result.stderr.starts_with("create network lan: started\ncreate network lan: done\n")
-    expect Peers.resources[3].config is :machine(machine) and machine.peers.keys() == ["10.0.0.3"]
+    new_web = with_id("r4")
+    expect new_web.name == "web"
+      and new_web.config is :machine(machine)
+      and machine.peers.keys() == ["10.0.0.3"]
 
     expect run_on("apply", shop()) == CommandResult { stdout: "No changes.\n{addresses}" }
     expect Peers.jobs.size == 5
@@ -269,7 +275,7 @@ test "an operation that the provider forgets stops the run" {
 }
 
 test "a name from the provider can't add a line to the plan" {
-  Peers.resources = [Resource { ..built(shop())[0], name: "a\nNo changes." }]
+  Peers.resources = [Resource { ..built_one(shop(), "lan"), name: "a\nNo changes." }]
   with_cloud(() => {
     expect run_on("plan", stack_file([])).stdout.lines().size == 2
   })
@@ -280,8 +286,6 @@ test "a name from the provider can't add a line to the plan" {
 fn database(size_gb: Int = 100) -> Text {
   stack_file([lan, data_disk, db]).replace("100", "{size_gb}")
 }
-
-fn ids() -> List<Text> { Peers.resources.map(each => each.id).sorted() }
 
 // Shrinks data-1 to the new disk r1, but the provider rejects a later request.
 fn shrink_halfway(rejected: Str) {
@@ -298,22 +302,22 @@ test "the disk that a machine has moved to isn't deleted for a stale, larger one
     words: [Str] = ["disk data", "data-1", "r1", "delete the unwanted copy at the provider"]
     expect_refusal(database(each(200, 100)), 1, words)
 
-    Peers.resources.retain(each => each.id != "data-1")
+    delete_by_hand("data-1")
     expect run_on("apply", database(200)).exit_code == 0 and ids() == ["db-1", "lan-1", "r1"]
   })
 }
 
 test "a copy of a disk is deleted if it's too large, or isn't attached" {
   (rejected, size_gb, expected) = each(
-    ("data-1", 50, "delete (data-1)"),
-    ("data-1", 70, "update (r1), delete (data-1)"),
-    ("db-1", 50, "update (db-1), delete (data-1)"),
-    ("db-1", 100, "delete (r1)"),
+    ("data-1", 50, "delete data-1"),
+    ("data-1", 70, "update r1, delete data-1"),
+    ("db-1", 50, "update db-1 [r1], delete data-1"),
+    ("db-1", 100, "delete r1"),
   )
   with_cloud(() => {
     shrink_halfway(rejected)
     expect run_on("apply", database(size_gb)).exit_code == 0
-    expect changes_requested().join(", ") == expected
+    expect operations().join(", ") == expected
   })
 }
 
@@ -324,9 +328,9 @@ test "neither of two attached copies that a race left is deleted while their dis
     if each(true, false) {
       expect run_on("apply", stack_file([])).exit_code == 0 and ids() == []
     } else {
-      Peers.resources.retain(each => each.id != "db-2")
+      delete_by_hand("db-2")
       expect run_on("apply", database()).exit_code == 0
-      expect changes_requested() == ["delete (data-2)", "delete (lan-2)"]
+      expect operations() == ["delete data-2", "delete lan-2"]
     }
   })
 }
@@ -359,7 +363,7 @@ test "that move is finished once a copy is deleted by hand, or both are replaced
   is_asked_for = each(false, true)
   with_cloud(() => {
     move_halfway(disk_on("b"))
-    if not is_asked_for { Peers.resources.retain(each => each.id != "data-1") }
+    if not is_asked_for { delete_by_hand("data-1") }
     expect run_on("apply", disk_on("b"), if is_asked_for { ["data"] } else { [] }).exit_code == 0
     disk = if is_asked_for { "r2" } else { "r1" }
     expect ids() == ["a-1", "b-1", "lan-1", disk] and machines_named("b") == ["v1 small [{disk}]"]
@@ -377,8 +381,6 @@ test "a refusal for a disk's only copy names its network's copies, and calls nei
     expect not run_on("plan", file).stderr.contains("spare")
   })
 }
-
-fn disk_named(name: Str) -> Text { data_disk.replace("data", name) }
 
 test "a rerun finishes deleting a spare network, whose disks the file has dropped" {
   (archive, tmp1, tmp2) = (disk_named("archive"), disk_named("tmp1"), disk_named("tmp2"))
@@ -408,9 +410,8 @@ fn enlarge_demo() -> Text {
   file = demo().replace(`"protected":true,`, "")
   Peers.checks.exclusive.add("data")
   expect run_on("apply", file).exit_code == 0
-  Peers.resources[1].config = :disk(config.Disk { network: "r1", size_gb: 150 })
-  Peers.jobs.clear()
-  Peers.puts.clear()
+  enlarge_by_hand("r2", size_gb: 150)
+  forget_requests()
   file
 }
 
@@ -437,7 +438,7 @@ test "a shrink that's asked for goes ahead, and is finished without the option i
     Peers.faults.failing.clear()
     if is_cut_short { expect run_on("apply", file).exit_code == 0 }
     expect machines_named("db") == ["pg16 large [r7]"] and not ids().has("r2")
-    expect Peers.resources[5].config == :disk(config.Disk { network: "r1", size_gb: 100 })
+    expect with_id("r7").config == :disk(config.Disk { network: "r1", size_gb: 100 })
   })
 }
 
@@ -590,7 +591,7 @@ test "of two runs at once, one builds the stack and the other is turned away" {
 test "a resource that an outsider starts to use during the run isn't deleted" {
   Peers.resources = built(shop())
   with_cloud(() => {
-    outsider = Resource { ..Peers.resources[4], id: "x", address: "x.example", stack: none }
+    outsider = Resource { ..with_id("front-1"), id: "x", address: "x.example", stack: none }
     log = apply_with_meddling(shop().replace("v1", "v2"), () => Peers.resources.push(outsider))
     expect log.contains("delete machine web (web-1): failed: another resource refers to it")
   })
@@ -600,7 +601,7 @@ test "a disk that's protected during the run isn't deleted" {
   Peers.resources = built(shop())
   with_cloud(() => {
     log = apply_with_meddling(shop().replace("100", "50"), replace: ["data"], () => {
-      Peers.resources[1] = built(protect(shop()))[1]
+      protect_by_hand("data-1")
     })
 
     expect log.contains("delete disk data (data-1): failed: it has been protected")
@@ -612,10 +613,7 @@ test "a disk that's protected while many others are being deleted isn't deleted"
   Peers.resources = built(disks_file(40))
   with_cloud(() => {
     set_peer_behavior("cloud", Behavior { path: "/operations/", response: :slow(5s) })
-    log = apply_with_meddling(stack_file([lan]), () => {
-      Peers.resources[40] = built(protect(disks_file(40)))[40]
-    })
-
+    log = apply_with_meddling(stack_file([lan]), () => protect_by_hand("data39-1"))
     expect log.contains("(data39-1): failed: it has been protected")
   })
 }
@@ -639,11 +637,11 @@ test "a deletion heeds whatever was done a few seconds before it's requested" (
     // Requests go 16 at a time, so it's 3 seconds or more until this disk's.
     first = sent + 16 * Int(3).ceil_div(latency)
     name = "data{first + Int(choice) % (100 - first)}"
-    at = Peers.resources.find_where(each => each.name == name) else panic("it's already gone")
+    expect names().has(name)
     if is_protected {
-      Peers.resources[at].config = built(protect(shop()))[1].config
+      protect_by_hand("{name}-1")
     } else {
-      user = built(shop().replace("data", name))[2]
+      user = built_one(shop().replace("data", name), "db")
       Peers.resources.push(Resource { ..user, stack: none })
     }
 
@@ -657,7 +655,7 @@ test "a resource that's deleted during the run is reported, and the next run fin
   Peers.resources = built(shop())
   with_cloud(() => {
     file = shop().replace("443", "80")
-    log = apply_with_meddling(file, () => Peers.resources.retain(each => each.id != "front-1"))
+    log = apply_with_meddling(file, () => delete_by_hand("front-1"))
     expect log.contains("(front-1): failed: something else has deleted it")
     expect run_on("apply", file).exit_code == 0 and names() == shop_names
   })
@@ -667,7 +665,7 @@ test "a copy that another machine makes during the run is reported, and the next
   Peers.resources = built(shop())
   with_cloud(() => {
     file = shop().replace("small", "tiny")
-    twin = Resource { ..Peers.resources[4], id: "x", address: "x.example" }
+    twin = Resource { ..with_id("front-1"), id: "x", address: "x.example" }
     expect apply_with_meddling(file, () => Peers.resources.push(twin))
       .contains("front isn't as declared")
     expect run_on("apply", file).exit_code == 0 and names() == shop_names
@@ -682,20 +680,20 @@ test "an update doesn't turn off protection that a disk was given during the run
   Peers.resources = built(stack_file([lan, data_disk]))
   with_cloud(() => {
     file = stack_file([lan.replace("}", `,"mtu":9000}`), data_disk.replace("100", "200")])
-    protected = built(protect(stack_file([lan, data_disk])))[1]
-    log = apply_with_meddling(file, () => { Peers.resources[1] = protected })
+    protected = built_one(protect(shop()), "data")
+    log = apply_with_meddling(file, () => protect_by_hand("data-1"))
     expect log.contains("update disk data (data-1): {has_changed}")
-    expect Peers.puts.map(put => put.name) == ["lan"] and Peers.resources[1] == protected
+    expect Peers.puts.map(put => put.name) == ["lan"] and with_id("data-1") == protected
   })
 }
 
 test "a detach doesn't undo what was done to its holder during the run" {
   Peers.resources = built(stack_file([lan, data_disk, machine("a", ["data"])]))
   with_cloud(() => {
-    theirs = built(stack_file([disk_named("logs"), machine("a", ["data", "logs"], "huge")]))
+    theirs = stack_file([disk_named("logs"), machine("a", ["data", "logs"], "huge")])
     log = apply_with_meddling(exclusive(disk_on("b")), () => {
-      Peers.resources[2] = theirs[1]
-      Peers.resources.push(Resource { ..theirs[0], stack: "blog" })
+      edit_by_hand("a-1", holder => holder.config = built_one(theirs, "a").config)
+      Peers.resources.push(Resource { ..built_one(theirs, "logs"), stack: "blog" })
     })
 
     expect log.contains("from machine a (a-1): {has_changed}") and not log.contains("left detached")
@@ -707,7 +705,10 @@ test "an attach doesn't undo what was done to its new machine during the detach"
   with_cloud(() => {
     build_demo()
     process = apply_until_try(demo("pg17"), "db", 2)
-    if edit Peers.resources[6].config is :machine(receiver) { receiver.size = "huge" }
+    edit_by_hand("r7", new_db => {
+      if edit new_db.config is :machine(receiver) { receiver.size = "huge" }
+    })
+
     expect process.wait_for_exit(1m) == 3 and Peers.puts.size == 2
     expect process.stderr().contains("to machine db: {has_changed}\nleft detached: data\n")
     expect machines_named("db") == ["pg16 large []", "pg17 huge []"]
@@ -720,9 +721,9 @@ test "a resource that's deleted or relabeled during the run isn't updated" {
   with_cloud(() => {
     file = stack_file([lan.replace("}", `,"mtu":9000}`), data_disk.replace("100", "200")])
     log = apply_with_meddling(file, () => match each(0..3) {
-      0 => Peers.resources.truncate(1)
-      1 => Peers.resources[1].stack = "blog"
-      else => Peers.resources[1].name = "logs"
+      0 => delete_by_hand("data-1")
+      1 => edit_by_hand("data-1", disk => disk.stack = "blog")
+      else => edit_by_hand("data-1", disk => disk.name = "logs")
     })
 
     expect log.contains("(data-1): {has_changed}") and Peers.puts.size == 1
@@ -732,7 +733,7 @@ test "a resource that's deleted or relabeled during the run isn't updated" {
 // ## Deletions that are tried again
 
 // Another stack's machine, which has db-1 for a peer.
-fn peer_of_db() -> Resource { Resource { ..built(shop())[3], stack: "blog" } }
+fn peer_of_db() -> Resource { Resource { ..built_one(shop(), "web"), stack: "blog" } }
 
 test "a deletion that had to wait isn't sent again once something refers to its resource" {
   Peers.resources = built(database())
@@ -767,9 +768,9 @@ test "a deletion whose try worked, though it seemed to fail, is seen through" {
 }
 
 test "a deletion that's given up stays in the journal while its try may be on its way" {
-  Peers.resources = built(stack_file([lan, data_disk, db, data_disk.replace("data", "logs")]))
+  Peers.resources = built(stack_file([lan, data_disk, db, disk_named("logs")]))
   Peers.resources.push(Resource {
-    ..built(shop().replace("data", "logs"))[2],
+    ..built_one(shop().replace("data", "logs"), "db"),
     name: "other",
     id: "x",
     address: "x.example",
@@ -836,9 +837,11 @@ test "every try of a deletion follows a fresh list that allows it, whatever held
     process = apply_until_try(stack_file([lan]), "data0", Peers.faults.hiccups["data0"].size)
     match meddling {
       :nothing => {}
-      :protect => Peers.resources[1].config = built(protect(shop()))[1].config
-      :attach =>
-        Peers.resources.push(Resource { ..built(shop().replace("data", "data0"))[2], stack: none })
+      :protect => protect_by_hand("data0-1")
+      :attach => Peers.resources.push(Resource {
+        ..built_one(shop().replace("data", "data0"), "db"),
+        stack: none,
+      })
     }
 
     expect process.wait_for_exit(10m) == if meddling is :nothing { 0 } else { 3 }
@@ -922,7 +925,7 @@ test "a provider that holds no call off for over 4 minutes only slows a run down
   if has_errors_too { Peers.faults.setbacks = [500, 502, 503, 504, 500] }
   with_cloud(() => {
     expect start_apply(database(50), replace: ["data"]).wait_for_exit(24h) == 0
-    expect changes_requested() == ["create data", "update (db-1)", "delete (data-1)"]
+    expect operations() == ["create data", "update db-1 [r1]", "delete data-1"]
     expect names() == ["data", "db", "lan"]
   })
 }
@@ -960,7 +963,7 @@ test "someone else's bucket is left alone, and so is what it refers to" {
 
     Peers.others = [bucket(`[{"from":"data-11"}]`)]
     expect run_on("apply", stack_file([])).exit_code == 0
-    expect changes_requested() == ["delete (db-1)", "delete (data-1)", "delete (lan-1)"]
+    expect operations() == ["delete db-1", "delete data-1", "delete lan-1"]
   })
 }
 
@@ -1077,7 +1080,7 @@ test "marking a disk as exclusive isn't shown or sent, and changes nothing" {
 
 // Another stack's machine, which has this disk.
 fn outsider_with(disk: Str) -> Resource {
-  config = built(database())[2].config.relinked(link => link.target.replace("data-1", disk))
+  config = built_one(database(), "db").config.relinked(link => link.target.replace("data-1", disk))
   Resource { id: "machine-7", address: "x.example", stack: "blog", name: "db", config }
 }
 
@@ -1163,7 +1166,7 @@ test "an outsider's disk is no reason to refuse a plan that gives it to nobody" 
 }
 
 test "the other refusals come before the one for an outsider's disk" {
-  logs = protect(data_disk.replace("data", "logs"))
+  logs = protect(disk_named("logs"))
   Peers.resources = built(stack_file([lan, data_disk, logs])) + [outsider_with("data-1")]
   with_cloud(() => expect_refusal(exclusive(database()), 1, ["(logs-1) is protected"]))
 }
@@ -1182,27 +1185,7 @@ fn demo(image: Str = "pg16") -> Text {
 fn build_demo() {
   Peers.checks.exclusive.add("data")
   expect run_on("apply", demo()).exit_code == 0
-  Peers.jobs.clear()
-  Peers.puts.clear()
-}
-
-// Each operation, with the disks that it leaves a machine, as in "update r3 [r2]".
-fn operations() -> List<Text> {
-  Peers.jobs.map((_, job) => match job.request {
-    :create(create) => "create {create.name} {disk_list(create.config)}"
-    :update(update) => "update {update.resource} {disk_list(update.config)}"
-    :delete(delete) => "delete {delete.resource}"
-  })
-}
-
-fn disk_list(config: Config) -> Text { "[{disks_of(config).sorted().join(", ")}]" }
-
-// Each machine with this name, as in "pg16 large [r2]".
-fn machines_named(name: Str) -> List<Text> {
-  Peers.resources.filter(each => each.name == name).filter_map(each => {
-    :machine(machine) = each.config else return none
-    "{machine.image} {machine.size} {disk_list(each.config)}"
-  })
+  forget_requests()
 }
 
 test "an upgrade hands the disk to the new machine before anything comes to use that" {
@@ -1350,7 +1333,7 @@ test "a holder that's dropped is only deleted after the attach" {
 }
 
 test "disks that two machines shared are taken from both, and an update shows what else it does" {
-  logs = data_disk.replace("data", "logs")
+  logs = disk_named("logs")
   shared = ["z", "a"].map(name => machine(name, ["d2", "d1"]))
   Peers.resources = built(two_disks([logs, shared[0], shared[1], machine("b", [])]))
   Peers.checks.exclusive = Set.of(["d1", "d2"])
@@ -1482,7 +1465,7 @@ test "whatever fails during an upgrade, the next run finishes it with the same d
 
 // Only being attached tells data-1 from the older copy, which a race has left.
 test "a handover that's cut short doesn't let a spare copy take its disk's place" {
-  stray = Resource { ..built(database())[1], id: "stray", address: "stray.example" }
+  stray = Resource { ..built_one(database(), "data"), id: "stray", address: "stray.example" }
   Peers.resources = [stray] + built(database())
   Peers.checks.exclusive.add("data")
   Peers.faults.rejected = Set.of(each(["r1"], ["r1", "stray"]))
@@ -1495,7 +1478,7 @@ test "a handover that's cut short doesn't let a spare copy take its disk's place
 }
 
 test "a handover is refused if a spare copy of its disk's network can't be deleted first" {
-  logs = data_disk.replace("data", "logs")
+  logs = disk_named("logs")
   (a, b) = (machine("a", []), machine("b", []))
   spares = built(stack_file([lan, logs, a, b]), 2)
   Peers.resources = spares + built(stack_file([lan, data_disk, machine("a", ["data"]), b]))
@@ -1633,7 +1616,7 @@ test "a machine is replaced on request, however often it's named, and that isn't
     result = run_on("apply", demo(), asked)
     expect result.exit_code == 0 and result.stdout.starts_with(planned)
     expect result.stdout.contains("\n  web1 = 10.0.0.7\n")
-    expect changes_requested() == ["create web1", "update (r6)", "delete (r4)"]
+    expect operations() == ["create web1 []", "update r6", "delete r4"]
     expect run_on("plan", demo()) == CommandResult { stdout: "No changes.\n" }
   })
 }
@@ -1803,7 +1786,7 @@ test "a network's replacement that stops after its new disk is attached doesn't 
     expect run_on("apply", shop(), replace: ["lan"]).exit_code == 1
     if is_old_disk_left {
       expect_refusal(shop(), 1, ["(r2)", "(r3) has it attached", "delete the unwanted copy"])
-      Peers.resources.retain(each => each.id != "data-1")
+      delete_by_hand("data-1")
     }
 
     expect run_on("apply", shop()).exit_code == 0 and names() == shop_names and ids().has("r2")
@@ -1812,22 +1795,21 @@ test "a network's replacement that stops after its new disk is attached doesn't 
 
 // ## Generated stacks
 
-// Each change that a printed plan shows, as in "create web" or "delete (r4)".
+const parentheses = ascii_set("()")
+
+// Each change that a printed plan shows, as in "create web" or "delete r4".
 fn changes_shown(output: Str) -> List<Text> {
   output.lines().filter_map(line => match line.words().list() {
     ["+", "create", _, name] | ["*", "replace", _, name] => "create {name}"
-    ["~", "update", _, _, id] => "update {id}"
-    ["-", "delete", _, _, id] => "delete {id}"
+    ["~", "update", _, _, id] => "update {id.trim_chars(parentheses)}"
+    ["-", "delete", _, _, id] => "delete {id.trim_chars(parentheses)}"
     else => none
   })
 }
 
-fn changes_requested() -> List<Text> {
-  Peers.jobs.map((_, job) => match job.request {
-    :create(create) => "create {create.name}"
-    :update(update) => "update ({update.resource})"
-    :delete(delete) => "delete ({delete.resource})"
-  })
+fn expect_to_be_shown(requested: [Text], output: Str) {
+  without_disks = requested.map(operation => "{operation.cut_text(" [").0}")
+  expect changes_shown(output).sorted() == without_disks.sorted()
 }
 
 test "a change replaces just what the model says, and does just what it prints" (
@@ -1840,17 +1822,17 @@ test "a change replaces just what the model says, and does just what it prints" 
     for change in edits {
       var next = design
       next.change(change)
-      (before, operations) = (copy Peers.resources, Peers.jobs.size)
+      (before, earlier_jobs) = (copy Peers.resources, Peers.jobs.size)
       result = run_on("apply", next.file())
       exit_code = result.exit_code
-      expect changes_shown(result.stdout).sorted() == changes_requested()[operations..].sorted()
+      expect_to_be_shown(operations()[earlier_jobs..], result.stdout)
       if model.survivors(design, next) is some(expected) {
         kept = Peers.resources.filter(each => before.any(earlier => earlier.id == each.id))
         expect exit_code == 0 and names() == next.names()
         expect kept.map(each => each.name).sorted() == expected
         design = next
       } else {
-        expect exit_code == 1 and Peers.jobs.size == operations
+        expect exit_code == 1 and Peers.jobs.size == earlier_jobs
       }
     }
   })
@@ -1868,7 +1850,7 @@ test "a request replaces just what the model says, and only what it names is sho
   Peers.resources = built(design.file())
   with_cloud(() => {
     result = run_on("apply", next.file(), asked)
-    expect changes_shown(result.stdout).sorted() == changes_requested().sorted()
+    expect_to_be_shown(operations(), result.stdout)
     expected = model.survivors(design, next, asked) else {
       expect result.exit_code == 1 and Peers.puts.is_empty()
       return
@@ -1882,8 +1864,6 @@ test "a request replaces just what the model says, and only what it names is sho
     expect result.stdout.count("asked for") == shown.size
   })
 }
-
-fn is_held(id: Str) -> Bool { Peers.resources.any(each => disks_of(each.config).has(id)) }
 
 // The disks that are on a network as the file declares it, each with how much it's too large by.
 fn disks_in_place(file: Str) -> List<(Resource, Int)> {
@@ -2054,11 +2034,7 @@ fn apply_until_cut(file: Str, cut: Cut, replace: [Text] = []) -> Text? {
   if has_ended { process.stderr() } else { none }
 }
 
-fn unheld_disks() -> List<Str> {
-  ["d0", "d1", "d2"].filter(
-    disk => not Peers.resources.any(each => disks_of(each.config).has("{disk}-1"))
-  )
-}
+fn unheld_disks() -> List<Str> { ["d0", "d1", "d2"].filter(disk => not is_held("{disk}-1")) }
 
 test "however a rearrangement is cut short, the same file finishes it with the same disks" (
   move: Move,

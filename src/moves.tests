@@ -1,6 +1,6 @@
 // A plain model of handovers, on four machines and three exclusive disks. It uses none of the
 // program's code.
-import ./samples { data_disk, exclusive, lan, machine, stack_file }
+import ./samples { data_disk, disk_named, exclusive, lan, machine, stack_file }
 
 pub type Seat = Int where 0 <= it < 4
 
@@ -25,7 +25,7 @@ const disks = [0, 1, 2]
 
 fn file_of(rigs: [Rig], is_reversed: Bool, has: fn(Int, Int) -> Bool) -> Text {
   present = seats.filter(seat => not is_rare(rigs[seat].is_absent))
-  var entries = disks.map(disk => exclusive(data_disk.replace("data", "d{disk}")))
+  var entries = disks.map(disk => exclusive(disk_named("d{disk}")))
   for seat in if is_reversed { present.reversed() } else { copy present } {
     rig = rigs[seat]
     var names = disks.filter(disk => has(seat, disk)).map(disk => "d{disk}")

@@ -24,6 +24,8 @@ pub fn protect(file: Str) -> Text { file.replace(`"size_gb"`, `"protected":true,
 
 pub fn exclusive(file: Str) -> Text { file.replace(`"size_gb"`, `"exclusive":true,"size_gb"`) }
 
+pub fn disk_named(name: Str) -> Text { data_disk.replace("data", name) }
+
 pub fn machine(name: Str, disks: [Str], size: Str = "small", peers: [Str] = []) -> Text {
   config = json.object()
     .put("kind", "machine")
@@ -37,7 +39,7 @@ pub fn machine(name: Str, disks: [Str], size: Str = "small", peers: [Str] = []) 
 
 // A network, the exclusive disks d1 and d2, and these.
 pub fn two_disks(entries: [Str]) -> Text {
-  disks = ["d1", "d2"].map(name => exclusive(data_disk.replace("data", name)))
+  disks = ["d1", "d2"].map(name => exclusive(disk_named(name)))
   stack_file([lan, disks[0], disks[1]] + entries)
 }
 
@@ -54,4 +56,9 @@ pub fn built(file: Str, generation: Int = 1) -> List<Resource> {
       "{link.target}-{generation}{if link.need is :address { ".example" } else { "" }}"
     }),
   })
+}
+
+// The one of those that has this name.
+pub fn built_one(file: Str, name: Str) -> Resource {
+  built(file).first_where(each => each.name == name) else panic("it isn't declared")
 }
