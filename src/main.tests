@@ -1,9 +1,10 @@
 // These tests run the real main against a fake provider, on a simulated network, disk and clock.
+// This file has plain planning and applying, and scenes/ has a file for each other subject.
 import json
 import tasks
 import server/scenarios {
-  Behavior, CommandResult, Peers, checkpoint, peer_address, read_file, run_command,
-  set_peer_behavior, set_peer, set_peer_deadline, start_command, wait, wait_for, write_file,
+  Behavior, CommandResult, Peers, checkpoint, peer_address, read_file, run_command, set_peer,
+  set_peer_behavior, set_peer_deadline, wait, wait_for, write_file,
 }
 import ./config { Config }
 import ./fake/checks { disks_of }
@@ -13,6 +14,11 @@ import ./fake/rate_limits { Hold, RateLimit, holding, per_second, steady }
 import ./inventory { Resource }
 import ./model { Design, Edit, Slot }
 import ./moves { Move, Seat, Transfer }
+import ./samples {
+  Seconds, bucket, built, built_one, data_disk, database, db, detached_database, disk_named,
+  disk_on, disks_file, exclusive, front, lan, machine, outsider_with, peer_of_db, protect, shop,
+  shop_names, stack_file, two_disks, web,
+}
 import ./scenes/account {
   delete_by_hand, edit_by_hand, enlarge_by_hand, forget_requests, ids, is_held, machines_named,
   names, operations, protect_by_hand, with_id,
@@ -21,16 +27,13 @@ import ./scenes/commands {
   apply_until_try, apply_with_faults, apply_with_meddling, expect_refusal, kill_apply, prepare,
   run_on, start_apply,
 }
-import ./samples {
-  built, built_one, data_disk, db, disk_named, exclusive, front, lan, machine, protect, shop,
-  stack_file, two_disks, web,
-}
+import ./scenes/demo { build_demo, demo, expect_upgrade_to_finish }
 
 with scenarios
 
 with Peers = FakeCloud {}
 
-fn with_cloud(story: fn()) {
+pub fn with_cloud(story: fn()) {
   settings: [Str] = [
     "PROVIDER_URL={peer_address("cloud")}",
     "PROVIDER_TOKEN=placeholder-token",
@@ -121,14 +124,6 @@ test "a list that can't be had isn't taken for an empty one" {
 }
 
 // ## Applying
-
-const shop_names: List<Text> = ["data", "db", "front", "lan", "web"]
-
-// A network with disks that are named data0, data1 and so on.
-fn disks_file(count: Size) -> Text {
-  disks = List.filled_by(count, i => disk_named("data{i}"))
-  stack_file([lan] + disks.map(disk => disk[..]))
-}
 
 test "apply prints the plan and then the addresses, and a second one changes nothing" {
   with_cloud(() => {
@@ -283,10 +278,6 @@ test "a name from the provider can't add a line to the plan" {
 
 // ## Copies of a disk
 
-fn database(size_gb: Int = 100) -> Text {
-  stack_file([lan, data_disk, db]).replace("100", "{size_gb}")
-}
-
 // Shrinks data-1 to the new disk r1, but the provider rejects a later request.
 fn shrink_halfway(rejected: Str) {
   Peers.resources = built(database())
@@ -333,11 +324,6 @@ test "neither of two attached copies that a race left is deleted while their dis
       expect operations() == ["delete data-2", "delete lan-2"]
     }
   })
-}
-
-fn disk_on(owner: Str) -> Text {
-  machines = ["a", "b"].map(name => machine(name, if name == owner { ["data"] } else { [] }))
-  stack_file([lan, data_disk, machines[0], machines[1]])
 }
 
 // Leaves the stale data-1 beside r1, which has the data. No machine has either.
@@ -618,8 +604,6 @@ test "a disk that's protected while many others are being deleted isn't deleted"
   })
 }
 
-type Seconds = Int where 1 <= it <= 9
-
 test "a deletion heeds whatever was done a few seconds before it's requested" (
   latency: Seconds,
   is_later: Bool,
@@ -731,9 +715,6 @@ test "a resource that's deleted or relabeled during the run isn't updated" {
 }
 
 // ## Deletions that are tried again
-
-// Another stack's machine, which has db-1 for a peer.
-fn peer_of_db() -> Resource { Resource { ..built_one(shop(), "web"), stack: "blog" } }
 
 test "a deletion that had to wait isn't sent again once something refers to its resource" {
   Peers.resources = built(database())
@@ -945,12 +926,6 @@ test "a stack is built and deleted under any steady limit on calls" {
 
 // ## Other kinds of resource
 
-fn bucket(sources: Str) -> Text {
-  `{"id":"bucket-4","address":"logs.example","name":"logs","config":{"kind":"bucket","sources":`
-    + sources
-    + "}}"
-}
-
 fn in_stack(resource: Str, stack: Str) -> Text { `{"stack":"` + stack + `",` + resource[1..] }
 
 test "someone else's bucket is left alone, and so is what it refers to" {
@@ -1078,17 +1053,11 @@ test "marking a disk as exclusive isn't shown or sent, and changes nothing" {
   })
 }
 
-// Another stack's machine, which has this disk.
-fn outsider_with(disk: Str) -> Resource {
-  config = built_one(database(), "db").config.relinked(link => link.target.replace("data-1", disk))
-  Resource { id: "machine-7", address: "x.example", stack: "blog", name: "db", config }
-}
-
 // The file has db with the disk. This is what's there before, and the disk's id.
 table Outset | file: Text                   | disk: Str {
   no_disk    | stack_file([lan])            | "r1"
   no_machine | stack_file([lan, data_disk]) | "data-1"
-  detached   | stack_file([lan, data_disk, db.replace(`"data"`, "")]) | "data-1"
+  detached   | detached_database()          | "data-1"
 }
 
 test "every try that gives an exclusive disk follows a fresh list that shows it unused" (
@@ -1133,7 +1102,7 @@ test "an update may keep an exclusive disk that's shared, but not give back one 
   is_moved = each(false, true)
   with_cloud(() => {
     process = apply_until_try(exclusive(database()).replace("large", "huge"), "db")
-    if is_moved { Peers.resources = built(Outset.detached.file) }
+    if is_moved { Peers.resources = built(detached_database()) }
     Peers.resources.push(outsider_with("data-1"))
     expect process.wait_for_exit(1m) == if is_moved { 3 } else { 0 }
     expect Peers.jobs.is_empty() == is_moved
@@ -1151,7 +1120,7 @@ test "a disk that isn't exclusive is attached without a list, whoever else has i
 
 test "a plan is refused if it would give a machine an exclusive disk that an outsider has" {
   outsider = Resource { ..outsider_with("data-1"), stack: each("blog", none) }
-  Peers.resources = built(each(Outset.no_machine.file, Outset.detached.file, shop())) + [outsider]
+  Peers.resources = built(each(Outset.no_machine.file, detached_database(), shop())) + [outsider]
   file = exclusive(database()).replace("pg16", "pg17")
   with_cloud(() => expect_refusal(file, 1, ["(data-1) is exclusive", "(machine-7)"]))
 }
@@ -1160,7 +1129,7 @@ test "an outsider's disk is no reason to refuse a plan that gives it to nobody" 
   Peers.resources = built(database()) + [outsider_with("data-1")]
   with_cloud(() => {
     expect run_on("plan", exclusive(database())) == CommandResult { stdout: "No changes.\n" }
-    expect run_on("apply", exclusive(each(Outset.detached.file, Outset.no_machine.file))).exit_code
+    expect run_on("apply", exclusive(each(detached_database(), Outset.no_machine.file))).exit_code
       == 0
   })
 }
@@ -1172,21 +1141,6 @@ test "the other refusals come before the one for an outsider's disk" {
 }
 
 // ## Handovers
-
-// The demo's stack.
-fn demo(image: Str = "pg16") -> Text {
-  webs = ["web1", "web2"].map(name => web.replace("web", name))
-  balancer = front.replace(`"web"`, `"web1","web2"`)
-  file = stack_file([lan, data_disk, db, webs[0], webs[1], balancer])
-  exclusive(protect(file)).replace("pg16", image)
-}
-
-// Its ids are r1 to r6, from lan to front, so data is r2 and db is r3.
-fn build_demo() {
-  Peers.checks.exclusive.add("data")
-  expect run_on("apply", demo()).exit_code == 0
-  forget_requests()
-}
 
 test "an upgrade hands the disk to the new machine before anything comes to use that" {
   with_cloud(() => {
@@ -1439,12 +1393,6 @@ test "a run that stops for want of its detach's list names no disk" {
   })
 }
 
-fn expect_upgrade_to_finish() {
-  expect run_on("apply", demo("pg17")).exit_code == 0
-  expect machines_named("db") == ["pg17 large [r2]"] and Peers.made == 9
-  expect names() == ["data", "db", "front", "lan", "web1", "web2"]
-}
-
 test "an upgrade that's killed after any one of its requests is finished by the next run" {
   requests = each(1..10)
   with_cloud(() => {
@@ -1673,7 +1621,7 @@ test "a resource that's used from outside the stack isn't replaced on request" {
 
 test "a protected disk isn't replaced on request, and nor is its network" {
   (name, cause) = each(("data", "asked for"), ("lan", "network: lan-1 -> (new lan)"))
-  file = each(database(), Outset.detached.file)
+  file = each(database(), detached_database())
   (existing, declared) = each((protect(file), file), (file, protect(file)))
   Peers.resources = built(existing)
   with_cloud(() => {
@@ -1690,7 +1638,7 @@ test "a disk that fits the file is only replaced on request once it has been det
   name: Text = each("data", "lan")
   Peers.resources = built(database())
   with_cloud(() => {
-    file = each(database(), database(200), Outset.detached.file)
+    file = each(database(), database(200), detached_database())
     expect run_on(each("plan", "apply"), file, replace: [name]) == CommandResult {
       exit_code: 1,
       stderr: "applier: plan refused: --replace {name} would delete disk data (data-1), but it fits "
@@ -1700,7 +1648,7 @@ test "a disk that fits the file is only replaced on request once it has been det
 
     expect Peers.puts.is_empty()
 
-    expect run_on("apply", Outset.detached.file).exit_code == 0
+    expect run_on("apply", detached_database()).exit_code == 0
     expect run_on("apply", database(), replace: [name]).exit_code == 0
     expect names() == ["data", "db", "lan"] and not ids().has("data-1")
   })

@@ -1,4 +1,4 @@
-// A small stack that many tests start from, and the same stack as it exists at a provider.
+// Small stacks that many tests start from, and the same stacks as they exist at a provider.
 import json
 import ./config { Config }
 import ./inventory { Resource }
@@ -19,6 +19,27 @@ pub fn stack_file(entries: [Str]) -> Text {
 }
 
 pub fn shop() -> Text { stack_file([lan, data_disk, db, web, front]) }
+
+pub const shop_names: List<Text> = ["data", "db", "front", "lan", "web"]
+
+pub fn database(size_gb: Int = 100) -> Text {
+  stack_file([lan, data_disk, db]).replace("100", "{size_gb}")
+}
+
+// The same, but db hasn't got the disk.
+pub fn detached_database() -> Text { stack_file([lan, data_disk, db.replace(`"data"`, "")]) }
+
+// The machines a and b, of which `owner` has the disk.
+pub fn disk_on(owner: Str) -> Text {
+  machines = ["a", "b"].map(name => machine(name, if name == owner { ["data"] } else { [] }))
+  stack_file([lan, data_disk, machines[0], machines[1]])
+}
+
+// A network with disks that are named data0, data1 and so on.
+pub fn disks_file(count: Size) -> Text {
+  disks = List.filled_by(count, i => disk_named("data{i}"))
+  stack_file([lan] + disks.map(disk => disk[..]))
+}
 
 pub fn protect(file: Str) -> Text { file.replace(`"size_gb"`, `"protected":true,"size_gb"`) }
 
@@ -62,3 +83,22 @@ pub fn built(file: Str, generation: Int = 1) -> List<Resource> {
 pub fn built_one(file: Str, name: Str) -> Resource {
   built(file).first_where(each => each.name == name) else panic("it isn't declared")
 }
+
+// Another stack's machine, which has db-1 for a peer.
+pub fn peer_of_db() -> Resource { Resource { ..built_one(shop(), "web"), stack: "blog" } }
+
+// Another stack's machine, which has this disk.
+pub fn outsider_with(disk: Str) -> Resource {
+  config = built_one(database(), "db").config.relinked(link => link.target.replace("data-1", disk))
+  Resource { id: "machine-7", address: "x.example", stack: "blog", name: "db", config }
+}
+
+// A resource of another kind, as JSON.
+pub fn bucket(sources: Str) -> Text {
+  `{"id":"bucket-4","address":"logs.example","name":"logs","config":{"kind":"bucket","sources":`
+    + sources
+    + "}}"
+}
+
+// A short time, for a test to draw.
+pub type Seconds = Int where 1 <= it <= 9
