@@ -1,10 +1,9 @@
 // These tests run the real main against a fake provider, on a simulated network, disk and clock.
 // This file has plain planning and applying, and scenes/ has a file for each other subject.
 import json
-import tasks
 import server/scenarios {
-  Behavior, CommandResult, Peers, checkpoint, peer_address, read_file, run_command, set_peer,
-  set_peer_behavior, set_peer_deadline, wait, wait_for, write_file,
+  Behavior, CommandResult, Peers, checkpoint, peer_address, read_file, run_command,
+  set_peer_behavior, set_peer_deadline, wait, wait_for,
 }
 import ./config { Config }
 import ./fake/checks { disks_of }
@@ -20,12 +19,12 @@ import ./samples {
   shop_names, stack_file, two_disks, web,
 }
 import ./scenes/account {
-  delete_by_hand, edit_by_hand, enlarge_by_hand, forget_requests, ids, is_held, machines_named,
-  names, operations, protect_by_hand, with_id,
+  delete_by_hand, edit_by_hand, ids, is_held, machines_named, names, operations, protect_by_hand,
+  with_id,
 }
 import ./scenes/commands {
-  apply_until_try, apply_with_faults, apply_with_meddling, expect_refusal, kill_apply, prepare,
-  run_on, start_apply,
+  apply_until_try, apply_with_faults, apply_with_meddling, expect_refusal, kill_apply, run_on,
+  start_apply,
 }
 import ./scenes/demo { build_demo, demo, expect_upgrade_to_finish }
 
@@ -276,303 +275,7 @@ test "a name from the provider can't add a line to the plan" {
   })
 }
 
-// ## Copies of a disk
-
-// Shrinks data-1 to the new disk r1, but the provider rejects a later request.
-fn shrink_halfway(rejected: Str) {
-  Peers.resources = built(database())
-  Peers.faults.rejected.add(rejected)
-  expect run_on("apply", database(50), replace: ["data"]).exit_code == 3
-  Peers.faults.rejected.clear()
-  Peers.jobs.clear()
-}
-
-test "the disk that a machine has moved to isn't deleted for a stale, larger one" {
-  with_cloud(() => {
-    shrink_halfway(rejected: "data-1")
-    words: [Str] = ["disk data", "data-1", "r1", "delete the unwanted copy at the provider"]
-    expect_refusal(database(each(200, 100)), 1, words)
-
-    delete_by_hand("data-1")
-    expect run_on("apply", database(200)).exit_code == 0 and ids() == ["db-1", "lan-1", "r1"]
-  })
-}
-
-test "a copy of a disk is deleted if it's too large, or isn't attached" {
-  (rejected, size_gb, expected) = each(
-    ("data-1", 50, "delete data-1"),
-    ("data-1", 70, "update r1, delete data-1"),
-    ("db-1", 50, "update db-1 [r1], delete data-1"),
-    ("db-1", 100, "delete r1"),
-  )
-  with_cloud(() => {
-    shrink_halfway(rejected)
-    expect run_on("apply", database(size_gb)).exit_code == 0
-    expect operations().join(", ") == expected
-  })
-}
-
-test "neither of two attached copies that a race left is deleted while their disk is declared" {
-  Peers.resources = built(database()) + built(database(), 2)
-  with_cloud(() => {
-    expect_refusal(database(), 1, ["disk data", "data-1", "data-2"])
-    if each(true, false) {
-      expect run_on("apply", stack_file([])).exit_code == 0 and ids() == []
-    } else {
-      delete_by_hand("db-2")
-      expect run_on("apply", database()).exit_code == 0
-      expect operations() == ["delete data-2", "delete lan-2"]
-    }
-  })
-}
-
-// Leaves the stale data-1 beside r1, which has the data. No machine has either.
-fn move_halfway(file: Str) {
-  Peers.resources = built(disk_on("nobody"))
-  Peers.faults.rejected = Set.of(["data-1", "b-1"])
-  expect run_on("apply", disk_on("a"), replace: ["data"]).exit_code == 3
-  expect run_on("apply", file).exit_code == 3
-  expect machines_named("a") + machines_named("b") == ["v1 small []", "v1 small []"]
-  Peers.faults.rejected.clear()
-  Peers.jobs.clear()
-}
-
-test "a move that was cut short is refused while neither copy of its disk is attached" {
-  file = each(disk_on("b"), exclusive(disk_on("nobody")))
-  with_cloud(() => {
-    move_halfway(file)
-    expect_refusal(file, 1, ["data-1, r1", "delete the unwanted copy at the provider"])
-  })
-}
-
-test "that move is finished once a copy is deleted by hand, or both are replaced on request" {
-  is_asked_for = each(false, true)
-  with_cloud(() => {
-    move_halfway(disk_on("b"))
-    if not is_asked_for { delete_by_hand("data-1") }
-    expect run_on("apply", disk_on("b"), if is_asked_for { ["data"] } else { [] }).exit_code == 0
-    disk = if is_asked_for { "r2" } else { "r1" }
-    expect ids() == ["a-1", "b-1", "lan-1", disk] and machines_named("b") == ["v1 small [{disk}]"]
-  })
-}
-
-test "a refusal for a disk's only copy names its network's copies, and calls neither the spare" {
-  logs = disk_named("logs")
-  user = if each(true, false) { machine("a", ["logs"]) } else { machine("a", []) }
-  Peers.resources =
-    built(stack_file([lan, data_disk, db, web, front])) + built(stack_file([lan, logs, user]), 2)
-  with_cloud(() => {
-    file = stack_file([lan, data_disk, db, web, front, logs, user])
-    expect_refusal(file, 1, ["(logs-2)", "lan-1, lan-2"])
-    expect not run_on("plan", file).stderr.contains("spare")
-  })
-}
-
-test "a rerun finishes deleting a spare network, whose disks the file has dropped" {
-  (archive, tmp1, tmp2) = (disk_named("archive"), disk_named("tmp1"), disk_named("tmp2"))
-  user = each(machine("web", []), machine("web", ["archive"]))
-  file = stack_file([lan, archive, user])
-  Peers.resources = built(file) + built(stack_file([lan, tmp1, tmp2]), 2)
-  with_cloud(() => {
-    // With tmp1 declared, each network has a disk's only copy.
-    expect_refusal(stack_file([lan, archive, user, tmp1]), 1, ["lan-1, lan-2"])
-
-    expect run_on("plan", file).stdout == """
-      - delete disk tmp1 (tmp1-2)
-      - delete disk tmp2 (tmp2-2)
-      - delete network lan (lan-2)
-      Plan: 0 to create, 0 to update, 0 to replace, 3 to delete.
-
-      """
-    expect run_on("apply", file).exit_code == 0 and Peers.jobs.size == 3
-    expect Peers.resources == built(file)
-  })
-}
-
-// ## Disks that are larger than declared
-
-// The demo's file without protection. Its disk r2 is then enlarged at the provider.
-fn enlarge_demo() -> Text {
-  file = demo().replace(`"protected":true,`, "")
-  Peers.checks.exclusive.add("data")
-  expect run_on("apply", file).exit_code == 0
-  enlarge_by_hand("r2", size_gb: 150)
-  forget_requests()
-  file
-}
-
-test "an attached disk that was enlarged at the provider isn't emptied unless it's named" {
-  asked: List<Text> = each([], ["lan"], ["db"])
-  with_cloud(() => {
-    file = enlarge_demo()
-    result = run_on(each("plan", "apply"), file, asked)
-    expect result.exit_code == 1 and result.stdout == "" and Peers.puts.is_empty()
-    for word in ["(r2)", "150", "100", "size_gb", "--replace data"] {
-      expect result.stderr.contains(word)
-    }
-
-    expect run_on("plan", file.replace("100", "150")).stdout == "No changes.\n"
-  })
-}
-
-test "a shrink that's asked for goes ahead, and is finished without the option if it stops" {
-  is_cut_short = each(false, true)
-  with_cloud(() => {
-    file = enlarge_demo()
-    if is_cut_short { Peers.faults.failing.add("db") }
-    expect run_on("apply", file, replace: ["data"]).exit_code == if is_cut_short { 3 } else { 0 }
-    Peers.faults.failing.clear()
-    if is_cut_short { expect run_on("apply", file).exit_code == 0 }
-    expect machines_named("db") == ["pg16 large [r7]"] and not ids().has("r2")
-    expect with_id("r7").config == :disk(config.Disk { network: "r1", size_gb: 100 })
-  })
-}
-
-test "a larger disk is replaced unasked if no machine has it, or its network gets a new range" {
-  (existing, file) = each(
-    (stack_file([lan, data_disk]), database(50)),
-    (database(), database(50).replace("/16", "/20")),
-  )
-  Peers.resources = built(existing)
-  with_cloud(() => {
-    expect run_on("apply", file).exit_code == 0 and not ids().has("data-1")
-  })
-}
-
-// ## Crashes and other runs
-
-test "an operation that's running is picked up, even from another machine" {
-  with_cloud(() => {
-    kill_apply(shop(), () => Peers.jobs.size == 2)
-    result = run_on(each("apply", "XDG_STATE_HOME=elsewhere apply"), shop())
-    expect result.exit_code == 0 and result.stderr.starts_with("picking up the operation on data\n")
-    expect result.stdout.contains("Plan: 3 to create") and Peers.jobs.size == 5
-  })
-}
-
-// The request is held up for almost as long as the provider allows.
-fn kill_with_request_on_its_way(file: Str) {
-  set_peer_behavior("cloud", Behavior { path: "/operations/", response: :slow(59s) })
-  since = checkpoint()
-  kill_apply(file, () => not since.outgoing_calls("PUT").is_empty())
-  set_peer_behavior("cloud", Behavior { path: "/operations/" })
-  expect Peers.jobs.is_empty()
-}
-
-test "a create that arrives after the crash isn't repeated" {
-  with_cloud(() => {
-    kill_with_request_on_its_way(shop())
-    if each(false, true) { write_file("state/applier/shop.json", "damaged") }
-    result = run_on("apply", shop())
-    expect result.exit_code == 0 and result.stderr.starts_with("waiting ")
-    wait(2m)
-    expect run_on("plan", shop()) == CommandResult { stdout: "No changes.\n" }
-    expect Peers.jobs.size == 5
-  })
-}
-
-// The late one is the first, a middle or the last of those sent together, or in a later batch.
-test "of several creates on their way at a crash, one that arrives late isn't repeated" {
-  Peers.resources = built(stack_file([lan]))
-  Peers.faults.delayed.add(each("data0", "data7", "data15", "data18"))
-  with_cloud(() => {
-    kill_apply(disks_file(20), () => Peers.jobs.size >= 15 and Peers.faults.on_their_way.size == 1)
-    result = run_on("apply", disks_file(20))
-    expect result.exit_code == 0 and result.stderr.starts_with("waiting ")
-    wait(2m)
-    expect run_on("plan", disks_file(20)) == CommandResult { stdout: "No changes.\n" }
-    expect Peers.jobs.size == 20 and Peers.faults.on_their_way.is_empty()
-  })
-}
-
-test "a crash during the wait for a late request doesn't cut that wait short" {
-  with_cloud(() => {
-    kill_with_request_on_its_way(shop())
-    started = Clock.now()
-    kill_apply(shop(), () => Clock.now() > started + 10s)
-    expect run_on("apply", shop()).exit_code == 0
-    wait(2m)
-    expect run_on("plan", shop()).stdout == "No changes.\n" and Peers.jobs.size == 5
-  })
-}
-
-test "requests that have all arrived aren't waited for" {
-  Peers.resources = built(stack_file([lan]))
-  with_cloud(() => {
-    set_peer_behavior("cloud", Behavior { path: "/operations/", send_duration: 5s })
-    kill_apply(disks_file(3), () => Peers.jobs.size == 3)
-    expect read_file("state/applier/shop.json") is not none
-
-    set_peer_behavior("cloud", Behavior { path: "/operations/" })
-    result = run_on("apply", disks_file(3))
-    expect result.exit_code == 0 and result.stderr.starts_with("picking up ")
-  })
-}
-
-test "a request that never arrived isn't sent again ahead of a refusal" {
-  Peers.resources = built(shop())
-  with_cloud(() => {
-    smaller = shop().replace("100", "50")
-    set_peer_behavior("cloud", Behavior { path: "/operations/", response: :drop })
-    result = run_on("apply", smaller, replace: ["data"])
-    expect result.exit_code == 3 and result.stderr.contains("can't tell whether")
-
-    set_peer_behavior("cloud", Behavior { path: "/operations/" })
-    expect run_on("apply", protect(smaller)).exit_code == 1 and Peers.jobs.is_empty()
-  })
-}
-
-test "whatever fails while a stack is built, each resource is created once" {
-  set_time_limit(120s)
-  with_cloud(() => {
-    apply_with_faults(shop())
-    expect run_on("apply", shop()).exit_code == 0
-    expect names() == shop_names and Peers.made == 5
-  })
-}
-
-test "whatever fails during a replacement, the next run finishes it or takes it back" {
-  set_time_limit(120s)
-  Peers.resources = built(protect(shop()))
-  with_cloud(() => {
-    changed = protect(shop()).replace("pg16", "pg17").replace("100", "200")
-    apply_with_faults(changed)
-    expect run_on("apply", each(changed, changed.replace("pg17", "pg16"))).exit_code == 0
-    expect names() == shop_names and Peers.resources.any(each => each.id == "data-1")
-  })
-}
-
-// `simulate` lets late requests arrive before it returns. Here the next run starts at once.
-test "runs that follow each other against a flaky provider build the stack once" (
-  lifetimes: [u8; 4],
-) {
-  set_time_limit(120s)
-  with_cloud(() => {
-    set_peer("cloud", :flaky(40))
-    for lifetime in lifetimes {
-      process = start_apply(shop())
-      if process.wait_for_exit(300ms * Int(lifetime)) is none {
-        process.signal(:kill)
-        _ = process.wait_for_exit(1s)
-      }
-    }
-
-    set_peer("cloud", :ok)
-    expect run_on("apply", shop()).exit_code == 0
-    wait(2m)
-    expect run_on("plan", shop()).stdout == "No changes.\n" and Peers.made == 5
-  })
-}
-
-test "of two runs at once, one builds the stack and the other is turned away" {
-  with_cloud(() => {
-    command = prepare("apply", shop())
-    results = simulate(only: [], () => tasks.map_index(2, _ => run_command(command)))
-    expect results.map(result => result.exit_code).sorted() == [0, 3]
-    expect results.any(result => result.stderr == "applier: another run is working on shop\n")
-    expect names() == shop_names
-  })
-}
+// ## Changes before a deletion
 
 test "a resource that an outsider starts to use during the run isn't deleted" {
   Peers.resources = built(shop())
