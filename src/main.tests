@@ -2,8 +2,8 @@
 // This file has plain planning and applying, and scenes/ has a file for each other subject.
 import json
 import server/scenarios {
-  Behavior, CommandResult, Peers, checkpoint, peer_address, read_file, run_command,
-  set_peer_behavior, set_peer_deadline, wait, wait_for,
+  Behavior, CommandResult, Peers, checkpoint, peer_address, run_command, set_peer_behavior,
+  set_peer_deadline, wait, wait_for,
 }
 import ./config { Config }
 import ./fake/checks { disks_of }
@@ -188,28 +188,6 @@ test "calls are still tried again when the provider has been busy for a while" {
   with_cloud(() => {
     result = run_on("apply", disks_file(70))
     expect result.exit_code == 0 and Peers.made == 71
-  })
-}
-
-// These are the answers that PROVIDER.md says are tried again.
-table Setback | status: Int {
-  no_answer   | 0
-  too_many    | 429
-  internal    | 500
-  bad_gateway | 502
-  unavailable | 503
-  timed_out   | 504
-}
-
-test "a run finishes, however long it is, if each call is answered by its sixth try" (
-  setbacks: [Setback; 5],
-  skipped: [Bool; 2],
-) {
-  set_time_limit(120s)
-  Peers.faults.setbacks =
-    setbacks[skipped.count(is_skipped => is_skipped)..].map(each => each.status)
-  with_cloud(() => {
-    expect run_on("apply", disks_file(40)).exit_code == 0 and Peers.made == 41
   })
 }
 
@@ -417,124 +395,6 @@ test "a resource that's deleted or relabeled during the run isn't updated" {
   })
 }
 
-// ## Deletions that are tried again
-
-test "a deletion that had to wait isn't sent again once something refers to its resource" {
-  Peers.resources = built(database())
-  Peers.faults.hiccups["db"] = [Hiccup { retry_after: 5 }]
-  with_cloud(() => {
-    process = apply_until_try(stack_file([lan, data_disk]), "db")
-    Peers.resources.push(peer_of_db())
-    expect process.wait_for_exit(1m) == 3 and Peers.puts.size == 1 and ids().has("db-1")
-    expect process.stderr().contains("(db-1): failed: another resource refers to it")
-    expect read_file("state/applier/shop.json") is none
-  })
-}
-
-test "a deletion that had to wait is sent again if nothing has changed" {
-  Peers.resources = built(database())
-  Peers.faults.hiccups["db"] = [Hiccup { retry_after: 5 }]
-  with_cloud(() => {
-    expect run_on("apply", stack_file([lan, data_disk])).exit_code == 0
-    expect Peers.puts is [first, second] and first.id == second.id and second.at - first.at >= 5s
-  })
-}
-
-test "a deletion whose try worked, though it seemed to fail, is seen through" {
-  Peers.resources = built(database())
-  Peers.faults.hiccups["db"] = [
-    Hiccup { status: each(0, 503), delay_ms: 9000, starts_anyway: true },
-  ]
-  with_cloud(() => {
-    expect run_on("apply", stack_file([lan])).exit_code == 0 and ids() == ["lan-1"]
-    expect Peers.puts.count(put => put.name == "db") == 1
-  })
-}
-
-test "a deletion that's given up stays in the journal while its try may be on its way" {
-  Peers.resources = built(stack_file([lan, data_disk, db, disk_named("logs")]))
-  Peers.resources.push(Resource {
-    ..built_one(shop().replace("data", "logs"), "db"),
-    name: "other",
-    id: "x",
-    address: "x.example",
-  })
-
-  Peers.faults.hiccups["db"] = [Hiccup { status: 503, retry_after: 5 }]
-  with_cloud(() => {
-    // The deletion of logs comes in a later batch.
-    file = stack_file([lan, data_disk])
-    process = apply_until_try(file, "db")
-    Peers.resources.push(peer_of_db())
-    expect process.wait_for_exit(1m) == 3 and ids() == ["data-1", "db-1", "lan-1", "web-1"]
-    expect process.stderr().contains("(db-1): failed: another resource refers to it")
-    expect Peers.puts.count(put => put.name == "db") == 1
-    expect read_file("state/applier/shop.json") is some(saved)
-      and saved.contains(
-        Peers.puts.first_where(put => put.name == "db")?.id else panic("db had a try")
-      )
-    expect run_on("plan", database()).stderr.starts_with("waiting ")
-  })
-}
-
-test "a deletion isn't sent again if the list can't be had" {
-  Peers.resources = built(database())
-  Peers.faults.hiccups["db"] = [Hiccup { retry_after: 5 }]
-  with_cloud(() => {
-    process = apply_until_try(stack_file([lan, data_disk]), "db")
-    set_peer_behavior("cloud", Behavior { path: "/resources", response: :status(500) })
-    expect process.wait_for_exit(1m) == 3 and Peers.puts.size == 1
-  })
-}
-
-data Stumble { setback: Setback, retry_after: Seconds?, latency: Seconds?, starts_anyway: Bool }
-
-fn Stumble.hiccup(self) -> Hiccup {
-  Hiccup {
-    status: @setback.status,
-    retry_after: @retry_after.map(seconds => Int(seconds)),
-    delay_ms: 1000 * (@latency else 0),
-    starts_anyway: @starts_anyway and @setback is not :too_many,
-  }
-}
-
-type Meddling = nothing | protect | attach
-
-// The fake checks every try against the list that came before it.
-test "every try of a deletion follows a fresh list that allows it, whatever held it up" (
-  stumbles: [[Stumble?; 3]; 3],
-  meddling: Meddling,
-  is_list_slow: Bool,
-) {
-  set_time_limit(120s)
-  Peers.resources = built(disks_file(3))
-  Peers.checks.is_prompt = true
-  Peers.delays.resource_list_ms = if is_list_slow { 3000 } else { 0 }
-  for at, drawn in stumbles {
-    Peers.faults.hiccups["data{at}"] = drawn.filter_map(stumble => stumble?.hiccup())
-  }
-
-  // Someone may meddle with data0 while it's waiting, for longer than a list takes.
-  for edit hiccup in Peers.faults.hiccups["data0"] { hiccup.starts_anyway = false }
-  Peers.faults.hiccups["data0"].push(Hiccup { retry_after: 20 })
-  with_cloud(() => {
-    process = apply_until_try(stack_file([lan]), "data0", Peers.faults.hiccups["data0"].size)
-    match meddling {
-      :nothing => {}
-      :protect => protect_by_hand("data0-1")
-      :attach => Peers.resources.push(Resource {
-        ..built_one(shop().replace("data", "data0"), "db"),
-        stack: none,
-      })
-    }
-
-    expect process.wait_for_exit(10m) == if meddling is :nothing { 0 } else { 3 }
-    expect process.stderr().count(": failed: ") == if meddling is :nothing { 0 } else { 1 }
-    expect ids().filter(id => id.starts_with("data"))
-      == if meddling is :nothing { [] } else { ["data0-1"] }
-  })
-}
-
 // ## Rate limits
 
 // A network with machines that are named db0, db1 and so on.
@@ -625,222 +485,6 @@ test "a stack is built and deleted under any steady limit on calls" {
       expect Peers.resources.size == count and Peers.made == 21
     }
   })
-}
-
-// ## Other kinds of resource
-
-fn in_stack(resource: Str, stack: Str) -> Text { `{"stack":"` + stack + `",` + resource[1..] }
-
-test "someone else's bucket is left alone, and so is what it refers to" {
-  Peers.resources = built(database())
-  logs = bucket(`[{"from":"data-1"}]`)
-  Peers.others = [each(logs, in_stack(logs, "blog"))]
-  with_cloud(() => {
-    expect run_on("plan", database()) == CommandResult { stdout: "No changes.\n" }
-    expect_refusal(stack_file([]), 1, ["(data-1)", "bucket logs (bucket-4)", "outside the stack"])
-
-    Peers.others = [bucket(`[{"from":"data-11"}]`)]
-    expect run_on("apply", stack_file([])).exit_code == 0
-    expect operations() == ["delete db-1", "delete data-1", "delete lan-1"]
-  })
-}
-
-test "a bucket in my own stack stops both commands" {
-  Peers.resources = built(database())
-  Peers.others = [in_stack(bucket("[]"), "shop")]
-  with_cloud(() => expect_refusal(database(200), 3, ["bucket-4", "bucket logs"]))
-}
-
-test "a malformed resource of a known kind isn't taken for a bucket" {
-  kind = each(`"network"`, `"disk"`, `"machine"`, `"load_balancer"`, `"d\u0069sk"`, "7", "null")
-  Peers.others = [bucket("[]").replace(`"bucket",`, "{kind},")]
-  with_cloud(() => expect_refusal(database(), 3, ["can't list the resources"]))
-}
-
-test "a file can't declare a bucket, or refer to one" {
-  Peers.others = [bucket("[]")]
-  (entry, word) = each(
-    (`"logs":{"kind":"bucket"}`, "kind"),
-    (`"logs":{"kind":"other","network":"lan"}`, "kind"),
-    (`"logs":{"cidr":"10.0.0.0/16"}`, "kind"),
-    (
-      `"db":{"kind":"machine","network":"lan","image":"pg16","size":"large","peers":["logs"]}`,
-      "logs",
-    ),
-  )
-  with_cloud(() => expect_refusal(stack_file([lan, entry]), 2, [word]))
-}
-
-// A place in a config where a string can be, with decoys and awkward text beside it.
-type Nest = item | member | deep
-
-table Spelling | text: Str                  | is_reference: Bool {
-  id           | `"db-1"`                   | true
-  address      | `"db-1.example"`           | true
-  escaped      | `"\u0064b-1"`              | true
-  repeated_key | `{"a":"db-1","a":1}`       | true
-  key          | `{"db-1" : "db-1.exampl"}` | false
-  longer       | `"db-11"`                  | false
-  quoted       | `"x\"db-1\""`              | false
-  half_a_pair  | `"\ud800"`                 | false
-}
-
-fn nested(value: Str, nest: Nest, noise: Str) -> Text {
-  quoted = json.quote("{noise}\\")
-  match nest {
-    :item => "[{quoted}, 1e999, null, {value} ]"
-    :member => "\{{quoted}:{quoted},\"network\":{value}\}"
-    :deep => "[".repeat(11_000) + value + "]".repeat(11_000)
-  }
-}
-
-test "a resource of any other kind holds back just what a string value in its config names" (
-  kind: Text,
-  spelling: Spelling,
-  nests: [Nest?; 3],
-  noise: Text,
-  comes_late: Bool,
-) {
-  set_time_limit(120s)
-  var sources: Text = spelling.text
-  for nest in nests {
-    if nest is some(around) { sources = nested(sources, around, noise) }
-  }
-
-  other = bucket(sources).replace(`"bucket",`, "{json.quote("x{kind}")},")
-  Peers.resources = built(database())
-  Peers.faults.hiccups["db"] = [Hiccup { retry_after: 5 }]
-  with_cloud(() => {
-    file = stack_file([lan, data_disk])
-    if comes_late {
-      process = apply_until_try(file, "db")
-      Peers.others = [other]
-      expect process.wait_for_exit(1m) == if spelling.is_reference { 3 } else { 0 }
-    } else {
-      Peers.others = [other]
-      expect run_on("apply", file).exit_code == if spelling.is_reference { 1 } else { 0 }
-    }
-
-    expect ids().has("db-1") == spelling.is_reference
-  })
-}
-
-// ## Exclusive disks
-
-test "an exclusive disk is marked by a Bool on the disk, and only one machine may list it" {
-  pgdata = `"pgdata":{"kind":"disk","network":"lan","size_gb":100,"exclusive":true}`
-  primary = db.replace(`"db"`, `"primary"`).replace("data", "pgdata")
-  standby = primary.replace("primary", "standby")
-  (command, file, words) = each(
-    ("plan", stack_file([lan, pgdata, primary, standby]), "pgdata primary standby"),
-    ("apply", stack_file([lan, pgdata.replace("true", `"yes"`), primary]), "exclusive"),
-    (
-      "plan",
-      stack_file([lan, pgdata, primary.replace("}", `,"exclusive":true}`)]),
-      "primary.exclusive",
-    ),
-    ("plan", stack_file([lan, pgdata.replace("true", "false"), primary, standby]), "PROVIDER_URL"),
-  )
-  with_cloud(() => {
-    result = run_on("PROVIDER_URL= {command}", file)
-    expect result.exit_code == 2 and result.stdout == ""
-    for word in words.words() { expect result.stderr.contains(word) }
-  })
-}
-
-test "marking a disk as exclusive isn't shown or sent, and changes nothing" {
-  with_cloud(() => {
-    expect run_on("plan", exclusive(shop())) == run_on("plan", shop())
-    expect run_on("apply", exclusive(shop())).exit_code == 0
-    expect run_on("plan", each(shop(), exclusive(shop()))).stdout == "No changes.\n"
-  })
-}
-
-// The file has db with the disk. This is what's there before, and the disk's id.
-table Outset | file: Text                   | disk: Str {
-  no_disk    | stack_file([lan])            | "r1"
-  no_machine | stack_file([lan, data_disk]) | "data-1"
-  detached   | detached_database()          | "data-1"
-}
-
-test "every try that gives an exclusive disk follows a fresh list that shows it unused" (
-  outset: Outset,
-  stumbles: [Stumble?; 3],
-  is_taken: Bool,
-  is_list_slow: Bool,
-) {
-  set_time_limit(120s)
-  Peers.resources = built(outset.file)
-  Peers.checks.exclusive.add("data")
-  Peers.checks.is_prompt = true
-  Peers.delays.resource_list_ms = if is_list_slow { 3000 } else { 0 }
-  hiccups = stumbles.filter_map(stumble => stumble?.hiccup())
-  Peers.faults.hiccups["db"] =
-    hiccups.map(each => Hiccup { ..each, starts_anyway: false }) + [Hiccup { retry_after: 20 }]
-  with_cloud(() => {
-    process = apply_until_try(exclusive(database()), "db", hiccups.size + 1)
-    if is_taken { Peers.resources.push(outsider_with(outset.disk)) }
-    expect process.wait_for_exit(10m) == if is_taken { 3 } else { 0 }
-    expect process.stderr().contains("is exclusive, and machine db (machine-7) has it") == is_taken
-    expect Peers.puts.count(put => put.name == "db") == hiccups.size + if is_taken { 1 } else { 2 }
-  })
-}
-
-test "a try that gave an exclusive disk, though it seemed to fail, is seen through" {
-  Peers.resources = built(each(Outset.all).file)
-  Peers.checks.exclusive.add("data")
-  Peers.faults.hiccups["db"] = [
-    Hiccup { status: each(0, 503), delay_ms: 9000, starts_anyway: true },
-  ]
-  with_cloud(() => {
-    expect run_on("apply", exclusive(database())).exit_code == 0
-      and names() == ["data", "db", "lan"]
-  })
-}
-
-test "an update may keep an exclusive disk that's shared, but not give back one that was moved" {
-  Peers.resources = built(database())
-  Peers.checks.exclusive.add("data")
-  Peers.faults.hiccups["db"] = [Hiccup { retry_after: 5 }]
-  is_moved = each(false, true)
-  with_cloud(() => {
-    process = apply_until_try(exclusive(database()).replace("large", "huge"), "db")
-    if is_moved { Peers.resources = built(detached_database()) }
-    Peers.resources.push(outsider_with("data-1"))
-    expect process.wait_for_exit(1m) == if is_moved { 3 } else { 0 }
-    expect Peers.jobs.is_empty() == is_moved
-  })
-}
-
-test "a disk that isn't exclusive is attached without a list, whoever else has it" {
-  Peers.resources = built(Outset.no_machine.file) + [outsider_with("data-1")]
-  with_cloud(() => {
-    since = checkpoint()
-    expect run_on("apply", database()).exit_code == 0
-    expect since.outgoing_calls("GET").count(call => call.contains("/resources")) == 2
-  })
-}
-
-test "a plan is refused if it would give a machine an exclusive disk that an outsider has" {
-  outsider = Resource { ..outsider_with("data-1"), stack: each("blog", none) }
-  Peers.resources = built(each(Outset.no_machine.file, detached_database(), shop())) + [outsider]
-  file = exclusive(database()).replace("pg16", "pg17")
-  with_cloud(() => expect_refusal(file, 1, ["(data-1) is exclusive", "(machine-7)"]))
-}
-
-test "an outsider's disk is no reason to refuse a plan that gives it to nobody" {
-  Peers.resources = built(database()) + [outsider_with("data-1")]
-  with_cloud(() => {
-    expect run_on("plan", exclusive(database())) == CommandResult { stdout: "No changes.\n" }
-    expect run_on("apply", exclusive(each(detached_database(), Outset.no_machine.file))).exit_code
-      == 0
-  })
-}
-
-test "the other refusals come before the one for an outsider's disk" {
-  logs = protect(disk_named("logs"))
-  Peers.resources = built(stack_file([lan, data_disk, logs])) + [outsider_with("data-1")]
-  with_cloud(() => expect_refusal(exclusive(database()), 1, ["(logs-1) is protected"]))
 }
 
 // ## Handovers
