@@ -1,9 +1,8 @@
 // These tests run the real main against a fake provider, on a simulated network, disk and clock.
 // This file has plain planning and applying, and scenes/ has a file for each other subject.
-import json
 import server/scenarios {
   Behavior, CommandResult, Peers, checkpoint, peer_address, run_command, set_peer_behavior,
-  set_peer_deadline, wait, wait_for,
+  set_peer_deadline, wait_for,
 }
 import ./config { Config }
 import ./fake/checks { disks_of }
@@ -11,22 +10,19 @@ import ./fake/cloud { FakeCloud }
 import ./fake/faults { Hiccup }
 import ./fake/rate_limits { Hold, RateLimit, holding, per_second, steady }
 import ./inventory { Resource }
-import ./model { Design, Edit, Slot }
+import ./model { Design, Edit }
 import ./moves { Move, Seat, Transfer }
 import ./samples {
-  Seconds, built, built_one, data_disk, database, db, detached_database, disk_named, disk_on,
-  disks_file, exclusive, front, lan, machine, peer_of_db, protect, shop, shop_names, stack_file,
-  web,
+  Seconds, built, built_one, data_disk, database, db, disk_named, disk_on, disks_file, exclusive,
+  lan, machine, protect, shop, shop_names, stack_file,
 }
 import ./scenes/account {
   delete_by_hand, edit_by_hand, ids, is_held, machines_named, names, operations, protect_by_hand,
   with_id,
 }
-import ./scenes/commands {
-  apply_until_try, apply_with_faults, apply_with_meddling, expect_refusal, kill_apply, run_on,
-  start_apply,
-}
+import ./scenes/commands { apply_until_try, apply_with_meddling, kill_apply, run_on, start_apply }
 import ./scenes/demo { build_demo, demo, expect_upgrade_to_finish }
+import ./scenes/generated_stacks { changes_shown }
 
 with scenarios
 
@@ -565,388 +561,6 @@ test "creations and updates with no exclusive disk get through one call every 3 
   with_cloud(() => {
     expect apply_under(limit, machines_file(25).replace("large", "huge")).exit_code == 0
     expect Peers.jobs.size == 25
-  })
-}
-
-// ## Replacing on request
-
-test "a name to replace has to be declared, which is checked before the settings" {
-  (command, asked, word) = each(
-    ("plan", "wbe1", "wbe1"),
-    ("apply", "web1 cache", "cache"),
-    ("apply", "machine-4", "machine-4"),
-    ("plan", "web1 front web1", "PROVIDER_URL"),
-  )
-  file = stack_file([lan, machine("web1", []), front.replace("web", "web1")])
-  with_cloud(() => {
-    result = run_on("PROVIDER_URL= {command}", file, asked.words().map(name => "{name}"))
-    expect result.exit_code == 2 and result.stdout == "" and result.stderr.contains(word)
-  })
-}
-
-test "a disk is named by its name and not its id, and its size is checked even if it's named" {
-  (command, file, word) = each(
-    ("apply --replace data", database(50), "PROVIDER_URL"),
-    ("apply --replace disk-2", database(50), "disk-2"),
-    ("apply --replace data", database(0), "size_gb"),
-    ("plan", disk_on("b").replace(`["data"]`, `["disk-5"]`), "disk-5"),
-  )
-  with_cloud(() => {
-    result = run_on("PROVIDER_URL= {command}", file)
-    expect result.exit_code == 2 and result.stdout == "" and result.stderr.contains(word)
-  })
-}
-
-test "a machine is replaced on request, however often it's named, and that isn't remembered" {
-  asked = List.filled(each(1, 2), Text("web1"))
-  with_cloud(() => {
-    build_demo()
-    planned = """
-      * replace machine web1
-          asked for  [forces replacement]
-      ~ update load_balancer front (r6)
-          backends: [10.0.0.4, 10.0.0.5] -> [(new web1), 10.0.0.5]
-      - delete machine web1 (r4)
-      Plan: 0 to create, 1 to update, 1 to replace, 0 to delete.
-
-      """
-    expect run_on("plan", demo(), asked) == CommandResult { stdout: planned }
-    expect Peers.puts.is_empty()
-
-    result = run_on("apply", demo(), asked)
-    expect result.exit_code == 0 and result.stdout.starts_with(planned)
-    expect result.stdout.contains("\n  web1 = 10.0.0.7\n")
-    expect operations() == ["create web1 []", "update r6", "delete r4"]
-    expect run_on("plan", demo()) == CommandResult { stdout: "No changes.\n" }
-  })
-}
-
-test "a replacement that's asked for spreads like an upgrade, and hands the disk over" {
-  with_cloud(() => {
-    build_demo()
-    planned = run_on("plan", demo(), replace: ["db"]).stdout
-    expect planned
-      == run_on("plan", demo("pg17")).stdout.replace("image: pg16 -> pg17", "asked for")
-    expect planned.ends_with("1 to update, 3 to replace, 0 to delete, 1 to hand over.\n")
-
-    expect run_on("apply", demo(), replace: ["db"]).exit_code == 0 and Peers.jobs.size == 9
-    expect machines_named("db") == ["pg16 large [r2]"] and not ids().has("r3")
-  })
-}
-
-test "a request to replace is shown before the resource's differences" {
-  small = web.replace("web", "web1")
-  file = demo().replace(small, small.replace("small", "large"))
-  with_cloud(() => {
-    build_demo()
-    expect run_on("plan", file, replace: ["web1", "front"]).stdout == """
-      * replace machine web1
-          asked for  [forces replacement]
-          size: small -> large
-      * replace load_balancer front
-          asked for  [forces replacement]
-          backends: [10.0.0.4, 10.0.0.5] -> [(new web1), 10.0.0.5]
-      - delete load_balancer front (r6)
-      - delete machine web1 (r4)
-      Plan: 0 to create, 0 to update, 2 to replace, 0 to delete.
-
-      """
-  })
-}
-
-test "a resource to replace that doesn't exist yet is simply created" {
-  with_cloud(() => {
-    result = run_on("plan", demo(), replace: [each("web1", "data", "lan")])
-    expect result == run_on("plan", demo())
-    expect result.stdout.ends_with("Plan: 6 to create, 0 to update, 0 to replace, 0 to delete.\n")
-  })
-}
-
-test "a resource that's used from outside the stack isn't replaced on request" {
-  Peers.resources = built(database()) + [peer_of_db()]
-  with_cloud(() => {
-    result = run_on("apply", database(), replace: ["db"])
-    expect result.exit_code == 1 and result.stderr.contains("refers to it from outside the stack")
-    expect Peers.puts.is_empty()
-  })
-}
-
-test "a protected disk isn't replaced on request, and nor is its network" {
-  (name, cause) = each(("data", "asked for"), ("lan", "network: lan-1 -> (new lan)"))
-  file = each(database(), detached_database())
-  (existing, declared) = each((protect(file), file), (file, protect(file)))
-  Peers.resources = built(existing)
-  with_cloud(() => {
-    expect run_on(each("plan", "apply"), declared, replace: [name]) == CommandResult {
-      exit_code: 1,
-      stderr: "applier: plan refused: disk data (data-1) is protected, and would be replaced ({cause})\n",
-    }
-
-    expect Peers.puts.is_empty()
-  })
-}
-
-test "a disk that fits the file is only replaced on request once it has been detached" {
-  name: Text = each("data", "lan")
-  Peers.resources = built(database())
-  with_cloud(() => {
-    file = each(database(), database(200), detached_database())
-    expect run_on(each("plan", "apply"), file, replace: [name]) == CommandResult {
-      exit_code: 1,
-      stderr: "applier: plan refused: --replace {name} would delete disk data (data-1), but it fits "
-        + "the file and machine db (db-1) has it attached. If its data may be lost, first apply a "
-        + "file that gives it to no machine\n",
-    }
-
-    expect Peers.puts.is_empty()
-
-    expect run_on("apply", detached_database()).exit_code == 0
-    expect run_on("apply", database(), replace: [name]).exit_code == 0
-    expect names() == ["data", "db", "lan"] and not ids().has("data-1")
-  })
-}
-
-test "an attached disk may be named if the file forces its replacement anyway" {
-  Peers.resources = built(database())
-  with_cloud(() => {
-    result = run_on("apply", database(50), replace: ["data"])
-    expect result.exit_code == 0 and result.stdout.starts_with("""
-      * replace disk data
-          asked for  [forces replacement]
-          size_gb: 100 -> 50  [forces replacement]
-      """)
-  })
-}
-
-test "a run doesn't succeed if the provider ends up listing the old resource in place of the new" {
-  Peers.resources = built(shop())
-  with_cloud(() => {
-    process = start_apply(shop(), replace: ["front"])
-    wait_for(1m, () => Peers.jobs.size == 2)
-    stale = `{"resources":` + json.encode(built(shop())) + "}"
-    set_peer_behavior("cloud", Behavior { path: "/resources", body: stale })
-    expect process.wait_for_exit(1m) == 3 and not process.stdout().contains("Addresses")
-    expect process.stderr().ends_with("applier: the provider still lists the old front\n")
-  })
-}
-
-// Applies the demo's file after a `--replace db` was cut short, with the option or without it.
-fn expect_rebuild_to_settle(is_asked_again: Bool) {
-  wait(2m)
-  expect run_on("plan", demo()).exit_code == 0  // The fake only ends operations when it's called.
-  before = ids()
-  expect run_on("apply", demo(), if is_asked_again { ["db"] } else { [] }).exit_code == 0
-  expect names() == ["data", "db", "front", "lan", "web1", "web2"]
-  expect machines_named("db") == ["pg16 large [r2]"]
-  expect Peers.resources.filter(each => not before.has(each.id)).map(each => each.name).sorted()
-    == if is_asked_again { ["db", "web1", "web2"] } else { [] }
-}
-
-test "after a kill, asking again replaces every copy, and not asking keeps one of each" {
-  (requests, is_asked_again) = (each(1..10), each(false, true))
-  with_cloud(() => {
-    build_demo()
-    kill_apply(demo(), replace: ["db"], () => Peers.jobs.size >= requests)
-    expect_rebuild_to_settle(is_asked_again)
-  })
-}
-
-test "a copy that's still being created is waited for, and replaced too if it's asked for again" {
-  Peers.resources = built(shop())
-  is_asked_again = each(false, true)
-  with_cloud(() => {
-    kill_apply(shop(), replace: ["web"], () => Peers.jobs.size == 1)
-    result = run_on("apply", shop(), if is_asked_again { ["web"] } else { [] })
-    expect result.exit_code == 0 and result.stderr.starts_with("picking up the operation on web\n")
-    expect Peers.resources.filter(each => each.name == "web").map(each => each.id)
-      == if is_asked_again { ["r2"] } else { ["web-1"] }
-  })
-}
-
-test "whatever fails during a replacement on request, the next run leaves one of each" {
-  set_time_limit(120s)
-  with_cloud(() => {
-    build_demo()
-    apply_with_faults(demo(), replace: ["db"])
-    expect_rebuild_to_settle(is_asked_again: each(false, true))
-  })
-}
-
-// The new disk may have data by then.
-test "a network's replacement that stops after its new disk is attached doesn't lose that disk" {
-  Peers.resources = built(shop().replace(`["data"]`, "[]"))
-  Peers.faults.failing.add("web")
-  is_old_disk_left = each(false, true)
-  if is_old_disk_left { Peers.faults.rejected.add("data-1") }
-  with_cloud(() => {
-    expect run_on("apply", shop(), replace: ["lan"]).exit_code == 3
-    Peers.faults.failing.clear()
-    Peers.faults.rejected.clear()
-    Peers.jobs.clear()
-    expect run_on("apply", shop(), replace: ["lan"]).exit_code == 1
-    if is_old_disk_left {
-      expect_refusal(shop(), 1, ["(r2)", "(r3) has it attached", "delete the unwanted copy"])
-      delete_by_hand("data-1")
-    }
-
-    expect run_on("apply", shop()).exit_code == 0 and names() == shop_names and ids().has("r2")
-  })
-}
-
-// ## Generated stacks
-
-const parentheses = ascii_set("()")
-
-// Each change that a printed plan shows, as in "create web" or "delete r4".
-fn changes_shown(output: Str) -> List<Text> {
-  output.lines().filter_map(line => match line.words().list() {
-    ["+", "create", _, name] | ["*", "replace", _, name] => "create {name}"
-    ["~", "update", _, _, id] => "update {id.trim_chars(parentheses)}"
-    ["-", "delete", _, _, id] => "delete {id.trim_chars(parentheses)}"
-    else => none
-  })
-}
-
-fn expect_to_be_shown(requested: [Text], output: Str) {
-  without_disks = requested.map(operation => "{operation.cut_text(" [").0}")
-  expect changes_shown(output).sorted() == without_disks.sorted()
-}
-
-test "a change replaces just what the model says, and does just what it prints" (
-  first: Design,
-  edits: [Edit; 3],
-) {
-  with_cloud(() => {
-    var design = first
-    expect run_on("apply", design.file()).exit_code == 0
-    for change in edits {
-      var next = design
-      next.change(change)
-      (before, earlier_jobs) = (copy Peers.resources, Peers.jobs.size)
-      result = run_on("apply", next.file())
-      exit_code = result.exit_code
-      expect_to_be_shown(operations()[earlier_jobs..], result.stdout)
-      if model.survivors(design, next) is some(expected) {
-        kept = Peers.resources.filter(each => before.any(earlier => earlier.id == each.id))
-        expect exit_code == 0 and names() == next.names()
-        expect kept.map(each => each.name).sorted() == expected
-        design = next
-      } else {
-        expect exit_code == 1 and Peers.jobs.size == earlier_jobs
-      }
-    }
-  })
-}
-
-test "a request replaces just what the model says, and only what it names is shown as asked for" (
-  design: Design,
-  change: Edit?,
-  picks: [u8?; 3],
-) {
-  var next = design
-  if change is some(made) { next.change(made) }
-  declared = next.names()
-  asked = picks.filter_map(pick => declared[Int(try pick) % declared.size])
-  Peers.resources = built(design.file())
-  with_cloud(() => {
-    result = run_on("apply", next.file(), asked)
-    expect_to_be_shown(operations(), result.stdout)
-    expected = model.survivors(design, next, asked) else {
-      expect result.exit_code == 1 and Peers.puts.is_empty()
-      return
-    }
-
-    expect result.exit_code == 0 and names() == declared
-    expect ids().filter_map(id => id.strip_suffix("-1").map(name => "{name}")) == expected
-
-    shown = declared.filter(name => result.stdout.contains(" {name}\n    asked for  [forces"))
-    expect shown == declared.filter(name => asked.has(name) and design.names().has(name))
-    expect result.stdout.count("asked for") == shown.size
-  })
-}
-
-// The disks that are on a network as the file declares it, each with how much it's too large by.
-fn disks_in_place(file: Str) -> List<(Resource, Int)> {
-  declared = built(file)
-  Peers.resources.filter_map(resource => {
-    :disk(disk) = resource.config else return none
-    :disk(wanted) =
-      (try declared.first_where(each => each.name == resource.name)).config else return none
-    host = try Peers.resources.first_where(each => each.id == disk.network)
-    wanted_host = try declared.first_where(each => each.id == wanted.network)
-    is_on_network = host.name == wanted_host.name and host.config == wanted_host.config
-    if is_on_network { (resource, disk.size_gb - wanted.size_gb) } else { none }
-  })
-}
-
-// The names of the attached disks that are too large, and have no copy that fits.
-fn shrunk_disks(file: Str) -> List<Text> {
-  disks = disks_in_place(file)
-  disks
-    .filter(((disk, _)) => is_held(disk.id))
-    .map(((disk, _)) => disk.name)
-    .filter(name => disks.all(((disk, excess)) => disk.name != name or excess > 0))
-}
-
-// The ids of the disks that fit the file beside a larger copy, unless only that one is attached.
-fn disputed_disks(file: Str) -> List<Text> {
-  fitting = disks_in_place(file).filter(((_, excess)) => excess <= 0)
-  fitting
-    .filter(((disk, excess)) => fitting.any(((other, other_excess)) => {
-      other.name == disk.name
-        and other_excess > excess
-        and (is_held(disk.id) or not is_held(other.id))
-    }))
-    .map(((disk, _)) => disk.id)
-}
-
-// If a disk is disputed, the file has to be refused, and its owner deletes that copy by hand. A
-// shrink has to be refused too, until its owner asks for it.
-fn apply_undisputed(file: Str) -> CommandResult {
-  disputed = disputed_disks(file)
-  if not disputed.is_empty() {
-    expect run_on("apply", file).exit_code == 1
-    Peers.resources.retain(each => not disputed.has(each.id))
-  }
-
-  shrunk = shrunk_disks(file)
-  if not shrunk.is_empty() { expect run_on("apply", file).exit_code == 1 }
-  run_on("apply", file, shrunk)
-}
-
-test "a shrink that moved one machine but not the other is finished or taken back" {
-  file = stack_file([lan, data_disk, db, db.replace(`"db"`, `"spare"`)])
-  Peers.resources = built(file)
-  Peers.faults.failing.add("spare")
-  with_cloud(() => {
-    expect apply_undisputed(file.replace("100", "50")).exit_code == 3
-    expect disputed_disks(file) == ["r1"]
-    Peers.faults.failing.clear()
-    expect apply_undisputed(each(file, file.replace("100", "50"))).exit_code == 0
-  })
-}
-
-// The fake checks every operation on the way for harm.
-test "after any half-finished changes, a stack can still be built or deleted" (
-  first: Design,
-  attempts: [([Edit; 2], Slot); 3],
-  is_deleted: Bool,
-) {
-  with_cloud(() => {
-    var design = first
-    for (edits, failing) in attempts {
-      for change in edits { design.change(change) }
-      for edit draft in design.drafts {
-        if draft.sort is :disk { draft.free = false }  // A refusal would leave nothing to finish.
-      }
-
-      expect apply_undisputed(design.file()).exit_code is 0 | 3
-      Peers.faults.failing = Set.of(["s{failing}"])
-    }
-
-    Peers.faults.failing.clear()
-    expect apply_undisputed(if is_deleted { stack_file([]) } else { design.file() }).exit_code == 0
-    expect names() == if is_deleted { [] } else { design.names() }
   })
 }
 
