@@ -101,7 +101,7 @@ test "an update may keep an exclusive disk that's shared, but not give back one 
   })
 }
 
-test "a disk that isn't exclusive is attached without a list, whoever else has it" {
+test "a machine is created with a shared disk that another has, and that needs no list" {
   Peers.resources = built(Outset.no_machine.file) + [outsider_with("data-1")]
   with_cloud(() => {
     since = checkpoint()

@@ -121,7 +121,7 @@ test "a rate limit of 10 calls a second only slows a large stack down" {
 }
 
 // Even at one call a second, the list that a deletion needs mustn't keep taking its turn.
-test "a stack is built and deleted under any steady limit on calls" {
+test "a stack is built and deleted at 1, 2 or 5 calls a second" {
   set_time_limit(120s)
   Peers.rate_limit = per_second(each(1, 2, 5))
   Peers.checks.is_prompt = true
