@@ -7,7 +7,8 @@ import server/scenarios {
 import ./fake/cloud { FakeCloud }
 import ./inventory { Resource }
 import ./samples {
-  built, built_one, data_disk, disks_file, lan, protect, shop, shop_names, stack_file,
+  built, built_one, data_disk, disk_named, disks_file, front, lan, machine, protect, shop,
+  shop_names, stack_file,
 }
 import ./scenes/account { names, with_id }
 import ./scenes/commands { apply_with_meddling, kill_apply, run_on, start_apply }
@@ -64,6 +65,19 @@ test "a plan shows how far a replacement spreads, and why" {
   })
 }
 
+test "a name that changes its kind is replaced" {
+  Peers.resources = built(stack_file([lan, disk_named("cache")]))
+  with_cloud(() => {
+    expect run_on("plan", stack_file([lan, machine("cache", [])])).stdout == """
+      * replace machine cache
+          kind: disk -> machine  [forces replacement]
+      - delete disk cache (cache-1)
+      Plan: 0 to create, 0 to update, 1 to replace, 0 to delete.
+
+      """
+  })
+}
+
 test "a refusal says what it protects" {
   Peers.resources = built(protect(shop()))
   with_cloud(() => {
@@ -87,6 +101,22 @@ test "a mistake in the command, the file or the settings exits with 2" {
 
     result = run_on("PROVIDER_URL= plan", shop())
     expect result.exit_code == 2 and result.stderr.contains("PROVIDER_URL")
+  })
+}
+
+test "a mistake in the file is reported before a missing setting" {
+  ring: List<Text> = [machine("a", [], peers: ["b"]), machine("b", [], peers: ["a"])]
+  misspelled = data_disk.replace("}", `,"protect":true}`)
+  balancer = front.replace("443", "65536")
+  (command, file, word) = each(
+    ("plan", stack_file([lan, ring[0], ring[1]]), "cycle"),
+    ("apply", stack_file([lan, misspelled]), "resources.data.protect"),
+    ("plan", stack_file([lan, machine("db", ["lan"])]), "disk"),
+    ("apply", stack_file([lan, machine("web", []), balancer]), "port"),
+  )
+  with_cloud(() => {
+    result = run_on("PROVIDER_URL= {command}", file)
+    expect result.exit_code == 2 and result.stdout == "" and result.stderr.contains(word)
   })
 }
 

@@ -2,13 +2,15 @@
 import server/scenarios { Peers }
 import ../config
 import ../fake/cloud { FakeCloud }
+import ../inventory { Resource }
 import ../main { with_cloud }
 import ../samples {
-  built, data_disk, database, db, disk_named, disk_on, exclusive, front, lan, machine, stack_file,
-  web,
+  built, built_one, data_disk, database, db, disk_named, disk_on, exclusive, front, lan, machine,
+  protect, stack_file, web,
 }
 import ./account {
-  delete_by_hand, enlarge_by_hand, forget_requests, ids, machines_named, operations, with_id,
+  delete_by_hand, edit_by_hand, enlarge_by_hand, forget_requests, ids, machines_named, operations,
+  with_id,
 }
 import ./commands { expect_refusal, run_on }
 import ./demo { demo }
@@ -177,5 +179,40 @@ test "a larger disk is replaced unasked if no machine has it, or its network get
   Peers.resources = built(existing)
   with_cloud(() => {
     expect run_on("apply", file).exit_code == 0 and not ids().has("data-1")
+  })
+}
+
+// ## Several refusals at once
+
+// Adds a copy of the resource, with an id such as "loose-2".
+fn copy_by_hand(name: Str) {
+  Peers.resources.push(Resource {
+    ..with_id("{name}-1"),
+    id: "{name}-2",
+    address: "{name}-2.example",
+  })
+}
+
+test "an attached copy is refused first, then a protected disk, an unattached copy and a larger disk" {
+  (big, loose, twin) = (disk_named("big"), disk_named("loose"), disk_named("twin"))
+  (vault, a) = (protect(disk_named("vault")), machine("a", ["big", "twin"]))
+  without_vault = stack_file([lan, big, loose, twin, a])
+  file = stack_file([lan, big, loose, vault, twin, a])
+  Peers.resources = built(file)
+  enlarge_by_hand("big-1", size_gb: 200)
+  copy_by_hand("loose")
+  copy_by_hand("twin")
+  edit_by_hand("a-1", holder => holder.config = holder.config.with_disks(["twin-2"]))
+  with_cloud(() => {
+    expect_refusal(without_vault, 1, ["(twin-2) would be deleted", "(a-1) has it attached"])
+    edit_by_hand("a-1", holder => holder.config = built_one(file, "a").config)
+    delete_by_hand("twin-2")
+
+    expect_refusal(without_vault, 1, ["(vault-1) is protected"])
+    expect_refusal(file, 1, ["(loose-2) would be deleted", "may have your data"])
+    delete_by_hand("loose-2")
+
+    expect_refusal(file, 1, ["(big-1)", "it has 200 GB"])
+    expect run_on("plan", file.replace(big, big.replace("100", "200"))).stdout == "No changes.\n"
   })
 }

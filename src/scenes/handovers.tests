@@ -5,10 +5,10 @@ import ../fake/faults { Hiccup }
 import ../inventory { Resource }
 import ../main { with_cloud }
 import ../samples {
-  bucket, built, built_one, data_disk, database, disk_named, exclusive, lan, machine, outsider_with,
-  protect, stack_file, two_disks,
+  bucket, built, built_one, data_disk, database, db, disk_named, exclusive, lan, machine,
+  outsider_with, protect, stack_file, two_disks,
 }
-import ./account { ids, machines_named, names, operations }
+import ./account { forget_requests, ids, machines_named, names, operations }
 import ./commands { apply_until_try, apply_with_faults, expect_refusal, kill_apply, run_on }
 import ./demo { build_demo, demo, expect_upgrade_to_finish }
 
@@ -215,6 +215,26 @@ test "a failed attach leaves its disk detached, until one file or the other is a
     image = each("pg17", "pg16")
     expect run_on("apply", demo(image)).exit_code == 0
     expect machines_named("db") == ["{image} large [r2]"] and ids().has("r3") == (image == "pg16")
+  })
+}
+
+// The old db has the old wal, and the new db has the new one. Both fit the earlier file.
+test "the earlier file is refused if the failed run also replaced another of the machine's disks" {
+  wal = disk_named("wal").replace("100", "20")
+  earlier = demo().replace(db, "{wal},{db.replace(`"data"`, `"data","wal"`)}")
+  later = earlier.replace("pg16", "pg17").replace(wal, wal.replace("20", "10"))
+  Peers.resources = built(earlier)
+  Peers.checks.exclusive.add("data")
+  Peers.faults.rejected.add("r2")  // That's the new db, and r1 is the new wal.
+  with_cloud(() => {
+    result = run_on("apply", later, replace: ["wal"])
+    expect result.exit_code == 3 and result.stderr.contains("\nleft detached: data\n")
+    forget_requests()
+    expect_refusal(earlier, 1, ["disk wal", "wal-1, r1"])
+
+    Peers.faults.rejected.clear()
+    expect run_on("apply", later).exit_code == 0
+    expect machines_named("db") == ["pg17 large [data-1, r1]"]
   })
 }
 

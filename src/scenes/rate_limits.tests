@@ -145,6 +145,22 @@ fn apply_under(limit: RateLimit, file: Str) -> CommandResult {
 
 fn every_limit(gap_ms: Int) -> RateLimit { steady(gap_ms, has_retry_after: each(false, true)) }
 
+test "the demo is built at one call every 1.8 seconds" {
+  Peers.checks.exclusive.add("data")
+  with_cloud(() => {
+    expect apply_under(every_limit(1800), demo()).exit_code == 0 and Peers.jobs.size == 6
+  })
+}
+
+test "at one call every 3 seconds, a machine with an exclusive disk isn't created" {
+  Peers.checks.exclusive.add("data")
+  with_cloud(() => {
+    result = apply_under(every_limit(3000), demo())
+    expect result.exit_code == 3 and names() == ["data", "lan"]
+    expect result.stderr.ends_with("1 step failed, and 3 had to be skipped\n")
+  })
+}
+
 test "one call every 1.2 or 1.8 seconds only slows an upgrade down" {
   limit = every_limit(each(1200, 1800))
   with_cloud(() => {
