@@ -1,0 +1,243 @@
+// Builds and orders the steps that delete what's left over.
+part of plan
+
+// Adds the steps that delete what's left over. Each waits for its replacement, for the disks that
+// it hands over to be attached, and for every resource that refers to it to be updated or deleted.
+fn add_deletions(
+  edit steps: List<Step>,
+  stack: Stack,
+  inventory: Inventory,
+  kept: Map<Text, Resource>,
+) {
+  proved require builds_all(steps, stack, kept)
+    and every step in steps { step.action is not :delete(_) }
+  claim if succeeds {
+    (old steps).size <= steps.size and identical(steps[..(old steps).size], (old steps)[..])
+  }
+
+  claim if succeeds {
+    every step in steps[(old steps).size..] {
+      step.action is :delete(_) and is_allowed(step.action, stack)
+    }
+  }
+
+  claim if succeeds { own_names(steps) == own_names(old steps) }
+  claim if succeeds { deletes_the_rest(steps, stack, inventory, kept) }
+  claim if fails refusal { is_justified(refusal, stack, inventory, kept) }
+
+  var index = StepIndex.of(steps)
+  referrers = inventory.referrers()
+  order = referrers_first(leftovers(stack, inventory, kept), referrers, inventory)
+  for done, at in order {
+    invariant steps.size == (old steps).size + done
+      and identical(steps[..(old steps).size], (old steps)[..])
+    invariant every i in (old steps).size..steps.size {
+      is_fair_deletion(steps, i, stack, inventory, kept)
+    }
+
+    invariant every i in 0..done {
+      deletes(steps[(old steps).size + i], inventory.resources[order[i]].id)
+    }
+
+    resource = inventory.resources[at]
+    step = deletion(resource, referrers[at], steps, index, stack, inventory)
+    index.by_id[resource.id] = steps.size
+    steps.push(step)
+  }
+}
+
+data StepIndex {
+  // Where each declared name's own step is, and each existing resource's.
+  by_name: Map<Text, Size> = Map(),
+  by_id: Map<Text, Size> = Map(),
+  // Where each receiver's attach is, and the receivers of each holder's disks, by its id.
+  attaches: Map<Text, Size> = Map(),
+  receivers: Map<Text, List<Text>> = Map(),
+}
+
+spec fn StepIndex.is_of(self, steps: [Step]) -> Bool {
+  every name, at in @by_name { at < steps.size and declares(steps[at], name) }
+    and every id, at in @by_id { at < steps.size and acts_on(steps[at], id) }
+    and every name, at in @attaches { at < steps.size and attaches_to(steps[at], name) }
+    and every id, names in @receivers {
+      every name in names {
+        any step in steps { hands_over(step, id, name) }
+      }
+    }
+    and every step in steps {
+      if step.action is :detach(detach) {
+        @receivers.get(detach.holder.id) is some(names) and names.has(detach.receiver)
+      }
+    }
+}
+
+fn StepIndex.of(steps: [Step]) -> StepIndex {
+  proved require every step in steps { step.action is not :delete(_) }
+  claim result.is_of(steps) and every step in steps {
+    not declares(step, step.name) or result.by_name.has(step.name)
+  }
+
+  var index = StepIndex {}
+  for at, step in steps {
+    match step.action {
+      :detach(detach) => index.receivers.get_or_insert(detach.holder.id, []).push(detach.receiver)
+      :attach(_, _) => index.attaches[step.name] = at
+      else => index.by_name[step.name] = at
+    }
+
+    if step.action is :keep(resource) | :update(resource, _) { index.by_id[resource.id] = at }
+  }
+
+  index
+}
+
+// `referrers` has the positions in the inventory of all that refer to the resource.
+fn deletion(
+  resource: Resource,
+  referrers: [Size],
+  earlier: [Step],
+  index: StepIndex,
+  stack: Stack,
+  inventory: Inventory,
+) -> Step {
+  proved require index.is_of(earlier)
+    and every name, _ in stack.resources { index.by_name.has(name) }
+  proved require every at in referrers {
+    at < inventory.resources.size and inventory.resources[at].uses(resource)
+  }
+
+  proved require every at, user in inventory.resources {
+    if user.uses(resource) { referrers.has(at) }
+  }
+
+  claim if succeeds {
+    result.action is :delete(deleted)
+      and identical(deleted, resource)
+      and not has_protection(resource, stack)
+      and waits_for_users(result.after, earlier, resource, stack, inventory)
+  }
+
+  claim if fails refusal {
+    match refusal {
+      :protected(disk, _) => identical(disk, resource) and has_protection(disk, stack)
+      :used_outside(used, user) => identical(used, resource)
+        and inventory.lists(user)
+        and user.stack != stack.name
+        and user.uses(used)
+      :used_by_other(used, user) =>
+        identical(used, resource) and is_other_user(user, used, inventory)
+      :attached(_, _, _) | :asked_while_attached(_, _, _) | :unclear(_, _) => false
+      :cycle(_) | :held_outside(_, _) | :spare_in_the_way(_, _) | :larger(_, _, _) => false
+    }
+  }
+
+  var after = List<Size>()
+  if index.by_name.get(resource.name) is some(replacement) { after.push(replacement) }
+  if is_protected(resource, stack) {
+    fail Refusal.protected(resource, after.flat_map(replacement => earlier[replacement].causes))
+  }
+
+  if inventory.other_users(resource).first() is some(at) {
+    fail Refusal.used_by_other(resource, inventory.others[at])
+  }
+
+  if index.attaches.get(resource.name) is some(attach) { after.push(attach) }
+  if index.receivers.get(resource.id) is some(receivers) {
+    for receiver in receivers { after.push(index.attaches[receiver]) }
+  }
+
+  for referrer in referrers {
+    user = inventory.resources[referrer]
+    if not user.is_in(stack.name) { fail Refusal.used_outside(resource, user) }
+    after.push(index.by_id[user.id])
+  }
+
+  Step { name: resource.name, action: :delete(resource), after }
+}
+
+// The positions in the inventory of the stack's resources that aren't kept.
+fn leftovers(stack: Stack, inventory: Inventory, kept: Map<Text, Resource>) -> List<Size> {
+  claim every at in result {
+    at < inventory.resources.size and is_left_over(inventory.resources[at], stack, kept)
+  }
+
+  claim every at, resource in inventory.resources {
+    if is_left_over(resource, stack, kept) { result.has(at) }
+  }
+
+  var found = List<Size>()
+  for at, resource in inventory.resources {
+    if is_unwanted(resource, stack, kept) { found.push(at) }
+  }
+
+  found
+}
+
+fn is_unwanted(resource: Resource, stack: Stack, kept: Map<Text, Resource>) -> Bool {
+  is_kept = kept.get(resource.name) is some(survivor) and survivor.id == resource.id
+  resource.is_in(stack.name) and not is_kept
+}
+
+// The provider's mark counts, so that a disk stays protected when it's dropped from the file. The
+// file's counts too, so that protection holds from the moment it's written.
+fn is_protected(resource: Resource, stack: Stack) -> Bool {
+  is_declared_so = stack.resources.get(resource.name) is some(declared) and declared.is_protected()
+  resource.config.is_protected() or (resource.config is :disk(_) and is_declared_so)
+}
+
+// Orders `positions`, which are in the inventory, so that each comes after its referrers.
+fn referrers_first(positions: [Size], referrers: [List<Size>], inventory: Inventory) -> List<Size> {
+  proved require referrers.size == inventory.resources.size
+    and every at, resource in inventory.resources {
+      every user in referrers[at] {
+        user < inventory.resources.size and inventory.resources[user].uses(resource)
+      }
+    }
+
+  claim if succeeds {
+    result.size == positions.size
+      and every at in result { positions.has(at) }
+      and every at in positions { result.has(at) }
+  }
+
+  claim if fails refusal {
+    refusal is :cycle(resources) and is_cycle(resources) and every resource in resources {
+      any at in positions {
+        at < inventory.resources.size and identical(inventory.resources[at], resource)
+      }
+    }
+  }
+
+  var nodes = Map<Size, Int>(), edges = List<(Int, Int)>()
+  for node, at in positions { nodes[at] = node }
+  for node, at in positions {
+    for referrer in referrers[at] {
+      if nodes.get(referrer) is some(other) { edges.push((node, other)) }
+    }
+  }
+
+  uses = graph.Graph.from_edges(positions.size, edges) else panic("an edge leads out of the graph")
+  order = uses.reverse_toposort() catch cycle {
+    // The library's order is proved, but its cycle isn't.
+    members = cycle.nodes.map(node => positions[node])
+    if not is_ring(members, referrers) { panic("this isn't a cycle") }
+    fail Refusal.cycle(members.map(at => inventory.resources[at]))
+  }
+
+  order.map(node => positions[node])
+}
+
+// Whether the next refers to each, and the first to the last.
+fn is_ring(members: [Size], referrers: [List<Size>]) -> Bool {
+  claim if result {
+    members.size > 0 and every at in members {
+      at < referrers.size and any user in members { referrers[at].has(user) }
+    }
+  }
+
+  for i, at in members {
+    if not referrers[at].has(members.get(i + 1) else members[0]) { return false }
+  }
+
+  not members.is_empty()
+}
