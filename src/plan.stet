@@ -51,18 +51,20 @@ pub data Step {
 // `exclusive` has the names of the exclusive disks.
 pub type Plan { pub readonly steps: List<Step>, pub readonly exclusive: Set<Text> }
 
-// `copies` are those of the disk, or of its network if the disk has no other.
+// These are in the order in which `make` looks for them, except that it takes the first two disk by
+// disk, and the three after `cycle` deletion by deletion. `copies` are those of the disk, or of its
+// network if the disk has no other.
 pub type Refusal =
-  | attached(disk: Resource, machine: Resource, copies: List<Resource>)
+  | deletes_attached_copy(disk: Resource, machine: Resource, copies: List<Resource>)
   | asked_while_attached(disk: Resource, machine: Resource, asked_for: Text)
-  | protected(disk: Resource, why_replaced: List<Cause>)
-  | used_outside(Resource, user: Resource)
-  | used_by_other(Resource, user: Other)
   | cycle(List<Resource>)
+  | protected(disk: Resource, why_replaced: List<Cause>)
+  | used_by_other(Resource, user: Other)
+  | used_outside(Resource, user: Resource)
   | held_outside(disk: Resource, machine: Resource)
   | spare_in_the_way(disk: Text, spare: Resource)
-  | unclear(disk: Resource, copies: List<Resource>)
-  | larger(disk: Resource, size_gb: Int, declared_gb: Int)
+  | deletes_unattached_copy(disk: Resource, copies: List<Resource>)
+  | shrinks_attached_disk(disk: Resource, size_gb: Int, declared_gb: Int)
 
 pub fn make(stack: Stack, inventory: Inventory) -> Plan {
   claim if succeeds {
@@ -142,12 +144,16 @@ pub fn make(stack: Stack, inventory: Inventory) -> Plan {
 
   // No machine is given an exclusive disk that one outside the stack has.
   claim if succeeds {
-    spares_outsiders(stack, inventory, spread.survivors(stack, inventory))
+    gives_no_outsiders_disk(stack, inventory, spread.survivors(stack, inventory))
   }
 
   kept = spread.survivors(stack, inventory)
   gifts = handovers.gifts(stack, kept)
-  spare_attached_disks(stack, inventory, kept)
+  guard = DataGuard(stack, inventory, kept)
+
+  // The user sees only the first refusal, so the order of these calls is the order of README.md's
+  // list. Besides the checks, `add_deletions` and `spare_deletions` may refuse the plan.
+  guard.check(:attached_copy)
   var steps = declared_steps(stack, inventory, kept, gifts)
   add_deletions(edit steps, stack, inventory, kept)
   check_outsiders(stack, inventory, kept, gifts)
@@ -158,7 +164,7 @@ pub fn make(stack: Stack, inventory: Inventory) -> Plan {
   }
 
   proof deletions_stay_fair(steps, undelayed, stack, inventory, kept)
-  check_unclear_copies(stack, inventory, kept)
-  check_larger_disks(stack, inventory, kept)
+  guard.check(:unattached_copy)
+  guard.check(:larger_disk)
   Plan { steps, exclusive: stack.exclusive }
 }

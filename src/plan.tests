@@ -113,7 +113,7 @@ test "the copy that's attached is kept even if the file drops its machine" {
 test "a disk's shrinking can't be taken back once its machine has moved to the new one" {
   var existing = built(shop().replace("100", "50"))
   existing.insert(0, Resource { ..built(shop())[1], id: "original", address: "original.example" })
-  expect changes(shop(), existing) fails :attached(Resource { id: "data-1", .. }, _, _)
+  expect changes(shop(), existing) fails :deletes_attached_copy(Resource { id: "data-1", .. }, _, _)
 }
 
 test "an attached copy only has to stay if its network has the declared name and range" {
@@ -145,7 +145,7 @@ test "a copy that can't be deleted is kept, and then one with a disk on it, what
     == "create web, create front, delete front-1, delete web-1, delete lan-1"
 
   outsider = Resource { ..larger[2], id: "x", address: "x.example", stack: none }
-  expect changes(file, with_disk + larger + [outsider]) fails :unclear(
+  expect changes(file, with_disk + larger + [outsider]) fails :deletes_unattached_copy(
     Resource { id: "data-2", .. },
     _,
   )
@@ -164,7 +164,10 @@ test "a copy that a resource of another kind refers to is the one that's kept" {
     == ["lan-2", "data-2"]
 
   // That doesn't show which copy has the data.
-  expect make(stacks.parse(file), existing) fails :unclear(Resource { id: "data-1", .. }, _)
+  expect make(stacks.parse(file), existing) fails :deletes_unattached_copy(
+    Resource { id: "data-1", .. },
+    _,
+  )
 }
 
 test "copies with the same users are told apart by age, and one that's used beats one that isn't" {
@@ -173,7 +176,7 @@ test "copies with the same users are told apart by age, and one that's used beat
 
   // Age doesn't show which copy of a disk has the data.
   disk = stack_file([lan, data_disk])
-  expect changes(disk, built(disk, 2) + built(disk)) fails :unclear(
+  expect changes(disk, built(disk, 2) + built(disk)) fails :deletes_unattached_copy(
     Resource { id: "data-1", .. },
     _,
   )

@@ -126,8 +126,11 @@ fn deletion(
         and user.uses(used)
       :used_by_other(used, user) =>
         identical(used, resource) and is_other_user(user, used, inventory)
-      :attached(_, _, _) | :asked_while_attached(_, _, _) | :unclear(_, _) => false
-      :cycle(_) | :held_outside(_, _) | :spare_in_the_way(_, _) | :larger(_, _, _) => false
+      :deletes_attached_copy(_, _, _)
+        | :asked_while_attached(_, _, _)
+        | :deletes_unattached_copy(_, _) => false
+      :cycle(_) | :held_outside(_, _) | :spare_in_the_way(_, _) | :shrinks_attached_disk(_, _, _) =>
+        false
     }
   }
 

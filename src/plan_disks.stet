@@ -1,75 +1,78 @@
 // Refuses a plan that could lose a disk's data.
 part of plan
 
+// The ways in which deleting a disk could lose data that its owner means to keep.
+type Risk = attached_copy | unattached_copy | larger_disk
+
+type DataGuard {
+  stack: read Stack,
+  inventory: read Inventory,
+  kept: read Map<Text, Resource>,
+  holders: Map<Text, Size>,
+  names_that_fit: Set<Text>,
+}
+  claim are_holders(@holders, @inventory.resources)
+  claim every name: Text {
+    @names_that_fit.has(name) == has_fitting_copy(name, @stack, @inventory)
+  }
+
+fn DataGuard.new(stack: Stack, inventory: Inventory, kept: Map<Text, Resource>) -> DataGuard {
+  holders = disk_holders(inventory.resources)
+  DataGuard { stack, inventory, kept, holders, names_that_fit: names_that_fit(stack, inventory) }
+}
+
+// Refuses the plan for the first disk that it would delete at this risk.
+fn DataGuard.check(self, risk: Risk) {
+  claim if succeeds {
+    every disk in @inventory.resources {
+      not (is_left_over(disk, @stack, @kept) and is_at_risk(disk, risk, @stack, @inventory, @kept))
+    }
+  }
+
+  claim if fails refusal { is_justified(refusal, @stack, @inventory, @kept) }
+
+  for disk in @inventory.resources {
+    if disk.config is not :disk(_) or not is_unwanted(disk, @stack, @kept) { continue }
+    match risk {
+      :attached_copy => @check_attached_copy(disk)
+      :unattached_copy => @check_unattached_copy(disk)
+      :larger_disk => @check_larger_disk(disk)
+    }
+  }
+}
+
 // A copy of a disk that's attached and fits the file may be the one with the data, however it
 // ranks. Asking for its replacement doesn't let it go either.
-fn spare_attached_disks(stack: Stack, inventory: Inventory, kept: Map<Text, Resource>) {
-  claim if succeeds {
-    every disk in inventory.resources {
-      if is_attached(disk, inventory) and fits_file(disk, stack, inventory) {
-        not is_left_over(disk, stack, kept) or has_protection(disk, stack)
-      }
-    }
+fn DataGuard.check_attached_copy(self, disk: Resource) {
+  holder = @holders.get(disk.id) else return
+  if not is_fitting_disk(disk, @stack, @inventory) { return }
+  machine = @inventory.resources[holder]
+  if request_reaching(disk.name, @stack) is some(name) {
+    if is_protected(disk, @stack) { return }  // Its deletion is refused for that.
+    fail Refusal.asked_while_attached(disk, machine, name)
   }
 
-  claim if fails refusal { is_justified(refusal, stack, inventory, kept) }
-
-  holders = disk_holders(inventory.resources)
-  for disk in inventory.resources {
-    holder = holders.get(disk.id) else continue
-    if not (is_unwanted(disk, stack, kept) and is_fitting_disk(disk, stack, inventory)) { continue }
-    machine = inventory.resources[holder]
-    if request_reaching(disk.name, stack) is some(name) {
-      if is_protected(disk, stack) { continue }  // Its deletion is refused for that.
-      fail Refusal.asked_while_attached(disk, machine, name)
-    }
-
-    fail Refusal.attached(disk, machine, copies_to_choose_from(disk, stack, inventory))
-  }
+  fail Refusal.deletes_attached_copy(disk, machine, copies_to_choose_from(disk, @stack, @inventory))
 }
 
 // A disk that no machine has may still be the one with the data, as in the middle of a move.
-fn check_unclear_copies(stack: Stack, inventory: Inventory, kept: Map<Text, Resource>) {
-  claim if succeeds {
-    every disk in inventory.resources {
-      not (is_left_over(disk, stack, kept) and may_have_the_data(disk, stack, inventory, kept))
-    }
-  }
-
-  claim if fails refusal { is_justified(refusal, stack, inventory, kept) }
-
-  holders = disk_holders(inventory.resources)
-  for disk in inventory.resources {
-    if not (is_unwanted(disk, stack, kept) and is_fitting_disk(disk, stack, inventory)) { continue }
-    is_settled = kept.get(disk.name) is some(survivor)
-      and (holders.has(survivor.id) or survivor.config.is_protected())
-    if is_settled or request_reaching(disk.name, stack) is not none { continue }
-    fail Refusal.unclear(disk, copies_to_choose_from(disk, stack, inventory))
-  }
+fn DataGuard.check_unattached_copy(self, disk: Resource) {
+  if not is_fitting_disk(disk, @stack, @inventory) { return }
+  is_settled = @kept.get(disk.name) is some(survivor)
+    and (@holders.has(survivor.id) or survivor.config.is_protected())
+  if is_settled or request_reaching(disk.name, @stack) is not none { return }
+  fail Refusal.deletes_unattached_copy(disk, copies_to_choose_from(disk, @stack, @inventory))
 }
 
 // A disk that was enlarged at the provider looks just like one that the file shrinks.
-fn check_larger_disks(stack: Stack, inventory: Inventory, kept: Map<Text, Resource>) {
-  claim if succeeds {
-    every disk in inventory.resources {
-      not (is_left_over(disk, stack, kept) and may_have_been_enlarged(disk, stack, inventory))
-    }
-  }
-
-  claim if fails refusal { is_justified(refusal, stack, inventory, kept) }
-
-  holders = disk_holders(inventory.resources)
-  fitting = names_that_fit(stack, inventory)
-  for resource in inventory.resources {
-    :disk(disk) = resource.config else continue
-    some(:disk(declared)) = stack.resources.get(resource.name) else continue
-    if is_unwanted(resource, stack, kept)
-        and disk.size_gb > declared.size_gb
-        and is_fitting_network(disk.network, declared.network, stack, inventory)
-        and holders.has(resource.id)
-        and not (stack.asked_for.has(resource.name) or fitting.has(resource.name)) {
-      fail Refusal.larger(resource, disk.size_gb, declared.size_gb)
-    }
+fn DataGuard.check_larger_disk(self, resource: Resource) {
+  :disk(disk) = resource.config else return
+  some(:disk(declared)) = @stack.resources.get(resource.name) else return
+  if disk.size_gb > declared.size_gb
+      and is_fitting_network(disk.network, declared.network, @stack, @inventory)
+      and @holders.has(resource.id)
+      and not (@stack.asked_for.has(resource.name) or @names_that_fit.has(resource.name)) {
+    fail Refusal.shrinks_attached_disk(resource, disk.size_gb, declared.size_gb)
   }
 }
 
@@ -110,12 +113,7 @@ fn request_reaching(disk: Str, stack: Stack) -> Text? {
 
 // For each attached disk's id, the position of a machine that has it.
 fn disk_holders(resources: [Resource]) -> Map<Text, Size> {
-  claim every id, at in result { at < resources.size and has_disk(resources[at], id) }
-  claim every user in resources {
-    every id: Text {
-      if has_disk(user, id) { result.has(id) }
-    }
-  }
+  claim are_holders(result, resources)
 
   var holders = Map<Text, Size>()
   for at, user in resources {

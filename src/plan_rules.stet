@@ -75,6 +75,32 @@ spec fn may_have_the_data(
         or (survivor.config is :disk(config) and config.protected)))
 }
 
+spec fn is_at_risk(
+  disk: Resource,
+  risk: Risk,
+  stack: Stack,
+  inventory: Inventory,
+  kept: Map<Text, Resource>,
+) -> Bool {
+  match risk {
+    :attached_copy => is_attached(disk, inventory)
+      and fits_file(disk, stack, inventory)
+      and not has_protection(disk, stack)
+    :unattached_copy => may_have_the_data(disk, stack, inventory, kept)
+    :larger_disk => may_have_been_enlarged(disk, stack, inventory)
+  }
+}
+
+// It has each attached disk's id, with the position of a machine that has that disk.
+spec fn are_holders(holders: Map<Text, Size>, resources: [Resource]) -> Bool {
+  every id, at in holders { at < resources.size and has_disk(resources[at], id) }
+    and every user in resources {
+      every id: Text {
+        if has_disk(user, id) { holders.has(id) }
+      }
+    }
+}
+
 // ## The steps for what's declared
 
 // Each declared name has one step of its own, and so may have a handover.
@@ -278,7 +304,11 @@ spec fn acts_on(step: Step, id: Str) -> Bool {
 
 // ## Refusals
 
-spec fn spares_outsiders(stack: Stack, inventory: Inventory, kept: Map<Text, Resource>) -> Bool {
+spec fn gives_no_outsiders_disk(
+  stack: Stack,
+  inventory: Inventory,
+  kept: Map<Text, Resource>,
+) -> Bool {
   every user in inventory.resources {
     every id: Text {
       if user.stack != stack.name and has_disk(user, id) { not is_gift(id, stack, kept) }
@@ -300,7 +330,7 @@ spec fn is_justified(
   kept: Map<Text, Resource>,
 ) -> Bool {
   match refusal {
-    :attached(disk, _, _) | :asked_while_attached(disk, _, _) => inventory.lists(disk)
+    :deletes_attached_copy(disk, _, _) | :asked_while_attached(disk, _, _) => inventory.lists(disk)
       and is_left_over(disk, stack, kept)
       and is_attached(disk, inventory)
       and fits_file(disk, stack, inventory)
@@ -325,10 +355,10 @@ spec fn is_justified(
       and is_left_over(spare, stack, kept)
       and stack.exclusive.has(disk)
       and is_spare_for(disk, spare, stack)
-    :unclear(disk, _) => inventory.lists(disk)
+    :deletes_unattached_copy(disk, _) => inventory.lists(disk)
       and is_left_over(disk, stack, kept)
       and may_have_the_data(disk, stack, inventory, kept)
-    :larger(disk, _, _) => inventory.lists(disk)
+    :shrinks_attached_disk(disk, _, _) => inventory.lists(disk)
       and is_left_over(disk, stack, kept)
       and may_have_been_enlarged(disk, stack, inventory)
   }

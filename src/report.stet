@@ -71,7 +71,7 @@ table of_cause(cause: Cause) -> Text {
 
 pub fn of_refusal(refusal: Refusal) -> Text {
   match refusal {
-    :attached(disk, machine, copies) => "{disk.label()} would be deleted, but it fits the file and {machine.label()} has it attached. "
+    :deletes_attached_copy(disk, machine, copies) => "{disk.label()} would be deleted, but it fits the file and {machine.label()} has it attached. "
       + of_choice(copies)
     :asked_while_attached(disk, machine, name) =>
       "--replace {name} would delete {disk.label()}, but it fits the file and {machine.label()} "
@@ -87,10 +87,10 @@ pub fn of_refusal(refusal: Refusal) -> Text {
     :held_outside(disk, machine) => "{disk.label()} is exclusive and would be attached, but {machine.label()} has it outside the stack"
     :spare_in_the_way(disk, spare) => "{disk} can't be handed over while {spare.label()} exists too, since a run that was cut short "
       + "couldn't tell the copies apart. Delete the unwanted copy first, or protect {disk}"
-    :unclear(disk, copies) =>
+    :deletes_unattached_copy(disk, copies) =>
       "{disk.label()} would be deleted, but it fits the file and may have your data. "
         + of_choice(copies)
-    :larger(disk, size_gb, declared_gb) =>
+    :shrinks_attached_disk(disk, size_gb, declared_gb) =>
       "{disk.label()} is attached and would be replaced by an empty one, since it has {size_gb} GB "
         + "and the file declares {declared_gb}. Raise its size_gb to keep it, or give "
         + "--replace {disk.name} if its data may be lost"

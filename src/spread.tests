@@ -71,7 +71,7 @@ test "once one of two racing runs has built the stack, none of it is replaced" (
   if attached.any(disk => kept[disk.name].id != disk.id) {
     expect has_rival_updated or attached.any(each => each.id.ends_with("-rival"))
     expect kept.size == stack.resources.size
-    expect plan.make(stack, Inventory(resources)) fails :attached(_, _, _)
+    expect plan.make(stack, Inventory(resources)) fails :deletes_attached_copy(_, _, _)
     return
   }
 
@@ -87,7 +87,7 @@ test "once one of two racing runs has built the stack, none of it is replaced" (
   })
 
   if not unclear.is_empty() {
-    expect plan.make(stack, Inventory(resources)) fails :unclear(_, _)
+    expect plan.make(stack, Inventory(resources)) fails :deletes_unattached_copy(_, _)
   }
 
   for step in plan.make(stack, Inventory(resources.filter(each => not unclear.has(each)))).steps {
