@@ -1,4 +1,4 @@
-// Builds and orders the steps that delete what's left over.
+// Orders the deletions of what's left over, refuses any that would do harm, and builds their steps.
 part of plan
 
 // Adds the steps that delete what's left over. Each waits for its replacement, for the disks that
@@ -40,6 +40,8 @@ fn add_deletions(
     }
 
     resource = inventory.resources[at]
+    why_replaced = causes_for(resource.name, steps, index)
+    check_deletable(resource, referrers[at], why_replaced, stack, inventory)
     step = deletion(resource, referrers[at], steps, index, stack, inventory)
     index.by_id[resource.id] = steps.size
     steps.push(step)
@@ -71,6 +73,10 @@ spec fn StepIndex.is_of(self, steps: [Step]) -> Bool {
     }
 }
 
+spec fn StepIndex.has_all_of(self, stack: Stack) -> Bool {
+  every name, _ in stack.resources { @by_name.has(name) }
+}
+
 fn StepIndex.of(steps: [Step]) -> StepIndex {
   proved require every step in steps { step.action is not :delete(_) }
   claim result.is_of(steps) and every step in steps {
@@ -91,7 +97,48 @@ fn StepIndex.of(steps: [Step]) -> StepIndex {
   index
 }
 
+// Why this name's own step doesn't just keep its resource.
+fn causes_for(name: Str, steps: [Step], index: StepIndex) -> [Cause] {
+  if index.by_name.get(name) is some(at) { steps[at].causes } else { [] }
+}
+
 // `referrers` has the positions in the inventory of all that refer to the resource.
+fn check_deletable(
+  resource: Resource,
+  referrers: [Size],
+  why_replaced: [Cause],
+  stack: Stack,
+  inventory: Inventory,
+) {
+  proved require are_referrers(referrers, resource, inventory)
+  claim if succeeds {
+    not has_protection(resource, stack) and is_only_used_within(resource, stack, inventory)
+  }
+
+  claim if fails refusal {
+    match refusal {
+      :protected(disk, _) => identical(disk, resource) and has_protection(disk, stack)
+      :used_by_other(used, user) =>
+        identical(used, resource) and is_other_user(user, used, inventory)
+      :used_outside(used, user) => identical(used, resource)
+        and inventory.lists(user)
+        and user.stack != stack.name
+        and user.uses(used)
+      else => false
+    }
+  }
+
+  if is_protected(resource, stack) { fail Refusal.protected(resource, why_replaced) }
+  if inventory.other_users(resource).first() is some(at) {
+    fail Refusal.used_by_other(resource, inventory.others[at])
+  }
+
+  for referrer in referrers {
+    user = inventory.resources[referrer]
+    if not user.is_in(stack.name) { fail Refusal.used_outside(resource, user) }
+  }
+}
+
 fn deletion(
   resource: Resource,
   referrers: [Size],
@@ -100,61 +147,20 @@ fn deletion(
   stack: Stack,
   inventory: Inventory,
 ) -> Step {
-  proved require index.is_of(earlier)
-    and every name, _ in stack.resources { index.by_name.has(name) }
-  proved require every at in referrers {
-    at < inventory.resources.size and inventory.resources[at].uses(resource)
-  }
-
-  proved require every at, user in inventory.resources {
-    if user.uses(resource) { referrers.has(at) }
-  }
-
-  claim if succeeds {
-    result.action is :delete(deleted)
-      and identical(deleted, resource)
-      and not has_protection(resource, stack)
-      and waits_for_users(result.after, earlier, resource, stack, inventory)
-  }
-
-  claim if fails refusal {
-    match refusal {
-      :protected(disk, _) => identical(disk, resource) and has_protection(disk, stack)
-      :used_outside(used, user) => identical(used, resource)
-        and inventory.lists(user)
-        and user.stack != stack.name
-        and user.uses(used)
-      :used_by_other(used, user) =>
-        identical(used, resource) and is_other_user(user, used, inventory)
-      :deletes_attached_copy(_, _, _)
-        | :asked_while_attached(_, _, _)
-        | :deletes_unattached_copy(_, _) => false
-      :cycle(_) | :held_outside(_, _) | :spare_in_the_way(_, _) | :shrinks_attached_disk(_, _, _) =>
-        false
-    }
-  }
+  proved require index.is_of(earlier) and index.has_all_of(stack)
+  proved require are_referrers(referrers, resource, inventory)
+  proved require is_only_used_within(resource, stack, inventory)
+  claim result.action is :delete(deleted) and identical(deleted, resource)
+  claim waits_for_users(result.after, earlier, resource, stack, inventory)
 
   var after = List<Size>()
   if index.by_name.get(resource.name) is some(replacement) { after.push(replacement) }
-  if is_protected(resource, stack) {
-    fail Refusal.protected(resource, after.flat_map(replacement => earlier[replacement].causes))
-  }
-
-  if inventory.other_users(resource).first() is some(at) {
-    fail Refusal.used_by_other(resource, inventory.others[at])
-  }
-
   if index.attaches.get(resource.name) is some(attach) { after.push(attach) }
   if index.receivers.get(resource.id) is some(receivers) {
     for receiver in receivers { after.push(index.attaches[receiver]) }
   }
 
-  for referrer in referrers {
-    user = inventory.resources[referrer]
-    if not user.is_in(stack.name) { fail Refusal.used_outside(resource, user) }
-    after.push(index.by_id[user.id])
-  }
-
+  for referrer in referrers { after.push(index.by_id[inventory.resources[referrer].id]) }
   Step { name: resource.name, action: :delete(resource), after }
 }
 

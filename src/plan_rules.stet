@@ -286,6 +286,23 @@ spec fn waits_for_users(
     }
 }
 
+// These are the positions in the inventory of just those that refer to the resource.
+spec fn are_referrers(positions: [Size], resource: Resource, inventory: Inventory) -> Bool {
+  every at in positions {
+    at < inventory.resources.size and inventory.resources[at].uses(resource)
+  }
+    and every at, user in inventory.resources {
+      if user.uses(resource) { positions.has(at) }
+    }
+}
+
+spec fn is_only_used_within(resource: Resource, stack: Stack, inventory: Inventory) -> Bool {
+  every other in inventory.others { not resource.is_used_by(other) }
+    and every user in inventory.resources {
+      if user.uses(resource) { user.stack == stack.name }
+    }
+}
+
 spec fn declares(step: Step, name: Str) -> Bool {
   step.name == name and step.action is :keep(_) | :create(_) | :update(_, _)
 }
