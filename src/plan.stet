@@ -3,7 +3,7 @@
 // Replacing isn't a step of its own. A declared resource takes over an existing one that can be
 // altered to fit, or else is created, and whatever nothing took over is deleted. So a run that was
 // cut short, with both the old and the new resource in place, needs no special case.
-part plan_deletions, plan_disks, plan_handovers, plan_rules, plan_steps
+part plan_deletions, plan_disks, plan_handovers, plan_list, plan_rules, plan_steps
 
 import graph
 import ./config { Config, Difference }
@@ -154,9 +154,10 @@ pub fn make(stack: Stack, inventory: Inventory) -> Plan {
   // The user sees only the first refusal, so the order of these calls is the order of README.md's
   // list. Besides the checks, `add_deletions` and `spare_deletions` may refuse the plan.
   guard.check(:attached_copy)
-  var steps = declared_steps(stack, inventory, kept, gifts)
-  add_deletions(edit steps, stack, inventory, kept)
+  var list = declared_steps(stack, inventory, kept, gifts)
+  add_deletions(edit list, stack, inventory, kept)
   check_outsiders(stack, inventory, kept, gifts)
+  var steps = take list.steps
   spec undelayed = steps
   await_spares(edit steps, spare_deletions(steps, stack, inventory))
   prove every at, step in steps { is_fair_step(step, steps[..at], stack, kept) } by {

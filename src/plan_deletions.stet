@@ -4,102 +4,46 @@ part of plan
 // Adds the steps that delete what's left over. Each waits for its replacement, for the disks that
 // it hands over to be attached, and for every resource that refers to it to be updated or deleted.
 fn add_deletions(
-  edit steps: List<Step>,
+  edit list: StepList,
   stack: Stack,
   inventory: Inventory,
   kept: Map<Text, Resource>,
 ) {
-  proved require builds_all(steps, stack, kept)
-    and every step in steps { step.action is not :delete(_) }
+  proved require builds_all(list.steps, stack, kept)
+    and every step in list.steps { step.action is not :delete(_) }
   claim if succeeds {
-    (old steps).size <= steps.size and identical(steps[..(old steps).size], (old steps)[..])
+    (old list.steps).size <= list.steps.size
+      and identical(list.steps[..(old list.steps).size], (old list.steps)[..])
   }
 
   claim if succeeds {
-    every step in steps[(old steps).size..] {
+    every step in list.steps[(old list.steps).size..] {
       step.action is :delete(_) and is_allowed(step.action, stack)
     }
   }
 
-  claim if succeeds { own_names(steps) == own_names(old steps) }
-  claim if succeeds { deletes_the_rest(steps, stack, inventory, kept) }
+  claim if succeeds { own_names(list.steps) == own_names(old list.steps) }
+  claim if succeeds { deletes_the_rest(list.steps, stack, inventory, kept) }
   claim if fails refusal { is_justified(refusal, stack, inventory, kept) }
 
-  var index = StepIndex.of(steps)
   referrers = inventory.referrers()
   order = referrers_first(leftovers(stack, inventory, kept), referrers, inventory)
   for done, at in order {
-    invariant steps.size == (old steps).size + done
-      and identical(steps[..(old steps).size], (old steps)[..])
-    invariant every i in (old steps).size..steps.size {
-      is_fair_deletion(steps, i, stack, inventory, kept)
+    invariant list.steps.size == (old list.steps).size + done
+      and identical(list.steps[..(old list.steps).size], (old list.steps)[..])
+    invariant every i in (old list.steps).size..list.steps.size {
+      is_fair_deletion(list.steps, i, stack, inventory, kept)
     }
 
     invariant every i in 0..done {
-      deletes(steps[(old steps).size + i], inventory.resources[order[i]].id)
+      deletes(list.steps[(old list.steps).size + i], inventory.resources[order[i]].id)
     }
 
     resource = inventory.resources[at]
-    why_replaced = causes_for(resource.name, steps, index)
+    why_replaced = list.causes_for(resource.name)
     check_deletable(resource, referrers[at], why_replaced, stack, inventory)
-    step = deletion(resource, referrers[at], steps, index, stack, inventory)
-    index.by_id[resource.id] = steps.size
-    steps.push(step)
+    list.push(deletion(resource, referrers[at], list, stack, inventory))
   }
-}
-
-data StepIndex {
-  // Where each declared name's own step is, and each existing resource's.
-  by_name: Map<Text, Size> = Map(),
-  by_id: Map<Text, Size> = Map(),
-  // Where each receiver's attach is, and the receivers of each holder's disks, by its id.
-  attaches: Map<Text, Size> = Map(),
-  receivers: Map<Text, List<Text>> = Map(),
-}
-
-spec fn StepIndex.is_of(self, steps: [Step]) -> Bool {
-  every name, at in @by_name { at < steps.size and declares(steps[at], name) }
-    and every id, at in @by_id { at < steps.size and acts_on(steps[at], id) }
-    and every name, at in @attaches { at < steps.size and attaches_to(steps[at], name) }
-    and every id, names in @receivers {
-      every name in names {
-        any step in steps { hands_over(step, id, name) }
-      }
-    }
-    and every step in steps {
-      if step.action is :detach(detach) {
-        @receivers.get(detach.holder.id) is some(names) and names.has(detach.receiver)
-      }
-    }
-}
-
-spec fn StepIndex.has_all_of(self, stack: Stack) -> Bool {
-  every name, _ in stack.resources { @by_name.has(name) }
-}
-
-fn StepIndex.of(steps: [Step]) -> StepIndex {
-  proved require every step in steps { step.action is not :delete(_) }
-  claim result.is_of(steps) and every step in steps {
-    not declares(step, step.name) or result.by_name.has(step.name)
-  }
-
-  var index = StepIndex {}
-  for at, step in steps {
-    match step.action {
-      :detach(detach) => index.receivers.get_or_insert(detach.holder.id, []).push(detach.receiver)
-      :attach(_, _) => index.attaches[step.name] = at
-      else => index.by_name[step.name] = at
-    }
-
-    if step.action is :keep(resource) | :update(resource, _) { index.by_id[resource.id] = at }
-  }
-
-  index
-}
-
-// Why this name's own step doesn't just keep its resource.
-fn causes_for(name: Str, steps: [Step], index: StepIndex) -> [Cause] {
-  if index.by_name.get(name) is some(at) { steps[at].causes } else { [] }
 }
 
 // `referrers` has the positions in the inventory of all that refer to the resource.
@@ -142,25 +86,24 @@ fn check_deletable(
 fn deletion(
   resource: Resource,
   referrers: [Size],
-  earlier: [Step],
-  index: StepIndex,
+  earlier: StepList,
   stack: Stack,
   inventory: Inventory,
 ) -> Step {
-  proved require index.is_of(earlier) and index.has_all_of(stack)
+  proved require every name, _ in stack.resources { earlier.by_name.has(name) }
   proved require are_referrers(referrers, resource, inventory)
   proved require is_only_used_within(resource, stack, inventory)
   claim result.action is :delete(deleted) and identical(deleted, resource)
-  claim waits_for_users(result.after, earlier, resource, stack, inventory)
+  claim waits_for_users(result.after, earlier.steps, resource, stack, inventory)
 
   var after = List<Size>()
-  if index.by_name.get(resource.name) is some(replacement) { after.push(replacement) }
-  if index.attaches.get(resource.name) is some(attach) { after.push(attach) }
-  if index.receivers.get(resource.id) is some(receivers) {
-    for receiver in receivers { after.push(index.attaches[receiver]) }
+  if earlier.by_name.get(resource.name) is some(replacement) { after.push(replacement) }
+  if earlier.attaches.get(resource.name) is some(attach) { after.push(attach) }
+  if earlier.receivers.get(resource.id) is some(receivers) {
+    for receiver in receivers { after.push(earlier.attaches[receiver]) }
   }
 
-  for referrer in referrers { after.push(index.by_id[inventory.resources[referrer].id]) }
+  for referrer in referrers { after.push(earlier.by_id[inventory.resources[referrer].id]) }
   Step { name: resource.name, action: :delete(resource), after }
 }
 

@@ -7,21 +7,24 @@ fn declared_steps(
   inventory: Inventory,
   kept: Map<Text, Resource>,
   gifts: Map<Text, Gift>,
-) -> List<Step> {
+) -> StepList {
   proved require spread.are_from(kept, stack, inventory) and handovers.are_declared(gifts, stack)
-  claim every step in result {
+  claim every step in result.steps {
     is_allowed(step.action, stack) and step.action is not :delete(_)
   }
 
-  claim builds_all(result, stack, kept)
-  claim own_names(result) == stack.resources.keys()
+  claim builds_all(result.steps, stack, kept)
+  claim own_names(result.steps) == stack.resources.keys()
 
   existing = inventory.by_name(stack.name)
   var moves = Handovers(stack, inventory, gifts), draft = Draft { stack, kept }
   for name, declared in stack.resources {
     invariant moves.are_for(stack) and identical(draft.stack, stack) and identical(draft.kept, kept)
-    invariant every each, _ in stack.resources { draft.own.has(each) == not _rest.has(each) }
-    invariant own_names(draft.steps)
+    invariant every each, _ in stack.resources {
+      draft.list.by_name.has(each) == not _rest.has(each)
+    }
+
+    invariant own_names(draft.list.steps)
       == stack.resources.keys()[..stack.resources.size - _rest.size()]
 
     step = own_step(name, declared, stack.asked_for.has(name), kept, existing, moves)
@@ -29,7 +32,7 @@ fn declared_steps(
     draft.add_handover(name, declared, edit moves)
   }
 
-  take draft.steps
+  take draft.list
 }
 
 fn own_step(
@@ -64,43 +67,38 @@ fn causes_between(existing: Config, wanted: Config) -> List<Cause> {
   existing.differences(wanted).map(difference => Cause.differs(difference))
 }
 
-// The steps so far, and the positions of those that later ones wait for.
+// The steps for what's declared, while they're being built.
 type Draft {
   stack: read Stack,
   kept: read Map<Text, Resource>,
-  steps: List<Step> = [],
-  own: Map<Text, Size> = Map(),       // by name
-  attaches: Map<Text, Size> = Map(),  // by the receiver's name
-  latest: Map<Text, Size> = Map(),    // the last operation on each existing resource, by its id
+  list: StepList = StepList {},
+  latest: Map<Text, Size> = Map(),  // the last operation on each existing resource, by its id
 }
-  claim every at, step in @steps { is_fair_step(step, @steps[..at], @stack, @kept) }
-  claim every step in @steps {
-    step.action is not :delete(_) and (not declares(step, step.name) or @own.has(step.name))
-  }
-
-  claim every name, at in @own { at < @steps.size and declares(@steps[at], name) }
-  claim every name, at in @attaches { at < @steps.size and attaches_to(@steps[at], name) }
-  claim every id, at in @latest { at < @steps.size and alters(@steps[at], id, @kept) }
+  claim every at, step in @list.steps { is_fair_step(step, @list.steps[..at], @stack, @kept) }
+  claim every step in @list.steps { step.action is not :delete(_) }
+  claim every id, at in @latest { at < @list.steps.size and alters(@list.steps[at], id, @kept) }
 
 // It's for the same plan, and has new steps of their own for just these names.
 spec fn Draft.extends(self, earlier: Draft, names: [Text]) -> Bool {
   identical(@stack, earlier.stack)
     and identical(@kept, earlier.kept)
-    and own_names(@steps) == own_names(earlier.steps) + names
-    and every name: Text { @own.has(name) == (earlier.own.has(name) or names.has(name)) }
+    and own_names(@list.steps) == own_names(earlier.list.steps) + names
+    and every name: Text {
+      @list.by_name.has(name) == (earlier.list.by_name.has(name) or names.has(name))
+    }
 }
 
 fn Draft.add_own(edit self, take step: Step, declared: Config) {
   proved require @stack.resources.get(step.name) is some(config) and identical(config, declared)
-  proved require builds(step, declared, @stack, @kept) and not @own.has(step.name)
+  proved require builds(step, declared, @stack, @kept) and not @list.by_name.has(step.name)
   claim @extends(old self, [(old step).name])
 
   // Waiting even for a resource that's kept means that all that a link leads to is as declared by
   // the time it's made. So runs that stop halfway can't add up to a cycle, which couldn't be
   // deleted.
   links = declared.links()
-  step.after =
-    links.map(link => @own[link.target]) + links.filter_map(link => @attaches.get(link.target))
+  step.after = links.map(link => @list.by_name[link.target])
+    + links.filter_map(link => @list.attaches.get(link.target))
   @add(step)
 }
 
@@ -116,8 +114,8 @@ fn Draft.add_handover(edit self, receiver: Str, declared: Config, edit moves: Ha
   for holding in holdings {
     Holding { holder, disks } = holding
     detach = Detach { holder, receiver, disks, remainder: @remainder(holder, moves) }
-    detaches.push(@steps.size)
-    @add(Step { name: holder.name, action: :detach(detach), after: [@own[receiver]] })
+    detaches.push(@list.steps.size)
+    @add(Step { name: holder.name, action: :detach(detach), after: [@list.by_name[receiver]] })
   }
 
   attach = Action.attach(moves.interim(receiver, declared, @kept), moves.disks_for(receiver))
@@ -125,26 +123,24 @@ fn Draft.add_handover(edit self, receiver: Str, declared: Config, edit moves: Ha
 }
 
 fn Draft.remainder(self, holder: Resource, moves: Handovers) -> Remainder {
-  has_had_own_step = @own.has(holder.name) and not is_unwanted(holder, @stack, @kept)
+  has_had_own_step = @list.by_name.has(holder.name) and not is_unwanted(holder, @stack, @kept)
   if not has_had_own_step { return :listed(moves.remainder(holder)) }
   :wanted(moves.interim(holder.name, @stack.resources[holder.name], @kept))
 }
 
 // Each operation sends a whole config, so those on one resource have to go one at a time.
 fn Draft.add(edit self, take step: Step) {
-  proved require is_fair_step(step, @steps, @stack, @kept) and step.action is not :delete(_)
+  proved require is_fair_step(step, @list.steps, @stack, @kept) and step.action is not :delete(_)
   claim @extends(old self, own_names([old step]))
 
-  at = @steps.size
+  at = @list.steps.size
   if altered_id(step, @kept) is some(id) {
     if @latest.get(id) is some(previous) { step.after.push(previous) }
     @latest[id] = at
   }
 
-  prove is_fair_step(step, @steps, @stack, @kept)
-  if step.action is :keep(_) | :create(_) | :update(_, _) { @own[step.name] = at }
-  if step.action is :attach(_, _) { @attaches[step.name] = at }
-  @steps.push(step)
+  prove is_fair_step(step, @list.steps, @stack, @kept)
+  @list.push(step)
 }
 
 // A receiver that's still to be created has no id, and nothing but its attach alters it.
