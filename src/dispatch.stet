@@ -8,11 +8,11 @@
 // An update sends a whole config, which would undo any change since the plan. So it needs a list
 // too, though one may do for all of its tries.
 import tasks
+import ./config { Config }
 import ./inventory { Inventory }
 import ./polling { pause }
-import ./provider {
-  CallFailed, Listing, Provider, Request, Update, is_always_safe, is_safe_to_repeat,
-}
+import ./provider { CallFailed, Listing, Provider }
+import ./requests { Request, Update, is_always_safe, is_safe_to_repeat }
 import ./retries { Tries }
 
 const max_list_age = 2s
@@ -190,20 +190,20 @@ fn obstacle(request: Request, inventory: Inventory) -> Text? {
   claim if result is none { is_safe(request, inventory) }
 
   match request {
-    :create(create) => obstacle_to_attaching(create.exclusive, none, inventory)
-    :update(update) => obstacle_to_updating(update, inventory)
-      else obstacle_to_attaching(update.exclusive, update.resource, inventory)
+    :create(_, exclusive) => obstacle_to_attaching(exclusive, none, inventory)
+    :update(update, conditions) => obstacle_to_updating(update, conditions.expected, inventory)
+      else obstacle_to_attaching(conditions.exclusive, update.resource, inventory)
     :delete(delete) => obstacle_to_deleting(delete.resource, inventory)
   }
 }
 
-fn obstacle_to_updating(update: Update, inventory: Inventory) -> Text? {
-  claim (result is none) == is_as_expected(update, inventory)
+fn obstacle_to_updating(update: Update, expected: Config, inventory: Inventory) -> Text? {
+  claim (result is none) == is_as_expected(update, expected, inventory)
 
   is_unchanged = inventory.find(update.resource) is some(listed)
     and listed.is_in(update.stack)
     and listed.name == update.name
-    and update.expected == listed.config
+    and expected == listed.config
   if is_unchanged { none } else { "it has changed since the plan was made" }
 }
 
@@ -241,19 +241,19 @@ fn withdraw(cloud: Provider, id: Str, tries: Tries, reason: Str) -> Outcome {
 
 pub spec fn is_safe(request: Request, inventory: Inventory) -> Bool {
   match request {
-    :create(create) => every disk in create.exclusive { inventory.is_safe_to_attach(disk, none) }
-    :update(update) => is_as_expected(update, inventory)
-      and every disk in update.exclusive { inventory.is_safe_to_attach(disk, update.resource) }
+    :create(_, exclusive) => every disk in exclusive { inventory.is_safe_to_attach(disk, none) }
+    :update(update, conditions) => is_as_expected(update, conditions.expected, inventory)
+      and every disk in conditions.exclusive { inventory.is_safe_to_attach(disk, update.resource) }
     :delete(delete) => inventory.is_safe_to_delete(delete.resource)
   }
 }
 
-spec fn is_as_expected(update: Update, inventory: Inventory) -> Bool {
+spec fn is_as_expected(update: Update, expected: Config, inventory: Inventory) -> Bool {
   any listed in inventory.resources {
     listed.id == update.resource
       and listed.stack == update.stack
       and listed.name == update.name
-      and update.expected == listed.config
+      and expected == listed.config
   }
 }
 

@@ -7,6 +7,7 @@ import web
 import ./config { Config, Filled, Kind }
 import ./inventory { Inventory, RepeatedHandle, Resource }
 import ./others { Other, strings_in }
+import ./requests { Request, is_safe_to_repeat }
 import ./retries { Tries }
 
 pub type Provider { api: web.Client }
@@ -88,55 +89,6 @@ fn failed(task: Str, cause: error.Error) -> CallFailed {
   CallFailed { reason: "can't {task}: {cause.operator_message()}" }
 }
 
-pub type Request = create(Create) | update(Update) | delete(Delete)
-
-pub Request is Json { tag = :member("action") }
-
-// `exclusive` has the ids of the exclusive disks in `config`. It isn't sent, and nor are the
-// fields after it.
-pub data Create { stack: Text, name: Text, config: Config, exclusive: List<Text> = [] }
-
-pub data Update {
-  stack: Text,
-  name: Text,
-  resource: Text,
-  config: Config,
-  exclusive: List<Text> = [],
-  is_detach: Bool = false,
-  // The config that the plan and its earlier steps have left the resource with.
-  expected: Config? = none,
-}
-
-pub data Delete { stack: Text, name: Text, resource: Text }
-
-pub Create is Json { skip exclusive }
-pub Update is Json { skip exclusive, is_detach, expected }
-
-pub fn Request.is_detach(self) -> Bool { self is :update(update) and update.is_detach }
-
-// Whether each try has to be checked against a fresh list. That includes an update that only keeps
-// an exclusive disk, since it would give the disk back if someone had moved it.
-pub table Request.needs_fresh_list(self) -> Bool {
-  :create(create) => not create.exclusive.is_empty()
-  :update(update) => update.is_detach or not update.exclusive.is_empty()
-  :delete(_)      => true
-}
-
-// Any other update is checked against the list that there is as its turn comes. So it can get
-// through a rate limit that leaves no time for a list before each try.
-pub fn Request.needs_list(self) -> Bool { self is :update(_) or @needs_fresh_list() }
-
-// It's a creation with no exclusive disk.
-pub spec fn is_always_safe(request: Request) -> Bool {
-  request is :create(create) and create.exclusive.size == 0
-}
-
-// It isn't a deletion or a detach, and has no exclusive disk.
-pub spec fn is_safe_to_repeat(request: Request) -> Bool {
-  is_always_safe(request)
-    or (request is :update(update) and update.exclusive.size == 0 and not update.is_detach)
-}
-
 pub data Reason is Json { error: Text }
 
 pub type Answer = started | rejected(reason: Text) | again(Tries, pause: Duration)
@@ -149,7 +101,7 @@ pub fn Provider.start(self, id: Str, request: Request, take tries: Tries) -> Ans
     result is :started or (result is :again(later, _) and later.is_in_doubt)
   }
 
-  body = json.encode(request)
+  body = json.encode(request.body())
 
   // Otherwise the client would repeat it by itself, unchecked, if the connection closed on it.
   effect: web.Effect = if request.needs_fresh_list() { :once } else { :repeatable }

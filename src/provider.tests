@@ -1,3 +1,5 @@
+import ./requests { Delete }
+
 fn cloud() -> Provider {
   Provider { api: web.Client { site: web.site("https://cloud.example") } }
 }

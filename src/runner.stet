@@ -7,8 +7,9 @@ import ./inventory { Resource, resolve }
 import ./journal { Journal }
 import ./plan { Plan, Step }
 import ./polling { Pace }
-import ./provider { CallFailed, Create, Delete, Listing, Provider, Request, Update }
+import ./provider { CallFailed, Listing, Provider }
 import ./report { progress }
+import ./requests { Conditions, Create, Delete, Request, Update }
 import ./schedule { Schedule }
 
 // This limits HTTP calls. Any number of operations may be running.
@@ -127,7 +128,7 @@ fn Runner.start_ready(edit self) {
   claim if succeeds { @has_only_started(old self) }
   claim before Provider.start(_, _, request, _) { is_due(request, old @schedule, old @stack) }
   claim before Provider.start(_, _, request, _) {
-    if not provider.is_always_safe(request) {
+    if not requests.is_always_safe(request) {
       last Provider.list returned latest and dispatch.is_safe(request, latest.inventory)
     }
   }
@@ -171,7 +172,7 @@ fn Runner.request_for(self, at: Size) -> Request {
 
 fn Runner.creation(self, name: Str, take config: Config) -> Request {
   exclusive = @exclusive_in(config)
-  :create(Create { stack: @stack, name, config, exclusive })
+  :create(Create { stack: @stack, name, config }, exclusive)
 }
 
 fn Runner.update_of(
@@ -180,16 +181,9 @@ fn Runner.update_of(
   take config: Config,
   is_detach: Bool = false,
 ) -> Request {
-  exclusive = @exclusive_in(config)
-  :update(Update {
-    stack: @stack,
-    name: resource.name,
-    resource: resource.id,
-    config,
-    exclusive,
-    is_detach,
-    expected: @given.get(resource.id) else resource.config,
-  })
+  expected = @given.get(resource.id) else resource.config
+  conditions = Conditions { expected, exclusive: @exclusive_in(config), is_detach }
+  :update(Update { stack: @stack, name: resource.name, resource: resource.id, config }, conditions)
 }
 
 fn Runner.exclusive_in(self, config: Config) -> List<Text> {
@@ -323,7 +317,7 @@ fn Runner.poll(edit self) -> Bool {
 
 fn Runner.complete_step(edit self, at: Size, created: Resource?) {
   step = @schedule.steps[at]
-  match @request_for(at) {
+  match @request_for(at).body() {
     :create(create) => {
       resource = created
         else fail CallFailed { reason: "the provider didn't say what it created for {step.name}" }
@@ -367,19 +361,19 @@ spec fn has_succeeded(id: Str) -> Bool {
 spec fn is_request_for(request: Request, step: Step, stack: Str) -> Bool {
   opaque
   match (request, step.action) {
-    (:create(create), :create(wanted)) =>
+    (:create(create, _), :create(wanted)) =>
       create.stack == stack and create.name == step.name and create.config.has_settings_of(wanted)
-    (:update(update), :update(resource, wanted)) => update.stack == stack
+    (:update(update, _), :update(resource, wanted)) => update.stack == stack
       and update.resource == resource.id
       and update.config.has_settings_of(wanted)
-    (:update(update), :detach(detach)) => update.stack == stack
+    (:update(update, conditions), :detach(detach)) => update.stack == stack
       and update.resource == detach.holder.id
-      and update.is_detach
+      and conditions.is_detach
       and match detach.remainder {
         :listed(config) => identical(update.config, config)
         :wanted(config) => update.config.has_settings_of(config)
       }
-    (:update(update), :attach(wanted, _)) =>
+    (:update(update, _), :attach(wanted, _)) =>
       update.stack == stack and update.config.has_settings_of(wanted)
     (:delete(delete), :delete(resource)) => delete.stack == stack and delete.resource == resource.id
     else => false

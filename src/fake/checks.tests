@@ -2,7 +2,7 @@
 // program's rules.
 import ../config { Config }
 import ../inventory { Resource }
-import ../provider { Request }
+import ../requests { Body }
 
 pub type Checks {
   pub exclusive: Set<Text> = Set(),  // A disk with one of these names is never to be shared.
@@ -16,7 +16,7 @@ pub type Checks {
 pub fn Checks.new() -> Checks { Checks {} }
 
 // This is called when an operation starts, and again when it takes effect.
-pub fn Checks.check_operation(self, request: Request, may_be_twin: Bool, existing: [Resource]) {
+pub fn Checks.check_operation(self, request: Body, may_be_twin: Bool, existing: [Resource]) {
   check_unused(@gifts(request, existing, existing), existing)
   match request {
     :create(create) => {
@@ -42,7 +42,7 @@ pub fn Checks.note_list(edit self, arrival: Moment, listed: [Resource]) {
   @last_list = (arrival, listed)
 }
 
-pub fn Checks.check_try(self, request: Request, sent: Moment, existing: [Resource]) {
+pub fn Checks.check_try(self, request: Body, sent: Moment, existing: [Resource]) {
   if request is not :delete(_) and @gifts(request, existing, existing).is_empty() { return }
   (arrival, listed) = @last_list else panic("nothing has been listed")
   expect 0s <= sent - arrival <= 2s
@@ -61,7 +61,7 @@ fn check_deletion(id: Str, resources: [Resource]) {
 
 // The ids of the exclusive disks that the request gives to a machine that hasn't got them in
 // `listed`.
-fn Checks.gifts(self, request: Request, listed: [Resource], existing: [Resource]) -> List<Text> {
+fn Checks.gifts(self, request: Body, listed: [Resource], existing: [Resource]) -> List<Text> {
   wanted = match request {
     :create(create) => disks_of(create.config)
     :update(update) => disks_of(update.config)
@@ -89,7 +89,7 @@ fn check_targets(config: Config, existing: [Resource]) {
     .all(target => existing.any(each => each.id == target or each.address == target))
 }
 
-pub table subject(request: Request) -> Text? {
+pub table subject(request: Body) -> Text? {
   :create(_)      => none
   :update(update) => update.resource
   :delete(delete) => delete.resource

@@ -3,7 +3,8 @@
 import json
 import server/scenarios { FakeResponse, PeerRequest, Peers }
 import ../inventory { Resource }
-import ../provider { Operation, Reason, Request, Running, Success }
+import ../provider { Operation, Reason, Running, Success }
+import ../requests { Body }
 import ./checks { Checks, subject }
 import ./faults { Faults }
 import ./rate_limits { RateLimit }
@@ -28,7 +29,7 @@ pub shared type FakeCloud {
 pub data Put { id: Text, name: Text, at: Moment }
 
 pub data Job {
-  request: Request,
+  request: Body,
   name: Text,
   started: Moment,
   may_be_twin: Bool,  // Its name was in `checks.rebuilt` as it started.
@@ -72,8 +73,8 @@ pub FakeCloud is Peers {
   }
 }
 
-fn request_in(call: PeerRequest) -> Request {
-  json.try_decode<Request>(call.body) else panic("a malformed request")
+fn request_in(call: PeerRequest) -> Body {
+  json.try_decode<Body>(call.body) else panic("a malformed request")
 }
 
 fn FakeCloud.list_resources(edit self, call: PeerRequest) -> FakeResponse {
@@ -139,7 +140,7 @@ fn FakeCloud.finish_jobs(edit self, now: Moment) {
   }
 }
 
-fn FakeCloud.perform(edit self, request: Request) -> Resource? {
+fn FakeCloud.perform(edit self, request: Body) -> Resource? {
   match request {
     :create(create) => {
       @made += 1
