@@ -1,36 +1,16 @@
 // Sends a batch of requests, and tries each again until it's known what became of it.
 //
-// Someone may begin to use a resource, or protect it, at any time before its deletion, and may take
-// an exclusive disk at any time before it's attached. So each try of such a request needs a fresh
-// list. So does a detach, or it could get through a rate limit that its attach can't. The tries go
-// in rounds, which lets them share the list.
-//
-// An update sends a whole config, which would undo any change since the plan. So it needs a list
-// too, though one may do for all of its tries.
+// preflight.stet says what each request needs from the list of resources. The tries go in rounds,
+// which lets them share that list.
 import tasks
-import ./config { Config }
-import ./inventory { Inventory }
 import ./polling { pause }
-import ./provider { CallFailed, Listing, Provider }
-import ./requests { Request, Update, is_always_safe, is_safe_to_repeat }
-import ./retries { Tries }
-
-const max_list_age = 2s
-
-// A list is reused for this long, which leaves the tries time to set out. Reading one for every
-// batch would take quadratic time.
-const list_reuse = 1500ms
-
-// Under a tight rate limit, the list can take the very turn that its request needs, time after
-// time. So a request that keeps getting 429s leaves this long after the list. A detach leaves less
-// than its attach will, so that a limit which only just lets it through lets the attach through
-// too.
-table list_gap(times_limited: Int, is_detach: Bool) -> Duration {
-  0 or 1 | _     => 0s
-  2      | _     => 1s
-  _      | true  => 1810ms
-  _      | false => 1900ms
+import ./preflight {
+  ListNeed, is_safe, list_gap, list_need, list_reuse, max_list_age, needs_fresh_list_each_try,
+  needs_no_list, obstacle,
 }
+import ./provider { CallFailed, Listing, Provider }
+import ./requests { Request }
+import ./retries { Tries }
 
 pub data Launch { id: Text, step: Size, request: Request }
 
@@ -78,7 +58,7 @@ pub fn send(cloud: Provider, stack: Str, batch: [Launch], edit listing: Listing?
 
     wait = due - Clock.monotonic()
     if wait > 0s { pause(wait) }
-    if needs_fresh_list(batch) { refresh(cloud, stack, batch, edit listing) }
+    if greatest_need(batch) is :fresh_list_each_try { refresh(cloud, stack, batch, edit listing) }
     states = advance_all(cloud, batch, states, listing)
   }
 
@@ -92,17 +72,20 @@ fn next_due(states: [State]) -> MonotonicTime? {
   states.filter_map(state => if state is :pending(_, due) { due } else { none }).min()
 }
 
-fn needs_fresh_list(batch: [Launch]) -> Bool {
-  batch.any(launch => launch.request.needs_fresh_list())
+fn greatest_need(batch: [Launch]) -> ListNeed {
+  needs = batch.map(launch => list_need(launch.request))
+  if needs.has(:fresh_list_each_try) { return :fresh_list_each_try }
+  if needs.has(:one_list) { :one_list } else { :no_list }
 }
 
 // Reads the list if the batch needs one, and there's none that's recent.
 pub fn refresh(cloud: Provider, stack: Str, batch: [Launch], edit listing: Listing?) {
-  if batch.all(launch => not launch.request.needs_list()) { return }
+  need = greatest_need(batch)
+  if need is :no_list { return }
   if listing is some(latest) and latest.age() <= list_reuse { return }
 
   latest = cloud.list(stack)
-  if needs_fresh_list(batch) and latest.age() > max_list_age {
+  if need is :fresh_list_each_try and latest.age() > max_list_age {
     fail CallFailed { reason: "the list of resources was out of date by the time it was read" }
   }
 
@@ -135,13 +118,13 @@ fn advance(cloud: Provider, launch: Launch, state: State, listing: Listing?) -> 
 
   // No update is sent unless the list shows its resource as expected.
   claim before Provider.start(_, _, request, _) {
-    if not is_always_safe(request) { listing is some(held) and is_safe(request, held.inventory) }
+    if not needs_no_list(request) { listing is some(held) and is_safe(request, held.inventory) }
   }
 
   // A try of a deletion, a detach or a request with an exclusive disk begins within 2 seconds of
   // the arrival of a list that allows it.
   claim before Provider.start(_, _, request, _) {
-    if not is_safe_to_repeat(request) {
+    if needs_fresh_list_each_try(request) {
       listing is some(held)
         and is_safe(request, held.inventory)
         and last Listing.age(aged) returned age
@@ -165,68 +148,40 @@ fn advance(cloud: Provider, launch: Launch, state: State, listing: Listing?) -> 
 
   :pending(tries, due) = state else return state
   if Clock.monotonic() < due { return state }
-  if launch.request.needs_list() {
-    latest = listing else panic("there's no list to check a request against")
-    if launch.request.needs_fresh_list() {
-      // Waiting within the round keeps the next round's list from taking the turn.
-      wait = list_gap(tries.times_limited, launch.request.is_detach()) - latest.age()
-      if wait > 0s and tasks.sleep(wait) is not :woke { return state }
-      if latest.age() > max_list_age { return state }
-    }
+  match consult_list(launch.request, tries, listing) {
+    :go_ahead => try_once(cloud, launch, tries)
+    :too_old => state  // The next round reads another.
+    :obstructed(reason) => :settled(withdraw(cloud, launch.id, tries, reason))
+  }
+}
 
-    if obstacle(launch.request, latest.inventory) is some(reason) {
-      return :settled(withdraw(cloud, launch.id, tries, reason))
-    }
+type Verdict = go_ahead | too_old | obstructed(reason: Text)
+
+fn consult_list(request: Request, tries: Tries, listing: Listing?) -> Verdict {
+  need = list_need(request)
+  if need is :no_list { return :go_ahead }
+  latest = listing else panic("there's no list to check a request against")
+  if need is :fresh_list_each_try {
+    gap = list_gap(tries.times_limited, request.is_detach())
+    if not is_fresh_after(gap, latest) { return :too_old }
   }
 
+  if obstacle(request, latest.inventory) is some(reason) { :obstructed(reason) } else { :go_ahead }
+}
+
+// Waits until the list is as old as `gap`. Doing that within the round keeps the next round's list
+// from taking the request's turn.
+fn is_fresh_after(gap: Duration, listing: Listing) -> Bool {
+  wait = gap - listing.age()
+  if wait > 0s and tasks.sleep(wait) is not :woke { return false }
+  listing.age() <= max_list_age
+}
+
+fn try_once(cloud: Provider, launch: Launch, tries: Tries) -> State {
   match cloud.start(launch.id, launch.request, tries) {
     :started => :settled(:started)
     :rejected(reason) => :settled(:failed(reason))
     :again(later, wait) => :pending(later, Clock.monotonic() + wait)
-  }
-}
-
-fn obstacle(request: Request, inventory: Inventory) -> Text? {
-  claim if result is none { is_safe(request, inventory) }
-
-  match request {
-    :create(_, exclusive) => obstacle_to_attaching(exclusive, none, inventory)
-    :update(update, conditions) => obstacle_to_updating(update, conditions.expected, inventory)
-      else obstacle_to_attaching(conditions.exclusive, update.resource, inventory)
-    :delete(delete) => obstacle_to_deleting(delete.resource, inventory)
-  }
-}
-
-fn obstacle_to_updating(update: Update, expected: Config, inventory: Inventory) -> Text? {
-  claim (result is none) == is_as_expected(update, expected, inventory)
-
-  is_unchanged = inventory.find(update.resource) is some(listed)
-    and listed.is_in(update.stack)
-    and listed.name == update.name
-    and expected == listed.config
-  if is_unchanged { none } else { "it has changed since the plan was made" }
-}
-
-fn obstacle_to_attaching(disks: [Text], machine: Text?, inventory: Inventory) -> Text? {
-  claim (result is none) == every disk in disks { inventory.is_safe_to_attach(disk, machine) }
-
-  for disk in disks {
-    if inventory.rival(disk, machine) is some(rival) {
-      return "{disk} is exclusive, and {rival.label()} has it"
-    }
-  }
-
-  none
-}
-
-fn obstacle_to_deleting(id: Str, inventory: Inventory) -> Text? {
-  claim if result is none { inventory.is_safe_to_delete(id) }
-
-  match inventory.clearance(id) {
-    :clear => none
-    :gone => "something else has deleted it"
-    :protected => "it has been protected since the plan was made"
-    :in_use => "another resource refers to it"
   }
 }
 
@@ -238,24 +193,6 @@ fn withdraw(cloud: Provider, id: Str, tries: Tries, reason: Str) -> Outcome {
 }
 
 // ## Terms for the claims
-
-pub spec fn is_safe(request: Request, inventory: Inventory) -> Bool {
-  match request {
-    :create(_, exclusive) => every disk in exclusive { inventory.is_safe_to_attach(disk, none) }
-    :update(update, conditions) => is_as_expected(update, conditions.expected, inventory)
-      and every disk in conditions.exclusive { inventory.is_safe_to_attach(disk, update.resource) }
-    :delete(delete) => inventory.is_safe_to_delete(delete.resource)
-  }
-}
-
-spec fn is_as_expected(update: Update, expected: Config, inventory: Inventory) -> Bool {
-  any listed in inventory.resources {
-    listed.id == update.resource
-      and listed.stack == update.stack
-      and listed.name == update.name
-      and expected == listed.config
-  }
-}
 
 pub spec fn has_started(id: Str) -> Bool {
   any Provider.start(_, sent, _, _) returned :started { sent == id }
@@ -316,7 +253,7 @@ pub spec fn is_latest(listing: Listing?, earlier: Listing?) -> Bool {
 }
 
 pub spec fn is_allowed_by_latest(request: Request, earlier: Listing?) -> Bool {
-  is_always_safe(request)
+  needs_no_list(request)
     or (last Provider.list returned latest and is_safe(request, latest.inventory))
     or (Provider.list never called and earlier is some(held) and is_safe(request, held.inventory))
 }

@@ -7,7 +7,8 @@ import web
 import ./config { Config, Filled, Kind }
 import ./inventory { Inventory, RepeatedHandle, Resource }
 import ./others { Other, strings_in }
-import ./requests { Request, is_safe_to_repeat }
+import ./preflight { list_need, needs_fresh_list_each_try }
+import ./requests { Request }
 import ./retries { Tries }
 
 pub type Provider { api: web.Client }
@@ -96,7 +97,7 @@ pub type Answer = started | rejected(reason: Text) | again(Tries, pause: Duratio
 // Makes one try at starting an operation. The id makes it harmless to try again. Fails if there are
 // no tries left, and it's unknown whether it has started.
 pub fn Provider.start(self, id: Str, request: Request, take tries: Tries) -> Answer {
-  claim if not is_safe_to_repeat(request) { web.Http.send.calls.size <= 1 }
+  claim if needs_fresh_list_each_try(request) { web.Http.send.calls.size <= 1 }
   claim if succeeds and (old tries).is_in_doubt {
     result is :started or (result is :again(later, _) and later.is_in_doubt)
   }
@@ -104,7 +105,7 @@ pub fn Provider.start(self, id: Str, request: Request, take tries: Tries) -> Ans
   body = json.encode(request.body())
 
   // Otherwise the client would repeat it by itself, unchecked, if the connection closed on it.
-  effect: web.Effect = if request.needs_fresh_list() { :once } else { :repeatable }
+  effect: web.Effect = if list_need(request) is :fresh_list_each_try { :once } else { :repeatable }
   call = web.Request { method: "PUT", body: :json(body), effect, truncate_body: true }
   result = @api.send("/operations/{id}", call)
   if tries.pause_after(result) is some(pause) { return :again(tries, pause) }

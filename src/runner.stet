@@ -7,6 +7,7 @@ import ./inventory { Resource, resolve }
 import ./journal { Journal }
 import ./plan { Plan, Step }
 import ./polling { Pace }
+import ./preflight { list_need }
 import ./provider { CallFailed, Listing, Provider }
 import ./report { progress }
 import ./requests { Conditions, Create, Delete, Request, Update }
@@ -128,14 +129,14 @@ fn Runner.start_ready(edit self) {
   claim if succeeds { @has_only_started(old self) }
   claim before Provider.start(_, _, request, _) { is_due(request, old @schedule, old @stack) }
   claim before Provider.start(_, _, request, _) {
-    if not requests.is_always_safe(request) {
-      last Provider.list returned latest and dispatch.is_safe(request, latest.inventory)
+    if not preflight.needs_no_list(request) {
+      last Provider.list returned latest and preflight.is_safe(request, latest.inventory)
     }
   }
 
   launches = @take_ready()
-  @launch_all(launches.filter(launch => not launch.request.needs_fresh_list()))
-  @launch_all(launches.filter(launch => launch.request.needs_fresh_list()))
+  @launch_all(launches.filter(launch => list_need(launch.request) is not :fresh_list_each_try))
+  @launch_all(launches.filter(launch => list_need(launch.request) is :fresh_list_each_try))
 }
 
 fn Runner.take_ready(edit self) -> List<Launch> {
