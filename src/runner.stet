@@ -10,7 +10,7 @@ import ./polling { Pace }
 import ./preflight { list_need }
 import ./provider { CallFailed, Listing, Provider }
 import ./report { progress }
-import ./requests { Conditions, Create, Delete, Request, Update }
+import ./requests { Body, Conditions, Create, Delete, Request, Update }
 import ./schedule { Schedule }
 
 // This limits HTTP calls. Any number of operations may be running.
@@ -30,8 +30,9 @@ type Runner {
   // The names of the exclusive disks, and the ids of those that exist so far.
   exclusive_names: read Set<Text>,
   exclusive_ids: Set<Text>,
-  // The steps whose requests may have gone out. One that's ready may still be waiting for a list.
-  sent: Set<Size> = Set(),
+  // The requests that may have gone out, by their steps. A step that's ready may still be waiting
+  // for a list.
+  sent: Map<Size, Body> = Map(),
   // The step that each running operation belongs to, by the operation's id.
   running: Map<Text, Size> = Map(),
   // The ids of requests that were given up while a try may be on its way. They stay in the
@@ -49,68 +50,24 @@ pub fn carry_out(cloud: Provider, journal: Journal, stack: Str, plan: Plan) {
     every id: Text { not has_started(id) or has_ended(id) }
   }
 
-  var known = Map<Text, Resource>()
-  for step in plan.steps {
-    if step.action is :keep(resource) | :update(resource, _) { known[step.name] = resource }
-  }
-
-  var runner = Runner {
-    cloud,
-    journal,
-    stack,
-    schedule: Schedule(plan.steps),
-    exclusive_names: plan.exclusive,
-    exclusive_ids: Set.of(plan.exclusive.filter_map(name => known.get(name)?.id)),
-    known,
-  }
-
+  var runner = Runner(cloud, journal, stack, plan)
   {
-    var pace = Pace()
-    runner.start_ready()
-    while not runner.running.is_empty() {
+    loop {
+      invariant identical(runner.schedule.steps, plan.steps) and runner.stack == stack
+      invariant runner.is_true_to(plan.steps, stack)
       invariant every id: Text {
         not has_started(id) or runner.running.has(id) or has_ended(id)
       }
 
-      invariant identical(runner.schedule.steps, plan.steps) and runner.stack == stack
-      invariant every at, step in plan.steps {
-        runner.schedule.statuses[at] is not :succeeded or is_done(step, stack)
+      prove every request: Request {
+        not is_due(request, runner.schedule, runner.stack)
+          or may_be_sent(request, plan.steps, stack)
       }
 
-      invariant every id, at in runner.running {
-        at < plan.steps.size and was_sent_for(id, plan.steps[at], stack)
-      }
-
-      pace.wait()
-      has_any_ended = runner.poll()
-      prove identical(runner.schedule.steps, plan.steps) and runner.stack == stack
-      prove every at, step in plan.steps {
-        runner.schedule.statuses[at] is not :succeeded or is_done(step, stack)
-      }
-
-      prove every id, at in runner.running {
-        at < plan.steps.size and was_sent_for(id, plan.steps[at], stack)
-      }
-
-      if has_any_ended {
-        prove every request: Request {
-          not is_due(request, runner.schedule, runner.stack)
-            or may_be_sent(request, plan.steps, stack)
-        }
-
-        spec polled = runner
-        runner.start_ready()
-        prove runner.has_only_started(polled)
-        prove every at, step in plan.steps {
-          runner.schedule.statuses[at] is not :succeeded or is_done(step, stack)
-        }
-
-        prove every id, at in runner.running {
-          at < plan.steps.size and was_sent_for(id, plan.steps[at], stack)
-        }
-
-        pace = Pace()
-      }
+      runner.start_ready()
+      if runner.running.is_empty() { break }
+      prove runner.is_true_to(plan.steps, stack)
+      runner.poll_until_one_ends()
     }
   } catch e {
     runner.report_detached("possibly left detached")
@@ -124,6 +81,23 @@ pub fn carry_out(cloud: Provider, journal: Journal, stack: Str, plan: Plan) {
   }
 }
 
+fn Runner.new(cloud: Provider, journal: Journal, stack: Str, plan: Plan) -> Runner {
+  var known = Map<Text, Resource>()
+  for step in plan.steps {
+    if step.action is :keep(resource) | :update(resource, _) { known[step.name] = resource }
+  }
+
+  Runner {
+    cloud,
+    journal,
+    stack,
+    schedule: Schedule(plan.steps),
+    exclusive_names: plan.exclusive,
+    exclusive_ids: Set.of(plan.exclusive.filter_map(name => known.get(name)?.id)),
+    known,
+  }
+}
+
 fn Runner.start_ready(edit self) {
   claim if succeeds { watches_all(@running, old @running) }
   claim if succeeds { @has_only_started(old self) }
@@ -134,6 +108,10 @@ fn Runner.start_ready(edit self) {
     }
   }
 
+  // A batch is sent in rounds until all of it is settled. If it has a request that needs a fresh
+  // list for each try, its rounds have to read one, and wait out the gap after it. So those go last
+  // and in batches of their own, where a rate limit or a list that can't be had doesn't let them
+  // hold up the rest.
   launches = @take_ready()
   @launch_all(launches.filter(launch => list_need(launch.request) is not :fresh_list_each_try))
   @launch_all(launches.filter(launch => list_need(launch.request) is :fresh_list_each_try))
@@ -252,7 +230,7 @@ fn Runner.launch(edit self, batch: [Launch], edit listing: Listing?) {
   // If the list can't be had, the next run needn't wait for requests that were never sent.
   dispatch.refresh(@cloud, @stack, batch, edit listing)
   @journal.record(@unconfirmed + batch.map(launch => launch.id))
-  @sent.extend(batch.map(launch => launch.step))
+  @note_sent(batch)
   outcomes = dispatch.send(@cloud, @stack, batch, edit listing)
 
   for at, launch in batch {
@@ -278,14 +256,28 @@ fn Runner.launch(edit self, batch: [Launch], edit listing: Listing?) {
   if @unconfirmed.is_empty() { @journal.clear() }
 }
 
+fn Runner.note_sent(edit self, batch: [Launch]) {
+  for launch in batch { @sent[launch.step] = launch.request.body() }
+}
+
+fn Runner.poll_until_one_ends(edit self) {
+  claim if succeeds {
+    @has_only_finished(old self) and drops_only_ended(@running, old @running)
+  }
+
+  var pace = Pace()
+  loop {
+    invariant @has_only_finished(old self) and drops_only_ended(@running, old @running)
+
+    pace.wait()
+    if @poll() { return }
+  }
+}
+
 // Returns whether any operation has ended. One call covers all that are still running.
 fn Runner.poll(edit self) -> Bool {
   claim if succeeds { @has_only_finished(old self) }
-  claim if succeeds {
-    every id: Text {
-      not (old @running).has(id) or @running.has(id) or has_ended(id)
-    }
-  }
+  claim if succeeds { drops_only_ended(@running, old @running) }
 
   listed = Set.of(@cloud.running(@stack).map(operation => operation.id))
   ids = @running.keys().filter(id => not listed.has(id))
@@ -318,7 +310,7 @@ fn Runner.poll(edit self) -> Bool {
 
 fn Runner.complete_step(edit self, at: Size, created: Resource?) {
   step = @schedule.steps[at]
-  match @request_for(at).body() {
+  match @sent[at] {
     :create(create) => {
       resource = created
         else fail CallFailed { reason: "the provider didn't say what it created for {step.name}" }
@@ -340,7 +332,7 @@ fn Runner.fail_step(edit self, at: Size, reason: Str) {
 }
 
 fn Runner.report_detached(self, words: Str) {
-  disks = @schedule.detached_disks(@sent)
+  disks = @schedule.detached_disks(Set.of(@sent.keys()))
   if not disks.is_empty() { progress("{words}: {disks.join(", ")}") }
 }
 
@@ -349,6 +341,10 @@ fn Runner.report_detached(self, words: Str) {
 // The operations that were running, and those that have just started, are still being watched.
 spec fn watches_all(now: Map<Text, Size>, earlier: Map<Text, Size>) -> Bool {
   every id: Text { now.has(id) or not (earlier.has(id) or has_started(id)) }
+}
+
+spec fn drops_only_ended(now: Map<Text, Size>, earlier: Map<Text, Size>) -> Bool {
+  every id: Text { not earlier.has(id) or now.has(id) or has_ended(id) }
 }
 
 spec fn has_ended(id: Str) -> Bool {
@@ -390,6 +386,14 @@ spec fn was_sent_for(id: Str, step: Step, stack: Str) -> Bool {
 // The step needs no operation, or the provider has said that its operation succeeded.
 spec fn is_done(step: Step, stack: Str) -> Bool {
   step.action is :keep(_) or any id: Text { was_sent_for(id, step, stack) and has_succeeded(id) }
+}
+
+// Each step that it counts as succeeded is done, and each operation that it counts as running was
+// sent for its step.
+spec fn Runner.is_true_to(self, steps: [Step], stack: Str) -> Bool {
+  every at, step in steps {
+    @schedule.statuses[at] is not :succeeded or is_done(step, stack)
+  } and every id, at in @running { at < steps.size and was_sent_for(id, steps[at], stack) }
 }
 
 spec fn may_be_sent(request: Request, steps: [Step], stack: Str) -> Bool {
