@@ -66,14 +66,15 @@ fn users_that_count(stack: Stack, inventory: Inventory) -> List<List<Size>> {
   for at, resource in inventory.resources {
     referrers[at].retain(position => {
       user = inventory.resources[position]
-      not user.is_in(stack.name) or is_declared(user, stack) or user.config.has_disk(resource.id)
+      not user.is_in(stack.name) or is_in_file(user, stack) or user.config.has_disk(resource.id)
     })
   }
 
   referrers
 }
 
-fn is_declared(resource: Resource, stack: Stack) -> Bool {
+// It's in the stack, and the file still declares its name as that kind.
+fn is_in_file(resource: Resource, stack: Stack) -> Bool {
   resource.is_in(stack.name)
     and stack.resources.get(resource.name)?.kind() == resource.config.kind()
 }
@@ -82,10 +83,10 @@ fn is_declared(resource: Resource, stack: Stack) -> Bool {
 fn grouped(stack: Stack, resources: [Resource], referrers: [List<Size>]) -> List<Size> {
   var counts = Map<Text, Int>()
   for resource in resources {
-    if is_declared(resource, stack) { counts.increment(resource.name) }
+    if is_in_file(resource, stack) { counts.increment(resource.name) }
   }
 
-  is_copy = resources.map(each => is_declared(each, stack) and counts[each.name] > 1)
+  is_copy = resources.map(each => is_in_file(each, stack) and counts[each.name] > 1)
   var groups = graph.UnionFind()
   for at, resource in resources {
     if not is_copy[at] { continue }

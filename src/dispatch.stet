@@ -27,7 +27,7 @@ pub fn send(cloud: Provider, stack: Str, batch: [Launch], edit listing: Listing?
   }
 
   claim before Provider.start(_, _, request, _) { is_allowed_by_latest(request, old listing) }
-  claim if succeeds { is_latest(listing, old listing) }
+  claim if succeeds { holds_last_list(listing, old listing) }
 
   // The outcomes are true to what the provider answered.
   claim if succeeds {
@@ -51,7 +51,7 @@ pub fn send(cloud: Provider, stack: Str, batch: [Launch], edit listing: Listing?
 
   var states = List.filled(batch.size, State.pending(Tries(), Clock.monotonic()))
   while next_due(states) is some(due) {
-    invariant states.size == batch.size and is_latest(listing, old listing)
+    invariant states.size == batch.size and holds_last_list(listing, old listing)
     invariant every at, launch in batch { not states[at].implies_a_try() or was_sent(launch) }
     invariant has_every_start(states, batch)
     invariant has_every_doubt(states, batch)
@@ -244,7 +244,7 @@ spec fn has_every_doubt(states: [State], batch: [Launch]) -> Bool {
 }
 
 // It's the list that was read last, or if none has been, the one that there was already.
-pub spec fn is_latest(listing: Listing?, earlier: Listing?) -> Bool {
+pub spec fn holds_last_list(listing: Listing?, earlier: Listing?) -> Bool {
   if Provider.list called {
     last Provider.list returned latest and listing is some(held) and identical(held, latest)
   } else {

@@ -60,7 +60,7 @@ pub type Handovers {
 }
 
 pub fn Handovers.new(stack: Stack, inventory: Inventory, gifts: Map<Text, Gift>) -> Handovers {
-  proved require are_declared(gifts, stack)
+  proved require are_assigned(gifts, stack)
   claim result.are_for(stack)
 
   var holdings = Map<Text, List<Holding>>()
@@ -82,7 +82,7 @@ pub fn Handovers.new(stack: Stack, inventory: Inventory, gifts: Map<Text, Gift>)
 // The names of the disks that are handed to this machine, in order.
 pub fn Handovers.disks_for(self, receiver: Str) -> List<Text> {
   claim every stack: Stack {
-    not @are_for(stack) or every disk in result { is_declared(disk, receiver, stack) }
+    not @are_for(stack) or every disk in result { is_assigned(disk, receiver, stack) }
   }
 
   holdings = @holdings.get(receiver) else return []
@@ -140,25 +140,25 @@ pub spec fn is_given(
   stack: Stack,
   kept: Map<Text, Resource>,
 ) -> Bool {
-  is_declared(disk, receiver, stack)
+  is_assigned(disk, receiver, stack)
     and kept.get(disk) is some(survivor)
     and survivor.id == id
     and not (kept.get(receiver) is some(own) and has_disk(own, id))
 }
 
 // The file gives this exclusive disk to this machine.
-pub spec fn is_declared(disk: Str, receiver: Str, stack: Stack) -> Bool {
+pub spec fn is_assigned(disk: Str, receiver: Str, stack: Stack) -> Bool {
   stack.exclusive.has(disk)
     and stack.resources.get(receiver) is some(:machine(declared))
     and declared.disks.has(disk)
 }
 
-pub spec fn are_declared(gifts: Map<Text, Gift>, stack: Stack) -> Bool {
-  every _, gift in gifts { is_declared(gift.disk, gift.receiver, stack) }
+pub spec fn are_assigned(gifts: Map<Text, Gift>, stack: Stack) -> Bool {
+  every _, gift in gifts { is_assigned(gift.disk, gift.receiver, stack) }
 }
 
 pub spec fn Holding.is_for(self, receiver: Str, stack: Stack) -> Bool {
-  @holder.stack == stack.name and every disk in @disks { is_declared(disk, receiver, stack) }
+  @holder.stack == stack.name and every disk in @disks { is_assigned(disk, receiver, stack) }
 }
 
 spec fn are_fair(holdings: Map<Text, List<Holding>>, stack: Stack) -> Bool {
@@ -168,5 +168,5 @@ spec fn are_fair(holdings: Map<Text, List<Holding>>, stack: Stack) -> Bool {
 }
 
 pub spec fn Handovers.are_for(self, stack: Stack) -> Bool {
-  are_declared(@gifts, stack) and are_fair(@holdings, stack)
+  are_assigned(@gifts, stack) and are_fair(@holdings, stack)
 }

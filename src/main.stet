@@ -57,7 +57,7 @@ spec fn is_printed(changes: Plan) -> Bool {
   }
 }
 
-spec fn is_latest(listed: Inventory) -> Bool {
+spec fn is_from_last_list(listed: Inventory) -> Bool {
   last provider.Provider.list returned latest and identical(latest.inventory, listed)
 }
 
@@ -83,7 +83,7 @@ fn run(command: Command, to_replace: [Text]) {
   claim before plan.make(planned, listed) {
     is_from_file(planned)
       and recovery.settle(stack: planned.name) returned _
-      and after recovery.settle returned _ { is_latest(listed) }
+      and after recovery.settle returned _ { is_from_last_list(listed) }
   }
 
   // The outcome is judged on a list that was read after the whole plan had been carried out.
@@ -132,7 +132,7 @@ fn read_outcome(
   outgoing: Set<Text>,
 ) -> Map<Text, Resource> {
   claim before outcome.confirm(judged, ids, listed) {
-    identical(judged, declared) and identical(ids, outgoing) and is_latest(listed)
+    identical(judged, declared) and identical(ids, outgoing) and is_from_last_list(listed)
   }
 
   outcome.confirm(declared, outgoing, cloud.list(declared.name).inventory)

@@ -7,7 +7,7 @@ part plan_deletions, plan_disks, plan_handovers, plan_list, plan_rules, plan_ste
 
 import graph
 import ./config { Config, Difference }
-import ./handovers { Gift, Handovers, Holding, is_declared, is_given }
+import ./handovers { Gift, Handovers, Holding, is_assigned, is_given }
 import ./inventory { Inventory, Resource, has_disk, resolve }
 import ./others { Other }
 import ./spread

@@ -169,7 +169,7 @@ spec fn is_about_target(step: Step, declared: Config) -> Bool {
 // It's from a machine of the stack, and the file gives each of its disks to its receiver.
 spec fn is_for_receiver(detach: Detach, stack: Stack) -> Bool {
   detach.holder.stack == stack.name
-    and every disk in detach.disks { is_declared(disk, detach.receiver, stack) }
+    and every disk in detach.disks { is_assigned(disk, detach.receiver, stack) }
 }
 
 // It's an attach, of exclusive disks that the file gives to its machine.
@@ -177,7 +177,7 @@ spec fn completes(step: Step, stack: Stack) -> Bool {
   step.action is :attach(wanted, disks)
     and stack.resources.get(step.name) is some(declared)
     and wanted.differs_only_in(declared, stack.exclusive)
-    and every disk in disks { is_declared(disk, step.name, stack) }
+    and every disk in disks { is_assigned(disk, step.name, stack) }
 }
 
 spec fn attaches_to(step: Step, name: Str) -> Bool {

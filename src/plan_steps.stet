@@ -8,7 +8,7 @@ fn declared_steps(
   kept: Map<Text, Resource>,
   gifts: Map<Text, Gift>,
 ) -> StepList {
-  proved require spread.are_from(kept, stack, inventory) and handovers.are_declared(gifts, stack)
+  proved require spread.are_from(kept, stack, inventory) and handovers.are_assigned(gifts, stack)
   claim every step in result.steps {
     is_allowed(step.action, stack) and step.action is not :delete(_)
   }

@@ -181,7 +181,7 @@ fn Runner.launch_all(edit self, launches: [Launch]) {
 
   var listing: Listing? = none
   for batch in launches.chunks(max_calls) {
-    invariant dispatch.is_latest(listing, none)
+    invariant dispatch.holds_last_list(listing, none)
     invariant @has_only_started(old self) and watches_all(@running, old @running)
 
     @launch(batch, edit listing)
@@ -203,7 +203,7 @@ fn Runner.launch(edit self, batch: [Launch], edit listing: Listing?) {
     dispatch.is_allowed_by_latest(request, old listing)
   }
 
-  claim if succeeds { dispatch.is_latest(listing, old listing) }
+  claim if succeeds { dispatch.holds_last_list(listing, old listing) }
 
   // A request is sent only while its id is in the journal.
   claim before Provider.start(_, id, _, _) {

@@ -29,7 +29,8 @@ pub spec fn Schedule.has_finished_all(self, positions: [Size]) -> Bool {
 }
 
 // Marks every step that can start as running, and returns their positions. A step that only keeps a
-// resource succeeds at once, and since steps wait only for earlier ones, one pass finds them all.
+// resource succeeds at once, and those that wait for it come later, so one pass finds them all. A
+// detach may wait for a later deletion, but no deletion succeeds during the pass.
 pub fn Schedule.start_ready(edit self) -> List<Size> {
   claim every at in result {
     at < @steps.size and @statuses[at] is :running and (old @statuses)[at] is :waiting
