@@ -108,10 +108,9 @@ fn Runner.start_ready(edit self) {
     }
   }
 
-  // A batch is sent in rounds until all of it is settled. If it has a request that needs a fresh
-  // list for each try, its rounds have to read one, and wait out the gap after it. So those go last
-  // and in batches of their own, where a rate limit or a list that can't be had doesn't let them
-  // hold up the rest.
+  // Under a rate limit, requests that need a fresh list for each try can take minutes, or never get
+  // through. So they go last, in batches of their own, where their lists can't take the others'
+  // turns and their gaps can't hold up the others' rounds.
   launches = @take_ready()
   @launch_all(launches.filter(launch => list_need(launch.request) is not :fresh_list_each_try))
   @launch_all(launches.filter(launch => list_need(launch.request) is :fresh_list_each_try))
