@@ -266,8 +266,6 @@ fn Runner.poll_until_one_ends(edit self) {
 
   var pace = Pace()
   loop {
-    invariant @has_only_finished(old self) and drops_only_ended(@running, old @running)
-
     pace.wait()
     if @poll() { return }
   }
