@@ -151,8 +151,8 @@ pub fn make(stack: Stack, inventory: Inventory) -> Plan {
   gifts = handovers.gifts(stack, kept)
   guard = DataGuard(stack, inventory, kept)
 
-  // The user sees only the first refusal, so the order of these calls is the order of README.md's
-  // list. Besides the checks, `add_deletions` and `spare_deletions` may refuse the plan.
+  // The user sees only the first refusal, so the order of these calls is a rule, which NOTES.md
+  // gives. Besides the checks, `add_deletions` and `spare_deletions` may refuse the plan.
   guard.check(:attached_copy)
   var list = declared_steps(stack, inventory, kept, gifts)
   add_deletions(edit list, stack, inventory, kept)
